@@ -1,0 +1,19 @@
+# Notes
+
+## Open questions about the spec
+Each has the answer that the library gives today.
+
+1. **Is overlapping labor part of "the repair bill"?** No. It comes off the technician's claim, nobody pays it, and the three shares equal what's left. The other reading would charge the customer for work that wasn't done.
+2. **Who has a line while proof of purchase is awaited?** The shares have to add up, so it's in the customer's share, marked as awaiting proof and not as refused. Cover that has its own start date still pays. So the provider may be given a line that turns out to be the maker's, and the caller should decide the claim again when the date arrives.
+3. **Who pays when several warranties cover a line?** The maker, and then the extension's provider. Fresh cover on a replaced part is always the maker's, whoever paid for that part.
+4. **Does a part that an unauthorized technician fitted keep the old part's cover?** Yes, since the spec says "never". It just gets no fresh cover.
+5. **What makes a case for replacing the machine?** Repeated failure of a covered part, a covered part that can't be had, or covered work that costs too much of the machine's price. The terms give the thresholds.
+
+## Rules that must always hold
+1. The maker's, the provider's and the customer's shares add up to the bill, to the cent, and none is negative.
+2. Replacing a part never shortens its remaining cover.
+3. A refused line lists every reason that applies, and always at least one.
+4. A missing purchase date brings a request for proof, and a date is never guessed.
+5. The customer never pays for a line that the maker covers.
+6. Nobody pays twice for the same step of labor.
+7. The provider never pays more than is left of its limit.

@@ -1,0 +1,1 @@
+// Decides who pays for each line of an appliance's repair.
