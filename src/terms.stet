@@ -1,0 +1,51 @@
+// What the warranties on one machine promise.
+
+import time { Date }
+
+// Money, in the currency's smallest unit.
+pub type Cents = Int where it >= 0
+
+// The maker, or the provider of a purchased extension.
+pub type Payer = maker | provider
+
+// The kinds of cost on a repair bill.
+pub type Cost = part | labor | travel
+
+// Why a part failed, in the technician's judgment.
+pub type Cause = defect | wear | accident | misuse | installation | power_surge | no_fault_found
+
+// When a warranty begins: some months after the purchase (0 for the day itself), or on a set date.
+pub type Start = months_after_purchase(u32) | on(Date)
+
+// The parts that a warranty is for, by the names that they had when the machine was new.
+pub type Scope = all_except(List<Text>) | only(List<Text>)
+
+// What a cover pays for, and for how long. A cost with 0 months isn't covered.
+pub data Conditions {
+  part_months: u32 = 0,
+  labor_months: u32 = 0,
+  travel_months: u32 = 0,
+  // The causes of failure that are covered.
+  causes: List<Cause> = [],
+  allows_commercial_use: Bool = false,
+  allows_any_technician: Bool = false,
+}
+
+pub data Warranty { payer: Payer, start: Start, scope: Scope, conditions: Conditions }
+
+pub data Terms { warranties: List<Warranty> }
+
+pub fn Scope.includes(self, part: Str) -> Bool {
+  match self {
+    :all_except(parts) => not parts.any(each => each == part)
+    :only(parts) => parts.any(each => each == part)
+  }
+}
+
+pub fn Conditions.months_for(self, cost: Cost) -> u32 {
+  match cost {
+    :part => @part_months
+    :labor => @labor_months
+    :travel => @travel_months
+  }
+}
