@@ -1,0 +1,92 @@
+// Asks each cover whether it pays for a cost, and collects all of its reasons if it doesn't.
+
+import ./period { timing }
+import ./repair { Claim, Fault, Machine }
+import ./terms { Conditions, Cost, Payer, Start, Terms }
+
+// Where cover comes from: a warranty, by its index in the terms.
+pub type Source = warranty(Size)
+
+// Why one cover doesn't pay.
+pub type Reason =
+  | part_not_covered
+  | cost_not_covered
+  | purchase_date_missing
+  | not_started
+  | expired
+  | cause_not_covered
+  | commercial_use
+  | technician_not_authorized
+
+// A source of cover, as it bears on one part.
+data Cover {
+  source: Source,
+  payer: Payer,
+  start: Start,
+  conditions: Conditions,
+  includes_part: Bool,
+}
+
+// One cover's answer about one fault. It pays if it has no reasons.
+pub data Answer { source: Source, payer: Payer, fault: Size, reasons: List<Reason> }
+
+// Returns the answer of every cover that could pay this cost for one of the claim's faults.
+pub fn answers_for(
+  terms: Terms,
+  machine: Machine,
+  repair: Claim,
+  fault: Size,
+  cost: Cost,
+) -> List<Answer> {
+  require fault < repair.faults.size
+
+  found = repair.faults[fault]
+  covers_of(terms, found.part).map(cover => Answer {
+    source: cover.source,
+    payer: cover.payer,
+    fault,
+    reasons: Reason.all.filter(reason => applies(reason, cover, machine, repair, found, cost)),
+  })
+}
+
+fn covers_of(terms: Terms, part: Str) -> List<Cover> {
+  List.filled_by(terms.warranties.size, at => {
+    warranty = terms.warranties[at]
+    Cover {
+      source: :warranty(at),
+      payer: warranty.payer,
+      start: warranty.start,
+      conditions: warranty.conditions,
+      includes_part: warranty.scope.includes(part),
+    }
+  })
+}
+
+// Each reason is judged by itself, so that one never hides another.
+fn applies(
+  reason: Reason,
+  cover: Cover,
+  machine: Machine,
+  repair: Claim,
+  fault: Fault,
+  cost: Cost,
+) -> Bool {
+  conditions = cover.conditions
+  months = conditions.months_for(cost)
+  when = timing(cover.start, months, machine.purchased_on, repair.reported_on)
+
+  // A cost that's never covered has no period to be outside of.
+  has_period = months > 0
+
+  match reason {
+    :part_not_covered => not cover.includes_part
+    :cost_not_covered => not has_period
+    :purchase_date_missing => has_period and when == :unknown
+    :not_started => has_period and when == :early
+    :expired => has_period and when == :late
+    :cause_not_covered => not conditions.causes.has(fault.cause)
+    :commercial_use => machine.is_used_commercially and not conditions.allows_commercial_use
+    :technician_not_authorized =>
+      not repair.is_technician_authorized and not conditions.allows_any_technician
+  }
+}

@@ -1,0 +1,48 @@
+// The machine, and the technician's claim for repairing it.
+
+import time { Date }
+import ./terms { Cause, Cents, Cost }
+
+pub data Machine {
+  // Leave this out if the customer hasn't shown proof of purchase.
+  purchased_on: Date?,
+  is_used_commercially: Bool = false,
+}
+
+// One thing that the technician found wrong. `part` names the part that was in the machine.
+pub data Fault { part: Text, cause: Cause }
+
+// One step of work on a fault, such as "remove back panel".
+pub data Labor { fault: Size, step: Text }
+
+// What a line is for. A part or a step of labor gives its fault's index in the claim, and travel
+// serves all of the faults.
+pub type Charge = part(Size) | labor(Labor) | travel
+
+pub data Line { charge: Charge, amount: Cents }
+
+pub data Claim {
+  // The day that the customer reported the fault. Cover is judged on this day, however long the
+  // repair then takes.
+  reported_on: Date,
+  is_technician_authorized: Bool,
+  faults: List<Fault>,
+  lines: List<Line>,
+}
+
+pub fn Charge.cost(self) -> Cost {
+  match self {
+    :part(_) => :part
+    :labor(_) => :labor
+    :travel => :travel
+  }
+}
+
+// Returns none for travel, which isn't for any one fault.
+pub fn Charge.fault(self) -> Size? {
+  match self {
+    :part(fault) => fault
+    :labor(labor) => labor.fault
+    :travel => none
+  }
+}

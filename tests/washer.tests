@@ -1,0 +1,57 @@
+// The washing machine that the example tests share. It was bought on 2020-03-15.
+
+import time { Date }
+import ../src/repair { Claim, Fault, Line, Machine }
+import ../src/terms { Conditions, Terms, Warranty }
+
+pub fn date(text: Str) -> Date { Date.parse(text) else panic("{text} isn't a date") }
+
+// Warranty 0 is for two years, on everything but the filter.
+pub fn general() -> Warranty {
+  Warranty {
+    payer: :maker,
+    start: :months_after_purchase(0),
+    scope: :all_except(["filter"]),
+    conditions: Conditions {
+      part_months: 24,
+      labor_months: 24,
+      travel_months: 24,
+      causes: [:defect],
+    },
+  }
+}
+
+// Warranty 1 is for ten years, on the motor itself and not the work of fitting it.
+pub fn motor() -> Warranty {
+  Warranty {
+    payer: :maker,
+    start: :months_after_purchase(0),
+    scope: :only(["motor"]),
+    conditions: Conditions { part_months: 120, causes: [:defect] },
+  }
+}
+
+// Warranty 2 is for the three years after the general one, and includes accidents.
+pub fn extension() -> Warranty {
+  Warranty {
+    payer: :provider,
+    start: :months_after_purchase(24),
+    scope: :all_except(["filter"]),
+    conditions: Conditions {
+      part_months: 36,
+      labor_months: 36,
+      travel_months: 36,
+      causes: [:defect, :accident],
+    },
+  }
+}
+
+pub fn washer_terms() -> Terms { Terms { warranties: [general(), motor(), extension()] } }
+
+pub fn washer() -> Machine { Machine { purchased_on: date("2020-03-15") } }
+
+pub fn defect(part: Str) -> Fault { Fault { part, cause: :defect } }
+
+pub fn claim_on(day: Str, faults: [Fault], lines: [Line]) -> Claim {
+  Claim { reported_on: date(day), is_technician_authorized: true, faults, lines }
+}
