@@ -1,1 +1,37 @@
-// Decides who pays for each line of an appliance's repair.
+// Decides who pays for each line of an appliance's repair. It keeps nothing between calls, so the
+// caller keeps the records and makes the payments.
+
+import ./src/cover { answers_for_line }
+import ./src/input { Problem, check_claim }
+import ./src/line { LineDecision, Shares, decide_line }
+import ./src/repair { Claim, Machine }
+import ./src/terms { Cents, Terms }
+
+pub data Decision {
+  // There's one for each of the claim's lines, in the same order.
+  lines: List<LineDecision>,
+  bill: Cents,
+  shares: Shares,
+  // Ask the customer for proof, and decide the claim again with its date.
+  needs_proof_of_purchase: Bool,
+}
+
+// Decides a technician's claim for repairing a machine.
+export fn decide(terms: Terms, machine: Machine, repair: Claim) -> Decision fails Problem {
+  check_claim(repair)
+
+  lines = repair.lines.map(
+    line => decide_line(line.amount, answers_for_line(terms, machine, repair, line.charge))
+  )
+
+  Decision {
+    bill: repair.lines.sum(line => line.amount),
+    shares: Shares {
+      maker: lines.sum(line => line.shares.maker),
+      provider: lines.sum(line => line.shares.provider),
+      customer: lines.sum(line => line.shares.customer),
+    },
+    needs_proof_of_purchase: machine.purchased_on is none,
+    lines,
+  }
+}

@@ -1,7 +1,7 @@
 // Asks each cover whether it pays for a cost, and collects all of its reasons if it doesn't.
 
 import ./period { timing }
-import ./repair { Claim, Fault, Machine }
+import ./repair { Charge, Claim, Fault, Machine }
 import ./terms { Conditions, Cost, Payer, Start, Terms }
 
 // Where cover comes from: a warranty, by its index in the terms.
@@ -89,4 +89,29 @@ fn applies(
     :technician_not_authorized =>
       not repair.is_technician_authorized and not conditions.allows_any_technician
   }
+}
+
+// Returns every answer about a line. Travel is covered if it's covered for any of the faults.
+pub fn answers_for_line(
+  terms: Terms,
+  machine: Machine,
+  repair: Claim,
+  charge: Charge,
+) -> List<Answer> {
+  if charge.fault() is some(fault) {
+    return answers_for(terms, machine, repair, fault, charge.cost())
+  }
+
+  var answers = List<Answer>()
+  for fault in 0..repair.faults.size {
+    answers.append(answers_for(terms, machine, repair, fault, charge.cost()))
+  }
+
+  answers
+}
+
+// Returns the answer that pays, if any does. The maker's cover comes before the provider's.
+pub fn first_to_pay(answers: [Answer]) -> read Answer? {
+  answers.first_where(answer => answer.payer == :maker and answer.reasons.is_empty())
+    else answers.first_where(answer => answer.reasons.is_empty())
 }

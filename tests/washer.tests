@@ -1,8 +1,8 @@
 // The washing machine that the example tests share. It was bought on 2020-03-15.
 
 import time { Date }
-import ../src/repair { Claim, Fault, Line, Machine }
-import ../src/terms { Conditions, Terms, Warranty }
+import ../src/repair { Claim, Fault, Labor, Line, Machine }
+import ../src/terms { Cents, Conditions, Terms, Warranty }
 
 pub fn date(text: Str) -> Date { Date.parse(text) else panic("{text} isn't a date") }
 
@@ -54,4 +54,17 @@ pub fn defect(part: Str) -> Fault { Fault { part, cause: :defect } }
 
 pub fn claim_on(day: Str, faults: [Fault], lines: [Line]) -> Claim {
   Claim { reported_on: date(day), is_technician_authorized: true, faults, lines }
+}
+
+pub fn part(fault: Size, amount: Cents) -> Line { Line { charge: :part(fault), amount } }
+
+pub fn labor(fault: Size, step: Str, amount: Cents) -> Line {
+  Line { charge: :labor(Labor { fault, step }), amount }
+}
+
+pub fn travel(amount: Cents) -> Line { Line { charge: :travel, amount } }
+
+// Replaces one defective part, with 180.00 for the part, 90.00 for labor and 40.00 for travel.
+pub fn replacing(name: Str, day: Str) -> Claim {
+  claim_on(day, [defect(name)], [part(0, 180_00), labor(0, "fit {name}", 90_00), travel(40_00)])
 }

@@ -1,0 +1,108 @@
+import ./src/cover { Reason, Source }
+import ./src/line { Objection, Outcome, Refusal }
+import ./src/repair { Fault }
+import ./tests/washer {
+  claim_on, date, defect, extension, general, labor, part, replacing, travel, washer, washer_terms,
+}
+
+fn outcomes(decision: Decision) -> List<Outcome> { decision.lines.map(line => line.outcome) }
+
+fn objection(source: Source, reason: Reason, fault: Size = 0) -> Refusal {
+  :cover(Objection { source, fault, reason })
+}
+
+test "the maker pays for everything under the general warranty" {
+  decision = decide(washer_terms(), washer(), replacing("pump", "2022-03-14"))
+  expect decision.bill == 310_00 and decision.shares == Shares { maker: 310_00 }
+  expect decision.lines.all(line => line.covered_by == :warranty(0) and line.refusals.is_empty())
+  expect not decision.needs_proof_of_purchase
+}
+
+test "the maker pays for the motor, and the extension for fitting it" {
+  decision = decide(washer_terms(), washer(), replacing("motor", "2022-03-15"))
+  expect decision.shares == Shares { maker: 180_00, provider: 130_00 }
+  expect decision.lines.map(line => line.covered_by) == [:warranty(1), :warranty(2), :warranty(2)]
+  expect decision.lines[1].refusals
+    == [objection(:warranty(0), :expired), objection(:warranty(1), :cost_not_covered)]
+}
+
+test "the maker pays first, wherever its warranty is listed" {
+  var early = extension()
+  early.start = :months_after_purchase(0)
+  terms = Terms { ..washer_terms(), warranties: [early, general()] }
+  expect decide(terms, washer(), replacing("pump", "2021-01-01")).shares == Shares { maker: 310_00 }
+}
+
+test "a refused line has every reason of every warranty" {
+  repair = claim_on("2026-01-01", [Fault { part: "pump", cause: :accident }], [part(0, 50_00)])
+  decision = decide(washer_terms(), washer(), repair)
+  expect outcomes(decision) == [:refused] and decision.shares == Shares { customer: 50_00 }
+  expect decision.lines[0].refusals == [
+    objection(:warranty(0), :expired),
+    objection(:warranty(0), :cause_not_covered),
+    objection(:warranty(1), :part_not_covered),
+    objection(:warranty(1), :cause_not_covered),
+    objection(:warranty(2), :expired),
+  ]
+}
+
+test "a machine with no warranty is told so" {
+  terms = Terms { ..washer_terms(), warranties: [] }
+  decision = decide(terms, washer(), replacing("pump", "2021-01-01"))
+  expect decision.lines.all(line => line.outcome == :refused and line.refusals == [:no_warranty])
+}
+
+test "travel is covered if any fault is, and otherwise has the reasons of each" {
+  terms = Terms { ..washer_terms(), warranties: [general()] }
+  misused = Fault { part: "door", cause: :misuse }
+
+  mixed = claim_on("2021-01-01", [misused, defect("pump")], [part(0, 30_00), travel(40_00)])
+  expect decide(terms, washer(), mixed).shares == Shares { maker: 40_00, customer: 30_00 }
+
+  neither = claim_on("2021-01-01", [misused, defect("filter")], [travel(40_00)])
+  expect decide(terms, washer(), neither).lines[0].refusals == [
+    objection(:warranty(0), :cause_not_covered, fault: 0),
+    objection(:warranty(0), :part_not_covered, fault: 1),
+  ]
+}
+
+test "a missing purchase date asks for proof, and holds only the lines that proof could help" {
+  faults = [defect("pump"), Fault { part: "door", cause: :misuse }]
+  repair = claim_on("2021-01-01", faults, [part(0, 50_00), part(1, 30_00)])
+  decision = decide(washer_terms(), Machine { ..washer(), purchased_on: none }, repair)
+  expect decision.needs_proof_of_purchase
+  expect outcomes(decision) == [:awaiting_proof, :refused]
+  expect decision.shares == Shares { customer: 80_00 }
+}
+
+test "cover with its own start date pays while proof is awaited" {
+  var terms = washer_terms()
+  terms.warranties[2].start = :on(date("2022-03-15"))
+  machine = Machine { ..washer(), purchased_on: none }
+  decision = decide(terms, machine, replacing("pump", "2023-01-01"))
+  expect decision.needs_proof_of_purchase and decision.shares == Shares { provider: 310_00 }
+}
+
+test "a claim with no lines has no bill" {
+  decision = decide(washer_terms(), washer(), claim_on("2021-01-01", [defect("pump")], []))
+  expect decision.lines.is_empty() and decision.bill == 0 and decision.shares == Shares {}
+}
+
+test "a malformed claim isn't decided" {
+  terms = washer_terms()
+  day = "2021-01-01"
+  expect decide(terms, washer(), claim_on(day, [], [travel(1)])) fails :no_faults
+  expect decide(terms, washer(), claim_on(day, [defect("")], [])) fails :fault_without_part(0)
+
+  stray = claim_on(day, [defect("pump")], [travel(1), each(part(1, 1), labor(1, "fit", 1))])
+  expect decide(terms, washer(), stray) fails :line_without_fault(1)
+}
+
+test "a bill may be as large as 64 bits hold" {
+  most = Int.max_value()
+  largest = claim_on("2021-01-01", [defect("pump")], [part(0, most - 1), travel(1)])
+  expect decide(washer_terms(), washer(), largest).shares == Shares { maker: most }
+
+  larger = claim_on("2021-01-01", [defect("pump")], [part(0, most), travel(1)])
+  expect decide(washer_terms(), washer(), larger) fails :total_too_large
+}
