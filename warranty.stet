@@ -3,7 +3,7 @@
 
 import ./src/cover { answers_for_line }
 import ./src/input { Problem, check_claim }
-import ./src/line { LineDecision, Shares, decide_line }
+import ./src/line { Allowance, LineDecision, Shares, decide_line }
 import ./src/repair { Claim, Machine }
 import ./src/terms { Cents, Terms }
 
@@ -20,9 +20,16 @@ pub data Decision {
 export fn decide(terms: Terms, machine: Machine, repair: Claim) -> Decision fails Problem {
   check_claim(repair)
 
-  lines = repair.lines.map(
-    line => decide_line(line.amount, answers_for_line(terms, machine, repair, line.charge))
-  )
+  var allowance = Allowance {
+    deductible: terms.provider_deductible,
+    limit: terms.provider_limit_left,
+  }
+
+  var lines = List<LineDecision>()
+  for line in repair.lines {
+    answers = answers_for_line(terms, machine, repair, line.charge)
+    lines.push(decide_line(line.amount, answers, edit allowance))
+  }
 
   Decision {
     bill: repair.lines.sum(line => line.amount),

@@ -106,3 +106,36 @@ test "a bill may be as large as 64 bits hold" {
   larger = claim_on("2021-01-01", [defect("pump")], [part(0, most), travel(1)])
   expect decide(washer_terms(), washer(), larger) fails :total_too_large
 }
+
+test "the deductible is taken once, from the first lines that the provider covers" {
+  terms = Terms { ..washer_terms(), provider_deductible: 100_00 }
+  decision = decide(terms, washer(), replacing("motor", "2023-01-01"))
+  expect decision.shares == Shares { maker: 180_00, provider: 30_00, customer: 100_00 }
+  expect outcomes(decision) == [:covered, :refused, :partly_covered]
+  expect decision.lines[1].refusals.last() == :deductible(90_00)
+  expect decision.lines[2].refusals.last() == :deductible(10_00)
+}
+
+test "the provider pays up to its limit, after the deductible" {
+  terms = Terms { ..washer_terms(), provider_deductible: 50_00, provider_limit_left: 100_00 }
+  decision = decide(terms, washer(), replacing("pump", "2023-01-01"))
+  expect decision.shares == Shares { provider: 100_00, customer: 210_00 }
+  expect outcomes(decision) == [:partly_covered, :refused, :refused]
+  expect decision.lines[0].refusals.last_items(2) == [:deductible(50_00), :over_limit(30_00)]
+}
+
+test "a limit that's used up is listed beside other reasons, and doesn't bind the maker" {
+  terms = Terms { ..washer_terms(), provider_limit_left: 0 }
+  decision = decide(terms, washer(), replacing("motor", "2026-01-01"))
+  expect decision.shares == Shares { maker: 180_00, customer: 130_00 }
+  expect decision.lines[1].refusals.last_items(2)
+    == [objection(:warranty(2), :expired), objection(:warranty(2), :limit_used_up)]
+}
+
+test "a deductible awaits proof if the maker might pay the line" {
+  var terms = Terms { ..washer_terms(), provider_deductible: 50_00 }
+  terms.warranties[2].start = :on(date("2022-03-15"))
+  machine = Machine { ..washer(), purchased_on: none }
+  decision = decide(terms, machine, replacing("pump", "2023-01-01"))
+  expect outcomes(decision) == [:awaiting_proof, :covered, :covered]
+}

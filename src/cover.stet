@@ -17,6 +17,8 @@ pub type Reason =
   | cause_not_covered
   | commercial_use
   | technician_not_authorized
+  // Earlier claims took all of the provider's limit.
+  | limit_used_up
 
 // A source of cover, as it bears on one part.
 data Cover {
@@ -25,6 +27,7 @@ data Cover {
   start: Start,
   conditions: Conditions,
   includes_part: Bool,
+  is_used_up: Bool,
 }
 
 // One cover's answer about one fault. It pays if it has no reasons.
@@ -58,6 +61,7 @@ fn covers_of(terms: Terms, part: Str) -> List<Cover> {
       start: warranty.start,
       conditions: warranty.conditions,
       includes_part: warranty.scope.includes(part),
+      is_used_up: warranty.payer == :provider and terms.provider_limit_left == 0,
     }
   })
 }
@@ -88,6 +92,7 @@ fn applies(
     :commercial_use => machine.is_used_commercially and not conditions.allows_commercial_use
     :technician_not_authorized =>
       not repair.is_technician_authorized and not conditions.allows_any_technician
+    :limit_used_up => cover.is_used_up
   }
 }
 

@@ -1,13 +1,13 @@
 // Decides one line of a claim: who pays how much of it, and why.
 
 import ./cover { Answer, Reason, Source, first_to_pay }
-import ./terms { Cents }
+import ./terms { Cents, Payer }
 
 pub data Shares { maker: Cents = 0, provider: Cents = 0, customer: Cents = 0 }
 
 // A line that's `awaiting_proof` is in the customer's share for now, and a purchase date may move
 // it.
-pub type Outcome = covered | refused | awaiting_proof
+pub type Outcome = covered | partly_covered | refused | awaiting_proof
 
 // One reason that one cover gives about one of the claim's faults.
 pub data Objection { source: Source, fault: Size, reason: Reason }
@@ -17,6 +17,10 @@ pub type Refusal =
   | cover(Objection)
   // The machine has no cover at all to ask.
   | no_warranty
+  // This much of the line goes to the provider's deductible.
+  | deductible(Cents)
+  // This much of the line is past the provider's limit.
+  | over_limit(Cents)
 
 pub data LineDecision {
   outcome: Outcome,
@@ -28,29 +32,63 @@ pub data LineDecision {
   refusals: List<Refusal>,
 }
 
-pub fn decide_line(amount: Cents, answers: [Answer]) -> LineDecision {
+// What's left of the provider's deductible and limit, as a claim's lines use them up.
+pub data Allowance { deductible: Cents, limit: Cents? }
+
+pub fn decide_line(amount: Cents, answers: [Answer], edit allowance: Allowance) -> LineDecision {
   paying = first_to_pay(answers)
   payer = paying?.payer
-
-  shares = match payer {
-    some(:maker) => Shares { maker: amount }
-    some(:provider) => Shares { provider: amount }
-    none => Shares { customer: amount }
-  }
 
   var refusals = List<Refusal>()
   if payer != :maker { refusals.append(objections(answers)) }
   if answers.is_empty() { refusals.push(:no_warranty) }
 
-  outcome: Outcome = if payer is not none {
-    :covered
-  } else if answers.any(lacks_only_proof) {
+  shares = match payer {
+    some(:maker) => Shares { maker: amount }
+    some(:provider) => {
+      draw = allowance.draw(amount)
+      if draw.deductible > 0 { refusals.push(:deductible(draw.deductible)) }
+      if draw.over_limit > 0 { refusals.push(:over_limit(draw.over_limit)) }
+      Shares { provider: draw.paid, customer: draw.deductible + draw.over_limit }
+    }
+    none => Shares { customer: amount }
+  }
+
+  outcome = outcome_of(payer, shares, answers)
+  LineDecision { outcome, shares, covered_by: paying?.source, refusals }
+}
+
+// The three pieces of an amount that the provider covers.
+data Draw { deductible: Cents, paid: Cents, over_limit: Cents }
+
+// The deductible comes off first, so it doesn't use any of the limit.
+fn Allowance.draw(edit self, amount: Cents) -> Draw {
+  deductible = min(amount, @deductible)
+  @deductible -= deductible
+  due = amount - deductible
+
+  limit = @limit else return Draw { deductible, paid: due, over_limit: 0 }
+  paid = min(due, limit)
+  @limit = limit - paid
+  Draw { deductible, paid, over_limit: due - paid }
+}
+
+fn outcome_of(payer: Payer?, shares: Shares, answers: [Answer]) -> Outcome {
+  if payer is not none and shares.customer == 0 { return :covered }
+
+  // Once the provider has accepted a line, only the maker could pay more of it.
+  proof_may_help = answers.any(
+    answer => answer.reasons == [:purchase_date_missing]
+      and (payer is none or answer.payer == :maker)
+  )
+
+  if proof_may_help {
     :awaiting_proof
+  } else if shares.provider > 0 {
+    :partly_covered
   } else {
     :refused
   }
-
-  LineDecision { outcome, shares, covered_by: paying?.source, refusals }
 }
 
 fn objections(answers: [Answer]) -> List<Refusal> {
@@ -63,5 +101,3 @@ fn objections(answers: [Answer]) -> List<Refusal> {
 
   refusals
 }
-
-fn lacks_only_proof(answer: Answer) -> Bool { answer.reasons == [:purchase_date_missing] }

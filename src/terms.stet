@@ -33,7 +33,16 @@ pub data Conditions {
 
 pub data Warranty { payer: Payer, start: Start, scope: Scope, conditions: Conditions }
 
-pub data Terms { warranties: List<Warranty> }
+// The deductible and the limit are for all of the provider's warranties together. The maker's have
+// neither.
+pub data Terms {
+  warranties: List<Warranty>,
+  // What the customer pays on each claim before the provider pays anything.
+  provider_deductible: Cents = 0,
+  // The provider's limit, less what it has paid on earlier claims. Leave it out if there's no
+  // limit.
+  provider_limit_left: Cents? = none,
+}
 
 pub fn Scope.includes(self, part: Str) -> Bool {
   match self {
