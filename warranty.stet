@@ -2,7 +2,7 @@
 // caller keeps the records and makes the payments.
 
 import ./src/cover { answers_for_line }
-import ./src/input { Problem, check_claim }
+import ./src/input { Problem, check_claim, check_history }
 import ./src/line { Allowance, LineDecision, Shares, decide_line }
 import ./src/repair { Claim, Machine }
 import ./src/terms { Cents, Terms }
@@ -19,6 +19,7 @@ pub data Decision {
 // Decides a technician's claim for repairing a machine.
 export fn decide(terms: Terms, machine: Machine, repair: Claim) -> Decision fails Problem {
   check_claim(repair)
+  check_history(machine.history)
 
   var allowance = Allowance {
     deductible: terms.provider_deductible,

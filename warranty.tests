@@ -1,8 +1,9 @@
 import ./src/cover { Reason, Source }
 import ./src/line { Objection, Outcome, Refusal }
-import ./src/repair { Fault }
+import ./src/repair { Fault, PastRepair }
 import ./tests/washer {
-  claim_on, date, defect, extension, general, labor, part, replacing, travel, washer, washer_terms,
+  claim_on, date, defect, extension, general, labor, mended, part, replaced, replacing, travel,
+  washer, washer_after, washer_terms,
 }
 
 fn outcomes(decision: Decision) -> List<Outcome> { decision.lines.map(line => line.outcome) }
@@ -138,4 +139,68 @@ test "a deductible awaits proof if the maker might pay the line" {
   machine = Machine { ..washer(), purchased_on: none }
   decision = decide(terms, machine, replacing("pump", "2023-01-01"))
   expect outcomes(decision) == [:awaiting_proof, :covered, :covered]
+}
+
+test "a new motor keeps the rest of the old one's ten years, and no more" {
+  machine = washer_after([
+    replaced("motor", "motor 2", "2021-06-01"),
+    replaced("motor 2", "motor 3", "2023-06-01"),
+  ])
+
+  last_day = decide(washer_terms(), machine, replacing("motor 3", "2030-03-14"))
+  expect last_day.lines[0].covered_by == :warranty(1)
+  expect decide(washer_terms(), machine, replacing("motor 3", "2030-03-15")).shares.maker == 0
+}
+
+test "a new part has fresh cover after the machine's has ended, even with no proof of purchase" {
+  var machine = washer_after([replaced("pump", each("pump", "pump 2"), "2025-01-10")])
+  if each(false, true) { machine.purchased_on = none }
+  name = machine.history[0].part_afterward()
+
+  decision = decide(washer_terms(), machine, replacing(name, "2026-01-09"))
+  expect decision.shares == Shares { maker: 270_00, customer: 40_00 }
+  expect decision.lines[0].covered_by == :replaced_part(0)
+
+  too_late = decide(washer_terms(), machine, replacing(name, "2026-01-10"))
+  expect too_late.lines[0].refusals.last() == objection(:replaced_part(0), :expired)
+  expect decide(washer_terms(), machine, replacing("door", "2026-01-09")).shares.maker == 0
+}
+
+test "mending a part, or an unauthorized fitting, gives no fresh cover and takes none away" {
+  unauthorized = PastRepair {
+    ..replaced("motor", "motor", "2026-01-01"),
+    is_technician_authorized: false,
+  }
+
+  machine = washer_after([each(unauthorized, mended("motor", "2026-01-01"))])
+  decision = decide(washer_terms(), machine, replacing("motor", "2026-02-01"))
+  expect decision.shares == Shares { maker: 180_00, customer: 130_00 }
+}
+
+test "a new name doesn't bring an excluded part under the general warranty" {
+  machine = washer_after([replaced("filter", "filter 2", "2020-04-01")])
+  expect decide(washer_terms(), machine, replacing("filter 2", "2021-06-01")).shares.maker == 0
+}
+
+test "a part that was already taken out isn't paid for again" {
+  machine = washer_after([replaced("pump", "pump 2", "2021-01-01")])
+  decision = decide(washer_terms(), machine, replacing("pump", "2021-02-01"))
+  expect decision.shares == Shares { customer: 310_00 }
+  expect decision.lines[0].refusals[0] == objection(:warranty(0), :part_no_longer_fitted)
+}
+
+test "a repair that's dated far ahead doesn't displace earlier fresh cover" {
+  machine =
+    washer_after([replaced("pump", "pump", "2026-01-01"), replaced("pump", "pump", "9999-12-31")])
+  decision = decide(washer_terms(), machine, replacing("pump", "2026-06-01"))
+  expect decision.lines[0].covered_by == :replaced_part(0)
+}
+
+test "a malformed history isn't decided" {
+  repair = replacing("pump", "2023-01-01")
+  unsorted = washer_after([mended("pump", "2022-01-02"), mended("door", "2022-01-01")])
+  expect decide(washer_terms(), unsorted, repair) fails :history_out_of_order(1)
+
+  unnamed = washer_after([each(mended("", "2022-01-01"), replaced("pump", "", "2022-01-01"))])
+  expect decide(washer_terms(), unnamed, repair) fails :past_repair_without_part(0)
 }

@@ -1,15 +1,19 @@
 // Asks each cover whether it pays for a cost, and collects all of its reasons if it doesn't.
 
+import ./lineage { lineage_of, was_taken_out }
 import ./period { timing }
-import ./repair { Charge, Claim, Fault, Machine }
+import ./repair { Charge, Claim, Fault, Machine, PastRepair }
 import ./terms { Conditions, Cost, Payer, Start, Terms }
 
-// Where cover comes from: a warranty, by its index in the terms.
-pub type Source = warranty(Size)
+// Where cover comes from: a warranty, by its index in the terms, or the fitting of a new part, by
+// its index in the history.
+pub type Source = warranty(Size) | replaced_part(Size)
 
 // Why one cover doesn't pay.
 pub type Reason =
   | part_not_covered
+  // The history says that a part with another name took this one's place.
+  | part_no_longer_fitted
   | cost_not_covered
   | purchase_date_missing
   | not_started
@@ -44,7 +48,7 @@ pub fn answers_for(
   require fault < repair.faults.size
 
   found = repair.faults[fault]
-  covers_of(terms, found.part).map(cover => Answer {
+  covers_of(terms, machine.history, found.part).map(cover => Answer {
     source: cover.source,
     payer: cover.payer,
     fault,
@@ -52,18 +56,37 @@ pub fn answers_for(
   })
 }
 
-fn covers_of(terms: Terms, part: Str) -> List<Cover> {
-  List.filled_by(terms.warranties.size, at => {
+// A new part keeps all of the cover that the old one had, and its fresh cover is added to that.
+fn covers_of(terms: Terms, history: [PastRepair], part: Str) -> List<Cover> {
+  lineage = lineage_of(history, part)
+
+  var covers = List.filled_by(terms.warranties.size, at => {
     warranty = terms.warranties[at]
     Cover {
       source: :warranty(at),
       payer: warranty.payer,
       start: warranty.start,
       conditions: warranty.conditions,
-      includes_part: warranty.scope.includes(part),
+      includes_part: warranty.scope.includes(lineage.original),
       is_used_up: warranty.payer == :provider and terms.provider_limit_left == 0,
     }
   })
+
+  conditions = terms.replaced_part_cover else return covers
+  for at in lineage.repairs {
+    past = history[at]
+    if past.fitted is none or not past.is_technician_authorized { continue }
+    covers.push(Cover {
+      source: :replaced_part(at),
+      payer: :maker,
+      start: :on(past.on),
+      conditions,
+      includes_part: true,
+      is_used_up: false,
+    })
+  }
+
+  covers
 }
 
 // Each reason is judged by itself, so that one never hides another.
@@ -84,6 +107,7 @@ fn applies(
 
   match reason {
     :part_not_covered => not cover.includes_part
+    :part_no_longer_fitted => was_taken_out(machine.history, fault.part)
     :cost_not_covered => not has_period
     :purchase_date_missing => has_period and when == :unknown
     :not_started => has_period and when == :early

@@ -1,10 +1,16 @@
 // Finds mistakes in what the caller passed, which no decision could be right about.
 
-import ./repair { Claim }
+import ./repair { Claim, PastRepair }
 import ./terms { Cents }
 
 // Why a claim can't be decided. Each case that has a number gives the index of the item at fault.
-pub type Problem = no_faults | fault_without_part(Size) | line_without_fault(Size) | total_too_large
+pub type Problem =
+  | no_faults
+  | fault_without_part(Size)
+  | line_without_fault(Size)
+  | total_too_large
+  | past_repair_without_part(Size)
+  | history_out_of_order(Size)
 
 Problem is Shown {
   fn text(self) -> Text {
@@ -13,6 +19,8 @@ Problem is Shown {
       :fault_without_part(at) => "fault {at} doesn't name a part"
       :line_without_fault(at) => "line {at} is for a fault that the claim doesn't list"
       :total_too_large => "the claim's total doesn't fit in 64 bits"
+      :past_repair_without_part(at) => "past repair {at} has a part with no name"
+      :history_out_of_order(at) => "past repair {at} is older than the one before it"
     }
   }
 }
@@ -30,6 +38,17 @@ pub fn check_claim(repair: Claim) fails Problem {
     }
 
     total = total.checked_add(line.amount) else fail :total_too_large
+  }
+}
+
+// Parts are followed in the history's order, so a list that's out of order could lose cover.
+pub fn check_history(history: [PastRepair]) fails Problem {
+  for at, past in history {
+    if past.part.is_empty() or past.part_afterward().is_empty() {
+      fail :past_repair_without_part(at)
+    }
+
+    if at > 0 and past.on < history[at - 1].on { fail :history_out_of_order(at) }
   }
 }
 

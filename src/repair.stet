@@ -1,12 +1,24 @@
-// The machine, and the technician's claim for repairing it.
+// The machine, its history, and the technician's claim for repairing it.
 
 import time { Date }
 import ./terms { Cause, Cents, Cost }
+
+// Work that was done on one part before this claim. No two parts that are in the machine together
+// may have the same name.
+pub data PastRepair {
+  on: Date,
+  part: Text,
+  // The name of the new part, which may be the same. Leave it out if the part was only mended.
+  fitted: Text?,
+  is_technician_authorized: Bool,
+}
 
 pub data Machine {
   // Leave this out if the customer hasn't shown proof of purchase.
   purchased_on: Date?,
   is_used_commercially: Bool = false,
+  // Oldest first.
+  history: List<PastRepair> = [],
 }
 
 // One thing that the technician found wrong. `part` names the part that was in the machine.
@@ -28,6 +40,10 @@ pub data Claim {
   is_technician_authorized: Bool,
   faults: List<Fault>,
   lines: List<Line>,
+}
+
+pub fn PastRepair.part_afterward(self) -> Str {
+  if @fitted is some(name) { name } else { @part }
 }
 
 pub fn Charge.cost(self) -> Cost {

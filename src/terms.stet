@@ -37,6 +37,9 @@ pub data Warranty { payer: Payer, start: Start, scope: Scope, conditions: Condit
 // neither.
 pub data Terms {
   warranties: List<Warranty>,
+  // The maker's fresh cover on any part that an authorized technician fits, from the day it's
+  // fitted.
+  replaced_part_cover: Conditions? = none,
   // What the customer pays on each claim before the provider pays anything.
   provider_deductible: Cents = 0,
   // The provider's limit, less what it has paid on earlier claims. Leave it out if there's no

@@ -1,7 +1,7 @@
 // The washing machine that the example tests share. It was bought on 2020-03-15.
 
 import time { Date }
-import ../src/repair { Claim, Fault, Labor, Line, Machine }
+import ../src/repair { Claim, Fault, Labor, Line, Machine, PastRepair }
 import ../src/terms { Cents, Conditions, Terms, Warranty }
 
 pub fn date(text: Str) -> Date { Date.parse(text) else panic("{text} isn't a date") }
@@ -46,9 +46,25 @@ pub fn extension() -> Warranty {
   }
 }
 
-pub fn washer_terms() -> Terms { Terms { warranties: [general(), motor(), extension()] } }
+// A new part has a year's cover, on the part and the labor.
+pub fn washer_terms() -> Terms {
+  Terms {
+    warranties: [general(), motor(), extension()],
+    replaced_part_cover: Conditions { part_months: 12, labor_months: 12, causes: [:defect] },
+  }
+}
 
 pub fn washer() -> Machine { Machine { purchased_on: date("2020-03-15") } }
+
+pub fn washer_after(history: [PastRepair]) -> Machine { Machine { ..washer(), history } }
+
+pub fn replaced(old_part: Str, new_part: Str, day: Str) -> PastRepair {
+  PastRepair { on: date(day), part: old_part, fitted: new_part, is_technician_authorized: true }
+}
+
+pub fn mended(name: Str, day: Str) -> PastRepair {
+  PastRepair { on: date(day), part: name, fitted: none, is_technician_authorized: true }
+}
 
 pub fn defect(part: Str) -> Fault { Fault { part, cause: :defect } }
 
