@@ -1,15 +1,19 @@
 // Decides who pays for each line of an appliance's repair. It keeps nothing between calls, so the
 // caller keeps the records and makes the payments.
 
-import ./src/cover { answers_for_line }
+import ./src/cover { answers_for_line, first_to_pay }
 import ./src/input { Problem, check_claim, check_history }
 import ./src/line { Allowance, LineDecision, Shares, decide_line }
+import ./src/overlap { find_overlaps }
 import ./src/repair { Claim, Machine }
 import ./src/terms { Cents, Terms }
 
 pub data Decision {
   // There's one for each of the claim's lines, in the same order.
   lines: List<LineDecision>,
+  // The overlapping labor that came off the claim.
+  removed: Cents,
+  // What's left of the claim. The shares add up to this.
   bill: Cents,
   shares: Shares,
   // Ask the customer for proof, and decide the claim again with its date.
@@ -21,19 +25,23 @@ export fn decide(terms: Terms, machine: Machine, repair: Claim) -> Decision fail
   check_claim(repair)
   check_history(machine.history)
 
+  answers = repair.lines.map(line => answers_for_line(terms, machine, repair, line.charge))
+  overlaps = find_overlaps(repair.lines, answers.map(each => first_to_pay(each)?.payer))
+
   var allowance = Allowance {
     deductible: terms.provider_deductible,
     limit: terms.provider_limit_left,
   }
 
   var lines = List<LineDecision>()
-  for line in repair.lines {
-    answers = answers_for_line(terms, machine, repair, line.charge)
-    lines.push(decide_line(line.amount, answers, edit allowance))
+  for at, line in repair.lines {
+    lines.push(decide_line(line.amount, overlaps[at], answers[at], edit allowance))
   }
 
+  removed = lines.sum(line => line.removed)
   Decision {
-    bill: repair.lines.sum(line => line.amount),
+    removed,
+    bill: repair.lines.sum(line => line.amount) - removed,
     shares: Shares {
       maker: lines.sum(line => line.shares.maker),
       provider: lines.sum(line => line.shares.provider),

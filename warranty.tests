@@ -1,5 +1,6 @@
 import ./src/cover { Reason, Source }
 import ./src/line { Objection, Outcome, Refusal }
+import ./src/overlap { Overlap }
 import ./src/repair { Fault, PastRepair }
 import ./tests/washer {
   claim_on, date, defect, extension, general, labor, mended, part, replaced, replacing, travel,
@@ -97,6 +98,9 @@ test "a malformed claim isn't decided" {
 
   stray = claim_on(day, [defect("pump")], [travel(1), each(part(1, 1), labor(1, "fit", 1))])
   expect decide(terms, washer(), stray) fails :line_without_fault(1)
+
+  unnamed = claim_on(day, [defect("pump")], [labor(0, "", 1)])
+  expect decide(terms, washer(), unnamed) fails :labor_without_step(0)
 }
 
 test "a bill may be as large as 64 bits hold" {
@@ -203,4 +207,23 @@ test "a malformed history isn't decided" {
 
   unnamed = washer_after([each(mended("", "2022-01-01"), replaced("pump", "", "2022-01-01"))])
   expect decide(washer_terms(), unnamed, repair) fails :past_repair_without_part(0)
+}
+
+test "the customer isn't charged for a step that a covered repair needed anyway" {
+  faults = [Fault { part: "door", cause: :misuse }, defect("pump")]
+  lines = [labor(0, "open", 20_00), labor(0, "fit door", 35_00), labor(1, "open", 20_00)]
+  decision = decide(washer_terms(), washer(), claim_on("2021-01-01", faults, lines))
+
+  expect outcomes(decision) == [:removed, :refused, :covered]
+  expect decision.removed == 20_00 and decision.bill == 55_00
+  expect decision.shares == Shares { maker: 20_00, customer: 35_00 }
+  expect decision.lines[0].refusals.first() == objection(:warranty(0), :cause_not_covered)
+  expect decision.lines[0].refusals.last() == :overlap(Overlap { line: 2, amount: 20_00 })
+}
+
+test "removed labor uses none of the deductible or the limit" {
+  terms = Terms { ..washer_terms(), provider_deductible: 30_00, provider_limit_left: 40_00 }
+  lines = [labor(0, "open", 20_00), labor(0, "open", 20_00), part(0, 50_00)]
+  decision = decide(terms, washer(), claim_on("2023-01-01", [defect("pump")], lines))
+  expect decision.shares == Shares { provider: 40_00, customer: 30_00 }
 }

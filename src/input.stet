@@ -8,6 +8,7 @@ pub type Problem =
   | no_faults
   | fault_without_part(Size)
   | line_without_fault(Size)
+  | labor_without_step(Size)
   | total_too_large
   | past_repair_without_part(Size)
   | history_out_of_order(Size)
@@ -18,6 +19,7 @@ Problem is Shown {
       :no_faults => "the claim lists no faults"
       :fault_without_part(at) => "fault {at} doesn't name a part"
       :line_without_fault(at) => "line {at} is for a fault that the claim doesn't list"
+      :labor_without_step(at) => "line {at} doesn't name its step of labor"
       :total_too_large => "the claim's total doesn't fit in 64 bits"
       :past_repair_without_part(at) => "past repair {at} has a part with no name"
       :history_out_of_order(at) => "past repair {at} is older than the one before it"
@@ -36,6 +38,9 @@ pub fn check_claim(repair: Claim) fails Problem {
     if line.charge.fault() is some(fault) and fault >= repair.faults.size {
       fail :line_without_fault(at)
     }
+
+    // Unnamed steps would all be taken for the same work.
+    if line.charge is :labor(labor) and labor.step.is_empty() { fail :labor_without_step(at) }
 
     total = total.checked_add(line.amount) else fail :total_too_large
   }

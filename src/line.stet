@@ -1,13 +1,14 @@
 // Decides one line of a claim: who pays how much of it, and why.
 
 import ./cover { Answer, Reason, Source, first_to_pay }
+import ./overlap { Overlap }
 import ./terms { Cents, Payer }
 
 pub data Shares { maker: Cents = 0, provider: Cents = 0, customer: Cents = 0 }
 
 // A line that's `awaiting_proof` is in the customer's share for now, and a purchase date may move
-// it.
-pub type Outcome = covered | partly_covered | refused | awaiting_proof
+// it. One that's `removed` is all overlap, so nobody pays it.
+pub type Outcome = covered | partly_covered | refused | awaiting_proof | removed
 
 // One reason that one cover gives about one of the claim's faults.
 pub data Objection { source: Source, fault: Size, reason: Reason }
@@ -17,6 +18,7 @@ pub type Refusal =
   | cover(Objection)
   // The machine has no cover at all to ask.
   | no_warranty
+  | overlap(Overlap)
   // This much of the line goes to the provider's deductible.
   | deductible(Cents)
   // This much of the line is past the provider's limit.
@@ -24,6 +26,8 @@ pub type Refusal =
 
 pub data LineDecision {
   outcome: Outcome,
+  // The overlapping labor that came off the line. The shares add up to the rest.
+  removed: Cents,
   shares: Shares,
   // The cover that accepts the line.
   covered_by: Source?,
@@ -35,13 +39,21 @@ pub data LineDecision {
 // What's left of the provider's deductible and limit, as a claim's lines use them up.
 pub data Allowance { deductible: Cents, limit: Cents? }
 
-pub fn decide_line(amount: Cents, answers: [Answer], edit allowance: Allowance) -> LineDecision {
+pub fn decide_line(
+  claimed: Cents,
+  overlap: Overlap?,
+  answers: [Answer],
+  edit allowance: Allowance,
+) -> LineDecision {
+  removed = overlap?.amount else 0
+  amount = claimed - removed
   paying = first_to_pay(answers)
   payer = paying?.payer
 
   var refusals = List<Refusal>()
   if payer != :maker { refusals.append(objections(answers)) }
   if answers.is_empty() { refusals.push(:no_warranty) }
+  if overlap is some(found) { refusals.push(:overlap(found)) }
 
   shares = match payer {
     some(:maker) => Shares { maker: amount }
@@ -54,8 +66,13 @@ pub fn decide_line(amount: Cents, answers: [Answer], edit allowance: Allowance) 
     none => Shares { customer: amount }
   }
 
-  outcome = outcome_of(payer, shares, answers)
-  LineDecision { outcome, shares, covered_by: paying?.source, refusals }
+  outcome = if removed > 0 and amount == 0 {
+    Outcome.removed
+  } else {
+    outcome_of(payer, shares, answers)
+  }
+
+  LineDecision { outcome, removed, shares, covered_by: paying?.source, refusals }
 }
 
 // The three pieces of an amount that the provider covers.

@@ -24,7 +24,8 @@ pub data Machine {
 // One thing that the technician found wrong. `part` names the part that was in the machine.
 pub data Fault { part: Text, cause: Cause }
 
-// One step of work on a fault, such as "remove back panel".
+// One step of work on a fault, such as "remove back panel". Steps with exactly the same name are
+// the same work, and are billed once.
 pub data Labor { fault: Size, step: Text }
 
 // What a line is for. A part or a step of labor gives its fault's index in the claim, and travel
