@@ -6,6 +6,7 @@ import ./src/input { Problem, check_claim, check_history }
 import ./src/line { Allowance, LineDecision, Shares, decide_line }
 import ./src/overlap { find_overlaps }
 import ./src/repair { Claim, Machine }
+import ./src/replacement { Ground, grounds_for_replacing }
 import ./src/terms { Cents, Terms }
 
 pub data Decision {
@@ -18,6 +19,8 @@ pub data Decision {
   shares: Shares,
   // Ask the customer for proof, and decide the claim again with its date.
   needs_proof_of_purchase: Bool,
+  // The case for replacing the machine, which is empty if there's none.
+  grounds_for_replacing: List<Ground>,
 }
 
 // Decides a technician's claim for repairing a machine.
@@ -48,6 +51,7 @@ export fn decide(terms: Terms, machine: Machine, repair: Claim) -> Decision fail
       customer: lines.sum(line => line.shares.customer),
     },
     needs_proof_of_purchase: machine.purchased_on is none,
+    grounds_for_replacing: grounds_for_replacing(terms, machine, repair, lines),
     lines,
   }
 }

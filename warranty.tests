@@ -2,6 +2,7 @@ import ./src/cover { Reason, Source }
 import ./src/line { Objection, Outcome, Refusal }
 import ./src/overlap { Overlap }
 import ./src/repair { Fault, PastRepair }
+import ./src/replacement { RepeatedFailure }
 import ./tests/washer {
   claim_on, date, defect, extension, general, labor, mended, part, replaced, replacing, travel,
   washer, washer_after, washer_terms,
@@ -226,4 +227,47 @@ test "removed labor uses none of the deductible or the limit" {
   lines = [labor(0, "open", 20_00), labor(0, "open", 20_00), part(0, 50_00)]
   decision = decide(terms, washer(), claim_on("2023-01-01", [defect("pump")], lines))
   expect decision.shares == Shares { provider: 40_00, customer: 30_00 }
+}
+
+test "a covered part that keeps failing makes a case for a new machine, under any of its names" {
+  terms = Terms { ..washer_terms(), replace_after_repairs: 2 }
+  repair = replacing("pump 2", "2021-06-01")
+  var machine = washer_after([
+    mended("pump", "2020-09-01"),
+    mended("door", "2020-10-01"),
+    replaced("pump", "pump 2", "2021-01-01"),
+  ])
+
+  decision = decide(terms, machine, repair)
+  expect decision.grounds_for_replacing
+    == [:repeated_failure(RepeatedFailure { fault: 0, earlier_repairs: 2 })]
+  expect decision.shares == Shares { maker: 310_00 }
+
+  machine.history[0].is_technician_authorized = false
+  expect decide(terms, machine, repair).grounds_for_replacing.is_empty()
+}
+
+test "a covered part that can't be had makes a case, even before anything is billed" {
+  faults =
+    [defect("filter"), defect("motor")].map(fault => Fault { ..fault, is_part_unavailable: true })
+  decision = decide(washer_terms(), washer(), claim_on("2028-01-01", faults, []))
+  expect decision.grounds_for_replacing == [:part_unavailable(1)]
+}
+
+test "covered work makes a case once it reaches the set share of the price" {
+  terms = Terms { ..washer_terms(), replace_at_percent: 50, provider_deductible: 50_00 }
+  repair = replacing("pump", "2023-01-01")
+  expect decide(terms, Machine { ..washer(), price: 620_00 }, repair).grounds_for_replacing
+    == [:too_costly(310_00)]
+
+  dearer = Machine { ..washer(), price: each(620_01, Int.max_value()) }
+  expect decide(terms, dearer, repair).grounds_for_replacing.is_empty()
+  expect decide(terms, washer(), repair).grounds_for_replacing.is_empty()
+}
+
+test "misuse never makes a case for a new machine" {
+  terms = Terms { ..washer_terms(), replace_after_repairs: 0, replace_at_percent: 0 }
+  fault = Fault { part: "pump", cause: :misuse, is_part_unavailable: true }
+  repair = claim_on("2021-01-01", [fault], [part(0, 900_00)])
+  expect decide(terms, Machine { ..washer(), price: 1 }, repair).grounds_for_replacing.is_empty()
 }

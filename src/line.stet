@@ -6,6 +6,8 @@ import ./terms { Cents, Payer }
 
 pub data Shares { maker: Cents = 0, provider: Cents = 0, customer: Cents = 0 }
 
+pub fn Shares.total(self) -> Cents { @maker + @provider + @customer }
+
 // A line that's `awaiting_proof` is in the customer's share for now, and a purchase date may move
 // it. One that's `removed` is all overlap, so nobody pays it.
 pub type Outcome = covered | partly_covered | refused | awaiting_proof | removed

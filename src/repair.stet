@@ -16,13 +16,15 @@ pub data PastRepair {
 pub data Machine {
   // Leave this out if the customer hasn't shown proof of purchase.
   purchased_on: Date?,
+  // If this is left out, no repair is found too costly.
+  price: Cents? = none,
   is_used_commercially: Bool = false,
   // Oldest first.
   history: List<PastRepair> = [],
 }
 
 // One thing that the technician found wrong. `part` names the part that was in the machine.
-pub data Fault { part: Text, cause: Cause }
+pub data Fault { part: Text, cause: Cause, is_part_unavailable: Bool = false }
 
 // One step of work on a fault, such as "remove back panel". Steps with exactly the same name are
 // the same work, and are billed once.

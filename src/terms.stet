@@ -45,6 +45,11 @@ pub data Terms {
   // The provider's limit, less what it has paid on earlier claims. Leave it out if there's no
   // limit.
   provider_limit_left: Cents? = none,
+  // There's a case for a new machine when a covered part fails after this many authorized repairs.
+  replace_after_repairs: u32? = none,
+  // There's also one when the covered lines come to at least this percentage of the machine's
+  // price.
+  replace_at_percent: u32? = none,
 }
 
 pub fn Scope.includes(self, part: Str) -> Bool {

@@ -1,0 +1,54 @@
+// Finds any case for replacing the whole machine. The caller decides whether to act on it, so it
+// doesn't change the decision on any line.
+
+import ./cover { answers_for, first_to_pay }
+import ./line { LineDecision }
+import ./lineage { lineage_of }
+import ./repair { Claim, Machine }
+import ./terms { Cents, Terms }
+
+// One of the claim's faults, by its index, and how often that part has been repaired before.
+pub data RepeatedFailure { fault: Size, earlier_repairs: Size }
+
+// A reason to replace the machine.
+pub type Ground =
+  | repeated_failure(RepeatedFailure)
+  // The part for the fault with this index can't be had.
+  | part_unavailable(Size)
+  // The covered lines come to this much, which is too large a share of the machine's price.
+  | too_costly(Cents)
+
+// Only covered parts and lines count, so that misuse never earns a new machine.
+pub fn grounds_for_replacing(
+  terms: Terms,
+  machine: Machine,
+  repair: Claim,
+  lines: [LineDecision],
+) -> List<Ground> {
+  var grounds = List<Ground>()
+  for fault, found in repair.faults {
+    if first_to_pay(answers_for(terms, machine, repair, fault, :part)) is none { continue }
+
+    earlier_repairs = lineage_of(machine.history, found.part).repairs
+      .count(at => machine.history[at].is_technician_authorized)
+    if terms.replace_after_repairs is some(enough) and earlier_repairs >= enough {
+      grounds.push(:repeated_failure(RepeatedFailure { fault, earlier_repairs }))
+    }
+
+    if found.is_part_unavailable { grounds.push(:part_unavailable(fault)) }
+  }
+
+  cost = lines.sum(line => if line.covered_by is none { 0 } else { line.shares.total() })
+  if is_too_costly(cost, machine.price, terms.replace_at_percent) {
+    grounds.push(:too_costly(cost))
+  }
+
+  grounds
+}
+
+fn is_too_costly(cost: Cents, price: Cents?, percent: u32?) -> Bool {
+  cost > 0
+    and price is some(whole)
+    and percent is some(share)
+    and i128(cost) * 100 >= i128(whole) * i128(share)
+}
