@@ -24,6 +24,22 @@ pub type Reason =
   // Earlier claims took all of the provider's limit.
   | limit_used_up
 
+// Words a reason for a customer. The text is a constant, so it needn't be freed.
+export fn Reason.describe(self) -> Str {
+  match self {
+    :part_not_covered => "this part isn't covered"
+    :part_no_longer_fitted => "this part was already taken out of the machine"
+    :cost_not_covered => "this kind of cost isn't covered"
+    :purchase_date_missing => "the purchase date is missing"
+    :not_started => "cover hasn't started"
+    :expired => "cover has ended"
+    :cause_not_covered => "this cause of failure isn't covered"
+    :commercial_use => "commercial use isn't covered"
+    :technician_not_authorized => "the technician isn't authorized"
+    :limit_used_up => "earlier claims have used up the limit"
+  }
+}
+
 // A source of cover, as it bears on one part.
 data Cover {
   source: Source,
