@@ -12,3 +12,6 @@ compile() {
 compile claims_job
 dist/claims_job > dist/claims_job.out
 diff hosts/c/claims_job.expected dist/claims_job.out
+
+compile boundary_test
+dist/boundary_test

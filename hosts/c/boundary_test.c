@@ -1,0 +1,129 @@
+// Tests what only a caller in C can show: values that are out of range, memory and a large claim.
+#include <stdio.h>
+#include <stdlib.h>
+#include <string.h>
+
+#include "washer.h"
+
+#define CHECK(condition)                                         \
+  do {                                                           \
+    if (!(condition)) {                                          \
+      fprintf(stderr, "line %d: %s\n", __LINE__, #condition);    \
+      exit(1);                                                   \
+    }                                                            \
+  } while (0)
+
+// A valid claim for a pump under the general warranty, which each test spoils in one way.
+typedef struct {
+  warranty_Machine machine;
+  warranty_Fault fault;
+  warranty_Line line;
+} Case;
+
+static const Case valid = {
+    .machine = {.purchased_on = SOME({2022, 3, 15})},
+    .fault = {.part = TEXT("pump"), .cause = warranty_Cause_defect},
+    .line = {{.kind = warranty_Charge_part, .part = 0}, 5000},
+};
+
+static warranty_TryStatus decide(warranty_Heap *heap, Case input, warranty_DecisionOrProblem *result) {
+  warranty_Claim claim = {.reported_on = {2023, 1, 1}, .is_technician_authorized = true,
+                          .faults = {&input.fault, 1, 0}, .lines = {&input.line, 1, 0}};
+  return warranty_try_decide(heap, &washer_terms, &input.machine, &claim, result);
+}
+
+static bool is_stopped(Case input) {
+  warranty_Heap heap = {0};
+  warranty_DecisionOrProblem result;
+  warranty_TryStatus status = decide(&heap, input, &result);
+  warranty_free_heap(&heap);
+  return status == warranty_PANICKED;
+}
+
+static void test_values_out_of_range_stop_only_their_call(void) {
+  Case input = valid;
+  input.line.amount = -1;
+  CHECK(is_stopped(input));
+
+  input = valid;
+  input.machine.purchased_on.value = (warranty_Date){2023, 2, 29};
+  CHECK(is_stopped(input));
+
+  input = valid;
+  input.line.charge.part = -1;
+  CHECK(is_stopped(input));
+
+  input = valid;
+  input.fault.cause = 200;
+  CHECK(is_stopped(input));
+
+  input = valid;
+  input.fault.part = (warranty_Text)TEXT("\xff");
+  CHECK(is_stopped(input));
+
+  CHECK(!is_stopped(valid));
+}
+
+static void test_a_problem_has_an_index_and_words(void) {
+  Case input = valid;
+  input.line.charge.part = 1;
+  warranty_DecisionOrProblem result;
+  CHECK(decide(NULL, input, &result) == warranty_RETURNED);
+  CHECK(result.kind == warranty_DecisionOrProblem_failed);
+  CHECK(result.failed.kind == warranty_Problem_line_without_fault);
+  CHECK(result.failed.line_without_fault == 0);
+
+  const char *expected = "line 0 is for a fault that the claim doesn't list";
+  warranty_Text words = warranty_Problem_describe(&result.failed);
+  CHECK(words.size == strlen(expected) && memcmp(words.data, expected, words.size) == 0);
+  warranty_drop_Text(&words);
+}
+
+static void test_a_zeroed_machine_asks_for_proof(void) {
+  Case input = valid;
+  input.machine = (warranty_Machine){0};
+  warranty_DecisionOrProblem result;
+  CHECK(decide(NULL, input, &result) == warranty_RETURNED);
+  CHECK(result.kind == warranty_DecisionOrProblem_ok && result.ok.needs_proof_of_purchase);
+  CHECK(result.ok.lines.data[0].outcome == warranty_Outcome_awaiting_proof);
+  warranty_drop_Decision(&result.ok);
+}
+
+// This is far beyond any real claim. Each step is listed under two faults.
+static void test_a_large_claim(void) {
+  enum { FAULTS = 1000, STEPS = 50000, LINES = 2 * STEPS + 1 };
+  static char names[STEPS][8];
+  static warranty_PastRepair history[FAULTS];
+  static warranty_Fault faults[FAULTS];
+  static warranty_Line lines[LINES];
+
+  for (int i = 0; i < STEPS; i++) {
+    warranty_Text name = {names[i], (size_t)sprintf(names[i], "%d", i), 0};
+    if (i < FAULTS) {
+      history[i] = (warranty_PastRepair){{2030, 1, 1}, name, SOME(name), true};
+      faults[i] = (warranty_Fault){.part = name, .cause = warranty_Cause_defect};
+    }
+    for (int twin = 0; twin < 2; twin++) {
+      warranty_Labor labor = {(i + twin) % FAULTS, name};
+      lines[2 * i + twin] = (warranty_Line){{.kind = warranty_Charge_labor, .labor = labor}, 100};
+    }
+  }
+  lines[LINES - 1] = (warranty_Line){{.kind = warranty_Charge_travel}, 4000};
+
+  warranty_Machine machine = {.purchased_on = SOME({2022, 3, 15}), .history = LIST(history)};
+  warranty_Claim claim = {.reported_on = {2030, 6, 1}, .is_technician_authorized = true,
+                          .faults = LIST(faults), .lines = LIST(lines)};
+  warranty_DecisionOrProblem result = warranty_decide(&washer_terms, &machine, &claim);
+
+  CHECK(result.kind == warranty_DecisionOrProblem_ok && result.ok.lines.size == LINES);
+  CHECK(result.ok.removed == 100 * STEPS && result.ok.bill == 100 * STEPS + 4000);
+  CHECK(result.ok.shares.maker == 100 * STEPS && result.ok.shares.customer == 4000);
+  warranty_drop_Decision(&result.ok);
+}
+
+int main(void) {
+  test_values_out_of_range_stop_only_their_call();
+  test_a_problem_has_an_index_and_words();
+  test_a_zeroed_machine_asks_for_proof();
+  test_a_large_claim();
+}
