@@ -1,0 +1,250 @@
+// Compares the library with a slow, plain model, which shares none of its functions. The model
+// moves parts forward through the history, works out real end dates, and treats money a claim at a
+// time.
+
+import time { Date }
+import ../warranty { Decision, decide }
+import ../src/cover { Reason, Source }
+import ../src/line { Objection, Outcome, Refusal }
+import ../src/repair { Line }
+import ../src/replacement { Ground, RepeatedFailure }
+import ../src/terms { Cost, Payer, Warranty }
+import ./scenario { Dice, Scenario }
+
+// What a part has inherited.
+data Record {
+  original: Text,
+  fresh: List<(Source, Warranty)> = [],
+  repairs: Size = 0,
+  is_gone: Bool = false,
+}
+
+fn record_of(case: Scenario, name: Str) -> Record {
+  var records = Map<Text, Record>()
+  for at, past in case.machine.history {
+    var record = copy records.get_or_insert(past.part, Record { original: past.part })
+    records.get_or_insert(past.part, record).is_gone = true
+    record.is_gone = false
+
+    if past.is_technician_authorized {
+      record.repairs += 1
+      if past.fitted is not none and case.terms.replaced_part_cover is some(conditions) {
+        fresh = Warranty { payer: :maker, start: :on(past.on), scope: :all_except([]), conditions }
+        record.fresh.push((:replaced_part(at), fresh))
+      }
+    }
+
+    records[past.fitted else past.part] = record
+  }
+
+  records.get_or_insert(name, Record { original: name })
+}
+
+// If the month is too short for the day, this is the first of the next month.
+fn anniversary(day: Date, months: Int) -> Date {
+  later = day.plus_months(months) else panic("scenarios stay far from the year 9999")
+  if later.day == day.day { later } else { later.plus_days(1) else panic("so does the next day") }
+}
+
+fn reasons(case: Scenario, warranty: Warranty, fault: Size, cost: Cost) -> List<Reason> {
+  found = case.repair.faults[fault]
+  record = record_of(case, found.part)
+  terms = warranty.conditions
+  var all = List<Reason>()
+
+  match warranty.scope {
+    :only(parts) => if not parts.has(record.original) { all.push(:part_not_covered) }
+    :all_except(parts) => if parts.has(record.original) { all.push(:part_not_covered) }
+  }
+
+  if record.is_gone { all.push(:part_no_longer_fitted) }
+  if not terms.causes.has(found.cause) { all.push(:cause_not_covered) }
+  if case.machine.is_used_commercially and not terms.allows_commercial_use {
+    all.push(:commercial_use)
+  }
+
+  if not (case.repair.is_technician_authorized or terms.allows_any_technician) {
+    all.push(:technician_not_authorized)
+  }
+
+  if warranty.payer == :provider and case.terms.provider_limit_left == 0 {
+    all.push(:limit_used_up)
+  }
+
+  months = [terms.part_months, terms.labor_months, terms.travel_months][Int(cost)]
+  var origin = case.machine.purchased_on, delay = 0
+  match warranty.start {
+    :on(day) => origin = day
+    :months_after_purchase(n) => delay = n
+  }
+
+  if months == 0 {
+    all.push(:cost_not_covered)
+  } else if origin is some(day) {
+    if case.repair.reported_on < anniversary(day, delay) { all.push(:not_started) }
+    if case.repair.reported_on >= anniversary(day, delay + months) { all.push(:expired) }
+  } else {
+    all.push(:purchase_date_missing)
+  }
+
+  all
+}
+
+// Who would pay a cost, who might with proof, and what's said against it.
+data Verdict { payers: List<Payer> = [], with_proof: List<Payer> = [], against: List<Refusal> = [] }
+
+fn verdict(case: Scenario, faults: [Int], cost: Cost) -> Verdict {
+  var verdict = Verdict {}
+  for fault in faults {
+    var covers = record_of(case, case.repair.faults[fault].part).fresh
+    for at, warranty in case.terms.warranties { covers.push((:warranty(at), warranty)) }
+
+    for (source, warranty) in covers {
+      all = reasons(case, warranty, fault, cost)
+      if all.is_empty() { verdict.payers.push(warranty.payer) }
+      if all == [:purchase_date_missing] { verdict.with_proof.push(warranty.payer) }
+      for reason in all {
+        verdict.against.push(:cover(Objection { source, fault, reason }))
+      }
+    }
+  }
+
+  if verdict.payers.is_empty() and verdict.against.is_empty() { verdict.against.push(:no_warranty) }
+  verdict
+}
+
+fn verdict_on(case: Scenario, line: Line) -> Verdict {
+  match line.charge {
+    :part(fault) => verdict(case, [fault], :part)
+    :labor(labor) => verdict(case, [labor.fault], :labor)
+    :travel => verdict(case, List.filled_by(case.repair.faults.size, at => at), :travel)
+  }
+}
+
+// The cost of doing just these lines' work, with each step done once.
+fn price_of(lines: [Line]) -> Int {
+  var total = 0, steps = Map<Text, Int>()
+  for line in lines {
+    if line.charge is :labor(labor) {
+      steps[labor.step] = max(steps.get(labor.step) else 0, line.amount)
+    } else {
+      total += line.amount
+    }
+  }
+
+  total + steps.values().sum()
+}
+
+fn covered_price(case: Scenario) -> Int {
+  price_of(case.repair.lines.filter(line => not verdict_on(case, line).payers.is_empty()))
+}
+
+fn expect_totals(case: Scenario, decision: Decision) {
+  bill = price_of(case.repair.lines)
+  maker = price_of(case.repair.lines.filter(line => verdict_on(case, line).payers.has(:maker)))
+  due = max(covered_price(case) - maker - case.terms.provider_deductible, 0)
+  provider = min(due, case.terms.provider_limit_left else due)
+
+  expect decision.bill == bill
+  expect decision.removed == case.repair.lines.sum(line => line.amount) - bill
+  expect decision.shares.maker == maker and decision.shares.provider == provider
+  expect decision.shares.customer == bill - maker - provider
+}
+
+fn expect_lines(case: Scenario, decision: Decision) {
+  for at, line in decision.lines {
+    expected = verdict_on(case, case.repair.lines[at])
+    is_covered = not expected.payers.is_empty()
+    expect (line.covered_by is not none) == is_covered
+
+    against = line.refusals.filter(refusal => refusal is :cover(_) | :no_warranty)
+    if expected.payers.has(:maker) {
+      expect against.is_empty()
+    } else {
+      expect against.size == expected.against.size
+        and expected.against.all(each => against.has(each))
+    }
+
+    // Each cent that a covered line loses has a reason.
+    lost = line.refusals.sum(refusal => match refusal {
+      :overlap(overlap) => overlap.amount
+      :deductible(amount) | :over_limit(amount) => amount
+      else => 0
+    })
+
+    expect lost == line.removed + if is_covered { line.shares.customer } else { 0 }
+
+    proof_helps = if is_covered {
+      expected.with_proof.has(:maker)
+    } else {
+      expected.with_proof.size > 0
+    }
+
+    if line.removed > 0 and line.removed == case.repair.lines[at].amount {
+      expect line.outcome == :removed
+    } else if is_covered and line.shares.customer == 0 {
+      expect line.outcome == :covered
+    } else if proof_helps {
+      expect line.outcome == :awaiting_proof
+    } else {
+      expect line.outcome == if line.shares.provider == 0 { :refused } else { :partly_covered }
+    }
+  }
+}
+
+fn grounds(case: Scenario) -> List<Ground> {
+  var all = List<Ground>()
+  for fault, found in case.repair.faults {
+    if verdict(case, [fault], :part).payers.is_empty() { continue }
+    earlier_repairs = record_of(case, found.part).repairs
+    if case.terms.replace_after_repairs is some(n) and n <= earlier_repairs {
+      all.push(:repeated_failure(RepeatedFailure { fault, earlier_repairs }))
+    }
+
+    if found.is_part_unavailable { all.push(:part_unavailable(fault)) }
+  }
+
+  cost = covered_price(case)
+  if case.machine.price is some(price) and case.terms.replace_at_percent is some(percent) {
+    if cost >= max((price * percent).ceil_div(100), 1) { all.push(:too_costly(cost)) }
+  }
+
+  all
+}
+
+test "the library agrees with the model" (seed: u64) {
+  var dice = Dice.new(seed)
+  for _ in 0..20 {
+    case = dice.scenario()
+    decision = decide(case.terms, case.machine, case.repair)
+    expect_totals(case, decision)
+    expect_lines(case, decision)
+    expect decision.grounds_for_replacing == grounds(case)
+  }
+}
+
+test "the order of lines and warranties doesn't change what anyone pays" (seed: u64) {
+  var dice = Dice.new(seed)
+  for _ in 0..20 {
+    var case = dice.scenario()
+    before = decide(case.terms, case.machine, case.repair)
+    case.repair.lines.reverse()
+    case.terms.warranties.reverse()
+    expect decide(case.terms, case.machine, case.repair).shares == before.shares
+  }
+}
+
+test "the scenarios reach every outcome and every reason" {
+  var dice = Dice.new(1), outcomes = Set<Text>(), seen = Set<Text>()
+  for _ in 0..500 {
+    case = dice.scenario()
+    for line in decide(case.terms, case.machine, case.repair).lines {
+      outcomes.add(line.outcome.name)
+      for refusal in line.refusals {
+        if refusal is :cover(objection) { seen.add(objection.reason.name) }
+      }
+    }
+  }
+
+  expect outcomes.size == Outcome.all.size and seen.size == Reason.all.size
+}

@@ -1,0 +1,104 @@
+// Draws a whole set of terms, history and claim. Names, dates and amounts come from small sets, so
+// that parts meet their history, steps overlap, and days land on the edges of periods.
+
+import random
+import time { Date }
+import ../src/repair { Charge, Claim, Fault, Labor, Line, Machine, PastRepair }
+import ../src/terms { Cause, Conditions, Payer, Scope, Start, Terms, Warranty }
+
+pub data Scenario { terms: Terms, machine: Machine, repair: Claim }
+
+pub type Dice { rng: random.Rng }
+
+pub fn Dice.new(seed: u64) -> Dice { Dice { rng: random.new(seed) } }
+
+const names: List<Text> = ["motor", "pump", "motor 2", "pump 2"]
+
+fn Dice.pick<T: Copy>(edit self, choices: [T]) -> T { choices[@rng.below(choices.size)] }
+
+fn Dice.one_in(edit self, n: Int) -> Bool { @rng.below(n) == 0 }
+
+fn Dice.amount(edit self) -> Int { @pick([0, 1, 10, 25, 60, 100]) }
+
+fn Dice.months(edit self) -> u32 { @pick([u32(0), 1, 12, 24, 36, 120]) }
+
+fn Dice.date(edit self, first_year: Int) -> Date {
+  month = Date.of(first_year + @rng.below(3), 1 + @rng.below(3), 1) else panic("the 1st exists")
+  month.with_day(@pick([1, 28, 29, 31]))
+}
+
+fn Dice.conditions(edit self) -> Conditions {
+  Conditions {
+    part_months: @months(),
+    labor_months: @months(),
+    travel_months: @months(),
+    causes: if @one_in(2) { [:defect] } else { [:accident, :defect] },
+    allows_commercial_use: @one_in(2),
+    allows_any_technician: @one_in(2),
+  }
+}
+
+fn Dice.warranty(edit self) -> Warranty {
+  parts: List<Text> = [@pick(names)]
+  start: Start = if @one_in(3) {
+    :on(@date(2020))
+  } else {
+    :months_after_purchase(@pick([u32(0), 0, 1, 12]))
+  }
+
+  scope: Scope = if @one_in(4) { :only(parts) } else { :all_except(parts) }
+  Warranty { payer: @pick(Payer.all), start, scope, conditions: @conditions() }
+}
+
+fn Dice.terms(edit self) -> Terms {
+  var terms = Terms { warranties: [], provider_deductible: @amount() }
+  for _ in 0..@rng.below(5) { terms.warranties.push(@warranty()) }
+  if not @one_in(4) { terms.replaced_part_cover = @conditions() }
+  if @one_in(2) { terms.provider_limit_left = @amount() }
+  if @one_in(2) { terms.replace_after_repairs = u32(@rng.below(3)) }
+  if @one_in(2) { terms.replace_at_percent = u32(@amount()) }
+  terms
+}
+
+fn Dice.machine(edit self) -> Machine {
+  var machine = Machine { purchased_on: none, is_used_commercially: @one_in(8) }
+  if not @one_in(4) { machine.purchased_on = @date(2019) }
+  if not @one_in(4) { machine.price = 2 * @amount() }
+  for _ in 0..@rng.below(5) {
+    fitted: Text? = if @one_in(4) { none } else { @pick(names) }
+    machine.history.push(PastRepair {
+      on: @date(2020),
+      part: @pick(names),
+      fitted,
+      is_technician_authorized: not @one_in(4),
+    })
+  }
+
+  machine.history.sort_by(past => past.on)
+  machine
+}
+
+fn Dice.repair(edit self) -> Claim {
+  var faults = List<Fault>(), lines = List<Line>()
+  for _ in 0..1 + @rng.below(3) {
+    cause = @pick([Cause.defect, Cause.defect, Cause.accident, Cause.misuse])
+    faults.push(Fault { part: @pick(names), cause, is_part_unavailable: @one_in(4) })
+  }
+
+  for _ in 0..@rng.below(8) {
+    fault = @rng.below(faults.size)
+    charge: Charge = match @rng.below(5) {
+      0 => :part(fault)
+      1 => :travel
+      else => :labor(Labor { fault, step: if @one_in(3) { "open" } else { "drain" } })
+    }
+
+    lines.push(Line { charge, amount: @amount() })
+  }
+
+  Claim { reported_on: @date(2020), is_technician_authorized: not @one_in(8), faults, lines }
+}
+
+pub fn Dice.scenario(edit self) -> Scenario {
+  Scenario { terms: @terms(), machine: @machine(), repair: @repair() }
+}
