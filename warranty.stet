@@ -2,7 +2,7 @@
 // caller keeps the records and makes the payments.
 
 import ./src/cover { answers_for_line, first_to_pay }
-import ./src/input { Problem, check_claim, check_history }
+import ./src/input { Problem, check_claim, check_history, is_sound_claim, is_sound_history }
 import ./src/line { Allowance, LineDecision, Shares, decide_line }
 import ./src/overlap { find_overlaps }
 import ./src/repair { Claim, Machine }
@@ -25,6 +25,30 @@ pub data Decision {
 
 // Decides a technician's claim for repairing a machine.
 export fn decide(terms: Terms, machine: Machine, repair: Claim) -> Decision fails Problem {
+  claim succeeds == (is_sound_claim(repair) and is_sound_history(machine.history))
+
+  // The shares equal the bill, on each line and in total.
+  claim if succeeds {
+    result.lines.size == repair.lines.size and every at, line in result.lines {
+      line.shares.sum() + line.removed == repair.lines[at].amount
+        and (line.removed == 0 or repair.lines[at].charge is :labor(_))
+    }
+  }
+
+  claim if succeeds {
+    result.shares.maker == result.lines.sum(line => line.shares.maker)
+      and result.shares.provider == result.lines.sum(line => line.shares.provider)
+      and result.shares.customer == result.lines.sum(line => line.shares.customer)
+      and result.removed == result.lines.sum(line => line.removed)
+  }
+
+  claim if succeeds {
+    result.shares.sum() == result.bill
+      and result.bill + result.removed == repair.lines.sum(line => line.amount)
+  }
+
+  claim if succeeds and terms.provider_limit_left is some(limit) { result.shares.provider <= limit }
+
   check_claim(repair)
   check_history(machine.history)
 
@@ -38,6 +62,21 @@ export fn decide(terms: Terms, machine: Machine, repair: Claim) -> Decision fail
 
   var lines = List<LineDecision>()
   for at, line in repair.lines {
+    invariant lines.size == at
+    invariant every i, done in lines {
+      done.shares.sum() + done.removed == repair.lines[i].amount
+        and (done.removed == 0 or repair.lines[i].charge is :labor(_))
+    }
+
+    invariant lines.sum(done => done.shares.maker)
+        + lines.sum(done => done.shares.provider)
+        + lines.sum(done => done.shares.customer)
+        + lines.sum(done => done.removed)
+      == repair.lines[..at].sum(each => each.amount)
+    invariant if terms.provider_limit_left is some(limit) {
+      allowance.limit is some(left) and lines.sum(done => done.shares.provider) + left == limit
+    }
+
     lines.push(decide_line(line.amount, overlaps[at], answers[at], edit allowance))
   }
 

@@ -1,6 +1,6 @@
 // Finds mistakes in what the caller passed, which no decision could be right about.
 
-import ./repair { Claim, PastRepair }
+import ./repair { Charge, Claim, PastRepair }
 import ./terms { Cents }
 
 // Why a claim can't be decided. Each case that has a number gives the index of the item at fault.
@@ -27,7 +27,29 @@ Problem is Shown {
   }
 }
 
+pub spec fn is_sound_claim(repair: Claim) -> Bool {
+  repair.faults.size > 0
+    and every fault in repair.faults { fault.part.size > 0 }
+    and every line in repair.lines { is_sound_charge(line.charge, repair.faults.size) }
+    and repair.lines.sum(line => line.amount) <= Int.max_value()
+}
+
+spec fn is_sound_charge(charge: Charge, fault_count: Int) -> Bool {
+  match charge {
+    :part(fault) => fault < fault_count
+    :labor(labor) => labor.fault < fault_count and labor.step.size > 0
+    :travel => true
+  }
+}
+
+pub spec fn is_sound_history(history: [PastRepair]) -> Bool {
+  every past in history { past.part.size > 0 and past.fitted != "" }
+    and every at in 1..history.size { history[at - 1].on <= history[at].on }
+}
+
 pub fn check_claim(repair: Claim) fails Problem {
+  claim succeeds == is_sound_claim(repair)
+
   if repair.faults.is_empty() { fail :no_faults }
   if repair.faults.find_where(fault => fault.part.is_empty()) is some(at) {
     fail :fault_without_part(at)
@@ -48,6 +70,8 @@ pub fn check_claim(repair: Claim) fails Problem {
 
 // Parts are followed in the history's order, so a list that's out of order could lose cover.
 pub fn check_history(history: [PastRepair]) fails Problem {
+  claim succeeds == is_sound_history(history)
+
   for at, past in history {
     if past.part.is_empty() or past.part_afterward().is_empty() {
       fail :past_repair_without_part(at)

@@ -8,6 +8,9 @@ pub data Shares { maker: Cents = 0, provider: Cents = 0, customer: Cents = 0 }
 
 pub fn Shares.total(self) -> Cents { @maker + @provider + @customer }
 
+// The same for claims, where it can't overflow.
+pub spec fn Shares.sum(self) -> Int { @maker + @provider + @customer }
+
 // A line that's `awaiting_proof` is in the customer's share for now, and a purchase date may move
 // it. One that's `removed` is all overlap, so nobody pays it.
 pub type Outcome = covered | partly_covered | refused | awaiting_proof | removed
@@ -47,6 +50,13 @@ pub fn decide_line(
   answers: [Answer],
   edit allowance: Allowance,
 ) -> LineDecision {
+  proved require (overlap?.amount else 0) <= claimed
+  claim result.removed == (overlap?.amount else 0)
+  claim result.shares.sum() + result.removed == claimed
+  claim if old allowance.limit is some(limit) {
+    allowance.limit is some(left) and left + result.shares.provider == limit
+  }
+
   removed = overlap?.amount else 0
   amount = claimed - removed
   paying = first_to_pay(answers)

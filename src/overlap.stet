@@ -14,6 +14,12 @@ pub data Overlap { line: Size, amount: Cents }
 // repair needed anyway.
 pub fn find_overlaps(lines: [Line], payers: [Payer?]) -> List<Overlap?> {
   require payers.size == lines.size
+  claim result.size == lines.size
+  claim every at, overlap in result {
+    if overlap is some(found) {
+      lines[at].charge is :labor(_) and found.amount <= lines[at].amount
+    }
+  }
 
   var overlaps: List<Overlap?> = List.filled(lines.size, none)
   var dearest_line = Map<Text, Size>()
