@@ -49,6 +49,24 @@ export fn decide(terms: Terms, machine: Machine, repair: Claim) -> Decision fail
 
   claim if succeeds and terms.provider_limit_left is some(limit) { result.shares.provider <= limit }
 
+  // Each line follows what the covers answer, and has all of their reasons.
+  claim if succeeds {
+    every at, line in result.lines {
+      line.follows(answers_for_line(terms, machine, repair, repair.lines[at].charge))
+    }
+  }
+
+  // The customer is never left to pay without being told why.
+  claim if succeeds {
+    every line in result.lines {
+      if line.shares.customer > 0 or line.outcome != :covered { line.refusals.size > 0 }
+    }
+  }
+
+  claim if succeeds {
+    result.needs_proof_of_purchase == (machine.purchased_on is none)
+  }
+
   check_claim(repair)
   check_history(machine.history)
 
@@ -63,6 +81,11 @@ export fn decide(terms: Terms, machine: Machine, repair: Claim) -> Decision fail
   var lines = List<LineDecision>()
   for at, line in repair.lines {
     invariant lines.size == at
+    invariant every i, done in lines { done.follows(answers[i]) }
+    invariant every done in lines {
+      if done.shares.customer > 0 or done.outcome != :covered { done.refusals.size > 0 }
+    }
+
     invariant every i, done in lines {
       done.shares.sum() + done.removed == repair.lines[i].amount
         and (done.removed == 0 or repair.lines[i].charge is :labor(_))

@@ -53,6 +53,10 @@ data Cover {
 // One cover's answer about one fault. It pays if it has no reasons.
 pub data Answer { source: Source, payer: Payer, fault: Size, reasons: List<Reason> }
 
+pub spec fn Answer.accepts_for(self, payer: Payer) -> Bool {
+  @payer == payer and @reasons.size == 0
+}
+
 // Returns the answer of every cover that could pay this cost for one of the claim's faults.
 pub fn answers_for(
   terms: Terms,
@@ -62,6 +66,30 @@ pub fn answers_for(
   cost: Cost,
 ) -> List<Answer> {
   require fault < repair.faults.size
+  spec covers = covers_of(terms, machine.history, repair.faults[fault].part)
+
+  // Each cover answers, with exactly the reasons that apply to it.
+  claim result.size == covers.size
+  claim every at, answer in result {
+    answer.source == covers[at].source
+      and answer.payer == covers[at].payer
+      and answer.fault == fault
+      and every reason: Reason {
+        answer.reasons.has(reason)
+          == applies(reason, covers[at], machine, repair, repair.faults[fault], cost)
+      }
+  }
+
+  // A missing purchase date is never guessed, for the customer or against them.
+  claim if machine.purchased_on is none {
+    every at, warranty in terms.warranties {
+      if warranty.start is :months_after_purchase(_) {
+        result[at].reasons.size > 0
+          and not result[at].reasons.has(:expired)
+          and not result[at].reasons.has(:not_started)
+      }
+    }
+  }
 
   found = repair.faults[fault]
   covers_of(terms, machine.history, found.part).map(cover => Answer {
@@ -74,6 +102,14 @@ pub fn answers_for(
 
 // A new part keeps all of the cover that the old one had, and its fresh cover is added to that.
 fn covers_of(terms: Terms, history: [PastRepair], part: Str) -> List<Cover> {
+  claim result.size >= terms.warranties.size
+  claim every at, warranty in terms.warranties {
+    result[at].source == :warranty(at)
+      and result[at].payer == warranty.payer
+      and result[at].start == warranty.start
+      and result[at].conditions == warranty.conditions
+  }
+
   lineage = lineage_of(history, part)
 
   var covers = List.filled_by(terms.warranties.size, at => {
@@ -143,6 +179,14 @@ pub fn answers_for_line(
   repair: Claim,
   charge: Charge,
 ) -> List<Answer> {
+  claim every fault in 0..repair.faults.size {
+    if charge is :travel or charge.fault() == fault {
+      every answer in answers_for(terms, machine, repair, fault, charge.cost()) {
+        result.has(answer)
+      }
+    }
+  }
+
   if charge.fault() is some(fault) {
     return answers_for(terms, machine, repair, fault, charge.cost())
   }

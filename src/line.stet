@@ -41,6 +41,26 @@ pub data LineDecision {
   refusals: List<Refusal>,
 }
 
+// If any of the maker's cover accepts a line, the maker pays all of it. Otherwise the line lists
+// every reason in every answer. Nobody is made to pay under cover that objects.
+pub spec fn LineDecision.follows(self, answers: [Answer]) -> Bool {
+  if answers.any(answer => answer.accepts_for(:maker)) {
+    @shares.customer == 0 and @shares.provider == 0 and @outcome is :covered | :removed
+  } else {
+    @shares.maker == 0
+      and (@shares.provider == 0 or answers.any(answer => answer.accepts_for(:provider)))
+      and lists_all(@refusals, answers)
+  }
+}
+
+spec fn lists_all(refusals: [Refusal], answers: [Answer]) -> Bool {
+  every answer in answers {
+    every reason in answer.reasons {
+      refusals.has(:cover(Objection { source: answer.source, fault: answer.fault, reason }))
+    }
+  }
+}
+
 // What's left of the provider's deductible and limit, as a claim's lines use them up.
 pub data Allowance { deductible: Cents, limit: Cents? }
 
@@ -53,6 +73,8 @@ pub fn decide_line(
   proved require (overlap?.amount else 0) <= claimed
   claim result.removed == (overlap?.amount else 0)
   claim result.shares.sum() + result.removed == claimed
+  claim result.follows(answers)
+  claim if result.shares.customer > 0 or result.outcome != :covered { result.refusals.size > 0 }
   claim if old allowance.limit is some(limit) {
     allowance.limit is some(left) and left + result.shares.provider == limit
   }
@@ -121,6 +143,8 @@ fn outcome_of(payer: Payer?, shares: Shares, answers: [Answer]) -> Outcome {
 }
 
 fn objections(answers: [Answer]) -> List<Refusal> {
+  claim lists_all(result, answers)
+
   var refusals = List<Refusal>()
   for answer in answers {
     for reason in answer.reasons {
