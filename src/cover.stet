@@ -1,6 +1,8 @@
 // Asks each cover whether it pays for a cost, and collects all of its reasons if it doesn't.
 
-import ./lineage { lineage_of, was_taken_out }
+part proofs/cover
+
+import ./lineage { lineage_of, original_of, repairs_of, was_taken_out }
 import ./period { timing }
 import ./repair { Charge, Claim, Fault, Machine, PastRepair }
 import ./terms { Conditions, Cost, Payer, Start, Terms }
@@ -102,12 +104,33 @@ pub fn answers_for(
 
 // A new part keeps all of the cover that the old one had, and its fresh cover is added to that.
 fn covers_of(terms: Terms, history: [PastRepair], part: Str) -> List<Cover> {
+  // The warranties come first, in order.
   claim result.size >= terms.warranties.size
   claim every at, warranty in terms.warranties {
     result[at].source == :warranty(at)
       and result[at].payer == warranty.payer
       and result[at].start == warranty.start
       and result[at].conditions == warranty.conditions
+  }
+
+  claim every at, warranty in terms.warranties {
+    result[at].includes_part == warranty.scope.includes(original_of(history, part))
+      and result[at].is_used_up == (warranty.payer == :provider and terms.provider_limit_left == 0)
+  }
+
+  // The rest are the fresh covers of this part and of those that it replaced.
+  claim every at in repairs_of(history, part) {
+    if terms.replaced_part_cover is some(conditions) and earns_fresh_cover(history[at]) {
+      result.has(fresh_cover(at, history[at], conditions))
+    }
+  }
+
+  claim every i in terms.warranties.size..result.size {
+    result[i].source is :replaced_part(at)
+      and repairs_of(history, part).has(at)
+      and earns_fresh_cover(history[at])
+      and terms.replaced_part_cover is some(conditions)
+      and result[i] == fresh_cover(at, history[at], conditions)
   }
 
   lineage = lineage_of(history, part)
@@ -126,19 +149,25 @@ fn covers_of(terms: Terms, history: [PastRepair], part: Str) -> List<Cover> {
 
   conditions = terms.replaced_part_cover else return covers
   for at in lineage.repairs {
-    past = history[at]
-    if past.fitted is none or not past.is_technician_authorized { continue }
-    covers.push(Cover {
-      source: :replaced_part(at),
-      payer: :maker,
-      start: :on(past.on),
-      conditions,
-      includes_part: true,
-      is_used_up: false,
-    })
+    if earns_fresh_cover(history[at]) { covers.push(fresh_cover(at, history[at], conditions)) }
   }
 
   covers
+}
+
+fn earns_fresh_cover(past: PastRepair) -> Bool {
+  past.fitted is not none and past.is_technician_authorized
+}
+
+fn fresh_cover(at: Size, past: PastRepair, conditions: Conditions) -> Cover {
+  Cover {
+    source: :replaced_part(at),
+    payer: :maker,
+    start: :on(past.on),
+    conditions,
+    includes_part: true,
+    is_used_up: false,
+  }
 }
 
 // Each reason is judged by itself, so that one never hides another.

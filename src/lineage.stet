@@ -10,8 +10,14 @@ pub data Lineage {
 }
 
 pub fn lineage_of(history: [PastRepair], part: Str) -> Lineage {
+  claim result.original == original_of(history, part)
+  claim result.repairs == repairs_of(history, part)
+
   var name = part, repairs = List<Size>()
   for at, past in reverse history {
+    invariant original_of(history[..at], name) == original_of(history, part)
+    invariant repairs + repairs_of(history[..at], name) == repairs_of(history, part)
+
     if past.part_afterward() == name {
       repairs.push(at)
       name = past.part
@@ -26,4 +32,21 @@ pub fn was_taken_out(history: [PastRepair], part: Str) -> Bool {
   latest =
     history.last_where(past => past.part == part or past.part_afterward() == part) else return false
   latest.part_afterward() != part
+}
+
+pub spec fn original_of(history: [PastRepair], part: Str) -> Str {
+  latest = history.last() else return part
+  original_of(history[..history.size - 1], name_before(latest, part))
+}
+
+pub spec fn repairs_of(history: [PastRepair], part: Str) -> [Int] {
+  claim every at in result { 0 <= at < history.size }
+
+  latest = history.last() else return []
+  earlier = repairs_of(history[..history.size - 1], name_before(latest, part))
+  if latest.part_afterward() == part { [history.size - 1] + earlier } else { earlier }
+}
+
+spec fn name_before(past: PastRepair, part: Str) -> Str {
+  if past.part_afterward() == part { past.part } else { part }
 }
