@@ -14,17 +14,23 @@ pub data Overlap { line: Size, amount: Cents }
 // repair needed anyway.
 pub fn find_overlaps(lines: [Line], payers: [Payer?]) -> List<Overlap?> {
   require payers.size == lines.size
-  claim result.size == lines.size
-  claim every at, overlap in result {
-    if overlap is some(found) {
-      lines[at].charge is :labor(_) and found.amount <= lines[at].amount
-    }
-  }
+  claim are_fair(result, lines)
 
   var overlaps: List<Overlap?> = List.filled(lines.size, none)
   var dearest_line = Map<Text, Size>()
-  for payer in priority {
+  for round, payer in priority {
+    invariant are_fair(overlaps, lines)
+    invariant every step, kept in dearest_line {
+      charges_for(lines, kept, step) and priority[..round].has(payers[kept])
+    }
+
     for at, line in lines {
+      invariant are_fair(overlaps, lines)
+      invariant every step, kept in dearest_line {
+        charges_for(lines, kept, step)
+          and (priority[..round].has(payers[kept]) or payers[kept] == payer and kept < at)
+      }
+
       :labor(labor) = line.charge else continue
       if payers[at] != payer { continue }
 
@@ -42,3 +48,19 @@ pub fn find_overlaps(lines: [Line], payers: [Payer?]) -> List<Overlap?> {
 }
 
 const priority: List<Payer?> = [:maker, :provider, none]
+
+// The technician only loses money for a step that another line charges at least that much for.
+spec fn are_fair(overlaps: [Overlap?], lines: [Line]) -> Bool {
+  overlaps.size == lines.size and every at, overlap in overlaps {
+    if overlap is some(found) {
+      lines[at].charge is :labor(labor)
+        and found.line != at
+        and charges_for(lines, found.line, labor.step)
+        and found.amount <= min(lines[at].amount, lines[found.line].amount)
+    }
+  }
+}
+
+spec fn charges_for(lines: [Line], at: Int, step: Str) -> Bool {
+  0 <= at < lines.size and lines[at].charge is :labor(labor) and labor.step == step
+}
