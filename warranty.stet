@@ -1,6 +1,9 @@
 // Decides who pays for each line of an appliance's repair. It keeps nothing between calls, so the
 // caller keeps the records and makes the payments.
 
+// A panic would abort a C caller, so every index and sum has to be proved.
+must only panic explicitly
+
 import ./src/cover { answers_for_line, first_to_pay }
 import ./src/input { Problem, check_claim, check_history, is_sound_claim, is_sound_history }
 import ./src/line { Allowance, LineDecision, Shares, decide_line }
@@ -81,6 +84,7 @@ export fn decide(terms: Terms, machine: Machine, repair: Claim) -> Decision fail
   var lines = List<LineDecision>()
   for at, line in repair.lines {
     invariant lines.size == at
+    invariant lines.sum(done => done.shares.sum()) <= repair.lines[..at].sum(each => each.amount)
     invariant every i, done in lines { done.follows(answers[i]) }
     invariant every done in lines {
       if done.shares.customer > 0 or done.outcome != :covered { done.refusals.size > 0 }
@@ -103,6 +107,7 @@ export fn decide(terms: Terms, machine: Machine, repair: Claim) -> Decision fail
     lines.push(decide_line(line.amount, overlaps[at], answers[at], edit allowance))
   }
 
+  prove repair.lines.sum(line => line.amount) <= Int.max_value()
   removed = lines.sum(line => line.removed)
   Decision {
     removed,

@@ -208,6 +208,7 @@ pub fn answers_for_line(
   repair: Claim,
   charge: Charge,
 ) -> List<Answer> {
+  proved require (charge.fault() else 0) < repair.faults.size
   claim every fault in 0..repair.faults.size {
     if charge is :travel or charge.fault() == fault {
       every answer in answers_for(terms, machine, repair, fault, charge.cost()) {

@@ -6,7 +6,11 @@ import ./terms { Cents, Payer }
 
 pub data Shares { maker: Cents = 0, provider: Cents = 0, customer: Cents = 0 }
 
-pub fn Shares.total(self) -> Cents { @maker + @provider + @customer }
+pub fn Shares.total(self) -> Cents {
+  proved require @sum() <= Int.max_value()
+
+  @maker + @provider + @customer
+}
 
 // The same for claims, where it can't overflow.
 pub spec fn Shares.sum(self) -> Int { @maker + @provider + @customer }

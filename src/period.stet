@@ -20,9 +20,9 @@ pub fn timing(start: Start, months: u32, purchased_on: Date?, day: Date) -> Timi
 
 // Both ends are counted from `origin`, so that a period which begins as another ends leaves no gap
 // at the end of a short month. No end date is built, since it could be past the year 9999.
-fn timing_from(origin: Date, delay: Int, months: Int, day: Date) -> Timing {
+fn timing_from(origin: Date, delay: u32, months: u32, day: Date) -> Timing {
   if day < origin { return :early }
 
   elapsed = origin.months_until(day)
-  if elapsed < delay { :early } else if elapsed < delay + months { :inside } else { :late }
+  if elapsed < delay { :early } else if elapsed < Int(delay) + months { :inside } else { :late }
 }

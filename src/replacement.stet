@@ -25,6 +25,8 @@ pub fn grounds_for_replacing(
   repair: Claim,
   lines: [LineDecision],
 ) -> List<Ground> {
+  proved require lines.sum(line => line.shares.sum()) <= Int.max_value()
+
   var grounds = List<Ground>()
   for fault, found in repair.faults {
     if first_to_pay(answers_for(terms, machine, repair, fault, :part)) is none { continue }
@@ -38,12 +40,26 @@ pub fn grounds_for_replacing(
     if found.is_part_unavailable { grounds.push(:part_unavailable(fault)) }
   }
 
-  cost = lines.sum(line => if line.covered_by is none { 0 } else { line.shares.total() })
+  cost = covered_cost(lines)
   if is_too_costly(cost, machine.price, terms.replace_at_percent) {
     grounds.push(:too_costly(cost))
   }
 
   grounds
+}
+
+// This includes what the customer pays toward a deductible or past a limit.
+fn covered_cost(lines: [LineDecision]) -> Cents {
+  proved require lines.sum(line => line.shares.sum()) <= Int.max_value()
+
+  var cost: Cents = 0
+  for at, line in lines {
+    invariant cost <= lines[..at].sum(each => each.shares.sum())
+
+    if line.covered_by is not none { cost += line.shares.total() }
+  }
+
+  cost
 }
 
 fn is_too_costly(cost: Cents, price: Cents?, percent: u32?) -> Bool {
