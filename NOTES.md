@@ -17,3 +17,17 @@ Each has the answer that the library gives today.
 5. The customer never pays for a line that the maker covers.
 6. Nobody pays twice for the same step of labor.
 7. The provider never pays more than is left of its limit.
+
+## Other rules
+- Cover is judged on the day that the fault was reported. Twelve months from March 15 run through the next March 14, and from February 29 through February 28.
+- A period whose months for a cost are 0 gives the reason "not covered", and no reason about dates.
+- Travel is covered if it's covered for any of the claim's faults. A visit that finds nothing still lists a fault, with the cause `no_fault_found`.
+- A step that's claimed more than once is billed at the most that any line asks. The maker's lines keep it first, then the provider's, then the customer's, and otherwise the earlier line.
+- Step and part names are compared exactly. Repeated part or travel lines aren't taken for overlap, and finding a claim that was sent twice is the caller's job.
+- The deductible is taken once for each claim, from the provider's lines in order, and doesn't count toward the limit. A line that it takes whole is refused, with that reason.
+- Only the provider has a deductible or a limit, and all of its warranties share them.
+- A part that the general warranty excludes stays excluded after it's replaced, but gets fresh cover like any other.
+- A claim for a part that the history says was replaced, by one with another name, is refused.
+- The whole history is followed, even a repair that's dated after the claim, whose fresh cover then hasn't started.
+- A line awaits proof if the customer would pay some of it, and the missing date is the only objection of some cover that could pay more. Proof is asked for even if no line awaits it.
+- A case for replacing the machine changes no line. Repeated failure counts the authorized repairs of that part and those that it replaced. The cost counts covered lines in full, before the deductible and the limit.

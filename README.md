@@ -1,3 +1,56 @@
 # warranty
 
-A library for C that decides which parts, labor and travel on an appliance's repair are covered by its warranties.
+A library for C that decides which parts, labor and travel on an appliance's repair are covered by its overlapping warranties. One call takes the terms, the machine's history and a technician's claim. It returns a decision for each line, the maker's, extension provider's and customer's shares, every reason for a refusal, and any case for replacing the machine. It keeps no state and does no input or output, so the caller keeps the records and pays.
+
+## Build and run
+    stet build --lib c warranty.stet -o dist/c
+    cc -O2 -iquote dist/c hosts/c/claims_job.c dist/c/warranty_rt.c dist/c/warranty_try.c dist/c/libwarranty.a -pthread -o dist/claims_job
+    dist/claims_job
+
+To ship it, write `release` in place of `build`. dist/c/warranty.h describes each field. [claims_job.c](hosts/c/claims_job.c) prints a whole decision, and [washer.h](hosts/c/washer.h) has a washing machine's terms. This is about the shortest caller, which builds in the same way from hosts/c/:
+
+```c
+#include <stdio.h>
+#include "washer.h"
+
+int main(void) {
+  warranty_Machine machine = {.purchased_on = SOME({2022, 3, 15})};
+  warranty_Fault faults[] = {{.part = TEXT("motor"), .cause = warranty_Cause_defect}};
+  warranty_Line lines[] = {
+      {{.kind = warranty_Charge_part, .part = 0}, 18000},  // The part for fault 0, in cents.
+      {{.kind = warranty_Charge_labor, .labor = {0, TEXT("fit motor")}}, 9000},
+  };
+  warranty_Claim claim = {.reported_on = {2026, 11, 30}, .is_technician_authorized = true,
+                          .faults = LIST(faults), .lines = LIST(lines)};
+
+  warranty_Heap heap = {0};
+  warranty_DecisionOrProblem result;
+  if (warranty_try_decide(&heap, &washer_terms, &machine, &claim, &result) != warranty_RETURNED) return 1;
+  if (result.kind != warranty_DecisionOrProblem_ok) return 1;
+
+  warranty_Shares shares = result.ok.shares;  // 18000, 6500 and 2500
+  printf("%lld %lld %lld\n", (long long)shares.maker, (long long)shares.provider, (long long)shares.customer);
+  warranty_free_heap(&heap);
+}
+```
+
+## What to pass
+- **Terms.** Each warranty has a payer, a start, the parts that it's for, the causes that it covers, and its months of cover for parts, labor and travel. The terms also have the fresh cover on a replaced part, the provider's deductible, what's left of its limit, and the thresholds for replacing the machine.
+- **The machine.** Its purchase date and price, if they're known, and the repairs before this one, oldest first. A part's name can be a part number, a serial or a word, but has to tell it from the machine's other parts. Warranties name the part that the machine came with, a claim names the one that's in it now, and the history links the two.
+- **The claim.** The faults that were found, and the lines of the bill, in cents. Each labor line is one named step, and lines with the same step overlap.
+
+A claim that doesn't hold together, or a history that's out of order, gives a `Problem`. A value that's outside its type, such as a negative amount, February 30 or text that isn't UTF-8, stops the call. `warranty_try_decide` returns that as a status, and **plain `warranty_decide` aborts the process.**
+
+## What's proved
+These hold for every input.
+- The three shares add up to the bill exactly, on each line and in total, and none is negative. The bill and the removed labor add up to the claim.
+- Replacing a part never shortens its cover. Any cover that would have accepted a cost on some day still accepts it for the new part, or for any other part whose name the new one doesn't take.
+- Unless the maker covers a line, it lists every reason that any warranty or fresh cover gives. Whether a reason applies, as in whether cover has ended, is only tested. The customer is never left to pay with no reason given.
+- If any of the maker's cover accepts a line, neither the customer nor the provider pays any of it.
+- Proof of purchase is asked for exactly when the date is missing. A warranty that runs from the purchase then accepts nothing, and isn't called ended or not started.
+- The provider never pays more than is left of its limit.
+- Only labor is removed, and only where another line charges at least that much for the same step.
+- A `Problem` comes only from malformed input, and no sum overflows.
+
+## What's only tested
+Examples, and a comparison with an independent model on drawn claims, test where periods begin and end, which reasons apply, that each step is billed just once and to whom, the provider's exact share and its deductible, each line's outcome, and the case for replacing the machine. test/hosts.sh tests the C interface, including bad values and a claim of 100,000 lines.
