@@ -53,4 +53,4 @@ These hold for every input.
 - A `Problem` comes only from malformed input, and no sum overflows.
 
 ## What's only tested
-Examples, and a comparison with an independent model on drawn claims, test where periods begin and end, which reasons apply, that each step is billed just once and to whom, the provider's exact share and its deductible, each line's outcome, and the case for replacing the machine. test/hosts.sh tests the C interface, including bad values and a claim of 100,000 lines.
+Examples, and a comparison with an independent model on drawn claims, test where periods begin and end, which reasons apply, which repairs earn fresh cover, that each step is billed just once and to whom, the provider's exact share and its deductible, each line's outcome, and the case for replacing the machine. test/hosts.sh tests the C interface, including bad values and a claim of 100,000 lines.

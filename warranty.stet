@@ -7,7 +7,7 @@ must only panic explicitly
 import ./src/cover { answers_for_line, first_to_pay }
 import ./src/input { Problem, check_claim, check_history, is_sound_claim, is_sound_history }
 import ./src/line { Allowance, LineDecision, Shares, decide_line }
-import ./src/overlap { find_overlaps }
+import ./src/overlap { find_overlaps, is_charged_elsewhere }
 import ./src/repair { Claim, Machine }
 import ./src/replacement { Ground, grounds_for_replacing }
 import ./src/terms { Cents, Terms }
@@ -34,7 +34,7 @@ export fn decide(terms: Terms, machine: Machine, repair: Claim) -> Decision fail
   claim if succeeds {
     result.lines.size == repair.lines.size and every at, line in result.lines {
       line.shares.sum() + line.removed == repair.lines[at].amount
-        and (line.removed == 0 or repair.lines[at].charge is :labor(_))
+        and (line.removed == 0 or is_charged_elsewhere(repair.lines, at, line.removed))
     }
   }
 
@@ -92,7 +92,7 @@ export fn decide(terms: Terms, machine: Machine, repair: Claim) -> Decision fail
 
     invariant every i, done in lines {
       done.shares.sum() + done.removed == repair.lines[i].amount
-        and (done.removed == 0 or repair.lines[i].charge is :labor(_))
+        and (done.removed == 0 or is_charged_elsewhere(repair.lines, i, done.removed))
     }
 
     invariant lines.sum(done => done.shares.maker)

@@ -61,6 +61,12 @@ spec fn are_fair(overlaps: [Overlap?], lines: [Line]) -> Bool {
   }
 }
 
+pub spec fn is_charged_elsewhere(lines: [Line], at: Int, amount: Int) -> Bool {
+  0 <= at < lines.size and lines[at].charge is :labor(labor) and any other in 0..lines.size {
+    other != at and charges_for(lines, other, labor.step) and amount <= lines[other].amount
+  }
+}
+
 spec fn charges_for(lines: [Line], at: Int, step: Str) -> Bool {
   0 <= at < lines.size and lines[at].charge is :labor(labor) and labor.step == step
 }
