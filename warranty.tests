@@ -86,6 +86,16 @@ test "cover with its own start date pays while proof is awaited" {
   expect decision.needs_proof_of_purchase and decision.shares == Shares { provider: 310_00 }
 }
 
+test "a visit that finds nothing is paid for only by cover that lists it" {
+  fault = Fault { part: "pump", cause: :no_fault_found }
+  repair = claim_on("2021-01-01", [fault], [labor(0, "inspect", 30_00), travel(40_00)])
+  var terms = washer_terms()
+  expect decide(terms, washer(), repair).shares == Shares { customer: 70_00 }
+
+  terms.warranties[0].conditions.causes.push(:no_fault_found)
+  expect decide(terms, washer(), repair).shares == Shares { maker: 70_00 }
+}
+
 test "a claim with no lines has no bill" {
   decision = decide(washer_terms(), washer(), claim_on("2021-01-01", [defect("pump")], []))
   expect decision.lines.is_empty() and decision.bill == 0 and decision.shares == Shares {}

@@ -1,4 +1,5 @@
-import ../tests/washer { claim_on, defect, washer, washer_terms }
+import ./terms { Cause }
+import ../tests/washer { claim_on, defect, general, washer, washer_terms }
 
 // Returns the reasons of each cover in turn, for the claim's first fault.
 fn reasons(terms: Terms, machine: Machine, repair: Claim, cost: Cost) -> List<List<Reason>> {
@@ -16,6 +17,32 @@ test "a warranty is only for the parts in its scope" {
   repair = claim_on("2021-01-01", [defect("filter")], [])
   expect reasons(washer_terms(), washer(), repair, :part)
     == [[:part_not_covered], [:part_not_covered], [:part_not_covered, :not_started]]
+}
+
+test "every name in a scope counts, wherever it's listed" {
+  listed: List<Text> = ["drum", "motor", "pump"]
+  var terms = Terms { warranties: [general(), general()] }
+  terms.warranties[0].scope = :only(listed)
+  terms.warranties[1].scope = :all_except(listed)
+
+  named = claim_on("2021-01-01", [defect(each(listed))], [])
+  expect reasons(terms, washer(), named, :part) == [[], [:part_not_covered]]
+
+  unnamed = claim_on("2021-01-01", [defect(each("door", "Motor", "motor 2", "moto"))], [])
+  expect reasons(terms, washer(), unnamed, :part) == [[:part_not_covered], []]
+}
+
+test "a cover accepts the causes that it lists, and no others" {
+  cause = each(Cause.all)
+  var terms = Terms { warranties: [general(), general(), general(), general()] }
+  terms.warranties[0].conditions.causes = [cause]
+  terms.warranties[1].conditions.causes = Cause.all
+  terms.warranties[2].conditions.causes = Cause.all.filter(other => other != cause)
+  terms.warranties[3].conditions.causes = []
+
+  repair = claim_on("2021-01-01", [Fault { part: "pump", cause }], [])
+  expect reasons(terms, washer(), repair, each(Cost.all))
+    == [[], [], [:cause_not_covered], [:cause_not_covered]]
 }
 
 test "one reason doesn't hide another" {
@@ -52,4 +79,19 @@ test "without a purchase date, no warranty is called expired" {
   machine = Machine { ..washer(), purchased_on: none }
   expect reasons(washer_terms(), machine, repair, :labor)
     == [[:purchase_date_missing], [:cost_not_covered], [:purchase_date_missing]]
+}
+
+test "each reason has its own words for the customer" {
+  expect Reason.all.map(reason => "{reason.name}: {reason.describe()}") == [
+    "part_not_covered: this part isn't covered",
+    "part_no_longer_fitted: this part was already taken out of the machine",
+    "cost_not_covered: this kind of cost isn't covered",
+    "purchase_date_missing: the purchase date is missing",
+    "not_started: cover hasn't started",
+    "expired: cover has ended",
+    "cause_not_covered: this cause of failure isn't covered",
+    "commercial_use: commercial use isn't covered",
+    "technician_not_authorized: the technician isn't authorized",
+    "limit_used_up: earlier claims have used up the limit",
+  ]
 }

@@ -27,26 +27,38 @@ fn Dice.date(edit self, first_year: Int) -> Date {
   month.with_day(@pick([1, 28, 29, 31]))
 }
 
+// Returns up to `most` of the choices, in any order and perhaps with repeats.
+fn Dice.several<T: Copy>(edit self, choices: [T], most: Int) -> List<T> {
+  var picked = List<T>()
+  for _ in 0..@rng.below(most + 1) { picked.push(@pick(choices)) }
+  picked
+}
+
 fn Dice.conditions(edit self) -> Conditions {
+  left_out = @several(Cause.all, 5)
   Conditions {
     part_months: @months(),
     labor_months: @months(),
     travel_months: @months(),
-    causes: if @one_in(2) { [:defect] } else { [:accident, :defect] },
+    causes: Cause.all.filter(cause => not left_out.has(cause)),
     allows_commercial_use: @one_in(2),
     allows_any_technician: @one_in(2),
   }
 }
 
 fn Dice.warranty(edit self) -> Warranty {
-  parts: List<Text> = [@pick(names)]
   start: Start = if @one_in(3) {
     :on(@date(2020))
   } else {
     :months_after_purchase(@pick([u32(0), 0, 1, 12]))
   }
 
-  scope: Scope = if @one_in(4) { :only(parts) } else { :all_except(parts) }
+  scope: Scope = if @one_in(4) {
+    :only(@several(names, 4))
+  } else {
+    :all_except(@several(names, 2))
+  }
+
   Warranty { payer: @pick(Payer.all), start, scope, conditions: @conditions() }
 }
 
@@ -81,7 +93,7 @@ fn Dice.machine(edit self) -> Machine {
 fn Dice.repair(edit self) -> Claim {
   var faults = List<Fault>(), lines = List<Line>()
   for _ in 0..1 + @rng.below(3) {
-    cause = @pick([Cause.defect, Cause.defect, Cause.accident, Cause.misuse])
+    cause = @pick(Cause.all)
     faults.push(Fault { part: @pick(names), cause, is_part_unavailable: @one_in(4) })
   }
 

@@ -1,0 +1,9 @@
+test Problem.describe {
+  :no_faults                   => "the claim lists no faults"
+  :fault_without_part(1)       => "fault 1 doesn't name a part"
+  :line_without_fault(2)       => "line 2 is for a fault that the claim doesn't list"
+  :labor_without_step(3)       => "line 3 doesn't name its step of labor"
+  :total_too_large             => "the claim's total doesn't fit in 64 bits"
+  :past_repair_without_part(4) => "past repair 4 has a part with no name"
+  :history_out_of_order(5)     => "past repair 5 is older than the one before it"
+}
