@@ -22,6 +22,7 @@ Each has the answer that the library gives today.
 - Cover is judged on the day that the fault was reported. Twelve months from March 15 run through the next March 14, and from February 29 through February 28.
 - A period whose months for a cost are 0 gives the reason "not covered", and no reason about dates.
 - Travel is covered if it's covered for any of the claim's faults. A visit that finds nothing still lists a fault, with the cause `no_fault_found`.
+- Covers are asked in order: the warranties as the terms list them, and then the part's fresh covers, newest first. For travel, that's done for each fault in turn. A line's reasons come in that order, and `covered_by` names the first cover that accepts the line and belongs to its payer.
 - A step that's claimed more than once is billed at the most that any line asks. The maker's lines keep it first, then the provider's, then the customer's, and otherwise the earlier line.
 - Step and part names are compared exactly. Repeated part or travel lines aren't taken for overlap, and finding a claim that was sent twice is the caller's job.
 - The deductible is taken once for each claim, from the provider's lines in order, and doesn't count toward the limit. A line that it takes whole is refused, with that reason.

@@ -4,8 +4,8 @@ import ./src/overlap { Overlap }
 import ./src/repair { Fault, PastRepair }
 import ./src/replacement { RepeatedFailure }
 import ./tests/washer {
-  claim_on, date, defect, extension, general, labor, mended, part, replaced, replacing, travel,
-  washer, washer_after, washer_terms,
+  claim_on, date, defect, extension, general, labor, mended, motor, part, replaced, replacing,
+  travel, washer, washer_after, washer_terms,
 }
 
 fn outcomes(decision: Decision) -> List<Outcome> { decision.lines.map(line => line.outcome) }
@@ -33,7 +33,41 @@ test "the maker pays first, wherever its warranty is listed" {
   var early = extension()
   early.start = :months_after_purchase(0)
   terms = Terms { ..washer_terms(), warranties: [early, general()] }
-  expect decide(terms, washer(), replacing("pump", "2021-01-01")).shares == Shares { maker: 310_00 }
+  decision = decide(terms, washer(), replacing("pump", "2021-01-01"))
+  expect decision.shares == Shares { maker: 310_00 }
+  expect decision.lines.all(line => line.covered_by == :warranty(1))
+}
+
+test "a line names the first of its payer's warranties that accepts it" {
+  terms = Terms { ..washer_terms(), warranties: [extension(), motor(), general(), extension()] }
+  by_maker = decide(terms, washer(), replacing("motor", "2021-01-01"))
+  expect by_maker.lines.map(line => line.covered_by) == [:warranty(1), :warranty(2), :warranty(2)]
+
+  by_provider = decide(terms, washer(), replacing("pump", "2023-01-01"))
+  expect by_provider.lines.all(line => line.covered_by == :warranty(0))
+}
+
+test "fresh cover comes after the warranties, newest first" {
+  machine =
+    washer_after([replaced("pump", "pump", "2022-01-01"), replaced("pump", "pump", "2022-02-01")])
+  named = ["2022-03-14", "2022-03-15", "2023-02-01"].map(
+    day => decide(washer_terms(), machine, replacing("pump", day)).lines[0].covered_by
+  )
+  expect named == [:warranty(0), :replaced_part(1), :warranty(2)]
+
+  too_late = decide(washer_terms(), machine, replacing("pump", "2026-01-01"))
+  expect too_late.lines[0].refusals.last_items(2)
+    == [objection(:replaced_part(1), :expired), objection(:replaced_part(0), :expired)]
+}
+
+test "travel names the cover of the first fault that its payer covers" {
+  var terms = Terms { warranties: [general(), general(), general()] }
+  for at, name in ["door", "pump", "motor"] { terms.warranties[at].scope = :only([name]) }
+  terms.warranties[2].payer = :provider
+
+  faults = [defect("motor"), defect("pump"), defect("door")]
+  decision = decide(terms, washer(), claim_on("2021-01-01", faults, [travel(40_00)]))
+  expect decision.lines[0].covered_by == :warranty(1)
 }
 
 test "a refused line has every reason of every warranty" {

@@ -38,7 +38,8 @@ pub data LineDecision {
   // The overlapping labor that came off the line. The shares add up to the rest.
   removed: Cents,
   shares: Shares,
-  // The cover that accepts the line.
+  // The payer's first cover that accepts the line. Warranties come in the order of the terms, and
+  // then fresh covers, newest first. Travel takes the faults in turn.
   covered_by: Source?,
   // If the maker covers the line, this leaves out what other covers say. If the provider does, it
   // shows why the maker doesn't.

@@ -90,20 +90,30 @@ fn reasons(case: Scenario, warranty: Warranty, fault: Size, cost: Cost) -> List<
   all
 }
 
-// Who would pay a cost, who might with proof, and what's said against it.
-data Verdict { payers: List<Payer> = [], with_proof: List<Payer> = [], against: List<Refusal> = [] }
+// Who would pay a cost and under which cover, who might with proof, and what's said against it.
+data Verdict {
+  payers: List<Payer> = [],
+  first_cover: Map<Payer, Source> = Map(),
+  with_proof: List<Payer> = [],
+  against: List<Refusal> = [],
+}
 
 fn verdict(case: Scenario, faults: [Int], cost: Cost) -> Verdict {
   var verdict = Verdict {}
   for fault in faults {
-    var covers = record_of(case, case.repair.faults[fault].part).fresh
+    var covers = List<(Source, Warranty)>()
     for at, warranty in case.terms.warranties { covers.push((:warranty(at), warranty)) }
+    covers.append(record_of(case, case.repair.faults[fault].part).fresh.reversed())
 
     for (source, warranty) in covers {
       all = reasons(case, warranty, fault, cost)
-      if all.is_empty() { verdict.payers.push(warranty.payer) }
+      if all.is_empty() and not verdict.payers.has(warranty.payer) {
+        verdict.payers.push(warranty.payer)
+        verdict.first_cover[warranty.payer] = source
+      }
+
       if all == [:purchase_date_missing] { verdict.with_proof.push(warranty.payer) }
-      for reason in all {
+      for reason in all.sorted_by(each => Int(each)) {
         verdict.against.push(:cover(Objection { source, fault, reason }))
       }
     }
@@ -155,14 +165,14 @@ fn expect_lines(case: Scenario, decision: Decision) {
   for at, line in decision.lines {
     expected = verdict_on(case, case.repair.lines[at])
     is_covered = not expected.payers.is_empty()
-    expect (line.covered_by is not none) == is_covered
+    expect line.covered_by
+      == (expected.first_cover.get(:maker) else expected.first_cover.get(:provider))
 
     against = line.refusals.filter(refusal => refusal is :cover(_) | :no_warranty)
     if expected.payers.has(:maker) {
       expect against.is_empty()
     } else {
-      expect against.size == expected.against.size
-        and expected.against.all(each => against.has(each))
+      expect against == expected.against
     }
 
     // Each cent that a covered line loses has a reason.
