@@ -5,6 +5,7 @@ part proofs/cover
 import ./lineage { lineage_of, original_of, repairs_of, was_taken_out }
 import ./period { timing }
 import ./repair { Charge, Claim, Fault, Machine, PastRepair }
+import ./rules { Case, is_asked_before }
 import ./terms { Conditions, Cost, Payer, Start, Terms }
 
 // Where cover comes from: a warranty, by its index in the terms, or the fitting of a new part, by
@@ -59,6 +60,13 @@ pub spec fn Answer.accepts_for(self, payer: Payer) -> Bool {
   @payer == payer and @reasons.size == 0
 }
 
+// The answer comes from a cover that the fault's part has, and has just the reasons that are true.
+pub spec fn Answer.is_true(self, case: Case, cost: Cost) -> Bool {
+  case.cover(@fault, @source) is some(cover) and @payer == cover.payer and every reason: Reason {
+    @reasons.has(reason) == case.objects(cover, @fault, cost, reason)
+  }
+}
+
 // Returns the answer of every cover that could pay this cost for one of the claim's faults.
 pub fn answers_for(
   terms: Terms,
@@ -80,6 +88,19 @@ pub fn answers_for(
         answer.reasons.has(reason)
           == applies(reason, covers[at], machine, repair, repair.faults[fault], cost)
       }
+  }
+
+  // The same, by the rules and not by this module's helpers.
+  spec case = Case { terms, machine, repair }
+  claim every answer in result { answer.is_true(case, cost) }
+  claim every source: Source {
+    if case.cover(fault, source) is not none {
+      any answer in result { answer.source == source }
+    }
+  }
+
+  claim every j in 0..result.size {
+    every i in 0..j { is_asked_before(result[i].source, result[j].source) }
   }
 
   // A missing purchase date is never guessed, for the customer or against them.
@@ -131,6 +152,10 @@ fn covers_of(terms: Terms, history: [PastRepair], part: Str) -> List<Cover> {
       and earns_fresh_cover(history[at])
       and terms.replaced_part_cover is some(conditions)
       and result[i] == fresh_cover(at, history[at], conditions)
+  }
+
+  claim every j in 0..result.size {
+    every i in 0..j { is_asked_before(result[i].source, result[j].source) }
   }
 
   lineage = lineage_of(history, part)

@@ -29,9 +29,20 @@ pub fn lineage_of(history: [PastRepair], part: Str) -> Lineage {
 
 // Returns true if the last that the history says of this part is that another took its place.
 pub fn was_taken_out(history: [PastRepair], part: Str) -> Bool {
+  claim result == is_gone(history, part)
+
   latest =
     history.last_where(past => past.part == part or past.part_afterward() == part) else return false
   latest.part_afterward() != part
+}
+
+// A part with another name took this one's place, and no later repair left this name in the
+// machine.
+pub spec fn is_gone(history: [PastRepair], part: Str) -> Bool {
+  any at, past in history {
+    past.part == part
+      and every later in at..history.size { history[later].part_afterward() != part }
+  }
 }
 
 pub spec fn original_of(history: [PastRepair], part: Str) -> Str {
@@ -41,6 +52,9 @@ pub spec fn original_of(history: [PastRepair], part: Str) -> Str {
 
 pub spec fn repairs_of(history: [PastRepair], part: Str) -> [Int] {
   claim every at in result { 0 <= at < history.size }
+  claim every j in 0..result.size {
+    every i in 0..j { result[i] > result[j] }
+  }
 
   latest = history.last() else return []
   earlier = repairs_of(history[..history.size - 1], name_before(latest, part))

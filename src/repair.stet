@@ -46,6 +46,8 @@ pub data Claim {
 }
 
 pub fn PastRepair.part_afterward(self) -> Str {
+  claim result == (@fitted else @part)
+
   if @fitted is some(name) { name } else { @part }
 }
 
