@@ -6,10 +6,13 @@ must only panic explicitly
 
 import ./src/cover { answers_for_line, first_to_pay }
 import ./src/input { Problem, check_claim, check_history, is_sound_claim, is_sound_history }
-import ./src/line { Allowance, LineDecision, Shares, decide_line }
+import ./src/line {
+  Allowance, LineDecision, Shares, decide_line, first_cover_is_named, reasons_are_true,
+}
 import ./src/overlap { find_overlaps, is_charged_elsewhere }
 import ./src/repair { Claim, Machine }
 import ./src/replacement { Ground, grounds_for_replacing }
+import ./src/rules { Case }
 import ./src/terms { Cents, Terms }
 
 pub data Decision {
@@ -59,6 +62,15 @@ export fn decide(terms: Terms, machine: Machine, repair: Claim) -> Decision fail
     }
   }
 
+  // By the rules alone, a line has just the reasons that are true, and names the cover that pays.
+  spec case = Case { terms, machine, repair }
+  claim if succeeds {
+    every at, line in result.lines {
+      line.has_true_reasons(case, repair.lines[at].charge)
+        and line.names_its_cover(case, repair.lines[at].charge)
+    }
+  }
+
   // The customer is never left to pay without being told why.
   claim if succeeds {
     every line in result.lines {
@@ -85,7 +97,7 @@ export fn decide(terms: Terms, machine: Machine, repair: Claim) -> Decision fail
   for at, line in repair.lines {
     invariant lines.size == at
     invariant lines.sum(done => done.shares.sum()) <= repair.lines[..at].sum(each => each.amount)
-    invariant every i, done in lines { done.follows(answers[i]) }
+    invariant every i, done in lines { done.follows(answers[i]) and done.keeps_to(answers[i]) }
     invariant every done in lines {
       if done.shares.customer > 0 or done.outcome != :covered { done.refusals.size > 0 }
     }
@@ -105,6 +117,14 @@ export fn decide(terms: Terms, machine: Machine, repair: Claim) -> Decision fail
     }
 
     lines.push(decide_line(line.amount, overlaps[at], answers[at], edit allowance))
+  }
+
+  prove every at, line in lines {
+    line.has_true_reasons(case, repair.lines[at].charge)
+      and line.names_its_cover(case, repair.lines[at].charge)
+  } by {
+    reasons_are_true(line, answers[at], case, repair.lines[at].charge)
+    first_cover_is_named(line, answers[at], case, repair.lines[at].charge)
   }
 
   prove repair.lines.sum(line => line.amount) <= Int.max_value()

@@ -5,7 +5,7 @@ part proofs/cover
 import ./lineage { lineage_of, original_of, repairs_of, was_taken_out }
 import ./period { timing }
 import ./repair { Charge, Claim, Fault, Machine, PastRepair }
-import ./rules { Case, is_asked_before }
+import ./rules { Case, cost_of, is_asked_before }
 import ./terms { Conditions, Cost, Payer, Start, Terms }
 
 // Where cover comes from: a warranty, by its index in the terms, or the fitting of a new part, by
@@ -226,6 +226,31 @@ fn applies(
   }
 }
 
+// Each cover that a line asks has answered truly and in its turn, and no other has answered.
+pub spec fn are_answers_to(answers: [Answer], case: Case, charge: Charge) -> Bool {
+  every answer in answers {
+    case.asks(charge, answer.fault, answer.source) and answer.is_true(case, cost_of(charge))
+  }
+    and every fault in 0..case.repair.faults.size {
+      every source: Source {
+        if case.asks(charge, fault, source) {
+          any answer in answers { answer.fault == fault and answer.source == source }
+        }
+      }
+    }
+    and are_in_turn(answers)
+}
+
+spec fn are_in_turn(answers: [Answer]) -> Bool {
+  every j in 0..answers.size {
+    every i in 0..j {
+      answers[i].fault < answers[j].fault
+        or answers[i].fault == answers[j].fault
+          and is_asked_before(answers[i].source, answers[j].source)
+    }
+  }
+}
+
 // Returns every answer about a line. Travel is covered if it's covered for any of the faults.
 pub fn answers_for_line(
   terms: Terms,
@@ -242,12 +267,25 @@ pub fn answers_for_line(
     }
   }
 
+  spec case = Case { terms, machine, repair }
+  claim are_answers_to(result, case, charge)
+
   if charge.fault() is some(fault) {
     return answers_for(terms, machine, repair, fault, charge.cost())
   }
 
   var answers = List<Answer>()
   for fault in 0..repair.faults.size {
+    invariant are_in_turn(answers)
+    invariant every answer in answers { answer.fault < fault and answer.is_true(case, :travel) }
+    invariant every done in 0..fault {
+      every source: Source {
+        if case.cover(done, source) is not none {
+          any answer in answers { answer.fault == done and answer.source == source }
+        }
+      }
+    }
+
     answers.append(answers_for(terms, machine, repair, fault, charge.cost()))
   }
 

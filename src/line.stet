@@ -1,7 +1,11 @@
 // Decides one line of a claim: who pays how much of it, and why.
 
-import ./cover { Answer, Reason, Source, first_to_pay }
+part proofs/line
+
+import ./cover { Answer, Reason, Source, are_answers_to, first_to_pay }
 import ./overlap { Overlap }
+import ./repair { Charge }
+import ./rules { Case }
 import ./terms { Cents, Payer }
 
 pub data Shares { maker: Cents = 0, provider: Cents = 0, customer: Cents = 0 }
@@ -66,6 +70,43 @@ spec fn lists_all(refusals: [Refusal], answers: [Answer]) -> Bool {
   }
 }
 
+// Unless the maker covers it, the line has every reason that a cover has to refuse it. It has no
+// other, and is only told that there's no warranty if that's so.
+pub spec fn LineDecision.has_true_reasons(self, case: Case, charge: Charge) -> Bool {
+  every said: Objection {
+    @refusals.has(:cover(said))
+      == (case.payer(charge) != :maker
+        and case.refuses(charge, said.fault, said.source, said.reason))
+  }
+    and @refusals.has(:no_warranty) == every fault in 0..case.repair.faults.size {
+      every source: Source { not case.asks(charge, fault, source) }
+    }
+}
+
+// A covered line names its payer's first cover that accepts it, for the first fault that has one.
+pub spec fn LineDecision.names_its_cover(self, case: Case, charge: Charge) -> Bool {
+  payer = case.payer(charge) else return @covered_by is none
+  named = @covered_by else return false
+  any fault in 0..case.repair.faults.size { case.is_first_to_accept(charge, fault, named, payer) }
+}
+
+// The line has nothing against it that the answers don't, and names the one that pays.
+pub spec fn LineDecision.keeps_to(self, answers: [Answer]) -> Bool {
+  @covered_by == first_to_pay(answers)?.source
+    and @refusals.has(:no_warranty) == (answers.size == 0)
+    and every refusal in @refusals {
+      if refusal is :cover(said) {
+        first_to_pay(answers)?.payer != :maker and is_among(said, answers)
+      }
+    }
+}
+
+spec fn is_among(said: Objection, answers: [Answer]) -> Bool {
+  any answer in answers {
+    answer.source == said.source and answer.fault == said.fault and answer.reasons.has(said.reason)
+  }
+}
+
 // What's left of the provider's deductible and limit, as a claim's lines use them up.
 pub data Allowance { deductible: Cents, limit: Cents? }
 
@@ -79,6 +120,7 @@ pub fn decide_line(
   claim result.removed == (overlap?.amount else 0)
   claim result.shares.sum() + result.removed == claimed
   claim result.follows(answers)
+  claim result.keeps_to(answers)
   claim if result.shares.customer > 0 or result.outcome != :covered { result.refusals.size > 0 }
   claim if old allowance.limit is some(limit) {
     allowance.limit is some(left) and left + result.shares.provider == limit
@@ -149,6 +191,7 @@ fn outcome_of(payer: Payer?, shares: Shares, answers: [Answer]) -> Outcome {
 
 fn objections(answers: [Answer]) -> List<Refusal> {
   claim lists_all(result, answers)
+  claim every refusal in result { refusal is :cover(said) and is_among(said, answers) }
 
   var refusals = List<Refusal>()
   for answer in answers {

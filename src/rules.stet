@@ -56,6 +56,72 @@ pub spec fn Case.objects(self, cover: Warranty, fault: Int, cost: Cost, reason: 
   }
 }
 
+// Whether a line is for this fault, and the fault's part has cover from this source.
+pub spec fn Case.asks(self, charge: Charge, fault: Int, source: Source) -> Bool {
+  is_for_fault = match charge {
+    :part(own) => own == fault
+    :labor(labor) => labor.fault == fault
+    :travel => true
+  }
+
+  is_for_fault and @cover(fault, source) is not none
+}
+
+pub spec fn cost_of(charge: Charge) -> Cost {
+  match charge {
+    :part(_) => :part
+    :labor(_) => :labor
+    :travel => :travel
+  }
+}
+
+// Whether a cover that a line asks has this reason not to pay it.
+pub spec fn Case.refuses(self, charge: Charge, fault: Int, source: Source, reason: Reason) -> Bool {
+  @asks(charge, fault, source)
+    and @cover(fault, source) is some(cover)
+    and @objects(cover, fault, cost_of(charge), reason)
+}
+
+// Whether a cover that a line asks is this payer's, and has no reason not to pay it.
+pub spec fn Case.accepts(self, charge: Charge, fault: Int, source: Source, payer: Payer) -> Bool {
+  @asks(charge, fault, source)
+    and @cover(fault, source)?.payer == payer
+    and every reason: Reason { not @refuses(charge, fault, source, reason) }
+}
+
+pub spec fn Case.is_first_to_accept(
+  self,
+  charge: Charge,
+  fault: Int,
+  source: Source,
+  payer: Payer,
+) -> Bool {
+  @accepts(charge, fault, source, payer) and every earlier in 0..=fault {
+    every other: Source {
+      if @accepts(charge, earlier, other, payer) {
+        earlier == fault and not is_asked_before(other, source)
+      }
+    }
+  }
+}
+
+pub spec fn Case.is_covered_by(self, charge: Charge, payer: Payer) -> Bool {
+  any fault in 0..@repair.faults.size {
+    any source: Source { @accepts(charge, fault, source, payer) }
+  }
+}
+
+// Who covers a line. The maker comes before the provider.
+pub spec fn Case.payer(self, charge: Charge) -> Payer? {
+  if @is_covered_by(charge, :maker) {
+    :maker
+  } else if @is_covered_by(charge, :provider) {
+    :provider
+  } else {
+    none
+  }
+}
+
 // Warranties are asked in the order of the terms, and then fresh covers, newest first.
 pub spec fn is_asked_before(first: Source, second: Source) -> Bool {
   match first {
