@@ -4,10 +4,12 @@
 // A panic would abort a C caller, so every index and sum has to be proved.
 must only panic explicitly
 
+import ./src/bill { are_net_of_overlap, is_paid_once, steps_are_paid_once }
 import ./src/cover { answers_for_line, first_to_pay }
 import ./src/input { Problem, check_claim, check_history, is_sound_claim, is_sound_history }
 import ./src/line {
-  Allowance, LineDecision, Shares, decide_line, first_cover_is_named, reasons_are_true,
+  Allowance, LineDecision, Shares, answers_find_the_payer, decide_line, first_cover_is_named,
+  reasons_are_true,
 }
 import ./src/overlap { find_overlaps, is_charged_elsewhere }
 import ./src/repair { Claim, Machine }
@@ -71,6 +73,15 @@ export fn decide(terms: Terms, machine: Machine, repair: Claim) -> Decision fail
     }
   }
 
+  // Each step of labor is paid for once, and the best covered line keeps it.
+  claim if succeeds {
+    every step: Text { is_paid_once(step, repair.lines, result.lines) }
+  }
+
+  claim if succeeds {
+    are_net_of_overlap(result.lines, repair.lines, case.payers())
+  }
+
   // The customer is never left to pay without being told why.
   claim if succeeds {
     every line in result.lines {
@@ -86,7 +97,13 @@ export fn decide(terms: Terms, machine: Machine, repair: Claim) -> Decision fail
   check_history(machine.history)
 
   answers = repair.lines.map(line => answers_for_line(terms, machine, repair, line.charge))
-  overlaps = find_overlaps(repair.lines, answers.map(each => first_to_pay(each)?.payer))
+  payers = answers.map(each => first_to_pay(each)?.payer)
+  prove every at, line in repair.lines { payers[at] == case.payer(line.charge) } by {
+    answers_find_the_payer(answers[at], case, line.charge)
+  }
+
+  prove payers == case.payers()
+  overlaps = find_overlaps(repair.lines, payers)
 
   var allowance = Allowance {
     deductible: terms.provider_deductible,
@@ -98,6 +115,7 @@ export fn decide(terms: Terms, machine: Machine, repair: Claim) -> Decision fail
     invariant lines.size == at
     invariant lines.sum(done => done.shares.sum()) <= repair.lines[..at].sum(each => each.amount)
     invariant every i, done in lines { done.follows(answers[i]) and done.keeps_to(answers[i]) }
+    invariant every i, done in lines { done.removed == (overlaps[i]?.amount else 0) }
     invariant every done in lines {
       if done.shares.customer > 0 or done.outcome != :covered { done.refusals.size > 0 }
     }
@@ -127,6 +145,7 @@ export fn decide(terms: Terms, machine: Machine, repair: Claim) -> Decision fail
     first_cover_is_named(line, answers[at], case, repair.lines[at].charge)
   }
 
+  proof steps_are_paid_once(lines, repair.lines, payers)
   prove repair.lines.sum(line => line.amount) <= Int.max_value()
   removed = lines.sum(line => line.removed)
   Decision {

@@ -122,6 +122,8 @@ pub spec fn Case.payer(self, charge: Charge) -> Payer? {
   }
 }
 
+pub spec fn Case.payers(self) -> [Payer?] { @repair.lines.map(line => @payer(line.charge)) }
+
 // Warranties are asked in the order of the terms, and then fresh covers, newest first.
 pub spec fn is_asked_before(first: Source, second: Source) -> Bool {
   match first {
