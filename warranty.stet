@@ -4,15 +4,18 @@
 // A panic would abort a C caller, so every index and sum has to be proved.
 must only panic explicitly
 
-import ./src/bill { are_net_of_overlap, is_paid_once, steps_are_paid_once }
-import ./src/cover { answers_for_line, first_to_pay }
+import ./src/bill {
+  are_drawn_in_full, are_net_of_overlap, is_paid_once, prices_of, provider_owes,
+  shares_match_prices, steps_are_paid_once,
+}
+import ./src/cover { Answer, answers_for_line, first_to_pay }
 import ./src/input { Problem, check_claim, check_history, is_sound_claim, is_sound_history }
 import ./src/line {
   Allowance, LineDecision, Shares, answers_find_the_payer, decide_line, first_cover_is_named,
   reasons_are_true,
 }
-import ./src/overlap { find_overlaps, is_charged_elsewhere }
-import ./src/repair { Claim, Machine }
+import ./src/overlap { Overlap, find_overlaps, is_charged_elsewhere }
+import ./src/repair { Claim, Line, Machine }
 import ./src/replacement { Ground, grounds_for_replacing }
 import ./src/rules { Case }
 import ./src/terms { Cents, Terms }
@@ -82,6 +85,29 @@ export fn decide(terms: Terms, machine: Machine, repair: Claim) -> Decision fail
     are_net_of_overlap(result.lines, repair.lines, case.payers())
   }
 
+  // The maker and the provider pay all that they owe, and no more.
+  spec prices = prices_of(repair.lines, case.payers())
+  claim if succeeds {
+    result.bill == prices.whole
+      and result.shares.maker == prices.makers
+      and result.shares.provider == provider_owes(terms, prices.covered - prices.makers)
+  }
+
+  // Each line goes to its own payer, and the deductible and the limit are used in the lines' order.
+  claim if succeeds {
+    every at, line in result.lines {
+      line.is_paid_by(case.payer(repair.lines[at].charge))
+        and are_drawn_in_full(result.lines[..at + 1], terms)
+    }
+  }
+
+  // With no deductible and no limit, the customer pays nothing on a line that anyone covers.
+  claim if succeeds and terms.provider_deductible == 0 and terms.provider_limit_left is none {
+    every at, line in result.lines {
+      if case.payer(repair.lines[at].charge) is not none { line.shares.customer == 0 }
+    }
+  }
+
   // The customer is never left to pay without being told why.
   claim if succeeds {
     every line in result.lines {
@@ -98,45 +124,13 @@ export fn decide(terms: Terms, machine: Machine, repair: Claim) -> Decision fail
 
   answers = repair.lines.map(line => answers_for_line(terms, machine, repair, line.charge))
   payers = answers.map(each => first_to_pay(each)?.payer)
+  lines = decide_lines(terms, repair.lines, find_overlaps(repair.lines, payers), answers)
+
   prove every at, line in repair.lines { payers[at] == case.payer(line.charge) } by {
     answers_find_the_payer(answers[at], case, line.charge)
   }
 
   prove payers == case.payers()
-  overlaps = find_overlaps(repair.lines, payers)
-
-  var allowance = Allowance {
-    deductible: terms.provider_deductible,
-    limit: terms.provider_limit_left,
-  }
-
-  var lines = List<LineDecision>()
-  for at, line in repair.lines {
-    invariant lines.size == at
-    invariant lines.sum(done => done.shares.sum()) <= repair.lines[..at].sum(each => each.amount)
-    invariant every i, done in lines { done.follows(answers[i]) and done.keeps_to(answers[i]) }
-    invariant every i, done in lines { done.removed == (overlaps[i]?.amount else 0) }
-    invariant every done in lines {
-      if done.shares.customer > 0 or done.outcome != :covered { done.refusals.size > 0 }
-    }
-
-    invariant every i, done in lines {
-      done.shares.sum() + done.removed == repair.lines[i].amount
-        and (done.removed == 0 or is_charged_elsewhere(repair.lines, i, done.removed))
-    }
-
-    invariant lines.sum(done => done.shares.maker)
-        + lines.sum(done => done.shares.provider)
-        + lines.sum(done => done.shares.customer)
-        + lines.sum(done => done.removed)
-      == repair.lines[..at].sum(each => each.amount)
-    invariant if terms.provider_limit_left is some(limit) {
-      allowance.limit is some(left) and lines.sum(done => done.shares.provider) + left == limit
-    }
-
-    lines.push(decide_line(line.amount, overlaps[at], answers[at], edit allowance))
-  }
-
   prove every at, line in lines {
     line.has_true_reasons(case, repair.lines[at].charge)
       and line.names_its_cover(case, repair.lines[at].charge)
@@ -146,7 +140,12 @@ export fn decide(terms: Terms, machine: Machine, repair: Claim) -> Decision fail
   }
 
   proof steps_are_paid_once(lines, repair.lines, payers)
+  proof shares_match_prices(lines, repair.lines, payers)
   prove repair.lines.sum(line => line.amount) <= Int.max_value()
+  prove lines.sum(line => line.shares.maker) >= 0
+    and lines.sum(line => line.shares.provider) >= 0
+    and lines.sum(line => line.shares.customer) >= 0
+    and lines.sum(line => line.removed) >= 0
   removed = lines.sum(line => line.removed)
   Decision {
     removed,
@@ -160,4 +159,56 @@ export fn decide(terms: Terms, machine: Machine, repair: Claim) -> Decision fail
     grounds_for_replacing: grounds_for_replacing(terms, machine, repair, lines),
     lines,
   }
+}
+
+// Decides the lines in order, as they use up the provider's deductible and limit.
+fn decide_lines(
+  terms: Terms,
+  claimed: [Line],
+  overlaps: [Overlap?],
+  answers: [List<Answer>],
+) -> List<LineDecision> {
+  require overlaps.size == claimed.size and answers.size == claimed.size
+  proved require every at, overlap in overlaps { (overlap?.amount else 0) <= claimed[at].amount }
+  claim result.size == claimed.size
+  claim every at, line in result { line.settles(claimed[at].amount, overlaps[at], answers[at]) }
+  claim every n in 0..=result.size { are_drawn_in_full(result[..n], terms) }
+  claim are_drawn_in_full(result, terms)
+  claim result.sum(line => line.shares.sum()) + result.sum(line => line.removed)
+    == claimed.sum(line => line.amount)
+  claim result.sum(line => line.shares.sum())
+    == result.sum(line => line.shares.maker)
+      + result.sum(line => line.shares.provider)
+      + result.sum(line => line.shares.customer)
+  claim if terms.provider_deductible == 0 and terms.provider_limit_left is none {
+    every line in result { line.covered_by is none or line.shares.customer == 0 }
+  }
+
+  var allowance = Allowance {
+    deductible: terms.provider_deductible,
+    limit: terms.provider_limit_left,
+  }
+
+  var lines = List<LineDecision>()
+  for at, line in claimed {
+    invariant lines.size == at
+    invariant every i, done in lines { done.settles(claimed[i].amount, overlaps[i], answers[i]) }
+    invariant are_drawn_in_full(lines, terms)
+    invariant every n in 0..=at { are_drawn_in_full(lines[..n], terms) }
+    invariant allowance.deductible + lines.sum(done => done.listed_deductible())
+      == terms.provider_deductible
+    invariant if terms.provider_limit_left is some(limit) {
+      allowance.limit is some(left) and lines.sum(done => done.shares.provider) + left == limit
+    } else {
+      allowance.limit is none
+    }
+
+    invariant if terms.provider_deductible == 0 and terms.provider_limit_left is none {
+      every done in lines { done.covered_by is none or done.shares.customer == 0 }
+    }
+
+    lines.push(decide_line(line.amount, overlaps[at], answers[at], edit allowance))
+  }
+
+  lines
 }

@@ -2,14 +2,56 @@
 
 part proofs/bill
 
-import ./line { LineDecision }
+import ./line { LineDecision, up_to }
 import ./overlap { ahead_of, charges_for, dearest, dearest_after_turn, overlap_of, rank }
 import ./repair { Line }
-import ./terms { Payer }
+import ./terms { Payer, Terms }
+
+// The price of the work that the maker covers, of the work that anyone covers, and of all of it.
+pub spec data Prices { makers: Int, covered: Int, whole: Int }
+
+pub spec fn prices_of(lines: [Line], payers: [Payer?]) -> Prices {
+  opaque
+  Prices {
+    makers: price_of(lines, payers.map(payer => payer == :maker)),
+    covered: price_of(lines, payers.map(payer => payer is not none)),
+    whole: price_of(lines, lines.map(_ => true)),
+  }
+}
+
+// What the marked lines would come to as a claim by themselves, with each step billed once.
+spec fn price_of(lines: [Line], marked: [Bool]) -> Int {
+  range_list(0, lines.size).sum(at => price_at(lines, marked, at))
+}
+
+// A step is counted where the claim first names it.
+spec fn price_at(lines: [Line], marked: [Bool], at: Int) -> Int {
+  line = lines.get(at) else return 0
+  :labor(labor) = line.charge else return if marked.get(at) == true { line.amount } else { 0 }
+  if first_line_for(lines, labor.step) == at { dearest(lines, marked, labor.step) } else { 0 }
+}
+
+spec fn first_line_for(lines: [Line], step: Str) -> Int? {
+  lines.find_where(line => line.charge is :labor(labor) and labor.step == step)
+}
+
+// The provider owes all that's due from it, less the deductible, and up to what's left of its
+// limit.
+pub spec fn provider_owes(terms: Terms, due: Int) -> Int {
+  up_to(terms.provider_limit_left, max(due - terms.provider_deductible, 0))
+}
+
+// These lines have taken all of the deductible that they can, and the provider pays what it owes.
+pub spec fn are_drawn_in_full(decided: [LineDecision], terms: Terms) -> Bool {
+  due = decided.sum(line => line.due_from_provider())
+  decided.sum(line => line.listed_deductible()) == min(due, terms.provider_deductible)
+    and decided.sum(line => line.shares.provider) == provider_owes(terms, due)
+}
 
 // Between them, the payers pay for a step just what its dearest line asks. So nobody pays for it
 // twice, and the technician isn't left unpaid.
 pub spec fn is_paid_once(step: Str, lines: [Line], decided: [LineDecision]) -> Bool {
+  opaque
   everything = lines.map(_ => true)
   paid_for(step, lines, decided, everything) == dearest(lines, everything, step)
 }

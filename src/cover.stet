@@ -228,6 +228,7 @@ fn applies(
 
 // Each cover that a line asks has answered truly and in its turn, and no other has answered.
 pub spec fn are_answers_to(answers: [Answer], case: Case, charge: Charge) -> Bool {
+  opaque
   every answer in answers {
     case.asks(charge, answer.fault, answer.source) and answer.is_true(case, cost_of(charge))
   }

@@ -73,6 +73,7 @@ spec fn lists_all(refusals: [Refusal], answers: [Answer]) -> Bool {
 // Unless the maker covers it, the line has every reason that a cover has to refuse it. It has no
 // other, and is only told that there's no warranty if that's so.
 pub spec fn LineDecision.has_true_reasons(self, case: Case, charge: Charge) -> Bool {
+  opaque
   every said: Objection {
     @refusals.has(:cover(said))
       == (case.payer(charge) != :maker
@@ -85,9 +86,55 @@ pub spec fn LineDecision.has_true_reasons(self, case: Case, charge: Charge) -> B
 
 // A covered line names its payer's first cover that accepts it, for the first fault that has one.
 pub spec fn LineDecision.names_its_cover(self, case: Case, charge: Charge) -> Bool {
+  opaque
   payer = case.payer(charge) else return @covered_by is none
   named = @covered_by else return false
   any fault in 0..case.repair.faults.size { case.is_first_to_accept(charge, fault, named, payer) }
+}
+
+// What the line would cost the provider if there were no deductible and no limit.
+pub spec fn LineDecision.due_from_provider(self) -> Int {
+  if @covered_by is none { 0 } else { @shares.provider + @shares.customer }
+}
+
+pub spec fn LineDecision.listed_deductible(self) -> Int {
+  @refusals.sum(refusal => deductible_in(refusal))
+}
+
+spec fn deductible_in(refusal: Refusal) -> Int {
+  if refusal is :deductible(amount) { amount } else { 0 }
+}
+
+spec fn over_limit_in(refusal: Refusal) -> Int {
+  if refusal is :over_limit(amount) { amount } else { 0 }
+}
+
+// The maker pays all of a line that it covers, and the customer all of one that nobody does. On the
+// provider's, the customer pays only what the line lists as the deductible or past the limit.
+pub spec fn LineDecision.is_paid_by(self, payer: Payer?) -> Bool {
+  listed = @listed_deductible() + @refusals.sum(refusal => over_limit_in(refusal))
+  (@covered_by is none) == (payer is none)
+    and every refusal in @refusals { refusal != :deductible(0) and refusal != :over_limit(0) }
+    and match payer {
+      some(:maker) => @shares.provider == 0 and @shares.customer == 0 and listed == 0
+      some(:provider) => @shares.maker == 0 and @shares.customer == listed
+      none => @shares.maker == 0 and @shares.provider == 0 and listed == 0
+    }
+}
+
+// All that holds of a line, whatever is left of the provider's deductible and limit.
+pub spec fn LineDecision.settles(
+  self,
+  claimed: Cents,
+  overlap: Overlap?,
+  answers: [Answer],
+) -> Bool {
+  @removed == (overlap?.amount else 0)
+    and @shares.sum() + @removed == claimed
+    and @follows(answers)
+    and @keeps_to(answers)
+    and @is_paid_by(first_to_pay(answers)?.payer)
+    and if @shares.customer > 0 or @outcome != :covered { @refusals.size > 0 }
 }
 
 // The line has nothing against it that the answers don't, and names the one that pays.
@@ -110,6 +157,10 @@ spec fn is_among(said: Objection, answers: [Answer]) -> Bool {
 // What's left of the provider's deductible and limit, as a claim's lines use them up.
 pub data Allowance { deductible: Cents, limit: Cents? }
 
+pub spec fn up_to(limit: Cents?, amount: Int) -> Int {
+  if limit is some(most) { min(amount, most) } else { amount }
+}
+
 pub fn decide_line(
   claimed: Cents,
   overlap: Overlap?,
@@ -117,14 +168,19 @@ pub fn decide_line(
   edit allowance: Allowance,
 ) -> LineDecision {
   proved require (overlap?.amount else 0) <= claimed
-  claim result.removed == (overlap?.amount else 0)
-  claim result.shares.sum() + result.removed == claimed
   claim result.follows(answers)
   claim result.keeps_to(answers)
-  claim if result.shares.customer > 0 or result.outcome != :covered { result.refusals.size > 0 }
+  claim result.is_paid_by(first_to_pay(answers)?.payer)
+  claim result.settles(claimed, overlap, answers)
   claim if old allowance.limit is some(limit) {
     allowance.limit is some(left) and left + result.shares.provider == limit
   }
+
+  claim result.listed_deductible() == min(result.due_from_provider(), old allowance.deductible)
+  claim allowance.deductible == old allowance.deductible - result.listed_deductible()
+  claim (allowance.limit is none) == (old allowance.limit is none)
+  claim result.shares.provider
+    == up_to(old allowance.limit, result.due_from_provider() - result.listed_deductible())
 
   removed = overlap?.amount else 0
   amount = claimed - removed
@@ -136,6 +192,9 @@ pub fn decide_line(
   if answers.is_empty() { refusals.push(:no_warranty) }
   if overlap is some(found) { refusals.push(:overlap(found)) }
 
+  prove every refusal in refusals { refusal is not :deductible(_) | :over_limit(_) }
+  prove refusals.sum(refusal => deductible_in(refusal)) == 0
+  prove refusals.sum(refusal => over_limit_in(refusal)) == 0
   shares = match payer {
     some(:maker) => Shares { maker: amount }
     some(:provider) => {

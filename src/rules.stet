@@ -106,6 +106,7 @@ pub spec fn Case.is_first_to_accept(
 }
 
 pub spec fn Case.is_covered_by(self, charge: Charge, payer: Payer) -> Bool {
+  opaque
   any fault in 0..@repair.faults.size {
     any source: Source { @accepts(charge, fault, source, payer) }
   }

@@ -40,3 +40,86 @@ proof fn step_is_paid_so_far(
     prove done == ahead_of(payers, round - 1, lines.size)
   }
 }
+
+pub proof fn shares_match_prices(decided: [LineDecision], lines: [Line], payers: [Payer?]) {
+  require are_net_of_overlap(decided, lines, payers)
+  require every at, line in decided { line.is_paid_by(payers[at]) }
+
+  spec prices = prices_of(lines, payers)
+  claim decided.sum(line => line.shares.maker) == prices.makers
+  claim decided.sum(line => line.due_from_provider()) == prices.covered - prices.makers
+  claim decided.sum(line => line.shares.sum()) == prices.whole
+
+  makers = ahead_of(payers, 1, 0)
+  covered = ahead_of(payers, 2, 0)
+  whole = ahead_of(payers, 3, 0)
+  prove makers == payers.map(payer => payer == :maker)
+  prove covered == payers.map(payer => payer is not none)
+  prove whole == lines.map(_ => true)
+
+  price_is_paid_so_far(decided, lines, payers, 1, 0)
+  price_is_paid_so_far(decided, lines, payers, 2, 0)
+  price_is_paid_so_far(decided, lines, payers, 3, 0)
+  prove decided.sum(line => line.shares.maker) == paid_in_all(decided, makers)
+  prove decided.sum(line => line.shares.maker + line.due_from_provider())
+    == paid_in_all(decided, covered)
+  prove decided.sum(line => line.shares.sum()) == paid_in_all(decided, whole)
+}
+
+spec fn paid_in_all(decided: [LineDecision], marked: [Bool]) -> Int {
+  range_list(0, decided.size).sum(at => paid_on(decided, marked, at))
+}
+
+proof fn price_is_paid_so_far(
+  decided: [LineDecision],
+  lines: [Line],
+  payers: [Payer?],
+  round: Int,
+  at: Int,
+) {
+  require are_net_of_overlap(decided, lines, payers)
+  require round >= 0 and 0 <= at <= lines.size
+  decreases (round, at)
+
+  spec done = ahead_of(payers, round, at)
+  claim paid_in_all(decided, done) == price_of(lines, done)
+
+  if at > 0 {
+    before = ahead_of(payers, round, at - 1)
+    price_is_paid_so_far(decided, lines, payers, round, at - 1)
+    price_after_turn(lines, payers, round, at - 1)
+    sum_differs_at(
+      range_list(0, lines.size),
+      at - 1,
+      i => paid_on(decided, before, i),
+      i => paid_on(decided, done, i),
+    )
+  } else if round > 0 {
+    price_is_paid_so_far(decided, lines, payers, round - 1, lines.size)
+    prove done == ahead_of(payers, round - 1, lines.size)
+  }
+}
+
+// A line's turn adds to the price just what the line keeps.
+proof fn price_after_turn(lines: [Line], payers: [Payer?], round: Int, at: Int) {
+  require payers.size == lines.size and 0 <= at < lines.size
+
+  spec before = ahead_of(payers, round, at)
+  spec after = ahead_of(payers, round, at + 1)
+  claim price_of(lines, after) - price_of(lines, before)
+    == if rank(payers[at]) == round { lines[at].amount - overlap_of(lines, payers, at) } else { 0 }
+
+  dearest_after_turn(lines, payers, round, at)
+  counted_at = if lines[at].charge is :labor(labor) {
+    first_line_for(lines, labor.step) else at
+  } else {
+    at
+  }
+
+  sum_differs_at(
+    range_list(0, lines.size),
+    counted_at,
+    i => price_at(lines, before, i),
+    i => price_at(lines, after, i),
+  )
+}
