@@ -142,19 +142,12 @@ export fn decide(terms: Terms, machine: Machine, repair: Claim) -> Decision fail
   proof steps_are_paid_once(lines, repair.lines, payers)
   proof shares_match_prices(lines, repair.lines, payers)
   prove repair.lines.sum(line => line.amount) <= Int.max_value()
-  prove lines.sum(line => line.shares.maker) >= 0
-    and lines.sum(line => line.shares.provider) >= 0
-    and lines.sum(line => line.shares.customer) >= 0
-    and lines.sum(line => line.removed) >= 0
+  prove lines.sum(line => line.removed) >= 0 and lines.sum(line => line.shares.sum()) >= 0
   removed = lines.sum(line => line.removed)
   Decision {
     removed,
     bill: repair.lines.sum(line => line.amount) - removed,
-    shares: Shares {
-      maker: lines.sum(line => line.shares.maker),
-      provider: lines.sum(line => line.shares.provider),
-      customer: lines.sum(line => line.shares.customer),
-    },
+    shares: add_up(lines),
     needs_proof_of_purchase: machine.purchased_on is none,
     grounds_for_replacing: grounds_for_replacing(terms, machine, repair, lines),
     lines,
@@ -176,10 +169,6 @@ fn decide_lines(
   claim are_drawn_in_full(result, terms)
   claim result.sum(line => line.shares.sum()) + result.sum(line => line.removed)
     == claimed.sum(line => line.amount)
-  claim result.sum(line => line.shares.sum())
-    == result.sum(line => line.shares.maker)
-      + result.sum(line => line.shares.provider)
-      + result.sum(line => line.shares.customer)
   claim if terms.provider_deductible == 0 and terms.provider_limit_left is none {
     every line in result { line.covered_by is none or line.shares.customer == 0 }
   }
@@ -211,4 +200,26 @@ fn decide_lines(
   }
 
   lines
+}
+
+fn add_up(lines: [LineDecision]) -> Shares {
+  proved require lines.sum(line => line.shares.sum()) <= Int.max_value()
+  claim result.maker == lines.sum(line => line.shares.maker)
+  claim result.provider == lines.sum(line => line.shares.provider)
+  claim result.customer == lines.sum(line => line.shares.customer)
+  claim result.sum() == lines.sum(line => line.shares.sum())
+
+  var total = Shares {}
+  for at, line in lines {
+    invariant total.maker == lines[..at].sum(each => each.shares.maker)
+    invariant total.provider == lines[..at].sum(each => each.shares.provider)
+    invariant total.customer == lines[..at].sum(each => each.shares.customer)
+    invariant total.sum() == lines[..at].sum(each => each.shares.sum())
+
+    total.maker += line.shares.maker
+    total.provider += line.shares.provider
+    total.customer += line.shares.customer
+  }
+
+  total
 }

@@ -215,6 +215,15 @@ test "a new part has fresh cover after the machine's has ended, even with no pro
   expect decide(washer_terms(), machine, replacing("door", "2026-01-09")).shares.maker == 0
 }
 
+test "fresh cover may move the deductible to another line, but never raises the customer's share" {
+  terms = Terms { ..washer_terms(), provider_deductible: 50_00 }
+  repair = replacing("pump", "2023-01-01")
+  before = decide(terms, washer(), repair)
+  after = decide(terms, washer_after([replaced("pump", "pump", "2022-12-01")]), repair)
+  expect before.lines.map(line => line.shares.customer) == [50_00, 0, 0]
+  expect after.lines.map(line => line.shares.customer) == [0, 0, 40_00]
+}
+
 test "mending a part, or an unauthorized fitting, gives no fresh cover and takes none away" {
   unauthorized = PastRepair {
     ..replaced("motor", "motor", "2026-01-01"),

@@ -6,7 +6,7 @@ import time { Date }
 import ../warranty { Decision, decide }
 import ../src/cover { Reason, Source }
 import ../src/line { Objection, Outcome, Refusal }
-import ../src/repair { Line }
+import ../src/repair { Line, PastRepair }
 import ../src/replacement { Ground, RepeatedFailure }
 import ../src/terms { Cost, Payer, Warranty }
 import ./scenario { Dice, Scenario }
@@ -241,6 +241,31 @@ test "the order of lines and warranties doesn't change what anyone pays" (seed: 
     case.repair.lines.reverse()
     case.terms.warranties.reverse()
     expect decide(case.terms, case.machine, case.repair).shares == before.shares
+  }
+}
+
+test "replacing a faulty part beforehand never costs the customer more" (seed: u64) {
+  var dice = Dice.new(seed)
+  is_technician_authorized = each(true, false)
+  for _ in 0..20 {
+    var case = dice.scenario()
+    before = decide(case.terms, case.machine, case.repair)
+
+    old_name = case.repair.faults[0].part
+    on = case.machine.history.last()?.on else case.repair.reported_on
+    case.machine.history.push(PastRepair {
+      on,
+      part: old_name,
+      fitted: "new",
+      is_technician_authorized,
+    })
+
+    for edit fault in case.repair.faults {
+      if fault.part == old_name { fault.part = "new" }
+    }
+
+    after = decide(case.terms, case.machine, case.repair)
+    expect after.bill == before.bill and after.shares.customer <= before.shares.customer
   }
 }
 

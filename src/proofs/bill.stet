@@ -123,3 +123,27 @@ proof fn price_after_turn(lines: [Line], payers: [Payer?], round: Int, at: Int) 
     i => price_at(lines, after, i),
   )
 }
+
+// If no line's cover gets worse, the covered work is worth at least as much.
+pub proof fn prices_grow_with_cover(lines: [Line], before: [Payer?], after: [Payer?]) {
+  require before.size == lines.size and after.size == lines.size
+  require every at, payer in before { rank(after[at]) <= rank(payer) }
+
+  spec was = prices_of(lines, before)
+  spec now = prices_of(lines, after)
+  claim now.whole == was.whole and now.makers >= was.makers and now.covered >= was.covered
+
+  price_grows(lines, before.map(payer => payer == :maker), after.map(payer => payer == :maker))
+  price_grows(lines, before.map(payer => payer is not none), after.map(payer => payer is not none))
+}
+
+proof fn price_grows(lines: [Line], fewer: [Bool], more: [Bool]) {
+  require fewer.size == more.size and every at, is_marked in fewer { not is_marked or more[at] }
+  claim price_of(lines, fewer) <= price_of(lines, more)
+
+  sum_le(
+    range_list(0, lines.size),
+    at => price_at(lines, fewer, at),
+    at => price_at(lines, more, at),
+  )
+}

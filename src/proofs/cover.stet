@@ -48,7 +48,7 @@ pub proof fn replacing_keeps_cover(
 }
 
 // The repair is either to this part, or to another that has a different name before and after it.
-spec fn becomes(old_name: Str, new_name: Str, past: PastRepair) -> Bool {
+pub spec fn becomes(old_name: Str, new_name: Str, past: PastRepair) -> Bool {
   if past.part == old_name {
     new_name == (past.fitted else old_name)
   } else {
