@@ -12,7 +12,7 @@ import ./src/cover { Answer, answers_for_line, first_to_pay }
 import ./src/input { Problem, check_claim, check_history, is_sound_claim, is_sound_history }
 import ./src/line {
   Allowance, LineDecision, Shares, answers_find_the_payer, decide_line, first_cover_is_named,
-  reasons_are_true,
+  outcome_is_true, reasons_are_true, removal_is_explained,
 }
 import ./src/overlap { Overlap, find_overlaps, is_charged_elsewhere }
 import ./src/repair { Claim, Line, Machine }
@@ -73,7 +73,12 @@ export fn decide(terms: Terms, machine: Machine, repair: Claim) -> Decision fail
     every at, line in result.lines {
       line.has_true_reasons(case, repair.lines[at].charge)
         and line.names_its_cover(case, repair.lines[at].charge)
+        and line.has_true_outcome(case, repair.lines[at].charge)
     }
+  }
+
+  claim if succeeds {
+    every at, line in result.lines { line.explains_removal(repair.lines, at) }
   }
 
   // Each step of labor is paid for once, and the best covered line keeps it.
@@ -124,7 +129,8 @@ export fn decide(terms: Terms, machine: Machine, repair: Claim) -> Decision fail
 
   answers = repair.lines.map(line => answers_for_line(terms, machine, repair, line.charge))
   payers = answers.map(each => first_to_pay(each)?.payer)
-  lines = decide_lines(terms, repair.lines, find_overlaps(repair.lines, payers), answers)
+  overlaps = find_overlaps(repair.lines, payers)
+  lines = decide_lines(terms, repair.lines, overlaps, answers)
 
   prove every at, line in repair.lines { payers[at] == case.payer(line.charge) } by {
     answers_find_the_payer(answers[at], case, line.charge)
@@ -134,9 +140,15 @@ export fn decide(terms: Terms, machine: Machine, repair: Claim) -> Decision fail
   prove every at, line in lines {
     line.has_true_reasons(case, repair.lines[at].charge)
       and line.names_its_cover(case, repair.lines[at].charge)
+      and line.has_true_outcome(case, repair.lines[at].charge)
   } by {
+    outcome_is_true(line, answers[at], case, repair.lines[at].charge)
     reasons_are_true(line, answers[at], case, repair.lines[at].charge)
     first_cover_is_named(line, answers[at], case, repair.lines[at].charge)
+  }
+
+  prove every at, line in lines { line.explains_removal(repair.lines, at) } by {
+    removal_is_explained(line, overlaps[at], repair.lines, at)
   }
 
   proof steps_are_paid_once(lines, repair.lines, payers)

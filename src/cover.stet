@@ -62,9 +62,12 @@ pub spec fn Answer.accepts_for(self, payer: Payer) -> Bool {
 
 // The answer comes from a cover that the fault's part has, and has just the reasons that are true.
 pub spec fn Answer.is_true(self, case: Case, cost: Cost) -> Bool {
-  case.cover(@fault, @source) is some(cover) and @payer == cover.payer and every reason: Reason {
-    @reasons.has(reason) == case.objects(cover, @fault, cost, reason)
-  }
+  case.cover(@fault, @source) is some(cover)
+    and @payer == cover.payer
+    and every reason: Reason {
+      @reasons.has(reason) == case.objects(cover, @fault, cost, reason)
+    }
+    and @reasons.count_of(:purchase_date_missing) <= 1
 }
 
 // Returns the answer of every cover that could pay this cost for one of the claim's faults.

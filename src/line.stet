@@ -4,7 +4,7 @@ part proofs/line
 
 import ./cover { Answer, Reason, Source, are_answers_to, first_to_pay }
 import ./overlap { Overlap }
-import ./repair { Charge }
+import ./repair { Charge, Line }
 import ./rules { Case }
 import ./terms { Cents, Payer }
 
@@ -92,6 +92,38 @@ pub spec fn LineDecision.names_its_cover(self, case: Case, charge: Charge) -> Bo
   any fault in 0..case.repair.faults.size { case.is_first_to_accept(charge, fault, named, payer) }
 }
 
+// A line is never called refused while the missing date is all that keeps it from better cover.
+pub spec fn LineDecision.has_true_outcome(self, case: Case, charge: Charge) -> Bool {
+  opaque
+  @outcome == @outcome_given(
+    case.lacks_only_proof(charge, :maker)
+      or @covered_by is none and case.lacks_only_proof(charge, :provider)
+  )
+}
+
+spec fn LineDecision.outcome_given(self, proof_may_help: Bool) -> Outcome {
+  if @removed > 0 and @shares.sum() == 0 { return :removed }
+  if @covered_by is not none and @shares.customer == 0 { return :covered }
+  if proof_may_help { return :awaiting_proof }
+  if @shares.maker + @shares.provider > 0 { :partly_covered } else { :refused }
+}
+
+spec fn awaits_date(answers: [Answer], payer: Payer) -> Bool {
+  any answer in answers {
+    answer.payer == payer and answer.reasons == [:purchase_date_missing]
+  }
+}
+
+// A line lists an overlap just when some of it is removed, and that names another line which asks
+// at least as much for the same step.
+pub spec fn LineDecision.explains_removal(self, lines: [Line], at: Int) -> Bool {
+  opaque
+  (@removed > 0) == @refusals.any(refusal => refusal is :overlap(_))
+    and every refusal in @refusals {
+      if refusal is :overlap(found) { found.amount == @removed and found.is_fair(lines, at) }
+    }
+}
+
 // What the line would cost the provider if there were no deductible and no limit.
 pub spec fn LineDecision.due_from_provider(self) -> Int {
   if @covered_by is none { 0 } else { @shares.provider + @shares.customer }
@@ -131,15 +163,24 @@ pub spec fn LineDecision.settles(
 ) -> Bool {
   @removed == (overlap?.amount else 0)
     and @shares.sum() + @removed == claimed
+    and @lists_just(overlap)
     and @follows(answers)
     and @keeps_to(answers)
     and @is_paid_by(first_to_pay(answers)?.payer)
     and if @shares.customer > 0 or @outcome != :covered { @refusals.size > 0 }
 }
 
-// The line has nothing against it that the answers don't, and names the one that pays.
+spec fn LineDecision.lists_just(self, overlap: Overlap?) -> Bool {
+  every found: Overlap { @refusals.has(:overlap(found)) == (overlap == found) }
+}
+
+// The line has nothing against it that the answers don't, names the one that pays, and has the
+// outcome that they lead to.
 pub spec fn LineDecision.keeps_to(self, answers: [Answer]) -> Bool {
   @covered_by == first_to_pay(answers)?.source
+    and @outcome == @outcome_given(
+      awaits_date(answers, :maker) or @covered_by is none and awaits_date(answers, :provider)
+    )
     and @refusals.has(:no_warranty) == (answers.size == 0)
     and every refusal in @refusals {
       if refusal is :cover(said) {
@@ -168,6 +209,7 @@ pub fn decide_line(
   edit allowance: Allowance,
 ) -> LineDecision {
   proved require (overlap?.amount else 0) <= claimed
+  claim result.lists_just(overlap)
   claim result.follows(answers)
   claim result.keeps_to(answers)
   claim result.is_paid_by(first_to_pay(answers)?.payer)

@@ -65,13 +65,16 @@ const priority: List<Payer?> = [:maker, :provider, none]
 // The technician only loses money for a step that another line charges at least that much for.
 spec fn are_fair(overlaps: [Overlap?], lines: [Line]) -> Bool {
   overlaps.size == lines.size and every at, overlap in overlaps {
-    if overlap is some(found) {
-      lines[at].charge is :labor(labor)
-        and found.line != at
-        and charges_for(lines, found.line, labor.step)
-        and found.amount <= min(lines[at].amount, lines[found.line].amount)
-    }
+    if overlap is some(found) { found.is_fair(lines, at) }
   }
+}
+
+pub spec fn Overlap.is_fair(self, lines: [Line], at: Int) -> Bool {
+  0 <= at < lines.size
+    and lines[at].charge is :labor(labor)
+    and @line != at
+    and charges_for(lines, @line, labor.step)
+    and 0 < @amount <= min(lines[at].amount, lines[@line].amount)
 }
 
 pub spec fn is_charged_elsewhere(lines: [Line], at: Int, amount: Int) -> Bool {

@@ -112,6 +112,18 @@ pub spec fn Case.is_covered_by(self, charge: Charge, payer: Payer) -> Bool {
   }
 }
 
+// Whether the missing purchase date is all that one of this payer's covers has against a line.
+pub spec fn Case.lacks_only_proof(self, charge: Charge, payer: Payer) -> Bool {
+  opaque
+  any fault in 0..@repair.faults.size {
+    any source: Source {
+      @cover(fault, source)?.payer == payer and every reason: Reason {
+        @refuses(charge, fault, source, reason) == (reason == :purchase_date_missing)
+      }
+    }
+  }
+}
+
 // Who covers a line. The maker comes before the provider.
 pub spec fn Case.payer(self, charge: Charge) -> Payer? {
   if @is_covered_by(charge, :maker) {
