@@ -54,6 +54,7 @@ proof fn line_keeps_cover(before: Case, after: Case, past: PastRepair, charge: C
   require differ_by(before, after, past)
   claim rank(after.payer(charge)) <= rank(before.payer(charge))
 
+  // Each cover that accepted the line still does, so its payer can only get better.
   prove every fault in 0..before.repair.faults.size {
     every source: Source {
       every payer: Payer {
@@ -67,6 +68,7 @@ proof fn line_keeps_cover(before: Case, after: Case, past: PastRepair, charge: C
   }
 }
 
+// The prover doesn't need these steps, but they say why the rule holds.
 proof fn cover_still_accepts(
   before: Case,
   after: Case,

@@ -77,6 +77,7 @@ export fn decide(terms: Terms, machine: Machine, repair: Claim) -> Decision fail
     }
   }
 
+  // Labor that's removed is listed, with the line that keeps it.
   claim if succeeds {
     every at, line in result.lines { line.explains_removal(repair.lines, at) }
   }
@@ -223,6 +224,7 @@ fn add_up(lines: [LineDecision]) -> Shares {
 
   var total = Shares {}
   for at, line in lines {
+    // Each share is a part of the bill so far, which is why none overflows.
     invariant total.maker == lines[..at].sum(each => each.shares.maker)
     invariant total.provider == lines[..at].sum(each => each.shares.provider)
     invariant total.customer == lines[..at].sum(each => each.shares.customer)

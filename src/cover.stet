@@ -61,6 +61,7 @@ pub spec fn Answer.accepts_for(self, payer: Payer) -> Bool {
 }
 
 // The answer comes from a cover that the fault's part has, and has just the reasons that are true.
+// A missing date is given only once, since it's compared as the whole list when it's the only one.
 pub spec fn Answer.is_true(self, case: Case, cost: Cost) -> Bool {
   case.cover(@fault, @source) is some(cover)
     and @payer == cover.payer
@@ -280,15 +281,7 @@ pub fn answers_for_line(
 
   var answers = List<Answer>()
   for fault in 0..repair.faults.size {
-    invariant are_in_turn(answers)
     invariant every answer in answers { answer.fault < fault and answer.is_true(case, :travel) }
-    invariant every done in 0..fault {
-      every source: Source {
-        if case.cover(done, source) is not none {
-          any answer in answers { answer.fault == done and answer.source == source }
-        }
-      }
-    }
 
     answers.append(answers_for(terms, machine, repair, fault, charge.cost()))
   }

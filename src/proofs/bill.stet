@@ -28,7 +28,6 @@ proof fn step_is_paid_so_far(
   if at > 0 {
     before = ahead_of(payers, round, at - 1)
     step_is_paid_so_far(step, decided, lines, payers, round, at - 1)
-    dearest_after_turn(lines, payers, round, at - 1)
     sum_differs_at(
       range_list(0, lines.size),
       at - 1,
@@ -37,7 +36,6 @@ proof fn step_is_paid_so_far(
     )
   } else if round > 0 {
     step_is_paid_so_far(step, decided, lines, payers, round - 1, lines.size)
-    prove done == ahead_of(payers, round - 1, lines.size)
   }
 }
 
@@ -140,10 +138,4 @@ pub proof fn prices_grow_with_cover(lines: [Line], before: [Payer?], after: [Pay
 proof fn price_grows(lines: [Line], fewer: [Bool], more: [Bool]) {
   require fewer.size == more.size and every at, is_marked in fewer { not is_marked or more[at] }
   claim price_of(lines, fewer) <= price_of(lines, more)
-
-  sum_le(
-    range_list(0, lines.size),
-    at => price_at(lines, fewer, at),
-    at => price_at(lines, more, at),
-  )
 }

@@ -9,12 +9,6 @@ proof fn silence_is_acceptance(answers: [Answer], case: Case, charge: Charge) {
       answer.accepts_for(payer) == case.accepts(charge, answer.fault, answer.source, payer)
     }
   }
-
-  prove every answer in answers {
-    if answer.reasons.size > 0 {
-      case.refuses(charge, answer.fault, answer.source, answer.reasons[0])
-    }
-  }
 }
 
 pub proof fn answers_find_the_payer(answers: [Answer], case: Case, charge: Charge) {
@@ -85,9 +79,4 @@ pub proof fn removal_is_explained(line: LineDecision, overlap: Overlap?, lines: 
   require line.removed == (overlap?.amount else 0) and line.lists_just(overlap)
   require if overlap is some(found) { found.is_fair(lines, at) }
   claim line.explains_removal(lines, at)
-
-  prove if overlap is some(found) { line.refusals.has(:overlap(found)) }
-  prove every refusal in line.refusals {
-    if refusal is :overlap(found) { line.refusals.has(:overlap(found)) and overlap == found }
-  }
 }
