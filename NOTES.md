@@ -4,19 +4,19 @@
 Each has the answer that the library gives today.
 
 1. **Is overlapping labor part of "the repair bill"?** No. It comes off the technician's claim, nobody pays it, and the three shares equal what's left. The other reading would charge the customer for work that wasn't done.
-2. **Who has a line while proof of purchase is awaited?** The shares have to add up, so it's in the customer's share, marked as awaiting proof and not as refused. Cover that has its own start date still pays. So the provider may be given a line that turns out to be the maker's, and the caller should decide the claim again when the date arrives.
+2. **Who has a line while proof of purchase is awaited?** The shares have to add up, so it's in the customer's share, marked as awaiting proof and not as refused. Cover that has its own start date still pays. So the provider may be given a line that turns out to be the maker's, and the caller should decide the claim again when the date arrives. It has to pass the same history as the first time: if this repair has been added to it, a part that got a new name is refused as already taken out.
 3. **Who pays when several warranties cover a line?** The maker, and then the extension's provider. Fresh cover on a replaced part is always the maker's, whoever paid for that part.
 4. **Does a part that an unauthorized technician fitted keep the old part's cover?** Yes, since the spec says "never". It just gets no fresh cover.
 5. **What makes a case for replacing the machine?** Repeated failure of a covered part, a covered part that can't be had, or covered work that costs too much of the machine's price. The terms give the thresholds.
 
 ## Rules that must always hold
 1. The maker's, the provider's and the customer's shares add up to the bill, to the cent, and none is negative.
-2. Replacing a part never shortens its remaining cover.
-3. A refused line lists every reason that applies, and always at least one.
+2. Replacing a part never shortens its remaining cover, so under the same terms it never raises the customer's share of a claim.
+3. A refused line lists every reason that applies, always at least one, and none that doesn't.
 4. A missing purchase date brings a request for proof, and a date is never guessed.
 5. The customer never pays for a line that the maker covers.
-6. Nobody pays twice for the same step of labor.
-7. The provider never pays more than is left of its limit.
+6. Nobody pays twice for the same step of labor, and the technician is always paid for it once.
+7. The provider pays for what it covers and the maker doesn't, less the deductible, and never more than is left of its limit.
 
 ## Other rules
 - Cover is judged on the day that the fault was reported. Twelve months from March 15 run through the next March 14, and from February 29 through February 28.
@@ -30,5 +30,5 @@ Each has the answer that the library gives today.
 - A part that the general warranty excludes stays excluded after it's replaced, but gets fresh cover like any other.
 - A claim for a part that the history says was replaced, by one with another name, is refused.
 - The whole history is followed, even a repair that's dated after the claim, whose fresh cover then hasn't started.
-- A line awaits proof if the customer would pay some of it, and the missing date is the only objection of some cover that could pay more. Proof is asked for even if no line awaits it.
+- A line awaits proof if no cover accepts it or the customer would pay some of it, and the missing date is the only objection of some cover that could pay more. One that's all overlap is just called removed. Proof is asked for even if no line awaits it.
 - A case for replacing the machine changes no line. Repeated failure counts the authorized repairs of that part and those that it replaced. The cost counts covered lines in full, before the deductible and the limit.

@@ -42,15 +42,31 @@ int main(void) {
 A claim that doesn't hold together, or a history that's out of order, gives a `Problem`. A value that's outside its type, such as a negative amount, February 30 or text that isn't UTF-8, stops the call. `warranty_try_decide` returns that as a status, and **plain `warranty_decide` aborts the process.**
 
 ## What's proved
-These hold for every input.
+These hold of what `decide` returns, for every input. The claims are at the top of `decide` in [warranty.stet](warranty.stet), and in [proved.stet](proved.stet). They judge the code by [rules.stet](src/rules.stet), which says from the input alone what each cover accepts, and [bill.stet](src/bill.stet), which says what the work should cost.
+
+**Money**
 - The three shares add up to the bill exactly, on each line and in total, and none is negative. The bill and the removed labor add up to the claim.
-- Replacing a part never shortens its cover. Any cover that would have accepted a cost on some day still accepts it for the new part, or for any other part whose name the new one doesn't take.
-- Unless the maker covers a line, it lists every reason that any warranty or fresh cover gives. Whether a reason applies, as in whether cover has ended, is only tested. The customer is never left to pay with no reason given.
-- If any of the maker's cover accepts a line, neither the customer nor the provider pays any of it.
-- Proof of purchase is asked for exactly when the date is missing. A warranty that runs from the purchase then accepts nothing, and isn't called ended or not started.
-- The provider never pays more than is left of its limit.
-- Only labor is removed, and only where another line charges at least that much for the same step.
-- A `Problem` comes only from malformed input, and no sum overflows.
+- Each step of labor is paid for exactly once, at the most that any line asks. The maker's lines keep it first, then the provider's, then the customer's. Nothing else is removed, and a line that loses some lists another that asks at least that much for the same step.
+- If any of the maker's cover accepts a line, the maker pays all that's left of it. It pays for no other line.
+- The provider pays for the other lines that its cover accepts, less one deductible and up to what's left of its limit, to the cent. Both are used in the order of the lines. With neither, the customer pays nothing on those lines.
+
+**Cover and reasons**
+- A cover accepts a line exactly when none of the reasons applies. That includes its parts and causes, the first and last day of its period, and which repairs earn fresh cover.
+- Unless the maker covers a line, it lists every reason that any warranty or fresh cover has. It lists no reason that's untrue, and the deductible and the limit are listed at their true amounts. The customer is never left to pay with no reason given.
+- `covered_by` names the payer's first cover that accepts the line, and is empty only if none does. The line's outcome agrees with its shares and its reasons.
+- Proof of purchase is asked for exactly when the date is missing. A warranty that runs from the purchase then accepts nothing, and isn't called ended or not started. A line that lacks only that date isn't called refused.
+
+**Replacing a part**
+- It never shortens cover. Decide any claim, and decide it again with one more repair in the history and the new part's name in the old one's place. No line loses its cover, the maker pays no less, and the customer's total is no higher. One line may cost the customer more, as when the deductible moves to it.
+- That's for the same terms, so it doesn't cover a repair's using up the provider's limit. It also takes for granted that the new part doesn't take the name of another part in the claim.
+
+**Bad input**
+- A `Problem` comes exactly when the input is malformed. No sum overflows, and no index is out of range.
+
+The proofs stop at the rules, which include how the history links a part to its original (`original_of` and `repairs_of` in [lineage.stet](src/lineage.stet)). They don't show that those rules are what the owner means. NOTES.md has the open questions.
 
 ## What's only tested
-Examples, and a comparison with an independent model on drawn claims, test where periods begin and end, which reasons apply, which repairs earn fresh cover, that each step is billed just once and to whom, the provider's exact share and its deductible, each line's outcome, and the case for replacing the machine. test/hosts.sh tests the C interface, including bad values and a claim of 100,000 lines.
+Examples test the words of each reason and problem, and which `Problem` is given. Examples and a comparison with an independent model on drawn claims test the case for replacing the machine, and that the covers' reasons come in order and aren't repeated. The model also checks the proved rules from another side. test/hosts.sh tests the C interface, including bad values and a claim of 100,000 lines.
+
+## What's checked at run time
+Each call from C checks that its values are within their types, as "What to pass" describes.

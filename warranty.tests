@@ -247,6 +247,15 @@ test "a part that was already taken out isn't paid for again" {
   expect decision.lines[0].refusals[0] == objection(:warranty(0), :part_no_longer_fitted)
 }
 
+test "a claim is decided again on the history from before its own repair" {
+  repair = replacing("pump", "2021-01-01")
+  expect decide(washer_terms(), washer(), repair).shares == Shares { maker: 310_00 }
+
+  recorded = washer_after([replaced("pump", "pump 2", "2021-01-05")])
+  expect decide(washer_terms(), recorded, repair).lines[0].refusals[0]
+    == objection(:warranty(0), :part_no_longer_fitted)
+}
+
 test "a repair that's dated far ahead doesn't displace earlier fresh cover" {
   machine =
     washer_after([replaced("pump", "pump", "2026-01-01"), replaced("pump", "pump", "9999-12-31")])
