@@ -242,18 +242,23 @@ test "a new name doesn't bring an excluded part under the general warranty" {
 
 test "a part that was already taken out isn't paid for again" {
   machine = washer_after([replaced("pump", "pump 2", "2021-01-01")])
-  decision = decide(washer_terms(), machine, replacing("pump", "2021-02-01"))
+  decision = decide(washer_terms(), machine, replacing("pump", each("2021-01-02", "2021-02-01")))
   expect decision.shares == Shares { customer: 310_00 }
   expect decision.lines[0].refusals[0] == objection(:warranty(0), :part_no_longer_fitted)
 }
 
-test "a claim is decided again on the history from before its own repair" {
-  repair = replacing("pump", "2021-01-01")
-  expect decide(washer_terms(), washer(), repair).shares == Shares { maker: 310_00 }
+test "a part that was replaced after its fault was reported is still covered for that fault" {
+  machine = washer_after([replaced("pump", "pump 2", each("2021-01-01", "2021-01-05"))])
+  decision = decide(washer_terms(), machine, replacing("pump", "2021-01-01"))
+  expect decision.shares == Shares { maker: 310_00 }
+}
 
-  recorded = washer_after([replaced("pump", "pump 2", "2021-01-05")])
-  expect decide(washer_terms(), recorded, repair).lines[0].refusals[0]
-    == objection(:warranty(0), :part_no_longer_fitted)
+test "a repair after the fault was reported isn't an earlier repair" {
+  terms = Terms { ..washer_terms(), replace_after_repairs: 1 }
+  machine =
+    washer_after([each(mended("pump", "2021-01-02"), replaced("pump", "pump", "2021-01-02"))])
+  expect decide(terms, machine, replacing("pump", "2021-01-01")).grounds_for_replacing.is_empty()
+  expect decide(terms, machine, replacing("pump", "2021-01-02")).grounds_for_replacing.size == 1
 }
 
 test "a repair that's dated far ahead doesn't displace earlier fresh cover" {
