@@ -33,7 +33,7 @@ pub proof fn replacing_never_costs_the_customer(before: Case, after: Case, past:
   prices_grow_with_cover(before.repair.lines, before.payers(), after.payers())
 }
 
-// The second case has one more repair, and names whatever is now in each faulty part's place.
+// The second case has one more repair, and names each faulty part or whatever took its place.
 // Nothing else that bears on cover differs, not even what's left of the provider's limit.
 spec fn differ_by(before: Case, after: Case, past: PastRepair) -> Bool {
   after.terms == before.terms
@@ -46,7 +46,7 @@ spec fn differ_by(before: Case, after: Case, past: PastRepair) -> Bool {
     and after.repair.faults.size == before.repair.faults.size
     and every at, fault in before.repair.faults {
       after.repair.faults[at].cause == fault.cause
-        and becomes(fault.part, after.repair.faults[at].part, past)
+        and becomes(fault.part, after.repair.faults[at].part, past, before.repair.reported_on)
     }
 }
 

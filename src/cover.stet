@@ -2,6 +2,7 @@
 
 part proofs/cover
 
+import time { Date }
 import ./lineage { lineage_of, original_of, repairs_of, was_taken_out }
 import ./period { timing }
 import ./repair { Charge, Claim, Fault, Machine, PastRepair }

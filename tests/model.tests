@@ -6,7 +6,7 @@ import time { Date }
 import ../warranty { Decision, decide }
 import ../src/cover { Reason, Source }
 import ../src/line { Objection, Outcome, Refusal }
-import ../src/repair { Line, PastRepair }
+import ../src/repair { Line, Machine, PastRepair }
 import ../src/replacement { Ground, RepeatedFailure }
 import ../src/terms { Cost, Payer, Warranty }
 import ./scenario { Dice, Scenario }
@@ -266,6 +266,29 @@ test "replacing a faulty part beforehand never costs the customer more" (seed: u
 
     after = decide(case.terms, case.machine, case.repair)
     expect after.bill == before.bill and after.shares.customer <= before.shares.customer
+  }
+}
+
+test "repairing the faulty parts afterward doesn't change the decision" (seed: u64) {
+  var dice = Dice.new(seed)
+  for _ in 0..20 {
+    var case = dice.scenario()
+    before = decide(case.terms, case.machine, case.repair)
+
+    reported_on = case.repair.reported_on
+    latest = max(reported_on, case.machine.history.last()?.on else reported_on)
+    on = latest.plus_days(1) else panic("scenarios stay far from the year 9999")
+    for at, fault in case.repair.faults {
+      if record_of(case, fault.part).is_gone { continue }
+      for fitted in [none, some(fault.part), some("new {at}")] {
+        past = PastRepair { on, part: fault.part, fitted, is_technician_authorized: true }
+        machine = Machine { ..case.machine, history: case.machine.history + [past] }
+        after = decide(case.terms, machine, case.repair)
+        expect after.lines.map(line => (line.outcome, line.shares, line.covered_by))
+          == before.lines.map(line => (line.outcome, line.shares, line.covered_by))
+        expect after.grounds_for_replacing == before.grounds_for_replacing
+      }
+    }
   }
 }
 

@@ -21,7 +21,12 @@ pub proof fn replacing_keeps_cover(
   require new_claim.reported_on == old_claim.reported_on
   require new_claim.is_technician_authorized == old_claim.is_technician_authorized
   require new_claim.faults[fault].cause == old_claim.faults[fault].cause
-  require becomes(old_claim.faults[fault].part, new_claim.faults[fault].part, past)
+  require becomes(
+    old_claim.faults[fault].part,
+    new_claim.faults[fault].part,
+    past,
+    old_claim.reported_on,
+  )
 
   claim every answer in answers_for(terms, before, old_claim, fault, cost) {
     if answer.reasons.is_empty() {
@@ -48,9 +53,10 @@ pub proof fn replacing_keeps_cover(
 }
 
 // The repair is either to this part, or to another that has a different name before and after it.
-pub spec fn becomes(old_name: Str, new_name: Str, past: PastRepair) -> Bool {
+// A part that was still there when the fault was reported may be claimed by its own name.
+pub spec fn becomes(old_name: Str, new_name: Str, past: PastRepair, reported_on: Date) -> Bool {
   if past.part == old_name {
-    new_name == (past.fitted else old_name)
+    new_name == (past.fitted else old_name) or new_name == old_name and past.on >= reported_on
   } else {
     new_name == old_name and past.fitted != old_name
   }
