@@ -4,7 +4,7 @@
 Each has the answer that the library gives today.
 
 1. **Is overlapping labor part of "the repair bill"?** No. It comes off the technician's claim, nobody pays it, and the three shares equal what's left. The other reading would charge the customer for work that wasn't done.
-2. **Who has a line while proof of purchase is awaited?** The shares have to add up, so it's in the customer's share, marked as awaiting proof and not as refused. Cover that has its own start date still pays. So the provider may be given a line that turns out to be the maker's, and the caller should decide the claim again when the date arrives. It has to pass the same history as the first time: if this repair has been added to it, a part that got a new name is refused as already taken out.
+2. **Who has a line while proof of purchase is awaited?** The shares have to add up, so it's in the customer's share, marked as awaiting proof and not as refused. Cover that has its own start date still pays. So the provider may be given a line that turns out to be the maker's, and the caller should decide the claim again when the date arrives.
 3. **Who pays when several warranties cover a line?** The maker, and then the extension's provider. Fresh cover on a replaced part is always the maker's, whoever paid for that part.
 4. **Does a part that an unauthorized technician fitted keep the old part's cover?** Yes, since the spec says "never". It just gets no fresh cover.
 5. **What makes a case for replacing the machine?** Repeated failure of a covered part, a covered part that can't be had, or covered work that costs too much of the machine's price. The terms give the thresholds.
@@ -28,7 +28,7 @@ Each has the answer that the library gives today.
 - The deductible is taken once for each claim, from the provider's lines in order, and doesn't count toward the limit. A line that it takes whole is refused, with that reason.
 - Only the provider has a deductible or a limit, and all of its warranties share them.
 - A part that the general warranty excludes stays excluded after it's replaced, but gets fresh cover like any other.
-- A claim for a part that the history says was replaced, by one with another name, is refused.
-- The whole history is followed, even a repair that's dated after the claim, whose fresh cover then hasn't started.
+- A claim for a part that the history says was replaced, by one with another name, is refused, unless that was on or after the day that the fault was reported.
+- A repair that's dated after the report still links a new part to its original, but its fresh cover hasn't started.
 - A line awaits proof if no cover accepts it or the customer would pay some of it, and the missing date is the only objection of some cover that could pay more. One that's all overlap is just called removed. Proof is asked for even if no line awaits it.
-- A case for replacing the machine changes no line. Repeated failure counts the authorized repairs of that part and those that it replaced. The cost counts covered lines in full, before the deductible and the limit.
+- A case for replacing the machine changes no line. Repeated failure counts the authorized repairs of that part and those that it replaced, up to and including the day of the report. The cost counts covered lines in full, before the deductible and the limit.

@@ -57,7 +57,7 @@ These hold of what `decide` returns, for every input. The claims are at the top 
 - Proof of purchase is asked for exactly when the date is missing. A warranty that runs from the purchase then accepts nothing, and isn't called ended or not started. A line that lacks only that date isn't called refused.
 
 **Replacing a part**
-- It never shortens cover. Decide any claim, and decide it again with one more repair in the history and the new part's name in the old one's place. No line loses its cover, the maker pays no less, and the customer's total is no higher. One line may cost the customer more, as when the deductible moves to it.
+- It never shortens cover. Decide any claim, and decide it again with one more repair in the history and the new part's name in the old one's place. If the repair was on or after the day of the report, the claim may keep the old name. No line loses its cover, the maker pays no less, and the customer's total is no higher. One line may cost the customer more, as when the deductible moves to it.
 - That's for the same terms, so it doesn't cover a repair's using up the provider's limit. It also takes for granted that the new part doesn't take the name of another part in the claim.
 
 **Bad input**
@@ -66,7 +66,7 @@ These hold of what `decide` returns, for every input. The claims are at the top 
 The proofs stop at the rules, which include how the history links a part to its original (`original_of` and `repairs_of` in [lineage.stet](src/lineage.stet)). They don't show that those rules are what the owner means. NOTES.md has the open questions.
 
 ## What's only tested
-Examples test the words of each reason and problem, and which `Problem` is given. Examples and a comparison with an independent model on drawn claims test the case for replacing the machine, and that the covers' reasons come in order and aren't repeated. The model also checks the proved rules from another side. test/hosts.sh tests the C interface, including bad values and a claim of 100,000 lines.
+Examples test the words of each reason and problem, and which `Problem` is given. Examples and a comparison with an independent model on drawn claims test the case for replacing the machine, and that the covers' reasons come in order and aren't repeated. The model also checks the proved rules from another side. Drawn claims test that a repair after the day of the report changes no share, outcome or case for replacing. test/hosts.sh tests the C interface, including bad values and a claim of 100,000 lines.
 
 ## What's checked at run time
 Each call from C checks that its values are within their types, as "What to pass" describes.

@@ -84,6 +84,7 @@ proof fn cover_still_accepts(
 
   shorter = before.machine.history
   longer = after.machine.history
+  day = before.repair.reported_on
   old_name = before.repair.faults[fault].part
   new_name = after.repair.faults[fault].part
 
@@ -96,7 +97,7 @@ proof fn cover_still_accepts(
 
   // So it has the cover that the old one had, and no new reason to refuse it.
   prove after.cover(fault, source) == before.cover(fault, source)
-  prove if is_gone(longer, new_name) { is_gone(shorter, old_name) }
+  prove if is_gone(longer, new_name, day) { is_gone(shorter, old_name, day) }
   prove every reason: Reason {
     if after.refuses(charge, fault, source, reason) {
       before.refuses(charge, fault, source, reason)

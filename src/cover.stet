@@ -16,7 +16,8 @@ pub type Source = warranty(Size) | replaced_part(Size)
 // Why one cover doesn't pay.
 pub type Reason =
   | part_not_covered
-  // The history says that a part with another name took this one's place.
+  // The history says that a part with another name took this one's place before the fault was
+  // reported.
   | part_no_longer_fitted
   | cost_not_covered
   | purchase_date_missing
@@ -218,7 +219,7 @@ fn applies(
 
   match reason {
     :part_not_covered => not cover.includes_part
-    :part_no_longer_fitted => was_taken_out(machine.history, fault.part)
+    :part_no_longer_fitted => was_taken_out(machine.history, fault.part, repair.reported_on)
     :cost_not_covered => not has_period
     :purchase_date_missing => has_period and when == :unknown
     :not_started => has_period and when == :early

@@ -1,5 +1,6 @@
 // Follows a part back through its replacements, to the one that the machine came with.
 
+import time { Date }
 import ./repair { PastRepair }
 
 pub data Lineage {
@@ -27,20 +28,23 @@ pub fn lineage_of(history: [PastRepair], part: Str) -> Lineage {
   Lineage { original: name, repairs }
 }
 
-// Returns true if the last that the history says of this part is that another took its place.
-pub fn was_taken_out(history: [PastRepair], part: Str) -> Bool {
-  claim result == is_gone(history, part)
+// Returns true if another part took this one's place before the day. One that came out later was
+// still there to fail.
+pub fn was_taken_out(history: [PastRepair], part: Str, day: Date) -> Bool {
+  claim result == is_gone(history, part, day)
 
-  latest =
-    history.last_where(past => past.part == part or past.part_afterward() == part) else return false
+  latest = history.last_where(
+    past => past.part_afterward() == part or past.part == part and past.on < day
+  ) else return false
   latest.part_afterward() != part
 }
 
-// A part with another name took this one's place, and no later repair left this name in the
-// machine.
-pub spec fn is_gone(history: [PastRepair], part: Str) -> Bool {
+// A part with another name took this one's place before the day, and no later repair left this
+// name in the machine.
+pub spec fn is_gone(history: [PastRepair], part: Str, day: Date) -> Bool {
   any at, past in history {
     past.part == part
+      and past.on < day
       and every later in at..history.size { history[later].part_afterward() != part }
   }
 }

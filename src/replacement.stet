@@ -7,7 +7,8 @@ import ./lineage { lineage_of }
 import ./repair { Claim, Machine }
 import ./terms { Cents, Terms }
 
-// One of the claim's faults, by its index, and how often that part has been repaired before.
+// One of the claim's faults, by its index, and how often that part had been repaired by the day
+// that it was reported.
 pub data RepeatedFailure { fault: Size, earlier_repairs: Size }
 
 // A reason to replace the machine.
@@ -31,8 +32,11 @@ pub fn grounds_for_replacing(
   for fault, found in repair.faults {
     if first_to_pay(answers_for(terms, machine, repair, fault, :part)) is none { continue }
 
-    earlier_repairs = lineage_of(machine.history, found.part).repairs
-      .count(at => machine.history[at].is_technician_authorized)
+    earlier_repairs = lineage_of(machine.history, found.part).repairs.count(at => {
+      past = machine.history[at]
+      past.is_technician_authorized and past.on <= repair.reported_on
+    })
+
     if terms.replace_after_repairs is some(enough) and earlier_repairs >= enough {
       grounds.push(:repeated_failure(RepeatedFailure { fault, earlier_repairs }))
     }

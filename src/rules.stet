@@ -43,7 +43,7 @@ pub spec fn Case.objects(self, cover: Warranty, fault: Int, cost: Cost, reason: 
       :all_except(names) => any name in names { name == original }
       :only(names) => every name in names { name != original }
     }
-    :part_no_longer_fitted => is_gone(@machine.history, found.part)
+    :part_no_longer_fitted => is_gone(@machine.history, found.part, @repair.reported_on)
     :cost_not_covered => months == 0
     :purchase_date_missing => months > 0 and purchase is none and cover.start is not :on(_)
     :not_started => months > 0 and is_before_period(cover.start, purchase, @repair.reported_on)

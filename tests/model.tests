@@ -23,11 +23,11 @@ fn record_of(case: Scenario, name: Str) -> Record {
   var records = Map<Text, Record>()
   for at, past in case.machine.history {
     var record = copy records.get_or_insert(past.part, Record { original: past.part })
-    records.get_or_insert(past.part, record).is_gone = true
+    if past.on < case.repair.reported_on { records.get_or_insert(past.part, record).is_gone = true }
     record.is_gone = false
 
     if past.is_technician_authorized {
-      record.repairs += 1
+      if past.on <= case.repair.reported_on { record.repairs += 1 }
       if past.fitted is not none and case.terms.replaced_part_cover is some(conditions) {
         fresh = Warranty { payer: :maker, start: :on(past.on), scope: :all_except([]), conditions }
         record.fresh.push((:replaced_part(at), fresh))

@@ -49,7 +49,10 @@ pub proof fn replacing_keeps_cover(
     covers_of(terms, after.history, new_name).has(cover)
   }
 
-  prove if was_taken_out(after.history, new_name) { was_taken_out(before.history, old_name) }
+  day = old_claim.reported_on
+  prove if was_taken_out(after.history, new_name, day) {
+    was_taken_out(before.history, old_name, day)
+  }
 }
 
 // The repair is either to this part, or to another that has a different name before and after it.
