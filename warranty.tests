@@ -190,6 +190,27 @@ test "a deductible awaits proof if the maker might pay the line" {
   expect outcomes(decision) == [:awaiting_proof, :covered, :covered]
 }
 
+test "a step isn't refused while proof could show that a covered repair needed it anyway" {
+  faults = [Fault { part: "door", cause: :misuse }, defect("pump")]
+  lines = [labor(0, "open", 20_00), labor(0, "fit door", 35_00), labor(1, "open", 20_00)]
+  repair = claim_on("2021-01-01", faults, lines)
+  expect outcomes(decide(washer_terms(), washer(), repair)) == [:removed, :refused, :covered]
+
+  unproved = Machine { ..washer(), purchased_on: none }
+  expect outcomes(decide(washer_terms(), unproved, repair)) == [:awaiting_proof, :refused, :removed]
+}
+
+test "a line isn't refused as over the limit while proof could free that limit" {
+  var terms = Terms { ..washer_terms(), provider_limit_left: 180_00 }
+  terms.warranties[2].start = :on(date("2020-03-15"))
+  faults = [defect("motor"), Fault { part: "door", cause: :accident }]
+  repair = claim_on("2021-01-01", faults, [part(0, 180_00), part(1, 50_00)])
+  expect decide(terms, washer(), repair).shares == Shares { maker: 180_00, provider: 50_00 }
+
+  unproved = Machine { ..washer(), purchased_on: none }
+  expect outcomes(decide(terms, unproved, repair)) == [:covered, :awaiting_proof]
+}
+
 test "a new motor keeps the rest of the old one's ten years, and no more" {
   machine = washer_after([
     replaced("motor", "motor 2", "2021-06-01"),
