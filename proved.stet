@@ -104,3 +104,26 @@ proof fn cover_still_accepts(
     }
   }
 }
+
+// Decide any claim without a purchase date, and again with any date. A line that didn't await proof
+// is no cheaper for the customer, so they're never billed for one that proof would have cleared.
+// Sending proof never raises their total.
+pub proof fn proof_clears_only_lines_that_await_it(before: Case, after: Case) {
+  require differ_by_date(before, after)
+
+  claim if decide(before.terms, before.machine, before.repair) returns was
+      and decide(after.terms, after.machine, after.repair) returns now {
+    now.shares.customer <= was.shares.customer and every at, line in was.lines {
+      line.outcome == :awaiting_proof or now.lines[at].shares.customer >= line.shares.customer
+    }
+  }
+}
+
+// The first case has no purchase date. Nothing else that bears on cover differs.
+spec fn differ_by_date(before: Case, after: Case) -> Bool {
+  before.machine.purchased_on is none
+    and after.terms == before.terms
+    and after.repair == before.repair
+    and after.machine.history == before.machine.history
+    and after.machine.is_used_commercially == before.machine.is_used_commercially
+}
