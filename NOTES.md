@@ -13,7 +13,7 @@ Each has the answer that the library gives today.
 1. The maker's, the provider's and the customer's shares add up to the bill, to the cent, and none is negative.
 2. Replacing a part never shortens its remaining cover, so under the same terms it never raises the customer's share of a claim.
 3. A refused line lists every reason that applies, always at least one, and none that doesn't.
-4. A missing purchase date brings a request for proof, and a date is never guessed.
+4. A missing purchase date brings a request for proof, and a date is never guessed. A line that the date could make cheaper for the customer awaits proof, and isn't refused.
 5. The customer never pays for a line that the maker covers.
 6. Nobody pays twice for the same step of labor, and the technician is always paid for it once.
 7. The provider pays for what it covers and the maker doesn't, less the deductible, and never more than is left of its limit.
@@ -30,5 +30,5 @@ Each has the answer that the library gives today.
 - A part that the general warranty excludes stays excluded after it's replaced, but gets fresh cover like any other.
 - A claim for a part that the history says was replaced, by one with another name, is refused, unless that was on or after the day that the fault was reported.
 - A repair that's dated after the report still links a new part to its original, but its fresh cover hasn't started.
-- A line awaits proof if no cover accepts it or the customer would pay some of it, and the missing date is the only objection of some cover that could pay more. One that's all overlap is just called removed. Proof is asked for even if no line awaits it.
+- A line awaits proof if no cover accepts it or the customer would pay some of it, and the date could bring it under better cover, or do that for a line with the same step. If the provider covers it, any line that could gain cover is enough, since they share the deductible and the limit. One that's all overlap is just called removed. Proof is asked for even if no line awaits it.
 - A case for replacing the machine changes no line. Repeated failure counts the authorized repairs of that part and those that it replaced, up to and including the day of the report. The cost counts covered lines in full, before the deductible and the limit.

@@ -55,6 +55,7 @@ These hold of what `decide` returns, for every input. The claims are at the top 
 - Unless the maker covers a line, it lists every reason that any warranty or fresh cover has. It lists no reason that's untrue, and the deductible and the limit are listed at their true amounts. The customer is never left to pay with no reason given.
 - `covered_by` names the payer's first cover that accepts the line, and is empty only if none does. The line's outcome agrees with its shares and its reasons.
 - Proof of purchase is asked for exactly when the date is missing. A warranty that runs from the purchase then accepts nothing, and isn't called ended or not started. A line that lacks only that date isn't called refused.
+- Decide any claim without the date, and again with any date. Only a line that awaited proof can get cheaper for the customer, and their total is no higher. A line may await proof and then not change, and one may cost more, as when the deductible moves to it.
 
 **Replacing a part**
 - It never shortens cover. Decide any claim, and decide it again with one more repair in the history and the new part's name in the old one's place. If the repair was on or after the day of the report, the claim may keep the old name. No line loses its cover, the maker pays no less, and the customer's total is no higher. One line may cost the customer more, as when the deductible moves to it.

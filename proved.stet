@@ -1,13 +1,14 @@
 // Proves what takes two calls of `decide` to say.
 
 import ./warranty { decide }
-import ./src/bill { prices_grow_with_cover }
+import ./src/bill { are_drawn_in_full, are_net_of_overlap, prices_grow_with_cover }
 import ./src/cover { Reason, Source, becomes }
+import ./src/line { LineDecision }
 import ./src/lineage { is_gone, original_of, repairs_of }
-import ./src/overlap { rank }
+import ./src/overlap { charges_for, overlap_of, rank }
 import ./src/repair { Charge, PastRepair }
 import ./src/rules { Case }
-import ./src/terms { Payer }
+import ./src/terms { Payer, Terms }
 
 // Decide any claim on a machine without one more repair in its history, and again with it. The
 // customer pays no more, the maker pays no less, and no line loses its cover.
@@ -117,6 +118,23 @@ pub proof fn proof_clears_only_lines_that_await_it(before: Case, after: Case) {
       line.outcome == :awaiting_proof or now.lines[at].shares.customer >= line.shares.customer
     }
   }
+
+  if decide(before.terms, before.machine, before.repair) returns was
+      and decide(after.terms, after.machine, after.repair) returns now {
+    prove every at, line in was.lines {
+      line.outcome == :awaiting_proof or now.lines[at].shares.customer >= line.shares.customer
+    } by {
+      share_is_final(before, after, was.lines, now.lines, at)
+    }
+  }
+
+  prove every line in before.repair.lines {
+    rank(after.payer(line.charge)) <= rank(before.payer(line.charge))
+  } by {
+    date_only_adds_cover(before, after, line.charge)
+  }
+
+  prices_grow_with_cover(before.repair.lines, before.payers(), after.payers())
 }
 
 // The first case has no purchase date. Nothing else that bears on cover differs.
@@ -126,4 +144,88 @@ spec fn differ_by_date(before: Case, after: Case) -> Bool {
     and after.repair == before.repair
     and after.machine.history == before.machine.history
     and after.machine.is_used_commercially == before.machine.is_used_commercially
+}
+
+proof fn date_only_adds_cover(before: Case, after: Case, charge: Charge) {
+  require differ_by_date(before, after)
+  claim rank(after.payer(charge)) <= rank(before.payer(charge))
+  claim before.may_gain_cover(charge) or after.payer(charge) == before.payer(charge)
+
+  prove every payer: Payer {
+    if before.is_covered_by(charge, payer) { after.is_covered_by(charge, payer) }
+  }
+
+  prove every payer: Payer {
+    if after.is_covered_by(charge, payer) {
+      before.is_covered_by(charge, payer) or before.lacks_only_proof(charge, payer)
+    }
+  }
+}
+
+// What `decide` claims of its lines' money.
+spec fn are_shared_out(decided: [LineDecision], case: Case) -> Bool {
+  are_net_of_overlap(decided, case.repair.lines, case.payers()) and every at, line in decided {
+    line.is_paid_by(case.payer(case.repair.lines[at].charge))
+      and are_drawn_in_full(decided[..at + 1], case.terms)
+  }
+}
+
+proof fn share_is_final(
+  before: Case,
+  after: Case,
+  was: [LineDecision],
+  now: [LineDecision],
+  at: Int,
+) {
+  require differ_by_date(before, after)
+  require are_shared_out(was, before) and are_shared_out(now, after)
+  require 0 <= at < was.size
+  require was[at].has_true_outcome(before, before.repair.lines[at].charge)
+  claim was[at].outcome == :awaiting_proof or now[at].shares.customer >= was[at].shares.customer
+
+  lines = before.repair.lines
+  charge = lines[at].charge
+  prove every line in lines {
+    before.may_gain_cover(line.charge) or after.payer(line.charge) == before.payer(line.charge)
+  } by {
+    date_only_adds_cover(before, after, line.charge)
+  }
+
+  if was[at].shares.customer > 0 and not before.proof_may_help(charge) {
+    if before.payer(charge) == :provider {
+      // No line changes its payer, so the deductible and the limit are used as they were.
+      prove after.payers() == before.payers()
+      prove every i in 0..was.size { now[i].due_from_provider() == was[i].due_from_provider() }
+      provider_pays_the_same(was, now, before.terms, at)
+    } else {
+      // No line with this step changes its payer, so the overlap is what it was.
+      prove after.payer(charge) is none
+      if charge is :labor(labor) {
+        prove every i in 0..lines.size {
+          if charges_for(lines, i, labor.step) { after.payers()[i] == before.payers()[i] }
+        }
+      }
+
+      prove overlap_of(lines, after.payers(), at) == overlap_of(lines, before.payers(), at)
+    }
+  }
+}
+
+proof fn provider_pays_the_same(was: [LineDecision], now: [LineDecision], terms: Terms, at: Int) {
+  require now.size == was.size and 0 <= at < was.size
+  require every i in 0..was.size {
+    now[i].due_from_provider() == was[i].due_from_provider()
+      and are_drawn_in_full(was[..i + 1], terms)
+      and are_drawn_in_full(now[..i + 1], terms)
+  }
+
+  claim now[at].shares.provider == was[at].shares.provider
+
+  prove now[..at].sum(line => line.due_from_provider())
+    == was[..at].sum(line => line.due_from_provider())
+  prove now[..at].sum(line => line.shares.provider) == was[..at].sum(line => line.shares.provider)
+  prove now[..at + 1].sum(line => line.due_from_provider())
+    == was[..at + 1].sum(line => line.due_from_provider())
+  prove now[..at + 1].sum(line => line.shares.provider)
+    == was[..at + 1].sum(line => line.shares.provider)
 }

@@ -4,6 +4,7 @@
 // A panic would abort a C caller, so every index and sum has to be proved.
 must only panic explicitly
 
+import ./src/awaiting { answers_find_the_gain, find_awaiting, may_gain_cover }
 import ./src/bill {
   are_drawn_in_full, are_net_of_overlap, is_paid_once, prices_of, provider_owes,
   shares_match_prices, steps_are_paid_once,
@@ -12,7 +13,7 @@ import ./src/cover { Answer, answers_for_line, first_to_pay }
 import ./src/input { Problem, check_claim, check_history, is_sound_claim, is_sound_history }
 import ./src/line {
   Allowance, LineDecision, Shares, answers_find_the_payer, decide_line, first_cover_is_named,
-  outcome_is_true, reasons_are_true, removal_is_explained,
+  reasons_are_true, removal_is_explained,
 }
 import ./src/overlap { Overlap, find_overlaps, is_charged_elsewhere }
 import ./src/repair { Claim, Line, Machine }
@@ -131,19 +132,25 @@ export fn decide(terms: Terms, machine: Machine, repair: Claim) -> Decision fail
   answers = repair.lines.map(line => answers_for_line(terms, machine, repair, line.charge))
   payers = answers.map(each => first_to_pay(each)?.payer)
   overlaps = find_overlaps(repair.lines, payers)
-  lines = decide_lines(terms, repair.lines, overlaps, answers)
+  may_gain = List.filled_by(answers.size, at => may_gain_cover(payers[at], answers[at]))
+  awaiting = find_awaiting(repair.lines, payers, may_gain)
+  lines = decide_lines(terms, repair.lines, overlaps, answers, awaiting)
 
   prove every at, line in repair.lines { payers[at] == case.payer(line.charge) } by {
     answers_find_the_payer(answers[at], case, line.charge)
   }
 
   prove payers == case.payers()
+  prove every at, line in repair.lines { may_gain[at] == case.may_gain_cover(line.charge) } by {
+    answers_find_the_gain(answers[at], case, line.charge)
+  }
+
+  prove every at, line in repair.lines { awaiting[at] == case.proof_may_help(line.charge) }
   prove every at, line in lines {
     line.has_true_reasons(case, repair.lines[at].charge)
       and line.names_its_cover(case, repair.lines[at].charge)
       and line.has_true_outcome(case, repair.lines[at].charge)
   } by {
-    outcome_is_true(line, answers[at], case, repair.lines[at].charge)
     reasons_are_true(line, answers[at], case, repair.lines[at].charge)
     first_cover_is_named(line, answers[at], case, repair.lines[at].charge)
   }
@@ -173,11 +180,16 @@ fn decide_lines(
   claimed: [Line],
   overlaps: [Overlap?],
   answers: [List<Answer>],
+  awaiting: [Bool],
 ) -> List<LineDecision> {
   require overlaps.size == claimed.size and answers.size == claimed.size
+  require awaiting.size == claimed.size
   proved require every at, overlap in overlaps { (overlap?.amount else 0) <= claimed[at].amount }
   claim result.size == claimed.size
-  claim every at, line in result { line.settles(claimed[at].amount, overlaps[at], answers[at]) }
+  claim every at, line in result {
+    line.settles(claimed[at].amount, overlaps[at], answers[at], awaiting[at])
+  }
+
   claim every n in 0..=result.size { are_drawn_in_full(result[..n], terms) }
   claim are_drawn_in_full(result, terms)
   claim result.sum(line => line.shares.sum()) + result.sum(line => line.removed)
@@ -194,7 +206,10 @@ fn decide_lines(
   var lines = List<LineDecision>()
   for at, line in claimed {
     invariant lines.size == at
-    invariant every i, done in lines { done.settles(claimed[i].amount, overlaps[i], answers[i]) }
+    invariant every i, done in lines {
+      done.settles(claimed[i].amount, overlaps[i], answers[i], awaiting[i])
+    }
+
     invariant are_drawn_in_full(lines, terms)
     invariant every n in 0..=at { are_drawn_in_full(lines[..n], terms) }
     invariant allowance.deductible + lines.sum(done => done.listed_deductible())
@@ -209,7 +224,7 @@ fn decide_lines(
       every done in lines { done.covered_by is none or done.shares.customer == 0 }
     }
 
-    lines.push(decide_line(line.amount, overlaps[at], answers[at], edit allowance))
+    lines.push(decide_line(line.amount, overlaps[at], answers[at], awaiting[at], edit allowance))
   }
 
   lines

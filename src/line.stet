@@ -19,8 +19,8 @@ pub fn Shares.total(self) -> Cents {
 // The same for claims, where it can't overflow.
 pub spec fn Shares.sum(self) -> Int { @maker + @provider + @customer }
 
-// A line that's `awaiting_proof` is in the customer's share for now, and a purchase date may move
-// it. One that's `removed` is all overlap, so nobody pays it.
+// A line that's `awaiting_proof` has a customer's share for now, which a purchase date may lower.
+// No date lowers it on any other line. One that's `removed` is all overlap, so nobody pays it.
 pub type Outcome = covered | partly_covered | refused | awaiting_proof | removed
 
 // One reason that one cover gives about one of the claim's faults.
@@ -57,6 +57,7 @@ pub fn decide_line(
   claimed: Cents,
   overlap: Overlap?,
   answers: [Answer],
+  proof_may_help: Bool,
   edit allowance: Allowance,
 ) -> LineDecision {
   proved require (overlap?.amount else 0) <= claimed
@@ -64,7 +65,7 @@ pub fn decide_line(
   claim result.follows(answers)
   claim result.keeps_to(answers)
   claim result.is_paid_by(first_to_pay(answers)?.payer)
-  claim result.settles(claimed, overlap, answers)
+  claim result.settles(claimed, overlap, answers, proof_may_help)
   claim if old allowance.limit is some(limit) {
     allowance.limit is some(left) and left + result.shares.provider == limit
   }
@@ -102,7 +103,7 @@ pub fn decide_line(
   outcome = if removed > 0 and amount == 0 {
     Outcome.removed
   } else {
-    outcome_of(payer, shares, answers)
+    outcome_of(payer, shares, proof_may_help)
   }
 
   LineDecision { outcome, removed, shares, covered_by: paying?.source, refusals }
@@ -123,14 +124,8 @@ fn Allowance.draw(edit self, amount: Cents) -> Draw {
   Draw { deductible, paid, over_limit: due - paid }
 }
 
-fn outcome_of(payer: Payer?, shares: Shares, answers: [Answer]) -> Outcome {
+fn outcome_of(payer: Payer?, shares: Shares, proof_may_help: Bool) -> Outcome {
   if payer is not none and shares.customer == 0 { return :covered }
-
-  // Once the provider has accepted a line, only the maker could pay more of it.
-  proof_may_help = answers.any(
-    answer => answer.reasons == [:purchase_date_missing]
-      and (payer is none or answer.payer == :maker)
-  )
 
   if proof_may_help {
     :awaiting_proof

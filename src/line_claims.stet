@@ -25,13 +25,9 @@ pub spec fn LineDecision.names_its_cover(self, case: Case, charge: Charge) -> Bo
   any fault in 0..case.repair.faults.size { case.is_first_to_accept(charge, fault, named, payer) }
 }
 
-// A line is never called refused while the missing date is all that keeps it from better cover.
+// A line is never called refused while the missing date could still make it cheaper.
 pub spec fn LineDecision.has_true_outcome(self, case: Case, charge: Charge) -> Bool {
-  opaque
-  @outcome == @outcome_given(
-    case.lacks_only_proof(charge, :maker)
-      or @covered_by is none and case.lacks_only_proof(charge, :provider)
-  )
+  @outcome == @outcome_given(case.proof_may_help(charge))
 }
 
 spec fn LineDecision.outcome_given(self, proof_may_help: Bool) -> Outcome {
@@ -91,12 +87,14 @@ pub spec fn LineDecision.settles(
   claimed: Cents,
   overlap: Overlap?,
   answers: [Answer],
+  proof_may_help: Bool,
 ) -> Bool {
   @removed == (overlap?.amount else 0)
     and @shares.sum() + @removed == claimed
     and @lists_just(overlap)
     and @follows(answers)
     and @keeps_to(answers)
+    and @outcome == @outcome_given(proof_may_help)
     and @is_paid_by(first_to_pay(answers)?.payer)
     and if @shares.customer > 0 or @outcome != :covered { @refusals.size > 0 }
 }
@@ -125,13 +123,9 @@ spec fn lists_all(refusals: [Refusal], answers: [Answer]) -> Bool {
   }
 }
 
-// The line has nothing against it that the answers don't, names the one that pays, and has the
-// outcome that they lead to.
+// The line has nothing against it that the answers don't, and names the one that pays.
 pub spec fn LineDecision.keeps_to(self, answers: [Answer]) -> Bool {
   @covered_by == first_to_pay(answers)?.source
-    and @outcome == @outcome_given(
-      awaits_date(answers, :maker) or @covered_by is none and awaits_date(answers, :provider)
-    )
     and @refusals.has(:no_warranty) == (answers.size == 0)
     and every refusal in @refusals {
       if refusal is :cover(said) {
@@ -143,11 +137,5 @@ pub spec fn LineDecision.keeps_to(self, answers: [Answer]) -> Bool {
 spec fn is_among(said: Objection, answers: [Answer]) -> Bool {
   any answer in answers {
     answer.source == said.source and answer.fault == said.fault and answer.reasons.has(said.reason)
-  }
-}
-
-spec fn awaits_date(answers: [Answer], payer: Payer) -> Bool {
-  any answer in answers {
-    answer.payer == payer and answer.reasons == [:purchase_date_missing]
   }
 }

@@ -124,6 +124,27 @@ pub spec fn Case.lacks_only_proof(self, charge: Charge, payer: Payer) -> Bool {
   }
 }
 
+// Whether a purchase date could bring a line under the cover of a better payer.
+pub spec fn Case.may_gain_cover(self, charge: Charge) -> Bool {
+  opaque
+  @payer(charge) != :maker and @lacks_only_proof(charge, :maker)
+    or @payer(charge) is none and @lacks_only_proof(charge, :provider)
+}
+
+// Whether a purchase date could help a line, or another that it shares something with. That's a
+// step of labor or, if the provider covers this one, the deductible and the limit.
+pub spec fn Case.proof_may_help(self, charge: Charge) -> Bool {
+  opaque
+  @may_gain_cover(charge) or any other in @repair.lines {
+    @may_gain_cover(other.charge)
+      and (@payer(charge) == :provider or is_same_step(charge, other.charge))
+  }
+}
+
+pub spec fn is_same_step(first: Charge, second: Charge) -> Bool {
+  first is :labor(one) and second is :labor(other) and one.step == other.step
+}
+
 // Who covers a line. The maker comes before the provider.
 pub spec fn Case.payer(self, charge: Charge) -> Payer? {
   if @is_covered_by(charge, :maker) {

@@ -161,6 +161,15 @@ fn expect_totals(case: Scenario, decision: Decision) {
   expect decision.shares.customer == bill - maker - provider
 }
 
+fn may_gain(verdict: Verdict) -> Bool {
+  if verdict.payers.is_empty() { return verdict.with_proof.size > 0 }
+  verdict.with_proof.has(:maker) and not verdict.payers.has(:maker)
+}
+
+fn step_of(line: Line) -> Text? {
+  if line.charge is :labor(labor) { labor.step } else { none }
+}
+
 fn expect_lines(case: Scenario, decision: Decision) {
   for at, line in decision.lines {
     expected = verdict_on(case, case.repair.lines[at])
@@ -184,11 +193,14 @@ fn expect_lines(case: Scenario, decision: Decision) {
 
     expect lost == line.removed + if is_covered { line.shares.customer } else { 0 }
 
-    proof_helps = if is_covered {
-      expected.with_proof.has(:maker)
-    } else {
-      expected.with_proof.size > 0
-    }
+    // The date may help this line itself, or one that shares its step or the provider's money.
+    own = case.repair.lines[at]
+    proof_helps = case.repair.lines.any(
+      other => may_gain(verdict_on(case, other))
+        and (other == own
+          or is_covered
+          or step_of(own) is not none and step_of(own) == step_of(other))
+    )
 
     if line.removed > 0 and line.removed == case.repair.lines[at].amount {
       expect line.outcome == :removed

@@ -50,31 +50,6 @@ pub proof fn first_cover_is_named(
   }
 }
 
-pub proof fn outcome_is_true(line: LineDecision, answers: [Answer], case: Case, charge: Charge) {
-  require answers.size <= 1 << 48
-  require are_answers_to(answers, case, charge)
-  require line.keeps_to(answers)
-  claim line.has_true_outcome(case, charge)
-
-  prove every answer in answers {
-    (answer.reasons == [:purchase_date_missing]) == every reason: Reason {
-      case.refuses(charge, answer.fault, answer.source, reason)
-        == (reason == :purchase_date_missing)
-    }
-  } by {
-    is_only_reason(answer.reasons, :purchase_date_missing)
-  }
-
-  prove every payer: Payer {
-    awaits_date(answers, payer) == case.lacks_only_proof(charge, payer)
-  }
-}
-
-proof fn is_only_reason(reasons: [Reason], only: Reason) {
-  require reasons.count_of(only) <= 1
-  claim (reasons == [only]) == every reason: Reason { reasons.has(reason) == (reason == only) }
-}
-
 pub proof fn removal_is_explained(line: LineDecision, overlap: Overlap?, lines: [Line], at: Int) {
   require line.removed == (overlap?.amount else 0) and line.lists_just(overlap)
   require if overlap is some(found) { found.is_fair(lines, at) }
