@@ -359,3 +359,18 @@ test "misuse never makes a case for a new machine" {
   repair = claim_on("2021-01-01", [fault], [part(0, 900_00)])
   expect decide(terms, Machine { ..washer(), price: 1 }, repair).grounds_for_replacing.is_empty()
 }
+
+test "a visit that finds nothing wrong makes no case for a new machine" {
+  var terms = Terms { ..washer_terms(), replace_after_repairs: 1, replace_at_percent: 50 }
+  terms.warranties[0].conditions.causes.push(:no_fault_found)
+  machine = Machine { ..washer_after([mended("pump", "2020-06-01")]), price: 120_00 }
+  fault = Fault { part: "pump", cause: :no_fault_found, is_part_unavailable: true }
+  var repair = claim_on("2021-01-01", [fault], [labor(0, "inspect", 30_00), travel(40_00)])
+
+  decision = decide(terms, machine, repair)
+  expect decision.shares == Shares { maker: 70_00 }
+  expect decision.grounds_for_replacing == []
+
+  repair.faults[0].cause = :defect
+  expect decide(terms, machine, repair).grounds_for_replacing.size == 3
+}
