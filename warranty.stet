@@ -126,6 +126,11 @@ export fn decide(terms: Terms, machine: Machine, repair: Claim) -> Decision fail
     result.needs_proof_of_purchase == (machine.purchased_on is none)
   }
 
+  // No case is made for replacing a machine that works, or for a fault that nobody covers.
+  claim if succeeds {
+    every ground in result.grounds_for_replacing { ground.rests_on_a_covered_failure(case) }
+  }
+
   check_claim(repair)
   check_history(machine.history)
 

@@ -5,7 +5,8 @@ import ./cover { answers_for, first_to_pay }
 import ./line { LineDecision }
 import ./lineage { lineage_of }
 import ./repair { Claim, Machine }
-import ./terms { Cents, Terms }
+import ./rules { Case }
+import ./terms { Cents, Cost, Terms }
 
 // One of the claim's faults, by its index, and how often that part had been repaired by the day
 // that it was reported.
@@ -19,6 +20,16 @@ pub type Ground =
   // The covered lines come to this much, which is too large a share of the machine's price.
   | too_costly(Cents)
 
+pub spec fn Ground.rests_on_a_covered_failure(self, case: Case) -> Bool {
+  match self {
+    :repeated_failure(repeat) => case.is_covered_failure(repeat.fault, :part)
+    :part_unavailable(fault) => case.is_covered_failure(fault, :part)
+    :too_costly(_) => any fault in 0..case.repair.faults.size {
+      any cost: Cost { case.is_covered_failure(fault, cost) }
+    }
+  }
+}
+
 // Only covered parts and lines count, so that misuse never earns a new machine.
 pub fn grounds_for_replacing(
   terms: Terms,
@@ -27,6 +38,8 @@ pub fn grounds_for_replacing(
   lines: [LineDecision],
 ) -> List<Ground> {
   proved require lines.sum(line => line.shares.sum()) <= Int.max_value()
+  spec case = Case { terms, machine, repair }
+  claim every ground in result { ground.rests_on_a_covered_failure(case) }
 
   var grounds = List<Ground>()
   for fault, found in repair.faults {

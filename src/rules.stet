@@ -56,6 +56,16 @@ pub spec fn Case.objects(self, cover: Warranty, fault: Int, cost: Cost, reason: 
   }
 }
 
+// Whether something was really found wrong, and some cover would pay this cost of putting it right.
+pub spec fn Case.is_covered_failure(self, fault: Int, cost: Cost) -> Bool {
+  @repair.faults.get(fault) is some(found)
+    and found.cause != :no_fault_found
+    and any source: Source {
+      @cover(fault, source) is some(cover)
+        and every reason: Reason { not @objects(cover, fault, cost, reason) }
+    }
+}
+
 // Whether a line is for this fault, and the fault's part has cover from this source.
 pub spec fn Case.asks(self, charge: Charge, fault: Int, source: Source) -> Bool {
   is_for_fault = match charge {
