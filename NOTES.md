@@ -7,7 +7,7 @@ Each has the answer that the library gives today.
 2. **Who has a line while proof of purchase is awaited?** The shares have to add up, so it's in the customer's share, marked as awaiting proof and not as refused. Cover that has its own start date still pays. So the provider may be given a line that turns out to be the maker's, and the caller should decide the claim again when the date arrives.
 3. **Who pays when several warranties cover a line?** The maker, and then the extension's provider. Fresh cover on a replaced part is always the maker's, whoever paid for that part.
 4. **Does a part that an unauthorized technician fitted keep the old part's cover?** Yes, since the spec says "never". It just gets no fresh cover.
-5. **What makes a case for replacing the machine?** Repeated failure of a covered part, a covered part that can't be had, or covered work that costs too much of the machine's price. The terms give the thresholds.
+5. **What makes a case for replacing the machine?** Repeated failure of a covered part, a covered part that can't be had, or covered work that costs too much of the machine's price. The terms give the thresholds. Each needs a covered failure, so a visit that finds nothing makes no case, even if it's paid for.
 
 ## Rules that must always hold
 1. The maker's, the provider's and the customer's shares add up to the bill, to the cent, and none is negative.
@@ -17,6 +17,7 @@ Each has the answer that the library gives today.
 5. The customer never pays for a line that the maker covers.
 6. Nobody pays twice for the same step of labor, and the technician is always paid for it once.
 7. The provider pays for what it covers and the maker doesn't, less the deductible, and never more than is left of its limit.
+8. No case is made for replacing a machine unless something failed that a cover accepts.
 
 ## Other rules
 - Cover is judged on the day that the fault was reported. Twelve months from March 15 run through the next March 14, and from February 29 through February 28.

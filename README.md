@@ -61,6 +61,9 @@ These hold of what `decide` returns, for every input. The claims are at the top 
 - It never shortens cover. Decide any claim, and decide it again with one more repair in the history and the new part's name in the old one's place. If the repair was on or after the day of the report, the claim may keep the old name. No line loses its cover, the maker pays no less, and the customer's total is no higher. One line may cost the customer more, as when the deductible moves to it.
 - That's for the same terms, so it doesn't cover a repair's using up the provider's limit. It also takes for granted that the new part doesn't take the name of another part in the claim.
 
+**Replacing the machine**
+- No case is made unless the claim has a real fault, not `no_fault_found`, that some cover accepts. A case that names a fault has cover for that fault's part. That a case is made when it should be is only tested, as are its thresholds and figures.
+
 **Bad input**
 - A `Problem` comes exactly when the input is malformed. No sum overflows, and no index is out of range.
 

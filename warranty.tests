@@ -371,6 +371,10 @@ test "a visit that finds nothing wrong makes no case for a new machine" {
   expect decision.shares == Shares { maker: 70_00 }
   expect decision.grounds_for_replacing == []
 
+  // Nor does it help to add a fault that nobody covers.
+  repair.faults.push(Fault { part: "door", cause: :misuse })
+  expect decide(terms, machine, repair).grounds_for_replacing == []
+
   repair.faults[0].cause = :defect
   expect decide(terms, machine, repair).grounds_for_replacing.size == 3
 }

@@ -30,7 +30,8 @@ pub spec fn Ground.rests_on_a_covered_failure(self, case: Case) -> Bool {
   }
 }
 
-// Only covered parts and lines count, so that misuse never earns a new machine.
+// Only covered failures count, so that neither excluded misuse nor a visit that finds nothing earns
+// a new machine.
 pub fn grounds_for_replacing(
   terms: Terms,
   machine: Machine,
@@ -43,7 +44,7 @@ pub fn grounds_for_replacing(
 
   var grounds = List<Ground>()
   for fault, found in repair.faults {
-    if first_to_pay(answers_for(terms, machine, repair, fault, :part)) is none { continue }
+    if not is_covered_failure(terms, machine, repair, fault, :part) { continue }
 
     earlier_repairs = lineage_of(machine.history, found.part).repairs.count(at => {
       past = machine.history[at]
@@ -58,11 +59,35 @@ pub fn grounds_for_replacing(
   }
 
   cost = covered_cost(lines)
-  if is_too_costly(cost, machine.price, terms.replace_at_percent) {
+  if is_too_costly(cost, machine.price, terms.replace_at_percent)
+      and has_covered_failure(terms, machine, repair) {
     grounds.push(:too_costly(cost))
   }
 
   grounds
+}
+
+fn is_covered_failure(
+  terms: Terms,
+  machine: Machine,
+  repair: Claim,
+  fault: Size,
+  cost: Cost,
+) -> Bool {
+  require fault < repair.faults.size
+  spec case = Case { terms, machine, repair }
+  claim result == case.is_covered_failure(fault, cost)
+
+  repair.faults[fault].cause != :no_fault_found
+    and first_to_pay(answers_for(terms, machine, repair, fault, cost)) is not none
+}
+
+fn has_covered_failure(terms: Terms, machine: Machine, repair: Claim) -> Bool {
+  for fault in 0..repair.faults.size {
+    if Cost.all.any(cost => is_covered_failure(terms, machine, repair, fault, cost)) { return true }
+  }
+
+  false
 }
 
 // This includes what the customer pays toward a deductible or past a limit.

@@ -215,8 +215,10 @@ fn expect_lines(case: Scenario, decision: Decision) {
 }
 
 fn grounds(case: Scenario) -> List<Ground> {
-  var all = List<Ground>()
+  var all = List<Ground>(), has_failed = false
   for fault, found in case.repair.faults {
+    if found.cause == :no_fault_found { continue }
+    if Cost.all.any(cost => verdict(case, [fault], cost).payers.size > 0) { has_failed = true }
     if verdict(case, [fault], :part).payers.is_empty() { continue }
     earlier_repairs = record_of(case, found.part).repairs
     if case.terms.replace_after_repairs is some(n) and n <= earlier_repairs {
@@ -228,7 +230,9 @@ fn grounds(case: Scenario) -> List<Ground> {
 
   cost = covered_price(case)
   if case.machine.price is some(price) and case.terms.replace_at_percent is some(percent) {
-    if cost >= max((price * percent).ceil_div(100), 1) { all.push(:too_costly(cost)) }
+    if has_failed and cost >= max((price * percent).ceil_div(100), 1) {
+      all.push(:too_costly(cost))
+    }
   }
 
   all
