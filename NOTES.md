@@ -4,10 +4,13 @@
 Each has the answer that the library gives today.
 
 1. **Is overlapping labor part of "the repair bill"?** No. It comes off the technician's claim, nobody pays it, and the three shares equal what's left. The other reading would charge the customer for work that wasn't done.
-2. **Who has a line while proof of purchase is awaited?** The shares have to add up, so it's in the customer's share, marked as awaiting proof and not as refused. Cover that has its own start date still pays. So the provider may be given a line that turns out to be the maker's, and the caller should decide the claim again when the date arrives.
+2. **Who has a line while proof of purchase is awaited?** The shares have to add up, so it's in the customer's share, marked as awaiting proof and not as refused. Cover that has its own start date still pays. So the provider may be given a line that turns out to be the maker's, and the caller should decide the claim again when the date arrives, with none of its own payment taken off the provider's limit.
 3. **Who pays when several warranties cover a line?** The maker, and then the extension's provider. Fresh cover on a replaced part is always the maker's, whoever paid for that part.
 4. **Does a part that an unauthorized technician fitted keep the old part's cover?** Yes, since the spec says "never". It just gets no fresh cover.
-5. **What makes a case for replacing the machine?** Repeated failure of a covered part, a covered part that can't be had, or covered work that costs too much of the machine's price. The terms give the thresholds. Each needs a covered failure, so a visit that finds nothing makes no case, even if it's paid for.
+5. **What makes a case for replacing the machine?** Repeated failure of a covered part, a covered part that can't be had, or covered work that costs too much of the machine's price. The terms give the thresholds. Each needs a covered failure, so a visit that finds nothing makes no case, even if it's paid for. An extension whose limit is used up covers nothing, so it makes no case either, though one with a cent left does.
+6. **Should a history that contradicts itself be refused?** It isn't, and it can silently lose cover. If two parts are given one name, such as a part number, the name means the one that was fitted last. If a repair names a part that's already gone, it skips the repairs since, and their fresh cover. The alternative is a `Problem`. That would stop every claim on the machine until its records are mended, and still couldn't see every clash, since the library has no list of the machine's parts.
+7. **Is a repair on the day of the report an earlier one?** Yes, since the history is meant to leave out the claim's own repair. If the caller includes it, with that date and the part's name unchanged, it counts toward repeated failure, and a new part's fresh cover pays for its own fitting. The alternatives are to start fresh cover on the next day, or to give each repair an id.
+8. **Does using up the provider's limit count as shortening cover?** No. Replacing a part keeps its periods of cover, but what the provider paid for it comes off the limit for later claims.
 
 ## Rules that must always hold
 1. The maker's, the provider's and the customer's shares add up to the bill, to the cent, and none is negative.

@@ -41,6 +41,8 @@ int main(void) {
 
 A claim that doesn't hold together, or a history that's out of order, gives a `Problem`. A value that's outside its type, such as a negative amount, February 30 or text that isn't UTF-8, stops the call. `warranty_try_decide` returns that as a status, and **plain `warranty_decide` aborts the process.**
 
+Each travel line is put to every cover of every fault, so 1,000 of each take about 200 MB. If claims can be any size, set the heap's `limit`.
+
 ## What's proved
 These hold of what `decide` returns, for every input. The claims are at the top of `decide` in [warranty.stet](warranty.stet), and in [proved.stet](proved.stet). They judge the code by [rules.stet](src/rules.stet), which says from the input alone what each cover accepts, and [bill.stet](src/bill.stet), which says what the work should cost.
 
@@ -65,7 +67,8 @@ These hold of what `decide` returns, for every input. The claims are at the top 
 - No case is made unless the claim has a real fault, not `no_fault_found`, that some cover accepts. A case that names a fault has cover for that fault's part. That a case is made when it should be is only tested, as are its thresholds and figures.
 
 **Bad input**
-- A `Problem` comes exactly when the input is malformed. No sum overflows, and no index is out of range.
+- A `Problem` comes exactly when the claim has no faults, a part or step has no name, a line's fault isn't listed, the total doesn't fit in 64 bits, or the history is out of order. **Names that clash aren't detected,** and can lose cover (question 6 in NOTES.md).
+- No sum overflows, and no index is out of range.
 
 The proofs stop at the rules, which include how the history links a part to its original (`original_of` and `repairs_of` in [lineage.stet](src/lineage.stet)). They don't show that those rules are what the owner means. NOTES.md has the open questions.
 
