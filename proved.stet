@@ -5,7 +5,7 @@ import ./src/bill { are_drawn_in_full, are_net_of_overlap, prices_grow_with_cove
 import ./src/cover { Reason, Source, becomes }
 import ./src/line { LineDecision }
 import ./src/lineage { is_gone, original_of, repairs_of }
-import ./src/overlap { charges_for, overlap_of, rank }
+import ./src/overlap { overlap_of, rank }
 import ./src/repair { Charge, PastRepair }
 import ./src/rules { Case }
 import ./src/terms { Payer, Terms }
@@ -195,17 +195,10 @@ proof fn share_is_final(
     if before.payer(charge) == :provider {
       // No line changes its payer, so the deductible and the limit are used as they were.
       prove after.payers() == before.payers()
-      prove every i in 0..was.size { now[i].due_from_provider() == was[i].due_from_provider() }
       provider_pays_the_same(was, now, before.terms, at)
     } else {
       // No line with this step changes its payer, so the overlap is what it was.
       prove after.payer(charge) is none
-      if charge is :labor(labor) {
-        prove every i in 0..lines.size {
-          if charges_for(lines, i, labor.step) { after.payers()[i] == before.payers()[i] }
-        }
-      }
-
       prove overlap_of(lines, after.payers(), at) == overlap_of(lines, before.payers(), at)
     }
   }
@@ -223,7 +216,6 @@ proof fn provider_pays_the_same(was: [LineDecision], now: [LineDecision], terms:
 
   prove now[..at].sum(line => line.due_from_provider())
     == was[..at].sum(line => line.due_from_provider())
-  prove now[..at].sum(line => line.shares.provider) == was[..at].sum(line => line.shares.provider)
   prove now[..at + 1].sum(line => line.due_from_provider())
     == was[..at + 1].sum(line => line.due_from_provider())
   prove now[..at + 1].sum(line => line.shares.provider)

@@ -12,8 +12,6 @@ pub proof fn answers_find_the_gain(answers: [Answer], case: Case, charge: Charge
       case.refuses(charge, answer.fault, answer.source, reason)
         == (reason == :purchase_date_missing)
     }
-  } by {
-    is_only_reason(answer.reasons, :purchase_date_missing)
   }
 
   prove every payer: Payer {
@@ -21,9 +19,4 @@ pub proof fn answers_find_the_gain(answers: [Answer], case: Case, charge: Charge
       answer.payer == payer and answer.reasons == [:purchase_date_missing]
     }
   }
-}
-
-proof fn is_only_reason(reasons: [Reason], only: Reason) {
-  require reasons.count_of(only) <= 1
-  claim (reasons == [only]) == every reason: Reason { reasons.has(reason) == (reason == only) }
 }
