@@ -21,6 +21,7 @@ Each has the answer that the library gives today.
 6. Nobody pays twice for the same step of labor, and the technician is always paid for it once.
 7. The provider pays for what it covers and the maker doesn't, less the deductible, and never more than is left of its limit.
 8. No case is made for replacing a machine unless something failed that a cover accepts.
+9. A problem's index always points at a record that really has that problem.
 
 ## Other rules
 - Cover is judged on the day that the fault was reported. Twelve months from March 15 run through the next March 14, and from February 29 through February 28.

@@ -68,6 +68,7 @@ These hold of what `decide` returns, for every input. The claims are at the top 
 
 **Bad input**
 - A `Problem` comes exactly when the claim has no faults, a part or step has no name, a line's fault isn't listed, the total doesn't fit in 64 bits, or the history is out of order. **Names that clash aren't detected,** and can lose cover (question 6 in NOTES.md).
+- The input really has the `Problem` that's given, in the fault, line or repair that its index points at.
 - No sum overflows, and no index is out of range.
 
 The proofs stop at the rules, which include how the history links a part to its original (`original_of` and `repairs_of` in [lineage.stet](src/lineage.stet)). They don't show that those rules are what the owner means. NOTES.md has the open questions.

@@ -39,6 +39,11 @@ pub data Decision {
 export fn decide(terms: Terms, machine: Machine, repair: Claim) -> Decision fails Problem {
   claim succeeds == (is_sound_claim(repair) and is_sound_history(machine.history))
 
+  // A clerk is never sent to correct a record that doesn't have the problem.
+  claim if fails problem {
+    problem.is_in_claim(repair) or problem.is_in_history(machine.history)
+  }
+
   // The shares equal the bill, on each line and in total.
   claim if succeeds {
     result.lines.size == repair.lines.size and every at, line in result.lines {

@@ -47,8 +47,36 @@ pub spec fn is_sound_history(history: [PastRepair]) -> Bool {
     and every at in 1..history.size { history[at - 1].on <= history[at].on }
 }
 
+// Whether the claim really has this problem, in the item that it points at.
+pub spec fn Problem.is_in_claim(self, repair: Claim) -> Bool {
+  match self {
+    :no_faults => repair.faults.size == 0
+    :fault_without_part(at) => repair.faults.get(at)?.part == ""
+    :line_without_fault(at) => repair.lines.get(at) is some(line) and match line.charge {
+      :part(fault) => fault >= repair.faults.size
+      :labor(labor) => labor.fault >= repair.faults.size
+      :travel => false
+    }
+    :labor_without_step(at) =>
+      repair.lines.get(at) is some(line) and line.charge is :labor(labor) and labor.step == ""
+    :total_too_large => repair.lines.sum(line => line.amount) > Int.max_value()
+    else => false
+  }
+}
+
+// Whether the history really has this problem, in the repair that it points at.
+pub spec fn Problem.is_in_history(self, history: [PastRepair]) -> Bool {
+  match self {
+    :past_repair_without_part(at) =>
+      history.get(at) is some(past) and (past.part == "" or past.fitted == "")
+    :history_out_of_order(at) => 0 < at < history.size and history[at].on < history[at - 1].on
+    else => false
+  }
+}
+
 pub fn check_claim(repair: Claim) fails Problem {
   claim succeeds == is_sound_claim(repair)
+  claim if fails problem { problem.is_in_claim(repair) }
 
   if repair.faults.is_empty() { fail :no_faults }
   if repair.faults.find_where(fault => fault.part.is_empty()) is some(at) {
@@ -71,6 +99,7 @@ pub fn check_claim(repair: Claim) fails Problem {
 // Parts are followed in the history's order, so a list that's out of order could lose cover.
 pub fn check_history(history: [PastRepair]) fails Problem {
   claim succeeds == is_sound_history(history)
+  claim if fails problem { problem.is_in_history(history) }
 
   for at, past in history {
     if past.part.is_empty() or past.part_afterward().is_empty() {
