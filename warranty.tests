@@ -289,16 +289,6 @@ test "a repair that's dated far ahead doesn't displace earlier fresh cover" {
   expect decision.lines[0].covered_by == :replaced_part(0)
 }
 
-// The next two show today's answers to open questions 6 and 7 in NOTES.md.
-test "a name that two parts were given means the one that was fitted last" {
-  var machine = washer_after([replaced("motor", "X", "2021-01-01")])
-  repair = replacing("X", "2028-01-01")
-  expect decide(washer_terms(), machine, repair).shares.maker == 180_00
-
-  machine.history.push(replaced("pump", "X", "2021-02-01"))
-  expect decide(washer_terms(), machine, repair).shares.maker == 0
-}
-
 test "a repair on the day of the report gives fresh cover" {
   machine = washer_after([replaced("pump", "pump", "2027-01-01")])
   decision = decide(washer_terms(), machine, replacing("pump", "2027-01-01"))

@@ -3,7 +3,16 @@
 import ./repair { Charge, Claim, PastRepair }
 import ./terms { Cents }
 
+// Two repairs that contradict each other, by their indexes in the history.
+pub data Clash {
+  // The first repair that can't have happened as it's recorded.
+  repair: Size,
+  // The latest repair before it that left the name in the machine, or took it out.
+  earlier: Size,
+}
+
 // Why a claim can't be decided. Each case that has a number gives the index of the item at fault.
+// C numbers the cases in this order, so a new one goes last.
 pub type Problem =
   | no_faults
   | fault_without_part(Size)
@@ -12,6 +21,10 @@ pub type Problem =
   | total_too_large
   | past_repair_without_part(Size)
   | history_out_of_order(Size)
+  // A repair works on a part that an earlier one replaced, by a part with another name.
+  | already_taken_out(Clash)
+  // A repair gives a new part the name of another part that's still in the machine.
+  | name_in_use(Clash)
 
 Problem is Shown {
   fn text(self) -> Text {
@@ -23,6 +36,10 @@ Problem is Shown {
       :total_too_large => "the claim's total doesn't fit in 64 bits"
       :past_repair_without_part(at) => "past repair {at} has a part with no name"
       :history_out_of_order(at) => "past repair {at} is older than the one before it"
+      :already_taken_out(Clash { repair, earlier }) =>
+        "past repair {repair} works on a part that past repair {earlier} already took out"
+      :name_in_use(Clash { repair, earlier }) =>
+        "past repair {repair} fits a part whose name past repair {earlier} left in use"
     }
   }
 }

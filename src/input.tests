@@ -7,3 +7,11 @@ test Problem.describe {
   :past_repair_without_part(4) => "past repair 4 has a part with no name"
   :history_out_of_order(5)     => "past repair 5 is older than the one before it"
 }
+
+test "a clash is described by both of its repairs" {
+  clash = Clash { repair: 7, earlier: 6 }
+  expect Problem.already_taken_out(clash).describe()
+    == "past repair 7 works on a part that past repair 6 already took out"
+  expect Problem.name_in_use(clash).describe()
+    == "past repair 7 fits a part whose name past repair 6 left in use"
+}
