@@ -1,10 +1,13 @@
-// Proves what takes two calls of `decide` to say.
+// Proves what takes two calls of `decide` to say, and what follows from its checks of the history.
 
 import ./warranty { decide }
 import ./src/bill { are_drawn_in_full, are_net_of_overlap, prices_grow_with_cover }
 import ./src/cover { Reason, Source, becomes }
 import ./src/line { LineDecision }
 import ./src/lineage { is_gone, original_of, repairs_of }
+import ./src/names {
+  counts_for_its_part, has_no_clash, is_out, originals_differ, repair_is_followed,
+}
 import ./src/overlap { overlap_of, rank }
 import ./src/repair { Charge, PastRepair }
 import ./src/rules { Case }
@@ -220,4 +223,25 @@ proof fn provider_pays_the_same(was: [LineDecision], now: [LineDecision], terms:
     == was[..at + 1].sum(line => line.due_from_provider())
   prove now[..at + 1].sum(line => line.shares.provider)
     == was[..at + 1].sum(line => line.shares.provider)
+}
+
+// If a claim is decided, no repair has vanished. Each counts for the part that's now in its place.
+pub proof fn no_repair_is_lost(case: Case, at: Int) {
+  require 0 <= at < case.machine.history.size
+  claim if decide(case.terms, case.machine, case.repair) succeeds {
+    counts_for_its_part(case.machine.history, at)
+  }
+
+  if has_no_clash(case.machine.history) { repair_is_followed(case.machine.history, at) }
+}
+
+// If a claim is decided, no part has become two, with its repairs split between them.
+pub proof fn no_part_is_in_two_places(case: Case, one: Str, other: Str) {
+  require one != other
+  require not is_out(case.machine.history, one) and not is_out(case.machine.history, other)
+  claim if decide(case.terms, case.machine, case.repair) succeeds {
+    original_of(case.machine.history, one) != original_of(case.machine.history, other)
+  }
+
+  if has_no_clash(case.machine.history) { originals_differ(case.machine.history, one, other) }
 }

@@ -15,6 +15,7 @@ import ./src/line {
   Allowance, LineDecision, Shares, answers_find_the_payer, decide_line, first_cover_is_named,
   reasons_are_true, removal_is_explained,
 }
+import ./src/names { has_no_clash }
 import ./src/overlap { Overlap, find_overlaps, is_charged_elsewhere }
 import ./src/repair { Claim, Line, Machine }
 import ./src/replacement { Ground, grounds_for_replacing }
@@ -37,7 +38,11 @@ pub data Decision {
 
 // Decides a technician's claim for repairing a machine.
 export fn decide(terms: Terms, machine: Machine, repair: Claim) -> Decision fails Problem {
-  claim succeeds == (is_sound_claim(repair) and is_sound_history(machine.history))
+  spec is_well_formed = is_sound_claim(repair) and is_sound_history(machine.history)
+  claim succeeds == (is_well_formed and has_no_clash(machine.history))
+
+  // Any other problem is given before a clash.
+  claim if fails :already_taken_out(_) | :name_in_use(_) { is_well_formed }
 
   // A clerk is never sent to correct a record that doesn't have the problem.
   claim if fails problem {

@@ -1,5 +1,6 @@
 // Finds mistakes in what the caller passed, which no decision could be right about.
 
+import ./names { has_no_clash_before, is_already_taken_out, is_name_in_use }
 import ./repair { Charge, Claim, PastRepair }
 import ./terms { Cents }
 
@@ -81,12 +82,18 @@ pub spec fn Problem.is_in_claim(self, repair: Claim) -> Bool {
   }
 }
 
-// Whether the history really has this problem, in the repair that it points at.
+// Whether the history really has this problem, in the repair that it points at. A clash also has to
+// be the first, and "already taken out" comes before "name in use".
 pub spec fn Problem.is_in_history(self, history: [PastRepair]) -> Bool {
   match self {
     :past_repair_without_part(at) =>
       history.get(at) is some(past) and (past.part == "" or past.fitted == "")
     :history_out_of_order(at) => 0 < at < history.size and history[at].on < history[at - 1].on
+    :already_taken_out(Clash { repair, earlier }) =>
+      is_already_taken_out(history, repair, earlier) and has_no_clash_before(history, repair)
+    :name_in_use(Clash { repair, earlier }) => is_name_in_use(history, repair, earlier)
+      and has_no_clash_before(history, repair)
+      and every other in 0..repair { not is_already_taken_out(history, repair, other) }
     else => false
   }
 }

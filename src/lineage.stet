@@ -65,6 +65,6 @@ pub spec fn repairs_of(history: [PastRepair], part: Str) -> [Int] {
   if latest.part_afterward() == part { [history.size - 1] + earlier } else { earlier }
 }
 
-spec fn name_before(past: PastRepair, part: Str) -> Str {
+pub spec fn name_before(past: PastRepair, part: Str) -> Str {
   if past.part_afterward() == part { past.part } else { part }
 }
