@@ -9,6 +9,7 @@ import ../src/line { Objection, Outcome, Refusal }
 import ../src/repair { Line, Machine, PastRepair }
 import ../src/replacement { Ground, RepeatedFailure }
 import ../src/terms { Cost, Payer, Warranty }
+import ./clashes { name_in_its_place }
 import ./scenario { Dice, Scenario }
 
 // What a part has inherited.
@@ -265,9 +266,12 @@ test "replacing a faulty part beforehand never costs the customer more" (seed: u
   is_technician_authorized = each(true, false)
   for _ in 0..20 {
     var case = dice.scenario()
+
+    // Only a part that's still in the machine can be replaced.
+    old_name = name_in_its_place(case.machine.history, case.repair.faults[0].part)
+    case.repair.faults[0].part = old_name
     before = decide(case.terms, case.machine, case.repair)
 
-    old_name = case.repair.faults[0].part
     on = case.machine.history.last()?.on else case.repair.reported_on
     case.machine.history.push(PastRepair {
       on,
@@ -285,7 +289,9 @@ test "replacing a faulty part beforehand never costs the customer more" (seed: u
   }
 }
 
-test "repairing the faulty parts afterward doesn't change the decision" (seed: u64) {
+test "repairing the faulty parts, or their successors, afterward doesn't change the decision" (
+  seed: u64,
+) {
   var dice = Dice.new(seed)
   for _ in 0..20 {
     var case = dice.scenario()
@@ -295,9 +301,9 @@ test "repairing the faulty parts afterward doesn't change the decision" (seed: u
     latest = max(reported_on, case.machine.history.last()?.on else reported_on)
     on = latest.plus_days(1) else panic("scenarios stay far from the year 9999")
     for at, fault in case.repair.faults {
-      if record_of(case, fault.part).is_gone { continue }
-      for fitted in [none, some(fault.part), some("new {at}")] {
-        past = PastRepair { on, part: fault.part, fitted, is_technician_authorized: true }
+      part = name_in_its_place(case.machine.history, fault.part)
+      for fitted in [none, some(part), some("new {at}")] {
+        past = PastRepair { on, part, fitted, is_technician_authorized: true }
         machine = Machine { ..case.machine, history: case.machine.history + [past] }
         after = decide(case.terms, machine, case.repair)
         expect after.lines.map(line => (line.outcome, line.shares, line.covered_by))

@@ -5,6 +5,7 @@ import random
 import time { Date }
 import ../src/repair { Charge, Claim, Fault, Labor, Line, Machine, PastRepair }
 import ../src/terms { Cause, Conditions, Payer, Scope, Start, Terms, Warranty }
+import ./clashes { first_clash }
 
 pub data Scenario { terms: Terms, machine: Machine, repair: Claim }
 
@@ -72,21 +73,29 @@ fn Dice.terms(edit self) -> Terms {
   terms
 }
 
+fn Dice.repair_days(edit self, most: Int) -> List<Date> {
+  var days = List<Date>()
+  for _ in 0..@rng.below(most + 1) { days.push(@date(2020)) }
+  days.sorted()
+}
+
+fn Dice.past_repair(edit self, on: Date) -> PastRepair {
+  fitted: Text? = if @one_in(4) { none } else { @pick(names) }
+  PastRepair { on, part: @pick(names), fitted, is_technician_authorized: not @one_in(4) }
+}
+
 fn Dice.machine(edit self) -> Machine {
   var machine = Machine { purchased_on: none, is_used_commercially: @one_in(8) }
   if not @one_in(4) { machine.purchased_on = @date(2019) }
   if not @one_in(4) { machine.price = 2 * @amount() }
-  for _ in 0..@rng.below(5) {
-    fitted: Text? = if @one_in(4) { none } else { @pick(names) }
-    machine.history.push(PastRepair {
-      on: @date(2020),
-      part: @pick(names),
-      fitted,
-      is_technician_authorized: not @one_in(4),
-    })
+
+  // A repair that clashes is drawn again, so that every scenario is decided and none is cut short.
+  for on in @repair_days(4) {
+    var past = @past_repair(on)
+    while first_clash(machine.history + [past]) is not none { past = @past_repair(on) }
+    machine.history.push(past)
   }
 
-  machine.history.sort_by(past => past.on)
   machine
 }
 
