@@ -8,7 +8,7 @@ Each has the answer that the library gives today.
 3. **Who pays when several warranties cover a line?** The maker, and then the extension's provider. Fresh cover on a replaced part is always the maker's, whoever paid for that part.
 4. **Does a part that an unauthorized technician fitted keep the old part's cover?** Yes, since the spec says "never". It just gets no fresh cover.
 5. **What makes a case for replacing the machine?** Repeated failure of a covered part, a covered part that can't be had, or covered work that costs too much of the machine's price. The terms give the thresholds. Each needs a covered failure, so a visit that finds nothing makes no case, even if it's paid for. An extension whose limit is used up covers nothing, so it makes no case either, though one with a cent left does.
-6. **Should a history that contradicts itself be refused?** It isn't, and it can silently lose cover. If two parts are given one name, such as a part number, the name means the one that was fitted last. If a repair names a part that's already gone, it skips the repairs since, and their fresh cover. The alternative is a `Problem`. That would stop every claim on the machine until its records are mended, and still couldn't see every clash, since the library has no list of the machine's parts.
+6. **Should a history that contradicts itself be refused?** Yes, as the owner has decided. See rule 10.
 7. **Is a repair on the day of the report an earlier one?** Yes, since the history is meant to leave out the claim's own repair. If the caller includes it, with that date and the part's name unchanged, it counts toward repeated failure, and a new part's fresh cover pays for its own fitting. The alternatives are to start fresh cover on the next day, or to give each repair an id.
 8. **Does using up the provider's limit count as shortening cover?** No. Replacing a part keeps its periods of cover, but what the provider paid for it comes off the limit for later claims.
 
@@ -22,6 +22,7 @@ Each has the answer that the library gives today.
 7. The provider pays for what it covers and the maker doesn't, less the deductible, and never more than is left of its limit.
 8. No case is made for replacing a machine unless something failed that a cover accepts.
 9. A problem's index always points at a record that really has that problem.
+10. No claim is decided on a history in which a repair works on a part whose name is out, or replaces a part with one of another name that's in. README.md defines in and out.
 
 ## Other rules
 - Cover is judged on the day that the fault was reported. Twelve months from March 15 run through the next March 14, and from February 29 through February 28.

@@ -39,12 +39,21 @@ int main(void) {
 - **The machine.** Its purchase date and price, if they're known, and the repairs before this one, oldest first. A part's name can be a part number, a serial or a word, but has to tell it from the machine's other parts. Warranties name the part that the machine came with, a claim names the one that's in it now, and the history links the two.
 - **The claim.** The faults that were found, and the lines of the bill, in cents. Each labor line is one named step, and lines with the same step overlap.
 
-A claim that doesn't hold together, or a history that's out of order, gives a `Problem`. A value that's outside its type, such as a negative amount, February 30 or text that isn't UTF-8, stops the call. `warranty_try_decide` returns that as a status, and **plain `warranty_decide` aborts the process.**
+A claim that doesn't hold together, or a history that's out of order or contradicts itself, gives a `Problem` and no decision, so that a clerk can correct the record at its index. A value that's outside its type, such as a negative amount, February 30 or text that isn't UTF-8, stops the call. `warranty_try_decide` returns that as a status, and **plain `warranty_decide` aborts the process.**
 
 Each travel line is put to every cover of every fault, so 1,000 of each take about 200 MB. If claims can be any size, set the heap's `limit`.
 
+### A history that contradicts itself
+The whole history is read in order, including unauthorized repairs and those after the report. A name is *in* once a repair mends or fits a part of that name, and *out* once a repair replaces it with a part of another name. The latest such repair decides, so a name that's out may be fitted again. There are two kinds of clash:
+- **`already_taken_out`:** a repair works on a part whose name is out.
+- **`name_in_use`:** a repair replaces a part with one of another name, and that name is in.
+
+The `Problem` is for the first repair that has either, and is `already_taken_out` if it has both. Its `repair` is that repair's index, and its `earlier` is the index of the latest one before it that left the name out or in. Any other problem is given before a clash.
+
+**A clash with a part that the history hasn't yet mentioned can't be seen,** since the library has no list of the machine's parts. If a new pump is recorded as "motor", and no earlier repair names the motor, then "motor" means that pump from then on, and the real motor loses its own cover.
+
 ## What's proved
-These hold of what `decide` returns, for every input. The claims are at the top of `decide` in [warranty.stet](warranty.stet), and in [proved.stet](proved.stet). They judge the code by [rules.stet](src/rules.stet), which says from the input alone what each cover accepts, and [bill.stet](src/bill.stet), which says what the work should cost.
+These hold of what `decide` returns, for every input. The claims are at the top of `decide` in [warranty.stet](warranty.stet), and in [proved.stet](proved.stet). They judge the code by [rules.stet](src/rules.stet), which says from the input alone what each cover accepts, [bill.stet](src/bill.stet), which says what the work should cost, and [names.stet](src/names.stet), which says when a history contradicts itself.
 
 **Money**
 - The three shares add up to the bill exactly, on each line and in total, and none is negative. The bill and the removed labor add up to the claim.
@@ -61,20 +70,22 @@ These hold of what `decide` returns, for every input. The claims are at the top 
 
 **Replacing a part**
 - It never shortens cover. Decide any claim, and decide it again with one more repair in the history and the new part's name in the old one's place. If the repair was on or after the day of the report, the claim may keep the old name. No line loses its cover, the maker pays no less, and the customer's total is no higher. One line may cost the customer more, as when the deductible moves to it.
-- That's for the same terms, so it doesn't cover a repair's using up the provider's limit. It also takes for granted that the new part doesn't take the name of another part in the claim.
+- That's for the same terms, so it doesn't cover a repair's using up the provider's limit. It also takes for granted that the new part doesn't take the name of another part in the claim. A repair that clashes with the history brings a `Problem`, so there's no second decision to compare.
 
 **Replacing the machine**
 - No case is made unless the claim has a real fault, not `no_fault_found`, that some cover accepts. A case that names a fault has cover for that fault's part. That a case is made when it should be is only tested, as are its thresholds and figures.
 
 **Bad input**
-- A `Problem` comes exactly when the claim has no faults, a part or step has no name, a line's fault isn't listed, the total doesn't fit in 64 bits, or the history is out of order. **Names that clash aren't detected,** and can lose cover (question 6 in NOTES.md).
+- A `Problem` comes exactly when the claim has no faults, a part or step has no name, a line's fault isn't listed, the total doesn't fit in 64 bits, or the history is out of order or has a clash.
 - The input really has the `Problem` that's given, in the fault, line or repair that its index points at.
+- A clash is only given if there's no other problem. It's the first one, with the kind and the two indexes that are described above.
+- If a claim is decided, every past repair is linked to the part that the history leaves in its place, and no two names that aren't out go back to the same original.
 - No sum overflows, and no index is out of range.
 
 The proofs stop at the rules, which include how the history links a part to its original (`original_of` and `repairs_of` in [lineage.stet](src/lineage.stet)). They don't show that those rules are what the owner means. NOTES.md has the open questions.
 
 ## What's only tested
-Examples test the words of each reason and problem, and which `Problem` is given. Examples and a comparison with an independent model on drawn claims test the case for replacing the machine, and that the covers' reasons come in order and aren't repeated. The model also checks the proved rules from another side. Drawn claims test that a repair after the day of the report changes no share, outcome or case for replacing. test/hosts.sh tests the C interface, including bad values and a claim of 100,000 lines.
+Examples test the words of each reason and problem. Apart from clashes, nothing checks which `Problem` is given if there are several. Examples and a comparison with an independent model on drawn claims test the case for replacing the machine, and that the covers' reasons come in order and aren't repeated. The model also checks the proved rules from another side. Drawn claims test that a repair after the day of the report changes no share, outcome or case for replacing. test/hosts.sh tests the C interface, including bad values and a claim of 100,000 lines.
 
 ## What's checked at run time
 Each call from C checks that its values are within their types, as "What to pass" describes.

@@ -10,7 +10,9 @@ import ./src/bill {
   shares_match_prices, steps_are_paid_once,
 }
 import ./src/cover { Answer, answers_for_line, first_to_pay }
-import ./src/input { Problem, check_claim, check_history, is_sound_claim, is_sound_history }
+import ./src/input {
+  Problem, check_claim, check_history, check_names, is_sound_claim, is_sound_history,
+}
 import ./src/line {
   Allowance, LineDecision, Shares, answers_find_the_payer, decide_line, first_cover_is_named,
   reasons_are_true, removal_is_explained,
@@ -143,6 +145,7 @@ export fn decide(terms: Terms, machine: Machine, repair: Claim) -> Decision fail
 
   check_claim(repair)
   check_history(machine.history)
+  check_names(machine.history)
 
   answers = repair.lines.map(line => answers_for_line(terms, machine, repair, line.charge))
   payers = answers.map(each => first_to_pay(each)?.payer)

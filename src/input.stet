@@ -1,6 +1,8 @@
 // Finds mistakes in what the caller passed, which no decision could be right about.
 
-import ./names { has_no_clash_before, is_already_taken_out, is_name_in_use }
+import ./names {
+  has_no_clash, has_no_clash_before, is_already_taken_out, is_latest, is_name_in_use,
+}
 import ./repair { Charge, Claim, PastRepair }
 import ./terms { Cents }
 
@@ -131,6 +133,36 @@ pub fn check_history(history: [PastRepair]) fails Problem {
     }
 
     if at > 0 and past.on < history[at - 1].on { fail :history_out_of_order(at) }
+  }
+}
+
+// Parts are followed by name, so a repair that clashes with an earlier one could lose cover.
+pub fn check_names(history: [PastRepair]) fails Problem {
+  claim succeeds == has_no_clash(history)
+  claim if fails problem { problem.is_in_history(history) }
+
+  // The latest repair to mention each name, which either left it in the machine or took it out.
+  var latest = Map<Str, Size>()
+  for at, past in history {
+    invariant has_no_clash_before(history, at)
+    invariant every name, earlier in latest { is_latest(history, earlier, at, name) }
+    invariant every done in history[..at] {
+      latest.has(done.part) and latest.has(done.part_afterward())
+    }
+
+    if latest.get(past.part) is some(earlier) and history[earlier].part_afterward() != past.part {
+      fail :already_taken_out(Clash { repair: at, earlier })
+    }
+
+    if past.fitted is some(name) and name != past.part {
+      if latest.get(name) is some(earlier) and history[earlier].part_afterward() == name {
+        fail :name_in_use(Clash { repair: at, earlier })
+      }
+
+      latest[name] = at
+    }
+
+    latest[past.part] = at
   }
 }
 

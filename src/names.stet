@@ -7,7 +7,7 @@ import ./lineage { name_before, original_of, repairs_of }
 import ./repair { PastRepair }
 
 // Whether `earlier` is the latest repair before `end` to mention the name.
-spec fn is_latest(history: [PastRepair], earlier: Int, end: Int, name: Str) -> Bool {
+pub spec fn is_latest(history: [PastRepair], earlier: Int, end: Int, name: Str) -> Bool {
   0 <= earlier < end <= history.size
     and mentions(history[earlier], name)
     and every later in earlier + 1..end { not mentions(history[later], name) }

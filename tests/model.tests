@@ -9,7 +9,7 @@ import ../src/line { Objection, Outcome, Refusal }
 import ../src/repair { Line, Machine, PastRepair }
 import ../src/replacement { Ground, RepeatedFailure }
 import ../src/terms { Cost, Payer, Warranty }
-import ./clashes { name_in_its_place }
+import ./clashes { first_clash, name_in_its_place }
 import ./scenario { Dice, Scenario }
 
 // What a part has inherited.
@@ -247,6 +247,19 @@ test "the library agrees with the model" (seed: u64) {
     expect_totals(case, decision)
     expect_lines(case, decision)
     expect decision.grounds_for_replacing == grounds(case)
+  }
+}
+
+test "a history is refused just when the model finds a clash, and for that clash" (seed: u64) {
+  var dice = Dice.new(seed)
+  for _ in 0..20 {
+    var case = dice.scenario()
+    case.machine.history = dice.any_history()
+    if first_clash(case.machine.history) is some(clash) {
+      expect decide(case.terms, case.machine, case.repair) fails problem and problem == clash
+    } else {
+      expect_totals(case, decide(case.terms, case.machine, case.repair))
+    }
   }
 }
 

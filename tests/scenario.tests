@@ -84,6 +84,13 @@ fn Dice.past_repair(edit self, on: Date) -> PastRepair {
   PastRepair { on, part: @pick(names), fitted, is_technician_authorized: not @one_in(4) }
 }
 
+// This is in order, but may well contradict itself.
+pub fn Dice.any_history(edit self) -> List<PastRepair> {
+  var history = List<PastRepair>()
+  for on in @repair_days(8) { history.push(@past_repair(on)) }
+  history
+}
+
 fn Dice.machine(edit self) -> Machine {
   var machine = Machine { purchased_on: none, is_used_commercially: @one_in(8) }
   if not @one_in(4) { machine.purchased_on = @date(2019) }
