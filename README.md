@@ -85,7 +85,7 @@ These hold of what `decide` returns, for every input. The claims are at the top 
 The proofs stop at the rules, which include how the history links a part to its original (`original_of` and `repairs_of` in [lineage.stet](src/lineage.stet)). They don't show that those rules are what the owner means. NOTES.md has the open questions.
 
 ## What's only tested
-Examples test the words of each reason and problem. Apart from clashes, nothing checks which `Problem` is given if there are several. Examples and a comparison with an independent model on drawn claims test the case for replacing the machine, and that the covers' reasons come in order and aren't repeated. The model also checks the proved rules from another side. Drawn claims test that a repair after the day of the report changes no share, outcome or case for replacing. test/hosts.sh tests the C interface, including bad values and a claim of 100,000 lines.
+Examples test the words of each reason and problem. Apart from clashes, nothing checks which `Problem` is given if there are several. Examples and a comparison with an independent model on drawn claims test the case for replacing the machine, and that the covers' reasons come in order and aren't repeated. The model also checks the proved rules from another side. Drawn claims test that a repair after the day of the report changes no share, outcome or case for replacing. test/hosts.sh tests the C interface, including bad values, the number of each `Problem`, a claim of 100,000 lines and a history of 200,000 repairs.
 
 ## What's checked at run time
 Each call from C checks that its values are within their types, as "What to pass" describes.

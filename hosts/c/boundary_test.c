@@ -13,6 +13,16 @@
     }                                                            \
   } while (0)
 
+// Callers may have stored these numbers, so they never change.
+_Static_assert(warranty_Problem_no_faults == 0 && warranty_Problem_fault_without_part == 1 &&
+                   warranty_Problem_line_without_fault == 2 &&
+                   warranty_Problem_labor_without_step == 3 &&
+                   warranty_Problem_total_too_large == 4 &&
+                   warranty_Problem_past_repair_without_part == 5 &&
+                   warranty_Problem_history_out_of_order == 6 &&
+                   warranty_Problem_already_taken_out == 7 && warranty_Problem_name_in_use == 8,
+               "a problem's value has changed");
+
 // A valid claim for a pump under the general warranty, which each test spoils in one way.
 typedef struct {
   warranty_Machine machine;
@@ -121,9 +131,46 @@ static void test_a_large_claim(void) {
   warranty_drop_Decision(&result.ok);
 }
 
+// Each repair gives the pump a new name, and then the last one is spoiled in each way.
+static void test_a_clash_at_the_end_of_a_long_history(void) {
+  enum { REPAIRS = 200000, LAST = REPAIRS - 1 };
+  static char names[REPAIRS][8];
+  static warranty_PastRepair history[REPAIRS];
+
+  warranty_Text part = TEXT("pump");
+  for (int i = 0; i < REPAIRS; i++) {
+    warranty_Text fitted = {names[i], (size_t)sprintf(names[i], "%d", i), 0};
+    history[i] = (warranty_PastRepair){{2022, 6, 1}, part, SOME(fitted), false};
+    part = fitted;
+  }
+
+  Case input = valid;
+  input.machine.history = (warranty_PastRepairList)LIST(history);
+  input.fault.part = part;
+  warranty_DecisionOrProblem result;
+  CHECK(decide(NULL, input, &result) == warranty_RETURNED);
+  CHECK(result.kind == warranty_DecisionOrProblem_ok && result.ok.shares.maker == 5000);
+  warranty_drop_Decision(&result.ok);
+
+  history[LAST].part = history[3].part;
+  CHECK(decide(NULL, input, &result) == warranty_RETURNED);
+  CHECK(result.kind == warranty_DecisionOrProblem_failed);
+  CHECK(result.failed.kind == warranty_Problem_already_taken_out);
+  CHECK(result.failed.already_taken_out.repair == LAST);
+  CHECK(result.failed.already_taken_out.earlier == 3);
+
+  history[LAST].part = (warranty_Text)TEXT("door");
+  history[LAST].fitted = history[LAST - 1].fitted;
+  CHECK(decide(NULL, input, &result) == warranty_RETURNED);
+  CHECK(result.kind == warranty_DecisionOrProblem_failed);
+  CHECK(result.failed.kind == warranty_Problem_name_in_use);
+  CHECK(result.failed.name_in_use.repair == LAST && result.failed.name_in_use.earlier == LAST - 1);
+}
+
 int main(void) {
   test_values_out_of_range_stop_only_their_call();
   test_a_problem_has_an_index_and_words();
   test_a_zeroed_machine_asks_for_proof();
   test_a_large_claim();
+  test_a_clash_at_the_end_of_a_long_history();
 }
