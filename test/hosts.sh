@@ -5,13 +5,33 @@ set -eu
 stet build --lib c warranty.stet -o dist/c
 
 compile() {
-  cc -O2 -Wall -Wextra -Werror -iquote dist/c "hosts/c/$1.c" dist/c/warranty_rt.c \
-    dist/c/warranty_try.c dist/c/libwarranty.a -pthread -o "dist/$1"
+  cc -O2 -Wall -Wextra -Werror -iquote dist/c -iquote hosts/c "$1" dist/c/warranty_rt.c \
+    dist/c/warranty_try.c dist/c/libwarranty.a -pthread -o "dist/$(basename "$1" .c)"
 }
 
-compile claims_job
+# With its output sent to a full disk, the command has to write one line about it and exit with 1.
+expect_lost_output() {
+  status=0
+  "$@" > /dev/full 2> dist/errors || status=$?
+  if [ "$status" -ne 1 ] || [ "$(cat dist/errors)" != "Couldn't write the output" ]; then
+    echo "$* lost its output, but exited with $status and said: $(cat dist/errors)" >&2
+    exit 1
+  fi
+}
+
+compile hosts/c/claims_job.c
 dist/claims_job > dist/claims_job.out
 diff hosts/c/claims_job.expected dist/claims_job.out
+expect_lost_output dist/claims_job
+# Without a buffer, each write fails at once and the last flush has nothing to report.
+expect_lost_output stdbuf -o0 dist/claims_job
 
-compile boundary_test
+# People copy the caller in README.md too.
+sed -n '/^```c$/,/^```$/p' README.md | grep -v '^```' > dist/readme_caller.c
+compile dist/readme_caller.c
+dist/readme_caller > dist/readme_caller.out
+echo "18000 6500 2500" | diff - dist/readme_caller.out
+expect_lost_output dist/readme_caller
+
+compile hosts/c/boundary_test.c
 dist/boundary_test
