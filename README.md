@@ -7,7 +7,7 @@ A library for C that decides which parts, labor and travel on an appliance's rep
     cc -O2 -iquote dist/c hosts/c/claims_job.c dist/c/warranty_rt.c dist/c/warranty_try.c dist/c/libwarranty.a -pthread -o dist/claims_job
     dist/claims_job
 
-To ship it, write `release` in place of `build`. dist/c/warranty.h describes each field. [claims_job.c](hosts/c/claims_job.c) prints a whole decision, and [washer.h](hosts/c/washer.h) has a washing machine's terms. This is about the shortest caller, which builds in the same way from hosts/c/:
+To ship it, write `release` in place of `build`. dist/c/warranty.h describes each field. [claims_job.c](hosts/c/claims_job.c) prints a whole decision. If its output can't be written, it says so on standard error and exits with 1. [washer.h](hosts/c/washer.h) has a washing machine's terms. This is about the shortest caller, which builds in the same way from hosts/c/:
 
 ```c
 #include <stdio.h>
@@ -31,6 +31,11 @@ int main(void) {
   warranty_Shares shares = result.ok.shares;  // 18000, 6500 and 2500
   printf("%lld %lld %lld\n", (long long)shares.maker, (long long)shares.provider, (long long)shares.customer);
   warranty_free_heap(&heap);
+
+  if (ferror(stdout) || fclose(stdout) != 0) {
+    fputs("Couldn't write the output\n", stderr);
+    return 1;
+  }
 }
 ```
 
@@ -85,7 +90,7 @@ These hold of what `decide` returns, for every input. The claims are at the top 
 The proofs stop at the rules, which include how the history links a part to its original (`original_of` and `repairs_of` in [lineage.stet](src/lineage.stet)). They don't show that those rules are what the owner means. NOTES.md has the open questions.
 
 ## What's only tested
-Examples test the words of each reason and problem. Apart from clashes, nothing checks which `Problem` is given if there are several. Examples and a comparison with an independent model on drawn claims test the case for replacing the machine, and that the covers' reasons come in order and aren't repeated. The model also checks the proved rules from another side. Drawn claims test that a repair after the day of the report changes no share, outcome or case for replacing. test/hosts.sh tests the C interface, including bad values, the number of each `Problem`, a claim of 100,000 lines and a history of 200,000 repairs.
+Examples test the words of each reason and problem. Apart from clashes, nothing checks which `Problem` is given if there are several. Examples and a comparison with an independent model on drawn claims test the case for replacing the machine, and that the covers' reasons come in order and aren't repeated. The model also checks the proved rules from another side. Drawn claims test that a repair after the day of the report changes no share, outcome or case for replacing. test/hosts.sh tests the C interface, including bad values, the number of each `Problem`, a claim of 100,000 lines and a history of 200,000 repairs. It also runs claims_job and the caller above, with their output sent to a file and to a full disk.
 
 ## What's checked at run time
 Each call from C checks that its values are within their types, as "What to pass" describes.

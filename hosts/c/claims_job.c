@@ -147,5 +147,13 @@ int main(void) {
 
   puts("\nBought on 2022-03-15");
   machine.purchased_on = (warranty_DateOrNone)SOME({2022, 3, 15});
-  return process(&machine, &claim) ? 0 : 1;
+  if (!process(&machine, &claim)) return 1;
+
+  // A write may have failed earlier, or may only fail now, when the buffer is written out.
+  if (ferror(stdout) || fclose(stdout) != 0) {
+    fputs("Couldn't write the output\n", stderr);
+    return 1;
+  }
+
+  return 0;
 }
