@@ -1,16 +1,7 @@
 # Notes
 
 ## Open questions about the spec
-Each has the answer that the library gives today.
-
-1. **Is overlapping labor part of "the repair bill"?** No. It comes off the technician's claim, nobody pays it, and the three shares equal what's left. The other reading would charge the customer for work that wasn't done.
-2. **Who has a line while proof of purchase is awaited?** The shares have to add up, so it's in the customer's share, marked as awaiting proof and not as refused. Cover that has its own start date still pays. So the provider may be given a line that turns out to be the maker's, and the caller should decide the claim again when the date arrives, with none of its own payment taken off the provider's limit.
-3. **Who pays when several warranties cover a line?** The maker, and then the extension's provider. Fresh cover on a replaced part is always the maker's, whoever paid for that part.
-4. **Does a part that an unauthorized technician fitted keep the old part's cover?** Yes, since the spec says "never". It just gets no fresh cover.
-5. **What makes a case for replacing the machine?** Repeated failure of a covered part, a covered part that can't be had, or covered work that costs too much of the machine's price. The terms give the thresholds. Each needs a covered failure, so a visit that finds nothing makes no case, even if it's paid for. An extension whose limit is used up covers nothing, so it makes no case either, though one with a cent left does.
-6. **Should a history that contradicts itself be refused?** Yes, as the owner has decided. See rule 10.
-7. **Is a repair on the day of the report an earlier one?** Yes, since the history is meant to leave out the claim's own repair. If the caller includes it, with that date and the part's name unchanged, it counts toward repeated failure, and a new part's fresh cover pays for its own fitting. The alternatives are to start fresh cover on the next day, or to give each repair an id.
-8. **Does using up the provider's limit count as shortening cover?** No. Replacing a part keeps its periods of cover, but what the provider paid for it comes off the limit for later claims.
+None.
 
 ## Rules that must always hold
 1. The maker's, the provider's and the customer's shares add up to the bill, to the cent, and none is negative.
@@ -25,6 +16,13 @@ Each has the answer that the library gives today.
 10. No claim is decided on a history in which a repair works on a part whose name is out, or replaces a part with one of another name that's in. README.md defines in and out.
 
 ## Other rules
+- Overlapping labor isn't part of the bill. It comes off the technician's claim, nobody pays it, and the three shares equal what's left.
+- A line that awaits proof of purchase is in the customer's share, and isn't called refused. Cover that has its own start date still pays, so the provider may be given a line that turns out to be the maker's. The caller decides the claim again when the date arrives, with none of that claim's own payment taken off the provider's limit.
+- When several warranties cover a line, the maker pays, and then the extension's provider. Fresh cover on a replaced part is always the maker's, whoever paid for that part.
+- A part that an unauthorized technician fitted keeps the old part's cover, and gets no fresh cover.
+- A case for replacing the machine comes from repeated failure of a covered part, a covered part that can't be had, or covered work that costs too much of the machine's price. The terms give the thresholds. A visit that finds nothing makes no case, even if it's paid for. An extension whose limit is used up covers nothing, so it makes no case either, though one with a cent left does.
+- A repair on the day of the report is an earlier one. It counts toward repeated failure, and its fresh cover has started.
+- Using up the provider's limit doesn't count as shortening cover. A replaced part keeps its periods of cover, but what the provider paid for it comes off the limit for later claims.
 - Cover is judged on the day that the fault was reported. Twelve months from March 15 run through the next March 14, and from February 29 through February 28.
 - A period whose months for a cost are 0 gives the reason "not covered", and no reason about dates.
 - Travel is covered if it's covered for any of the claim's faults. A visit that finds nothing still lists a fault, with the cause `no_fault_found`.

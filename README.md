@@ -41,7 +41,7 @@ int main(void) {
 
 ## What to pass
 - **Terms.** Each warranty has a payer, a start, the parts that it's for, the causes that it covers, and its months of cover for parts, labor and travel. The terms also have the fresh cover on a replaced part, the provider's deductible, what's left of its limit, and the thresholds for replacing the machine.
-- **The machine.** Its purchase date and price, if they're known, and the repairs before this one, oldest first. A part's name can be a part number, a serial or a word, but has to tell it from the machine's other parts. Warranties name the part that the machine came with, a claim names the one that's in it now, and the history links the two.
+- **The machine.** Its purchase date and price, if they're known, and the repairs before this one, oldest first. A part's name can be a part number, a serial or a word, but has to tell it from the machine's other parts. Warranties name the part that the machine came with, a claim names the one that's in it now, and the history links the two. **Leave the claim's own repair out of the history.** If it's included with the day of the report, it's taken for an earlier repair. Where the claim names the part that it left in the machine, it then counts toward repeated failure, and a new part's fresh cover pays for its own fitting.
 - **The claim.** The faults that were found, and the lines of the bill, in cents. Each labor line is one named step, and lines with the same step overlap.
 
 A claim that doesn't hold together, or a history that's out of order or contradicts itself, gives a `Problem` and no decision, so that a clerk can correct the record at its index. A value that's outside its type, such as a negative amount, February 30 or text that isn't UTF-8, stops the call. `warranty_try_decide` returns that as a status, and **plain `warranty_decide` aborts the process.**
@@ -56,6 +56,8 @@ The whole history is read in order, including unauthorized repairs and those aft
 The `Problem` is for the first repair that has either, and is `already_taken_out` if it has both. Its `repair` is that repair's index, and its `earlier` is the index of the latest one before it that left the name out or in. Any other problem is given before a clash.
 
 **A clash with a part that the history hasn't yet mentioned can't be seen,** since the library has no list of the machine's parts. If a new pump is recorded as "motor", and no earlier repair names the motor, then "motor" means that pump from then on, and the real motor loses its own cover.
+
+A fault's name means the part that was last given it. So if the faulty part came out after the report, and its name then went to another part, the claim has to name the faulty part's replacement.
 
 ## What's proved
 These hold of what `decide` returns, for every input. The claims are at the top of `decide` in [warranty.stet](warranty.stet), and in [proved.stet](proved.stet). They judge the code by [rules.stet](src/rules.stet), which says from the input alone what each cover accepts, [bill.stet](src/bill.stet), which says what the work should cost, and [names.stet](src/names.stet), which says when a history contradicts itself.
@@ -87,10 +89,10 @@ These hold of what `decide` returns, for every input. The claims are at the top 
 - If a claim is decided, every past repair is linked to the part that the history leaves in its place, and no two names that aren't out go back to the same original.
 - No sum overflows, and no index is out of range.
 
-The proofs stop at the rules, which include how the history links a part to its original (`original_of` and `repairs_of` in [lineage.stet](src/lineage.stet)). They don't show that those rules are what the owner means. NOTES.md has the open questions.
+The proofs stop at the rules, which include how the history links a part to its original (`original_of` and `repairs_of` in [lineage.stet](src/lineage.stet)). They don't show that those rules are what the owner means. NOTES.md gives them in words.
 
 ## What's only tested
-Examples test the words of each reason and problem. Apart from clashes, nothing checks which `Problem` is given if there are several. Examples and a comparison with an independent model on drawn claims test the case for replacing the machine, and that the covers' reasons come in order and aren't repeated. The model also checks the proved rules from another side. Drawn claims test that a repair after the day of the report changes no share, outcome or case for replacing. test/hosts.sh tests the C interface, including bad values, the number of each `Problem`, a claim of 100,000 lines and a history of 200,000 repairs. It also runs claims_job and the caller above, with their output sent to a file and to a full disk.
+Examples test the words of each reason and problem. Apart from clashes, nothing checks which `Problem` is given if there are several. Examples and a comparison with an independent model on drawn claims test the case for replacing the machine, and that the covers' reasons come in order and aren't repeated. The model also checks the proved rules from another side. Drawn claims test that repairing a faulty part after the day of the report changes no share, outcome or case for replacing. test/hosts.sh tests the C interface, including bad values, the number of each `Problem`, a claim of 100,000 lines and a history of 200,000 repairs. It also runs claims_job and the caller above, with their output sent to a file and to a full disk.
 
 ## What's checked at run time
 Each call from C checks that its values are within their types, as "What to pass" describes.

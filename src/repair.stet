@@ -19,7 +19,7 @@ pub data Machine {
   // If this is left out, no repair is found too costly.
   price: Cents? = none,
   is_used_commercially: Bool = false,
-  // Oldest first.
+  // Oldest first. Leave out the claim's own repair, which could be taken for an earlier one.
   history: List<PastRepair> = [],
 }
 

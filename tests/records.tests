@@ -128,6 +128,13 @@ test "a clash with a part that the history hasn't mentioned isn't guessed at" {
   expect decide_after(history, claim_for("motor")).shares == Shares { customer: 180_00 }
 }
 
+test "a name that's used again after the report means the part that was given it last" {
+  history = [replaced("motor", "motor B", "2028-07-01"), replaced("pump", "motor", "2028-08-01")]
+  expect decide_after(history[..1], claim_for("motor")).shares == Shares { maker: 180_00 }
+  expect decide_after(history, claim_for("motor")).shares == Shares { customer: 180_00 }
+  expect decide_after(history, claim_for("motor B")).shares == Shares { maker: 180_00 }
+}
+
 test "any other problem is given before a clash" {
   visit = replaced("pump", "pump B", "2023-01-10")
   expect problem_after([visit, visit], "") == :fault_without_part(0)
