@@ -1,7 +1,7 @@
 # Notes
 
 ## Open questions about the spec
-None.
+1. Is "rates never raise a total" meant against the same terms with no rates at all? It's taken that way, in rule 12. It can't hold of one payer's rates alone, since what the maker pays counts against the provider's rate. Say that one part has a maker's line and a provider's, each at 50.00, and the provider's price is 48.00. The provider's line keeps nothing. Give the maker a price of 45.00, and it keeps 3.00, which the provider or the customer pays.
 
 ## Rules that must always hold
 1. The maker's, the provider's and the customer's shares add up to the bill, to the cent, and none is negative.
@@ -9,11 +9,15 @@ None.
 3. A refused line lists every reason that applies, always at least one, and none that doesn't.
 4. A missing purchase date brings a request for proof, and a date is never guessed. A line that the date could make cheaper for the customer awaits proof, and isn't refused.
 5. The customer never pays for a line that the maker covers.
-6. Nobody pays twice for the same step of labor, and the technician is always paid for it once.
-7. The provider pays for what it covers and the maker doesn't, less the deductible, and never more than is left of its limit.
+6. Nobody pays twice for the same step of labor, and the technician is always paid for it once, less what rates write off.
+7. The provider pays for what it covers and the maker doesn't, less what its rates write off and the deductible, and never more than is left of its limit.
 8. No case is made for replacing a machine unless something failed that a cover accepts.
 9. A problem's index always points at a record that really has that problem.
 10. No claim is decided on a history in which a repair works on a part whose name is out, or replaces a part with one of another name that's in. README.md defines in and out.
+11. No payer pays more for an item than its rate, and nothing is written off that the rate has room for. An item is a step of labor, the travel, or an original part.
+12. Rates never raise the maker's, the provider's or the customer's total above what it is with no rates.
+13. The three shares, the overlap and what's written off add up to the claim, to the cent, on each line and in total.
+14. With or without rates, sending proof of purchase never raises the customer's total, and replacing a part never lowers the maker's share.
 
 ## Other rules
 - Overlapping labor isn't part of the bill. It comes off the technician's claim, nobody pays it, and the three shares equal what's left.
@@ -27,12 +31,16 @@ None.
 - A period whose months for a cost are 0 gives the reason "not covered", and no reason about dates.
 - Travel is covered if it's covered for any of the claim's faults. A visit that finds nothing still lists a fault, with the cause `no_fault_found`.
 - Covers are asked in order: the warranties as the terms list them, and then the part's fresh covers, newest first. For travel, that's done for each fault in turn. A line's reasons come in that order, and `covered_by` names the first cover that accepts the line and belongs to its payer.
-- A step that's claimed more than once is billed at the most that any line asks. The maker's lines keep it first, then the provider's, then the customer's, and otherwise the earlier line.
+- A step that's claimed more than once is billed at the most that any line asks, before rates. The maker's lines keep it first, then the provider's, then the customer's, and otherwise the earlier line.
 - Step and part names are compared exactly. Repeated part or travel lines aren't taken for overlap, and finding a claim that was sent twice is the caller's job.
+- Overlap is found before rates, and isn't given back. So what the maker's rate writes off a step never passes to the provider's or the customer's line for that step.
+- What a provider's line keeps uses up its rate, even if the customer pays it as the deductible or past the limit.
+- A line that asks for 0 loses nothing, so it isn't called removed, even at a rate of 0.
+- A part and a step with the same name are different items, and a name may be in both lists.
 - The deductible is taken once for each claim, from the provider's lines in order, and doesn't count toward the limit. A line that it takes whole is refused, with that reason.
 - Only the provider has a deductible or a limit, and all of its warranties share them.
 - A part that the general warranty excludes stays excluded after it's replaced, but gets fresh cover like any other.
 - A claim for a part that the history says was replaced, by one with another name, is refused, unless that was on or after the day that the fault was reported.
 - A repair that's dated after the report still links a new part to its original, but its fresh cover hasn't started.
-- A line awaits proof if no cover accepts it or the customer would pay some of it, and the date could bring it under better cover, or do that for a line with the same step. If the provider covers it, any line that could gain cover is enough, since they share the deductible and the limit. One that's all overlap is just called removed. Proof is asked for even if no line awaits it.
-- A case for replacing the machine changes no line. Repeated failure counts the authorized repairs of that part and those that it replaced, up to and including the day of the report. The cost counts covered lines in full, before the deductible and the limit.
+- A line awaits proof if no cover accepts it or the customer would pay some of it, and the date could bring it under better cover, or do that for a line with the same step. If the provider covers it, any line that could gain cover is enough, since they share the deductible and the limit. One that overlap and rates leave nothing of is just called removed. Proof is asked for even if no line awaits it.
+- A case for replacing the machine changes no line. Repeated failure counts the authorized repairs of that part and those that it replaced, up to and including the day of the report. The cost counts what covered lines keep after overlap and rates, before the deductible and the limit.
