@@ -11,7 +11,7 @@ import ./src/bill {
 }
 import ./src/cover { Answer, answers_for_line, first_to_pay }
 import ./src/input {
-  Problem, check_claim, check_history, check_names, is_sound_claim, is_sound_history,
+  Problem, check_claim, check_history, check_names, check_rates, is_sound_claim, is_sound_history,
 }
 import ./src/line {
   Allowance, LineDecision, Shares, answers_find_the_payer, decide_line, first_cover_is_named,
@@ -146,6 +146,7 @@ export fn decide(terms: Terms, machine: Machine, repair: Claim) -> Decision fail
   check_claim(repair)
   check_history(machine.history)
   check_names(machine.history)
+  check_rates(terms)
 
   answers = repair.lines.map(line => answers_for_line(terms, machine, repair, line.charge))
   payers = answers.map(each => first_to_pay(each)?.payer)

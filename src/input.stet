@@ -4,7 +4,7 @@ import ./names {
   has_no_clash, has_no_clash_before, is_already_taken_out, is_latest, is_name_in_use,
 }
 import ./repair { Charge, Claim, PastRepair }
-import ./terms { Cents }
+import ./terms { Cents, Payer, Rate, Terms }
 
 // Two repairs that contradict each other, by their indexes in the history.
 pub data Clash {
@@ -13,6 +13,12 @@ pub data Clash {
   // The latest repair before it that left the name in the machine, or took it out.
   earlier: Size,
 }
+
+// One of the two lists in a payer's rates.
+pub type Listing = parts | steps
+
+// An entry in the terms' rates, by its index in its list.
+pub data RateEntry { payer: Payer, list: Listing, index: Size }
 
 // Why a claim can't be decided. Each case that has a number gives the index of the item at fault.
 // C numbers the cases in this order, so a new one goes last.
@@ -28,6 +34,8 @@ pub type Problem =
   | already_taken_out(Clash)
   // A repair gives a new part the name of another part that's still in the machine.
   | name_in_use(Clash)
+  // A rate's name is empty, or repeats an earlier one in its list.
+  | bad_rate(RateEntry)
 
 Problem is Shown {
   fn text(self) -> Text {
@@ -43,6 +51,8 @@ Problem is Shown {
         "past repair {repair} works on a part that past repair {earlier} already took out"
       :name_in_use(Clash { repair, earlier }) =>
         "past repair {repair} fits a part whose name past repair {earlier} left in use"
+      :bad_rate(RateEntry { payer, list, index }) =>
+        "entry {index} of the {payer.name}'s rates for {list.name} has an empty or repeated name"
     }
   }
 }
@@ -164,6 +174,30 @@ pub fn check_names(history: [PastRepair]) fails Problem {
 
     latest[past.part] = at
   }
+}
+
+// A name that's listed twice could have either rate, and an empty one leaves some work uncapped.
+pub fn check_rates(terms: Terms) fails Problem {
+  for payer in [Payer.maker, Payer.provider] {
+    rates = terms.rates_of(payer)
+    if find_bad_name(rates.parts) is some(index) {
+      fail :bad_rate(RateEntry { payer, list: :parts, index })
+    }
+
+    if find_bad_name(rates.steps) is some(index) {
+      fail :bad_rate(RateEntry { payer, list: :steps, index })
+    }
+  }
+}
+
+fn find_bad_name(rates: [Rate]) -> Size? {
+  var seen = Set<Str>()
+  for at, rate in rates {
+    if rate.name.is_empty() or seen.has(rate.name) { return at }
+    seen.add(rate.name)
+  }
+
+  none
 }
 
 // Says what's wrong with the input, for a log.

@@ -15,3 +15,10 @@ test "a clash is described by both of its repairs" {
   expect Problem.name_in_use(clash).describe()
     == "past repair 7 fits a part whose name past repair 6 left in use"
 }
+
+test "a bad rate is described by its payer, its list and its index" {
+  expect Problem.bad_rate(RateEntry { payer: :maker, list: :steps, index: 2 }).describe()
+    == "entry 2 of the maker's rates for steps has an empty or repeated name"
+  expect Problem.bad_rate(RateEntry { payer: :provider, list: :parts, index: 0 }).describe()
+    == "entry 0 of the provider's rates for parts has an empty or repeated name"
+}

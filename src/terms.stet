@@ -33,6 +33,20 @@ pub data Conditions {
 
 pub data Warranty { payer: Payer, start: Start, scope: Scope, conditions: Conditions }
 
+// The most that a payer allows for the part or the step of labor with exactly this name.
+pub data Rate { name: Text, amount: Cents }
+
+// What one payer has agreed to pay, under all of its covers. Work that has no rate isn't capped.
+pub data Rates {
+  // Parts go by the names that they had when the machine was new.
+  parts: List<Rate> = [],
+  steps: List<Rate> = [],
+  // This applies separately to each step that isn't in `steps`.
+  unlisted_step: Cents? = none,
+  // This is for all of a claim's travel, however many trips it has.
+  travel: Cents? = none,
+}
+
 // The deductible and the limit are for all of the provider's warranties together. The maker's have
 // neither.
 pub data Terms {
@@ -50,6 +64,15 @@ pub data Terms {
   // There's also one when the covered lines come to at least this percentage of the machine's
   // price.
   replace_at_percent: u32? = none,
+  maker_rates: Rates = Rates {},
+  provider_rates: Rates = Rates {},
+}
+
+pub fn Terms.rates_of(self, payer: Payer) -> read Rates {
+  match payer {
+    :maker => @maker_rates
+    :provider => @provider_rates
+  }
 }
 
 pub fn Scope.includes(self, part: Str) -> Bool {
