@@ -19,6 +19,7 @@ import ./src/line {
 }
 import ./src/names { has_no_clash }
 import ./src/overlap { Overlap, find_overlaps, is_charged_elsewhere }
+import ./src/rates { WriteOff, find_write_offs }
 import ./src/repair { Claim, Line, Machine }
 import ./src/replacement { Ground, grounds_for_replacing }
 import ./src/rules { Case }
@@ -29,6 +30,8 @@ pub data Decision {
   lines: List<LineDecision>,
   // The overlapping labor that came off the claim.
   removed: Cents,
+  // What the payers' rates then took off it, which the technician bears.
+  written_off: Cents,
   // What's left of the claim. The shares add up to this.
   bill: Cents,
   shares: Shares,
@@ -151,9 +154,10 @@ export fn decide(terms: Terms, machine: Machine, repair: Claim) -> Decision fail
   answers = repair.lines.map(line => answers_for_line(terms, machine, repair, line.charge))
   payers = answers.map(each => first_to_pay(each)?.payer)
   overlaps = find_overlaps(repair.lines, payers)
+  write_offs = find_write_offs(terms, machine, repair, payers, overlaps)
   may_gain = List.filled_by(answers.size, at => may_gain_cover(payers[at], answers[at]))
   awaiting = find_awaiting(repair.lines, payers, may_gain)
-  lines = decide_lines(terms, repair.lines, overlaps, answers, awaiting)
+  lines = decide_lines(terms, repair.lines, overlaps, write_offs, answers, awaiting)
 
   prove every at, line in repair.lines { payers[at] == case.payer(line.charge) } by {
     answers_find_the_payer(answers[at], case, line.charge)
@@ -183,9 +187,11 @@ export fn decide(terms: Terms, machine: Machine, repair: Claim) -> Decision fail
   prove repair.lines.sum(line => line.amount) <= Int.max_value()
   prove lines.sum(line => line.removed) >= 0 and lines.sum(line => line.shares.sum()) >= 0
   removed = lines.sum(line => line.removed)
+  written_off = lines.sum(line => line.written_off)
   Decision {
     removed,
-    bill: repair.lines.sum(line => line.amount) - removed,
+    written_off,
+    bill: repair.lines.sum(line => line.amount) - removed - written_off,
     shares: add_up(lines),
     needs_proof_of_purchase: machine.purchased_on is none,
     grounds_for_replacing: grounds_for_replacing(terms, machine, repair, lines),
@@ -198,11 +204,12 @@ fn decide_lines(
   terms: Terms,
   claimed: [Line],
   overlaps: [Overlap?],
+  write_offs: [WriteOff?],
   answers: [List<Answer>],
   awaiting: [Bool],
 ) -> List<LineDecision> {
   require overlaps.size == claimed.size and answers.size == claimed.size
-  require awaiting.size == claimed.size
+  require write_offs.size == claimed.size and awaiting.size == claimed.size
   proved require every at, overlap in overlaps { (overlap?.amount else 0) <= claimed[at].amount }
   claim result.size == claimed.size
   claim every at, line in result {
@@ -243,7 +250,16 @@ fn decide_lines(
       every done in lines { done.covered_by is none or done.shares.customer == 0 }
     }
 
-    lines.push(decide_line(line.amount, overlaps[at], answers[at], awaiting[at], edit allowance))
+    lines.push(
+      decide_line(
+        line.amount,
+        overlaps[at],
+        write_offs[at],
+        answers[at],
+        awaiting[at],
+        edit allowance,
+      )
+    )
   }
 
   lines

@@ -4,6 +4,7 @@ part line_claims, proofs/line
 
 import ./cover { Answer, Reason, Source, are_answers_to, first_to_pay }
 import ./overlap { Overlap }
+import ./rates { WriteOff }
 import ./repair { Charge, Line }
 import ./rules { Case }
 import ./terms { Cents, Payer }
@@ -20,13 +21,14 @@ pub fn Shares.total(self) -> Cents {
 pub spec fn Shares.sum(self) -> Int { @maker + @provider + @customer }
 
 // A line that's `awaiting_proof` has a customer's share for now, which a purchase date may lower.
-// No date lowers it on any other line. One that's `removed` is all overlap, so nobody pays it.
+// No date lowers it on any other line. Overlap and rates leave nothing of one that's `removed`, so
+// nobody pays it.
 pub type Outcome = covered | partly_covered | refused | awaiting_proof | removed
 
 // One reason that one cover gives about one of the claim's faults.
 pub data Objection { source: Source, fault: Size, reason: Reason }
 
-// Why a line, or some of it, isn't paid.
+// Why a line, or some of it, isn't paid. C numbers the cases in this order, so a new one goes last.
 pub type Refusal =
   | cover(Objection)
   // The machine has no cover at all to ask.
@@ -36,11 +38,15 @@ pub type Refusal =
   | deductible(Cents)
   // This much of the line is past the provider's limit.
   | over_limit(Cents)
+  // Some of the line is past its payer's rate. This is listed after overlap, before the deductible.
+  | over_rate(WriteOff)
 
 pub data LineDecision {
   outcome: Outcome,
-  // The overlapping labor that came off the line. The shares add up to the rest.
+  // The overlapping labor that came off the line.
   removed: Cents,
+  // What the payer's rate then took off it. The shares add up to the rest.
+  written_off: Cents,
   shares: Shares,
   // The payer's first cover that accepts the line. Warranties come in the order of the terms, and
   // then fresh covers, newest first. Travel takes the faults in turn.
@@ -56,11 +62,12 @@ pub data Allowance { deductible: Cents, limit: Cents? }
 pub fn decide_line(
   claimed: Cents,
   overlap: Overlap?,
+  write_off: WriteOff?,
   answers: [Answer],
   proof_may_help: Bool,
   edit allowance: Allowance,
 ) -> LineDecision {
-  proved require (overlap?.amount else 0) <= claimed
+  proved require (overlap?.amount else 0) + (write_off?.amount else 0) <= claimed
   claim result.lists_just(overlap)
   claim result.follows(answers)
   claim result.keeps_to(answers)
@@ -77,7 +84,8 @@ pub fn decide_line(
     == up_to(old allowance.limit, result.due_from_provider() - result.listed_deductible())
 
   removed = overlap?.amount else 0
-  amount = claimed - removed
+  written_off = write_off?.amount else 0
+  amount = claimed - removed - written_off
   paying = first_to_pay(answers)
   payer = paying?.payer
 
@@ -85,6 +93,7 @@ pub fn decide_line(
   if payer != :maker { refusals.append(objections(answers)) }
   if answers.is_empty() { refusals.push(:no_warranty) }
   if overlap is some(found) { refusals.push(:overlap(found)) }
+  if write_off is some(found) { refusals.push(:over_rate(found)) }
 
   prove every refusal in refusals { refusal is not :deductible(_) | :over_limit(_) }
   prove refusals.sum(refusal => deductible_in(refusal)) == 0
@@ -100,13 +109,13 @@ pub fn decide_line(
     none => Shares { customer: amount }
   }
 
-  outcome = if removed > 0 and amount == 0 {
+  outcome = if claimed > 0 and amount == 0 {
     Outcome.removed
   } else {
     outcome_of(payer, shares, proof_may_help)
   }
 
-  LineDecision { outcome, removed, shares, covered_by: paying?.source, refusals }
+  LineDecision { outcome, removed, written_off, shares, covered_by: paying?.source, refusals }
 }
 
 // The three pieces of an amount that the provider covers.

@@ -17,7 +17,7 @@ pub type Ground =
   | repeated_failure(RepeatedFailure)
   // The part for the fault with this index can't be had.
   | part_unavailable(Size)
-  // The covered lines come to this much, which is too large a share of the machine's price.
+  // The covered lines keep this much, which is too large a share of the machine's price.
   | too_costly(Cents)
 
 pub spec fn Ground.rests_on_a_covered_failure(self, case: Case) -> Bool {

@@ -61,8 +61,7 @@ pub data Terms {
   provider_limit_left: Cents? = none,
   // There's a case for a new machine when a covered part fails after this many authorized repairs.
   replace_after_repairs: u32? = none,
-  // There's also one when the covered lines come to at least this percentage of the machine's
-  // price.
+  // There's also one when the covered lines keep at least this percentage of the machine's price.
   replace_at_percent: u32? = none,
   maker_rates: Rates = Rates {},
   provider_rates: Rates = Rates {},

@@ -51,6 +51,10 @@ static void print_refusal(const warranty_Claim *claim, warranty_Refusal refusal)
       printf(MONEY " overlaps line %" PRId64 "\n", CENTS(refusal.overlap.amount),
              refusal.overlap.line);
       break;
+    case warranty_Refusal_over_rate:
+      printf(MONEY " is written off, at a rate of " MONEY "\n", CENTS(refusal.over_rate.amount),
+             CENTS(refusal.over_rate.rate));
+      break;
     case warranty_Refusal_deductible:
       printf(MONEY " goes to the deductible\n", CENTS(refusal.deductible));
       break;
