@@ -6,9 +6,10 @@ import time { Date }
 import ../warranty { Decision, decide }
 import ../src/cover { Reason, Source }
 import ../src/line { Objection, Outcome, Refusal }
+import ../src/rates { WriteOff }
 import ../src/repair { Line, Machine, PastRepair }
 import ../src/replacement { Ground, RepeatedFailure }
-import ../src/terms { Cost, Payer, Warranty }
+import ../src/terms { Cost, Payer, Rates, Warranty }
 import ./clashes { first_clash, name_in_its_place }
 import ./scenario { Dice, Scenario }
 
@@ -146,18 +147,75 @@ fn price_of(lines: [Line]) -> Int {
   total + steps.values().sum()
 }
 
+fn item_name(case: Scenario, line: Line) -> Text {
+  match line.charge {
+    :part(fault) => record_of(case, case.repair.faults[fault].part).original
+    :labor(labor) => labor.step
+    :travel => ""
+  }
+}
+
+// A covered line that has had its turn.
+data Turn { at: Size, payer: Payer, item: (Cost, Text), asked: Int, kept: Int, lost: WriteOff? }
+
+// Cuts the covered lines as a clerk would, looking back over those that are done.
+fn turns(case: Scenario) -> List<Turn> {
+  var done = List<Turn>()
+  for (payer, rates) in [
+    (Payer.maker, case.terms.maker_rates),
+    (Payer.provider, case.terms.provider_rates),
+  ] {
+    for at, line in case.repair.lines {
+      if done.any(turn => turn.at == at) or not verdict_on(case, line).payers.has(payer) {
+        continue
+      }
+
+      name = item_name(case, line)
+      (cost, rate) = match line.charge {
+        :part(_) => (Cost.part, rates.parts.first_where(entry => entry.name == name)?.amount)
+        :labor(_) => (
+          Cost.labor,
+          rates.steps.first_where(entry => entry.name == name)?.amount else rates.unlisted_step,
+        )
+        :travel => (Cost.travel, rates.travel)
+      }
+
+      earlier = done.filter(turn => turn.item == (cost, name))
+      dearest = if cost == :labor { earlier.map(turn => turn.asked).max() else 0 } else { 0 }
+      left = max(line.amount - dearest, 0)
+
+      var turn = Turn { at, payer, item: (cost, name), asked: line.amount, kept: left, lost: none }
+      if rate is some(most) {
+        while turn.kept > 0 and earlier.sum(each => each.kept) + turn.kept > most { turn.kept -= 1 }
+        if turn.kept < left {
+          turn.lost = WriteOff { amount: left - turn.kept, rate: most }
+        }
+      }
+
+      done.push(turn)
+    }
+  }
+
+  done
+}
+
+fn written_off(done: [Turn]) -> Int { done.sum(turn => turn.lost?.amount else 0) }
+
 fn covered_price(case: Scenario) -> Int {
   price_of(case.repair.lines.filter(line => not verdict_on(case, line).payers.is_empty()))
+    - written_off(turns(case))
 }
 
 fn expect_totals(case: Scenario, decision: Decision) {
-  bill = price_of(case.repair.lines)
+  done = turns(case)
+  bill = price_of(case.repair.lines) - written_off(done)
   maker = price_of(case.repair.lines.filter(line => verdict_on(case, line).payers.has(:maker)))
+    - written_off(done.filter(turn => turn.payer == :maker))
   due = max(covered_price(case) - maker - case.terms.provider_deductible, 0)
   provider = min(due, case.terms.provider_limit_left else due)
 
-  expect decision.bill == bill
-  expect decision.removed == case.repair.lines.sum(line => line.amount) - bill
+  expect decision.bill == bill and decision.written_off == written_off(done)
+  expect decision.removed == case.repair.lines.sum(line => line.amount) - bill - written_off(done)
   expect decision.shares.maker == maker and decision.shares.provider == provider
   expect decision.shares.customer == bill - maker - provider
 }
@@ -171,7 +229,16 @@ fn step_of(line: Line) -> Text? {
   if line.charge is :labor(labor) { labor.step } else { none }
 }
 
+table place_of(refusal: Refusal) -> Int {
+  :cover(_) or :no_warranty => 0
+  :overlap(_)               => 1
+  :over_rate(_)             => 2
+  :deductible(_)            => 3
+  :over_limit(_)            => 4
+}
+
 fn expect_lines(case: Scenario, decision: Decision) {
+  done = turns(case)
   for at, line in decision.lines {
     expected = verdict_on(case, case.repair.lines[at])
     is_covered = not expected.payers.is_empty()
@@ -185,14 +252,22 @@ fn expect_lines(case: Scenario, decision: Decision) {
       expect against == expected.against
     }
 
+    write_off = done.first_where(turn => turn.at == at)?.lost
+    listed: List<Refusal> = if write_off is some(found) { [:over_rate(found)] } else { [] }
+    expect line.refusals.filter(refusal => refusal is :over_rate(_)) == listed
+    expect line.written_off == (write_off?.amount else 0)
+    expect line.refusals.map(refusal => place_of(refusal)).is_sorted()
+
     // Each cent that a covered line loses has a reason.
     lost = line.refusals.sum(refusal => match refusal {
       :overlap(overlap) => overlap.amount
+      :over_rate(found) => found.amount
       :deductible(amount) | :over_limit(amount) => amount
       else => 0
     })
 
-    expect lost == line.removed + if is_covered { line.shares.customer } else { 0 }
+    expect lost
+      == line.removed + line.written_off + if is_covered { line.shares.customer } else { 0 }
 
     // The date may help this line itself, or one that shares its step or the provider's money.
     own = case.repair.lines[at]
@@ -203,7 +278,7 @@ fn expect_lines(case: Scenario, decision: Decision) {
           or step_of(own) is not none and step_of(own) == step_of(other))
     )
 
-    if line.removed > 0 and line.removed == case.repair.lines[at].amount {
+    if own.amount > 0 and line.removed + line.written_off == own.amount {
       expect line.outcome == :removed
     } else if is_covered and line.shares.customer == 0 {
       expect line.outcome == :covered
@@ -241,8 +316,7 @@ fn grounds(case: Scenario) -> List<Ground> {
 
 test "the library agrees with the model" (seed: u64) {
   var dice = Dice.new(seed)
-  for _ in 0..20 {
-    case = dice.scenario()
+  for case in dice.scenarios() {
     decision = decide(case.terms, case.machine, case.repair)
     expect_totals(case, decision)
     expect_lines(case, decision)
@@ -265,8 +339,8 @@ test "a history is refused just when the model finds a clash, and for that clash
 
 test "the order of lines and warranties doesn't change what anyone pays" (seed: u64) {
   var dice = Dice.new(seed)
-  for _ in 0..20 {
-    var case = dice.scenario()
+  for drawn in dice.scenarios() {
+    var case = copy drawn
     before = decide(case.terms, case.machine, case.repair)
     case.repair.lines.reverse()
     case.terms.warranties.reverse()
@@ -277,8 +351,8 @@ test "the order of lines and warranties doesn't change what anyone pays" (seed: 
 test "replacing a faulty part beforehand never costs the customer more" (seed: u64) {
   var dice = Dice.new(seed)
   is_technician_authorized = each(true, false)
-  for _ in 0..20 {
-    var case = dice.scenario()
+  for drawn in dice.scenarios() {
+    var case = copy drawn
 
     // Only a part that's still in the machine can be replaced.
     old_name = name_in_its_place(case.machine.history, case.repair.faults[0].part)
@@ -298,7 +372,9 @@ test "replacing a faulty part beforehand never costs the customer more" (seed: u
     }
 
     after = decide(case.terms, case.machine, case.repair)
-    expect after.bill == before.bill and after.shares.customer <= before.shares.customer
+    expect after.bill + after.written_off == before.bill + before.written_off
+    expect after.shares.customer <= before.shares.customer
+    expect after.shares.maker >= before.shares.maker
   }
 }
 
@@ -306,8 +382,8 @@ test "repairing the faulty parts, or their successors, afterward doesn't change 
   seed: u64,
 ) {
   var dice = Dice.new(seed)
-  for _ in 0..20 {
-    var case = dice.scenario()
+  for drawn in dice.scenarios() {
+    var case = copy drawn
     before = decide(case.terms, case.machine, case.repair)
 
     reported_on = case.repair.reported_on
@@ -340,4 +416,22 @@ test "the scenarios reach every outcome and every reason" {
   }
 
   expect outcomes.size == Outcome.all.size and seen.size == Reason.all.size
+}
+
+test "the scenarios cap each kind of item for each payer, and items that both of them cover" {
+  var dice = Dice.new(1), capped = Set<(Payer, Cost)>(), shared_items = Set<Cost>()
+  for _ in 0..2000 {
+    done = turns(dice.scenario_with_rates())
+    for turn in done.filter(each => each.lost is not none) {
+      capped.add((turn.payer, turn.item.0))
+      if done.any(
+        other => other.item == turn.item and other.payer != turn.payer and other.kept > 0
+      ) {
+        shared_items.add(turn.item.0)
+      }
+    }
+  }
+
+  expect capped.size == Payer.all.size * Cost.all.size
+  expect shared_items == Set.of([Cost.part, Cost.labor])
 }

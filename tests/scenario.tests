@@ -4,7 +4,7 @@
 import random
 import time { Date }
 import ../src/repair { Charge, Claim, Fault, Labor, Line, Machine, PastRepair }
-import ../src/terms { Cause, Conditions, Payer, Scope, Start, Terms, Warranty }
+import ../src/terms { Cause, Conditions, Payer, Rate, Rates, Scope, Start, Terms, Warranty }
 import ./clashes { first_clash }
 
 pub data Scenario { terms: Terms, machine: Machine, repair: Claim }
@@ -61,6 +61,23 @@ fn Dice.warranty(edit self) -> Warranty {
   }
 
   Warranty { payer: @pick(Payer.all), start, scope, conditions: @conditions() }
+}
+
+fn Dice.rate_list(edit self, choices: [Text]) -> List<Rate> {
+  var rates = List<Rate>()
+  for name in Set.of(@several(choices, 4)) { rates.push(Rate { name, amount: @amount() }) }
+  rates
+}
+
+fn Dice.rates(edit self) -> Rates {
+  var rates = Rates {
+    parts: @rate_list(names + ["open"]),
+    steps: @rate_list(["open", "drain", "pump"]),
+  }
+
+  if @one_in(2) { rates.unlisted_step = @amount() }
+  if @one_in(2) { rates.travel = @amount() }
+  rates
 }
 
 fn Dice.terms(edit self) -> Terms {
@@ -129,4 +146,31 @@ fn Dice.repair(edit self) -> Claim {
 
 pub fn Dice.scenario(edit self) -> Scenario {
   Scenario { terms: @terms(), machine: @machine(), repair: @repair() }
+}
+
+// Rates only bear on covered lines, so each payer gets one more warranty. One part is also claimed
+// under two faults, so that the payers sometimes share it.
+pub fn Dice.scenario_with_rates(edit self) -> Scenario {
+  var case = @scenario()
+  if not @one_in(4) { case.terms.maker_rates = @rates() }
+  if not @one_in(4) { case.terms.provider_rates = @rates() }
+
+  for payer in Payer.all {
+    conditions = Conditions { ..@conditions(), part_months: 120, labor_months: 120 }
+    case.terms.warranties.push(Warranty { ..@warranty(), payer, conditions })
+  }
+
+  case.repair.faults.push(Fault { part: case.repair.faults[0].part, cause: @pick(Cause.all) })
+  for fault in [0, case.repair.faults.size - 1] {
+    case.repair.lines.push(Line { charge: :part(fault), amount: @amount() })
+  }
+
+  case
+}
+
+// Returns 20 scenarios with no rates, and 20 with them.
+pub fn Dice.scenarios(edit self) -> List<Scenario> {
+  var all = List<Scenario>()
+  for _ in 0..20 { all.append([@scenario(), @scenario_with_rates()]) }
+  all
 }
