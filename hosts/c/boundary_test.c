@@ -2,6 +2,7 @@
 #include <stdio.h>
 #include <stdlib.h>
 #include <string.h>
+#include <time.h>
 
 #include "washer.h"
 
@@ -20,11 +21,17 @@ _Static_assert(warranty_Problem_no_faults == 0 && warranty_Problem_fault_without
                    warranty_Problem_total_too_large == 4 &&
                    warranty_Problem_past_repair_without_part == 5 &&
                    warranty_Problem_history_out_of_order == 6 &&
-                   warranty_Problem_already_taken_out == 7 && warranty_Problem_name_in_use == 8,
+                   warranty_Problem_already_taken_out == 7 && warranty_Problem_name_in_use == 8 &&
+                   warranty_Problem_bad_rate == 9,
                "a problem's value has changed");
+_Static_assert(warranty_Refusal_cover == 0 && warranty_Refusal_no_warranty == 1 &&
+                   warranty_Refusal_overlap == 2 && warranty_Refusal_deductible == 3 &&
+                   warranty_Refusal_over_limit == 4 && warranty_Refusal_over_rate == 5,
+               "a refusal's value has changed");
 
 // A valid claim for a pump under the general warranty, which each test spoils in one way.
 typedef struct {
+  warranty_Rates provider_rates;
   warranty_Machine machine;
   warranty_Fault fault;
   warranty_Line line;
@@ -39,7 +46,9 @@ static const Case valid = {
 static warranty_TryStatus decide(warranty_Heap *heap, Case input, warranty_DecisionOrProblem *result) {
   warranty_Claim claim = {.reported_on = {2023, 1, 1}, .is_technician_authorized = true,
                           .faults = {&input.fault, 1, 0}, .lines = {&input.line, 1, 0}};
-  return warranty_try_decide(heap, &washer_terms, &input.machine, &claim, result);
+  warranty_Terms terms = washer_terms;
+  terms.provider_rates = input.provider_rates;
+  return warranty_try_decide(heap, &terms, &input.machine, &claim, result);
 }
 
 static bool is_stopped(Case input) {
@@ -69,6 +78,14 @@ static void test_values_out_of_range_stop_only_their_call(void) {
 
   input = valid;
   input.fault.part = (warranty_Text)TEXT("\xff");
+  CHECK(is_stopped(input));
+
+  input = valid;
+  input.provider_rates = (warranty_Rates){.travel = SOME(-1)};
+  CHECK(is_stopped(input));
+
+  warranty_Rate negative[] = {{TEXT("pump"), -1}};
+  input.provider_rates = (warranty_Rates){.parts = LIST(negative)};
   CHECK(is_stopped(input));
 
   CHECK(!is_stopped(valid));
@@ -131,6 +148,43 @@ static void test_a_large_claim(void) {
   warranty_drop_Decision(&result.ok);
 }
 
+// Each step is on the maker's list, and is claimed twice. Then the list's last entry is spoiled.
+static void test_a_whole_price_list(void) {
+  enum { STEPS = 50000, LINES = 2 * STEPS };
+  static char names[STEPS][8];
+  static warranty_Rate steps[STEPS];
+  static warranty_Line lines[LINES];
+
+  for (int i = 0; i < STEPS; i++) {
+    warranty_Text name = {names[i], (size_t)sprintf(names[i], "%d", i), 0};
+    steps[i] = (warranty_Rate){name, 10};
+    lines[i] = (warranty_Line){{.kind = warranty_Charge_labor, .labor = {0, name}}, 25};
+    lines[STEPS + i] = lines[i];
+  }
+
+  warranty_Terms terms = washer_terms_with_rates();
+  terms.maker_rates.steps = (warranty_RateList)LIST(steps);
+  warranty_Fault faults[] = {valid.fault};
+  warranty_Claim claim = {.reported_on = {2023, 5, 1}, .is_technician_authorized = true,
+                          .faults = LIST(faults), .lines = LIST(lines)};
+  clock_t start = clock();
+  warranty_DecisionOrProblem result = warranty_decide(&terms, &valid.machine, &claim);
+  CHECK(clock() - start < 10 * CLOCKS_PER_SEC);
+
+  CHECK(result.kind == warranty_DecisionOrProblem_ok);
+  CHECK(result.ok.shares.maker == 500000 && result.ok.bill == 500000);
+  CHECK(result.ok.removed == 1250000 && result.ok.written_off == 750000);
+  warranty_drop_Decision(&result.ok);
+
+  steps[STEPS - 1].name = steps[0].name;
+  result = warranty_decide(&terms, &valid.machine, &claim);
+  CHECK(result.kind == warranty_DecisionOrProblem_failed);
+  CHECK(result.failed.kind == warranty_Problem_bad_rate);
+  warranty_RateEntry entry = result.failed.bad_rate;
+  CHECK(entry.payer == warranty_Payer_maker && entry.list == warranty_Listing_steps);
+  CHECK(entry.index == STEPS - 1);
+}
+
 // Each repair gives the pump a new name, and then the last one is spoiled in each way.
 static void test_a_clash_at_the_end_of_a_long_history(void) {
   enum { REPAIRS = 200000, LAST = REPAIRS - 1 };
@@ -172,5 +226,6 @@ int main(void) {
   test_a_problem_has_an_index_and_words();
   test_a_zeroed_machine_asks_for_proof();
   test_a_large_claim();
+  test_a_whole_price_list();
   test_a_clash_at_the_end_of_a_long_history();
 }

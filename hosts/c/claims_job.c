@@ -1,4 +1,5 @@
-// A small claims job. It decides one repair, first without proof of purchase and then with it.
+// A small claims job. It decides one repair without proof of purchase, then with it, and then with
+// agreed rates too.
 #include <inttypes.h>
 #include <stdio.h>
 
@@ -87,12 +88,15 @@ static void print_decision(const warranty_Claim *claim, const warranty_Decision 
     print_charge(claim, claim->lines.data[at].charge);
     printf(": %s; ", outcomes[line->outcome]);
     print_shares(line->shares);
-    if (line->outcome == warranty_Outcome_covered && line->removed == 0) continue;
+    bool is_cut = line->removed > 0 || line->written_off > 0;
+    if (line->outcome == warranty_Outcome_covered && !is_cut) continue;
     for (size_t i = 0; i < line->refusals.size; i++) print_refusal(claim, line->refusals.data[i]);
   }
 
-  printf("Bill " MONEY ", after " MONEY " of overlap: ", CENTS(decision->bill),
+  printf("Bill " MONEY ", after " MONEY " of overlap", CENTS(decision->bill),
          CENTS(decision->removed));
+  if (decision->written_off > 0) printf(" and " MONEY " written off", CENTS(decision->written_off));
+  printf(": ");
   print_shares(decision->shares);
   if (decision->needs_proof_of_purchase) puts("Please send proof of purchase.");
   for (size_t i = 0; i < decision->grounds_for_replacing.size; i++) {
@@ -102,10 +106,11 @@ static void print_decision(const warranty_Claim *claim, const warranty_Decision 
 
 // Returns false if the claim couldn't be decided. The `try` form of a call reports a value that's
 // out of range, such as a negative amount, where the plain form would abort the whole job.
-static bool process(const warranty_Machine *machine, const warranty_Claim *claim) {
+static bool process(const warranty_Terms *terms, const warranty_Machine *machine,
+                    const warranty_Claim *claim) {
   warranty_Heap heap = {0};
   warranty_DecisionOrProblem result;
-  if (warranty_try_decide(&heap, &washer_terms, machine, claim, &result) != warranty_RETURNED) {
+  if (warranty_try_decide(&heap, terms, machine, claim, &result) != warranty_RETURNED) {
     fprintf(stderr, "Not decided: %s\n", warranty_stopped());
     return false;
   }
@@ -147,11 +152,15 @@ int main(void) {
                           .faults = LIST(faults), .lines = LIST(lines)};
 
   puts("Without a purchase date");
-  if (!process(&machine, &claim)) return 1;
+  if (!process(&washer_terms, &machine, &claim)) return 1;
 
   puts("\nBought on 2022-03-15");
   machine.purchased_on = (warranty_DateOrNone)SOME({2022, 3, 15});
-  if (!process(&machine, &claim)) return 1;
+  if (!process(&washer_terms, &machine, &claim)) return 1;
+
+  puts("\nAt the agreed rates");
+  warranty_Terms with_rates = washer_terms_with_rates();
+  if (!process(&with_rates, &machine, &claim)) return 1;
 
   // A write may have failed earlier, or may only fail now, when the buffer is written out.
   if (ferror(stdout) || fclose(stdout) != 0) {

@@ -43,4 +43,21 @@ static const warranty_Terms washer_terms = {
     .replace_at_percent = SOME(60),
 };
 
+// The same terms, with the rates that the maker and the provider have agreed to pay.
+static inline warranty_Terms washer_terms_with_rates(void) {
+  static warranty_Rate maker_parts[] = {
+      {TEXT("motor"), 15000}, {TEXT("pump"), 4500}, {TEXT("motor B"), 17000}};
+  static warranty_Rate maker_steps[] = {{TEXT("open cabinet"), 2000}, {TEXT("fit pump"), 3500}};
+  static warranty_Rate provider_parts[] = {{TEXT("pump"), 4800}};
+  static warranty_Rate provider_steps[] = {
+      {TEXT("open cabinet"), 2800}, {TEXT("fit motor"), 5500}, {TEXT("test"), 0}};
+
+  warranty_Terms terms = washer_terms;
+  terms.maker_rates = (warranty_Rates){.parts = LIST(maker_parts), .steps = LIST(maker_steps),
+                                       .unlisted_step = SOME(1500), .travel = SOME(3000)};
+  terms.provider_rates = (warranty_Rates){.parts = LIST(provider_parts),
+                                          .steps = LIST(provider_steps), .travel = SOME(3500)};
+  return terms;
+}
+
 #endif
