@@ -11,7 +11,8 @@ import ./src/bill {
 }
 import ./src/cover { Answer, answers_for_line, first_to_pay }
 import ./src/input {
-  Problem, check_claim, check_history, check_names, check_rates, is_sound_claim, is_sound_history,
+  Problem, check_claim, check_history, check_names, check_rates, has_sound_rates, is_sound_claim,
+  is_sound_history,
 }
 import ./src/line {
   Allowance, LineDecision, Shares, answers_find_the_payer, decide_line, first_cover_is_named,
@@ -44,14 +45,17 @@ pub data Decision {
 // Decides a technician's claim for repairing a machine.
 export fn decide(terms: Terms, machine: Machine, repair: Claim) -> Decision fails Problem {
   spec is_well_formed = is_sound_claim(repair) and is_sound_history(machine.history)
-  claim succeeds == (is_well_formed and has_no_clash(machine.history))
+  claim succeeds == (is_well_formed and has_no_clash(machine.history) and has_sound_rates(terms))
 
-  // Any other problem is given before a clash.
+  // A bad rate is the last problem to be given, and a clash comes just before it.
   claim if fails :already_taken_out(_) | :name_in_use(_) { is_well_formed }
+  claim if fails :bad_rate(_) { is_well_formed and has_no_clash(machine.history) }
 
   // A clerk is never sent to correct a record that doesn't have the problem.
   claim if fails problem {
-    problem.is_in_claim(repair) or problem.is_in_history(machine.history)
+    problem.is_in_claim(repair)
+      or problem.is_in_history(machine.history)
+      or problem.is_in_rates(terms)
   }
 
   // The shares equal the bill, on each line and in total.

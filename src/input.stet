@@ -110,6 +110,37 @@ pub spec fn Problem.is_in_history(self, history: [PastRepair]) -> Bool {
   }
 }
 
+pub spec fn has_sound_rates(terms: Terms) -> Bool {
+  are_well_named(terms.maker_rates.parts)
+    and are_well_named(terms.maker_rates.steps)
+    and are_well_named(terms.provider_rates.parts)
+    and are_well_named(terms.provider_rates.steps)
+}
+
+pub spec fn are_well_named(rates: [Rate]) -> Bool {
+  every at, rate in rates {
+    rate.name != "" and every earlier in 0..at { rates[earlier].name != rate.name }
+  }
+}
+
+// Whether the rates really have this problem, in the entry that it points at, and none before it.
+pub spec fn Problem.is_in_rates(self, terms: Terms) -> Bool {
+  :bad_rate(RateEntry { payer, list, index }) = self else return false
+  makers = terms.maker_rates
+  rates = if payer == :maker { makers } else { terms.provider_rates }
+  entries = if list == :parts { rates.parts } else { rates.steps }
+
+  is_first_bad_name(entries, index)
+    and (list == :parts or are_well_named(rates.parts))
+    and (payer == :maker or are_well_named(makers.parts) and are_well_named(makers.steps))
+}
+
+spec fn is_first_bad_name(rates: [Rate], at: Int) -> Bool {
+  rates.get(at) is some(rate)
+    and (rate.name == "" or any earlier in 0..at { rates[earlier].name == rate.name })
+    and are_well_named(rates[..at])
+}
+
 pub fn check_claim(repair: Claim) fails Problem {
   claim succeeds == is_sound_claim(repair)
   claim if fails problem { problem.is_in_claim(repair) }
@@ -178,6 +209,9 @@ pub fn check_names(history: [PastRepair]) fails Problem {
 
 // A name that's listed twice could have either rate, and an empty one leaves some work uncapped.
 pub fn check_rates(terms: Terms) fails Problem {
+  claim succeeds == has_sound_rates(terms)
+  claim if fails problem { problem.is_in_rates(terms) }
+
   for payer in [Payer.maker, Payer.provider] {
     rates = terms.rates_of(payer)
     if find_bad_name(rates.parts) is some(index) {
@@ -191,8 +225,18 @@ pub fn check_rates(terms: Terms) fails Problem {
 }
 
 fn find_bad_name(rates: [Rate]) -> Size? {
+  claim (result is none) == are_well_named(rates)
+  claim if result is some(at) { is_first_bad_name(rates, at) }
+
   var seen = Set<Str>()
   for at, rate in rates {
+    invariant are_well_named(rates[..at])
+    invariant every name in seen {
+      any earlier in 0..at { rates[earlier].name == name }
+    }
+
+    invariant every earlier in 0..at { seen.has(rates[earlier].name) }
+
     if rate.name.is_empty() or seen.has(rate.name) { return at }
     seen.add(rate.name)
   }
