@@ -4,10 +4,11 @@
 // A panic would abort a C caller, so every index and sum has to be proved.
 must only panic explicitly
 
+import ./src/agreed { are_capped, work_of }
 import ./src/awaiting { answers_find_the_gain, find_awaiting, may_gain_cover }
 import ./src/bill {
   are_drawn_in_full, are_net_of_overlap, is_paid_once, prices_of, provider_owes,
-  shares_match_prices, steps_are_paid_once,
+  shares_match_prices, steps_are_paid_once, written_off_for_maker,
 }
 import ./src/cover { Answer, answers_for_line, first_to_pay }
 import ./src/input {
@@ -61,7 +62,7 @@ export fn decide(terms: Terms, machine: Machine, repair: Claim) -> Decision fail
   // The shares equal the bill, on each line and in total.
   claim if succeeds {
     result.lines.size == repair.lines.size and every at, line in result.lines {
-      line.shares.sum() + line.removed == repair.lines[at].amount
+      line.shares.sum() + line.removed + line.written_off == repair.lines[at].amount
         and (line.removed == 0 or is_charged_elsewhere(repair.lines, at, line.removed))
     }
   }
@@ -71,11 +72,12 @@ export fn decide(terms: Terms, machine: Machine, repair: Claim) -> Decision fail
       and result.shares.provider == result.lines.sum(line => line.shares.provider)
       and result.shares.customer == result.lines.sum(line => line.shares.customer)
       and result.removed == result.lines.sum(line => line.removed)
+      and result.written_off == result.lines.sum(line => line.written_off)
   }
 
   claim if succeeds {
     result.shares.sum() == result.bill
-      and result.bill + result.removed == repair.lines.sum(line => line.amount)
+      and result.bill + result.removed + result.written_off == repair.lines.sum(line => line.amount)
   }
 
   claim if succeeds and terms.provider_limit_left is some(limit) { result.shares.provider <= limit }
@@ -111,12 +113,16 @@ export fn decide(terms: Terms, machine: Machine, repair: Claim) -> Decision fail
     are_net_of_overlap(result.lines, repair.lines, case.payers())
   }
 
+  // Each line keeps as much as fits in its payer's rate, and lists the rest with that rate.
+  claim if succeeds { are_capped(result.lines, terms, work_of(case)) }
+
   // The maker and the provider pay all that they owe, and no more.
   spec prices = prices_of(repair.lines, case.payers())
   claim if succeeds {
-    result.bill == prices.whole
-      and result.shares.maker == prices.makers
-      and result.shares.provider == provider_owes(terms, prices.covered - prices.makers)
+    result.bill == prices.whole - result.written_off
+      and result.shares.maker == prices.makers - written_off_for_maker(result.lines, case.payers())
+      and result.shares.provider
+        == provider_owes(terms, prices.covered - result.written_off - result.shares.maker)
   }
 
   // Each line goes to its own payer, and the deductible and the limit are used in the lines' order.
@@ -157,17 +163,17 @@ export fn decide(terms: Terms, machine: Machine, repair: Claim) -> Decision fail
 
   answers = repair.lines.map(line => answers_for_line(terms, machine, repair, line.charge))
   payers = answers.map(each => first_to_pay(each)?.payer)
+  prove every at, line in repair.lines { payers[at] == case.payer(line.charge) } by {
+    answers_find_the_payer(answers[at], case, line.charge)
+  }
+
+  prove payers == case.payers()
   overlaps = find_overlaps(repair.lines, payers)
   write_offs = find_write_offs(terms, machine, repair, payers, overlaps)
   may_gain = List.filled_by(answers.size, at => may_gain_cover(payers[at], answers[at]))
   awaiting = find_awaiting(repair.lines, payers, may_gain)
   lines = decide_lines(terms, repair.lines, overlaps, write_offs, answers, awaiting)
 
-  prove every at, line in repair.lines { payers[at] == case.payer(line.charge) } by {
-    answers_find_the_payer(answers[at], case, line.charge)
-  }
-
-  prove payers == case.payers()
   prove every at, line in repair.lines { may_gain[at] == case.may_gain_cover(line.charge) } by {
     answers_find_the_gain(answers[at], case, line.charge)
   }
@@ -186,10 +192,12 @@ export fn decide(terms: Terms, machine: Machine, repair: Claim) -> Decision fail
     removal_is_explained(line, overlaps[at], repair.lines, at)
   }
 
+  prove every at, line in lines { payers[at] is not none or line.written_off == 0 }
   proof steps_are_paid_once(lines, repair.lines, payers)
   proof shares_match_prices(lines, repair.lines, payers)
   prove repair.lines.sum(line => line.amount) <= Int.max_value()
   prove lines.sum(line => line.removed) >= 0 and lines.sum(line => line.shares.sum()) >= 0
+  prove lines.sum(line => line.written_off) >= 0
   removed = lines.sum(line => line.removed)
   written_off = lines.sum(line => line.written_off)
   Decision {
@@ -214,15 +222,20 @@ fn decide_lines(
 ) -> List<LineDecision> {
   require overlaps.size == claimed.size and answers.size == claimed.size
   require write_offs.size == claimed.size and awaiting.size == claimed.size
-  proved require every at, overlap in overlaps { (overlap?.amount else 0) <= claimed[at].amount }
+  proved require every at, overlap in overlaps {
+    (overlap?.amount else 0) + (write_offs[at]?.amount else 0) <= claimed[at].amount
+  }
+
   claim result.size == claimed.size
   claim every at, line in result {
-    line.settles(claimed[at].amount, overlaps[at], answers[at], awaiting[at])
+    line.settles(claimed[at].amount, overlaps[at], write_offs[at], answers[at], awaiting[at])
   }
 
   claim every n in 0..=result.size { are_drawn_in_full(result[..n], terms) }
   claim are_drawn_in_full(result, terms)
-  claim result.sum(line => line.shares.sum()) + result.sum(line => line.removed)
+  claim result.sum(line => line.shares.sum())
+      + result.sum(line => line.removed)
+      + result.sum(line => line.written_off)
     == claimed.sum(line => line.amount)
   claim if terms.provider_deductible == 0 and terms.provider_limit_left is none {
     every line in result { line.covered_by is none or line.shares.customer == 0 }
@@ -237,7 +250,7 @@ fn decide_lines(
   for at, line in claimed {
     invariant lines.size == at
     invariant every i, done in lines {
-      done.settles(claimed[i].amount, overlaps[i], answers[i], awaiting[i])
+      done.settles(claimed[i].amount, overlaps[i], write_offs[i], answers[i], awaiting[i])
     }
 
     invariant are_drawn_in_full(lines, terms)

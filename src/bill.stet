@@ -8,6 +8,7 @@ import ./repair { Line }
 import ./terms { Payer, Terms }
 
 // The price of the work that the maker covers, of the work that anyone covers, and of all of it.
+// These are before rates.
 pub spec data Prices { makers: Int, covered: Int, whole: Int }
 
 pub spec fn prices_of(lines: [Line], payers: [Payer?]) -> Prices {
@@ -35,6 +36,13 @@ spec fn first_line_for(lines: [Line], step: Str) -> Int? {
   lines.find_where(line => line.charge is :labor(labor) and labor.step == step)
 }
 
+pub spec fn written_off_for_maker(decided: [LineDecision], payers: [Payer?]) -> Int {
+  claim 0 <= result <= decided.sum(line => line.written_off)
+
+  range_list(0, decided.size)
+    .sum(at => if payers.get(at) == some(:maker) { decided[at].written_off } else { 0 })
+}
+
 // The provider owes all that's due from it, less the deductible, and up to what's left of its
 // limit.
 pub spec fn provider_owes(terms: Terms, due: Int) -> Int {
@@ -48,8 +56,8 @@ pub spec fn are_drawn_in_full(decided: [LineDecision], terms: Terms) -> Bool {
     and decided.sum(line => line.shares.provider) == provider_owes(terms, due)
 }
 
-// Between them, the payers pay for a step just what its dearest line asks. So nobody pays for it
-// twice, and the technician isn't left unpaid.
+// Between them, the payers pay for a step just what its dearest line asks, less what's written off.
+// So nobody pays for it twice, and only a rate can leave the technician unpaid.
 pub spec fn is_paid_once(step: Str, lines: [Line], decided: [LineDecision]) -> Bool {
   opaque
   everything = lines.map(_ => true)
@@ -61,13 +69,14 @@ spec fn paid_for(step: Str, lines: [Line], decided: [LineDecision], marked: [Boo
     .sum(at => if charges_for(lines, at, step) { paid_on(decided, marked, at) } else { 0 })
 }
 
+// What's written off counts here as paid, by the technician.
 spec fn paid_on(decided: [LineDecision], marked: [Bool], at: Int) -> Int {
-  if marked.get(at) == true and decided.get(at) is some(line) { line.shares.sum() } else { 0 }
+  if marked.get(at) == true and decided.get(at) is some(line) { line.before_rates() } else { 0 }
 }
 
-// Each line's shares come to what it asks, less just its overlap.
+// Each line's shares and what's written off it come to what it asks, less just its overlap.
 pub spec fn are_net_of_overlap(decided: [LineDecision], lines: [Line], payers: [Payer?]) -> Bool {
   decided.size == lines.size and payers.size == lines.size and every at, line in decided {
-    line.shares.sum() == lines[at].amount - overlap_of(lines, payers, at)
+    line.before_rates() == lines[at].amount - overlap_of(lines, payers, at)
   }
 }

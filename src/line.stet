@@ -69,10 +69,11 @@ pub fn decide_line(
 ) -> LineDecision {
   proved require (overlap?.amount else 0) + (write_off?.amount else 0) <= claimed
   claim result.lists_just(overlap)
+  claim result.writes_off(write_off)
   claim result.follows(answers)
   claim result.keeps_to(answers)
   claim result.is_paid_by(first_to_pay(answers)?.payer)
-  claim result.settles(claimed, overlap, answers, proof_may_help)
+  claim result.settles(claimed, overlap, write_off, answers, proof_may_help)
   claim if old allowance.limit is some(limit) {
     allowance.limit is some(left) and left + result.shares.provider == limit
   }

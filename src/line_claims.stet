@@ -31,7 +31,7 @@ pub spec fn LineDecision.has_true_outcome(self, case: Case, charge: Charge) -> B
 }
 
 spec fn LineDecision.outcome_given(self, proof_may_help: Bool) -> Outcome {
-  if @removed > 0 and @shares.sum() == 0 { return :removed }
+  if @removed + @written_off > 0 and @shares.sum() == 0 { return :removed }
   if @covered_by is not none and @shares.customer == 0 { return :covered }
   if proof_may_help { return :awaiting_proof }
   if @shares.maker + @shares.provider > 0 { :partly_covered } else { :refused }
@@ -47,8 +47,18 @@ pub spec fn LineDecision.explains_removal(self, lines: [Line], at: Int) -> Bool 
     }
 }
 
-// The maker pays all of a line that it covers, and the customer all of one that nobody does. On the
-// provider's, the customer pays only what the line lists as the deductible or past the limit.
+// What overlap left of the line.
+pub spec fn LineDecision.before_rates(self) -> Int { @shares.sum() + @written_off }
+
+// The line has lost this to rates, and lists it and no other.
+pub spec fn LineDecision.writes_off(self, write_off: WriteOff?) -> Bool {
+  @written_off == (write_off?.amount else 0)
+    and every found: WriteOff { @refusals.has(:over_rate(found)) == (write_off == found) }
+}
+
+// The maker pays all that's kept of a line that it covers, and the customer all of one that nobody
+// does. On the provider's, the customer pays only what's listed as the deductible or past the
+// limit.
 pub spec fn LineDecision.is_paid_by(self, payer: Payer?) -> Bool {
   listed = @listed_deductible() + @refusals.sum(refusal => over_limit_in(refusal))
   (@covered_by is none) == (payer is none)
@@ -86,11 +96,13 @@ pub spec fn LineDecision.settles(
   self,
   claimed: Cents,
   overlap: Overlap?,
+  write_off: WriteOff?,
   answers: [Answer],
   proof_may_help: Bool,
 ) -> Bool {
   @removed == (overlap?.amount else 0)
-    and @shares.sum() + @removed == claimed
+    and @writes_off(write_off)
+    and @shares.sum() + @removed + @written_off == claimed
     and @lists_just(overlap)
     and @follows(answers)
     and @keeps_to(answers)

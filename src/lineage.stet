@@ -50,6 +50,8 @@ pub spec fn is_gone(history: [PastRepair], part: Str, day: Date) -> Bool {
 }
 
 pub spec fn original_of(history: [PastRepair], part: Str) -> Str {
+  claim result == part or any past in history { result == past.part }
+
   latest = history.last() else return part
   original_of(history[..history.size - 1], name_before(latest, part))
 }

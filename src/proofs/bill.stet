@@ -42,11 +42,15 @@ proof fn step_is_paid_so_far(
 pub proof fn shares_match_prices(decided: [LineDecision], lines: [Line], payers: [Payer?]) {
   require are_net_of_overlap(decided, lines, payers)
   require every at, line in decided { line.is_paid_by(payers[at]) }
+  require every at, line in decided { payers[at] is not none or line.written_off == 0 }
 
   spec prices = prices_of(lines, payers)
-  claim decided.sum(line => line.shares.maker) == prices.makers
-  claim decided.sum(line => line.due_from_provider()) == prices.covered - prices.makers
-  claim decided.sum(line => line.shares.sum()) == prices.whole
+  spec written_off = decided.sum(line => line.written_off)
+  claim decided.sum(line => line.shares.maker) + written_off_for_maker(decided, payers)
+    == prices.makers
+  claim decided.sum(line => line.due_from_provider())
+    == prices.covered - written_off - decided.sum(line => line.shares.maker)
+  claim decided.sum(line => line.shares.sum()) + written_off == prices.whole
 
   makers = ahead_of(payers, 1, 0)
   covered = ahead_of(payers, 2, 0)
@@ -58,10 +62,11 @@ pub proof fn shares_match_prices(decided: [LineDecision], lines: [Line], payers:
   price_is_paid_so_far(decided, lines, payers, 1, 0)
   price_is_paid_so_far(decided, lines, payers, 2, 0)
   price_is_paid_so_far(decided, lines, payers, 3, 0)
-  prove decided.sum(line => line.shares.maker) == paid_in_all(decided, makers)
-  prove decided.sum(line => line.shares.maker + line.due_from_provider())
+  prove decided.sum(line => line.shares.maker) + written_off_for_maker(decided, payers)
+    == paid_in_all(decided, makers)
+  prove decided.sum(line => line.shares.maker + line.due_from_provider() + line.written_off)
     == paid_in_all(decided, covered)
-  prove decided.sum(line => line.shares.sum()) == paid_in_all(decided, whole)
+  prove decided.sum(line => line.before_rates()) == paid_in_all(decided, whole)
 }
 
 spec fn paid_in_all(decided: [LineDecision], marked: [Bool]) -> Int {
