@@ -1,7 +1,10 @@
 // Proves what takes two calls of `decide` to say, and what follows from its checks of the history.
 
 import ./warranty { decide }
-import ./src/bill { are_drawn_in_full, are_net_of_overlap, prices_grow_with_cover }
+import ./src/agreed {
+  are_shared_out, better_cover_leaves_less, has_no_less_cover, item_for, work_of,
+}
+import ./src/bill { are_drawn_in_full, prices_grow_with_cover }
 import ./src/cover { Reason, Source, becomes }
 import ./src/line { LineDecision }
 import ./src/lineage { is_gone, original_of, repairs_of }
@@ -20,7 +23,7 @@ pub proof fn replacing_never_costs_the_customer(before: Case, after: Case, past:
 
   claim if decide(before.terms, before.machine, before.repair) returns was
       and decide(after.terms, after.machine, after.repair) returns now {
-    now.bill == was.bill
+    now.bill + now.written_off == was.bill + was.written_off
       and now.shares.customer <= was.shares.customer
       and now.shares.maker >= was.shares.maker
       and every at, line in was.lines {
@@ -30,11 +33,29 @@ pub proof fn replacing_never_costs_the_customer(before: Case, after: Case, past:
 
   prove every line in before.repair.lines {
     rank(after.payer(line.charge)) <= rank(before.payer(line.charge))
+      and item_for(after, line.charge) == item_for(before, line.charge)
   } by {
     line_keeps_cover(before, after, past, line.charge)
   }
 
+  better_cover_never_costs_the_customer(before, after)
+}
+
+proof fn better_cover_never_costs_the_customer(before: Case, after: Case) {
+  require has_no_less_cover(before, after)
+
+  claim if decide(before.terms, before.machine, before.repair) returns was
+      and decide(after.terms, after.machine, after.repair) returns now {
+    now.bill + now.written_off == was.bill + was.written_off
+      and now.shares.customer <= was.shares.customer
+      and now.shares.maker >= was.shares.maker
+  }
+
   prices_grow_with_cover(before.repair.lines, before.payers(), after.payers())
+  if decide(before.terms, before.machine, before.repair) returns was
+      and decide(after.terms, after.machine, after.repair) returns now {
+    better_cover_leaves_less(before, after, was.lines, now.lines)
+  }
 }
 
 // The second case has one more repair, and names each faulty part or whatever took its place.
@@ -57,6 +78,9 @@ spec fn differ_by(before: Case, after: Case, past: PastRepair) -> Bool {
 proof fn line_keeps_cover(before: Case, after: Case, past: PastRepair, charge: Charge) {
   require differ_by(before, after, past)
   claim rank(after.payer(charge)) <= rank(before.payer(charge))
+  claim item_for(after, charge) == item_for(before, charge)
+
+  prove after.machine.history[..after.machine.history.size - 1] == before.machine.history
 
   // Each cover that accepted the line still does, so its payer can only get better.
   prove every fault in 0..before.repair.faults.size {
@@ -137,7 +161,7 @@ pub proof fn proof_clears_only_lines_that_await_it(before: Case, after: Case) {
     date_only_adds_cover(before, after, line.charge)
   }
 
-  prices_grow_with_cover(before.repair.lines, before.payers(), after.payers())
+  better_cover_never_costs_the_customer(before, after)
 }
 
 // The first case has no purchase date. Nothing else that bears on cover differs.
@@ -165,14 +189,6 @@ proof fn date_only_adds_cover(before: Case, after: Case, charge: Charge) {
   }
 }
 
-// What `decide` claims of its lines' money.
-spec fn are_shared_out(decided: [LineDecision], case: Case) -> Bool {
-  are_net_of_overlap(decided, case.repair.lines, case.payers()) and every at, line in decided {
-    line.is_paid_by(case.payer(case.repair.lines[at].charge))
-      and are_drawn_in_full(decided[..at + 1], case.terms)
-  }
-}
-
 proof fn share_is_final(
   before: Case,
   after: Case,
@@ -196,12 +212,15 @@ proof fn share_is_final(
 
   if was[at].shares.customer > 0 and not before.proof_may_help(charge) {
     if before.payer(charge) == :provider {
-      // No line changes its payer, so the deductible and the limit are used as they were.
+      // No line changes its payer, so the rates, the deductible and the limit are used as they
+      // were.
       prove after.payers() == before.payers()
+      prove work_of(after) == work_of(before)
       provider_pays_the_same(was, now, before.terms, at)
     } else {
       // No line with this step changes its payer, so the overlap is what it was.
       prove after.payer(charge) is none
+      prove now[at].written_off == 0
       prove overlap_of(lines, after.payers(), at) == overlap_of(lines, before.payers(), at)
     }
   }

@@ -1,9 +1,12 @@
 // Says what the agreed rates allow, from the caller's input alone. The claims judge the code by
 // this, so it mustn't call the code's helpers.
 
+part proofs/agreed
+
+import ./bill { are_drawn_in_full, are_net_of_overlap, paid_for, step_grows_with_cover }
 import ./line { LineDecision }
 import ./lineage { original_of }
-import ./overlap { overlap_of }
+import ./overlap { ahead_of, charges_for, overlap_of, rank }
 import ./rates { Item, Work, WriteOff }
 import ./repair { Charge }
 import ./rules { Case }
@@ -11,8 +14,10 @@ import ./terms { Cents, Payer, Rate, Rates, Terms }
 
 pub spec fn item_for(case: Case, charge: Charge) -> Item {
   match charge {
-    :part(fault) =>
-      :part(original_of(case.machine.history, case.repair.faults.get(fault)?.part else ""))
+    :part(fault) => {
+      found = case.repair.faults.get(fault) else return :part("")  // Such a claim isn't decided.
+      :part(original_of(case.machine.history, found.part))
+    }
     :labor(labor) => :step(labor.step)
     :travel => :travel
   }
@@ -105,4 +110,37 @@ pub spec fn are_capped(decided: [LineDecision], terms: Terms, work: [Work]) -> B
   decided.size == work.size and every at, line in decided {
     line.before_rates() == work[at].amount and line.writes_off(write_off_of(terms, work, at))
   }
+}
+
+// What a payer's lines keep for an item. The provider's keep it before the deductible and the
+// limit.
+pub spec fn kept_for(decided: [LineDecision], work: [Work], payer: Payer, item: Item) -> Int {
+  range_list(0, work.size)
+    .sum(
+      at => if work[at].payer == payer and work[at].item == item and decided.get(at) is some(line) {
+        line.shares.sum()
+      } else {
+        0
+      }
+    )
+}
+
+// The cases have the same terms, lines and items, and no line has a worse payer in the second.
+pub spec fn has_no_less_cover(before: Case, after: Case) -> Bool {
+  after.terms == before.terms
+    and after.repair.lines == before.repair.lines
+    and every line in before.repair.lines {
+      item_for(after, line.charge) == item_for(before, line.charge)
+        and rank(after.payer(line.charge)) <= rank(before.payer(line.charge))
+    }
+}
+
+// What `decide` claims of its lines' money.
+pub spec fn are_shared_out(decided: [LineDecision], case: Case) -> Bool {
+  are_net_of_overlap(decided, case.repair.lines, case.payers())
+    and are_capped(decided, case.terms, work_of(case))
+    and every at, line in decided {
+      line.is_paid_by(case.payer(case.repair.lines[at].charge))
+        and are_drawn_in_full(decided[..at + 1], case.terms)
+    }
 }

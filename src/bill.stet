@@ -64,7 +64,7 @@ pub spec fn is_paid_once(step: Str, lines: [Line], decided: [LineDecision]) -> B
   paid_for(step, lines, decided, everything) == dearest(lines, everything, step)
 }
 
-spec fn paid_for(step: Str, lines: [Line], decided: [LineDecision], marked: [Bool]) -> Int {
+pub spec fn paid_for(step: Str, lines: [Line], decided: [LineDecision], marked: [Bool]) -> Int {
   range_list(0, lines.size)
     .sum(at => if charges_for(lines, at, step) { paid_on(decided, marked, at) } else { 0 })
 }

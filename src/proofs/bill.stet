@@ -144,3 +144,22 @@ proof fn price_grows(lines: [Line], fewer: [Bool], more: [Bool]) {
   require fewer.size == more.size and every at, is_marked in fewer { not is_marked or more[at] }
   claim price_of(lines, fewer) <= price_of(lines, more)
 }
+
+// The same holds of one step, on the lines that keep it before this round.
+pub proof fn step_grows_with_cover(
+  step: Str,
+  lines: [Line],
+  was: [LineDecision],
+  now: [LineDecision],
+  before: [Payer?],
+  after: [Payer?],
+  round: Size,
+) {
+  require are_net_of_overlap(was, lines, before) and are_net_of_overlap(now, lines, after)
+  require every at, payer in before { rank(after[at]) <= rank(payer) }
+  claim paid_for(step, lines, was, ahead_of(before, round, 0))
+    <= paid_for(step, lines, now, ahead_of(after, round, 0))
+
+  step_is_paid_so_far(step, was, lines, before, round, 0)
+  step_is_paid_so_far(step, now, lines, after, round, 0)
+}
