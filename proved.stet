@@ -14,7 +14,7 @@ import ./src/names {
 import ./src/overlap { overlap_of, rank }
 import ./src/repair { Charge, PastRepair }
 import ./src/rules { Case }
-import ./src/terms { Payer, Terms }
+import ./src/terms { Payer, Rates, Terms }
 
 // Decide any claim on a machine without one more repair in its history, and again with it. The
 // customer pays no more, the maker pays no less, and no line loses its cover.
@@ -242,6 +242,50 @@ proof fn provider_pays_the_same(was: [LineDecision], now: [LineDecision], terms:
     == was[..at + 1].sum(line => line.due_from_provider())
   prove now[..at + 1].sum(line => line.shares.provider)
     == was[..at + 1].sum(line => line.shares.provider)
+}
+
+// Decide any claim with its rates, and again with none. Nobody's total is higher with them, and
+// they don't change the overlap. With none, nothing is written off.
+pub proof fn rates_never_raise_a_total(rated: Case, unrated: Case) {
+  require differ_by_rates(rated, unrated)
+
+  claim if decide(rated.terms, rated.machine, rated.repair) returns capped
+      and decide(unrated.terms, unrated.machine, unrated.repair) returns full {
+    capped.shares.maker <= full.shares.maker
+      and capped.shares.provider <= full.shares.provider
+      and capped.shares.customer <= full.shares.customer
+      and capped.removed == full.removed
+      and full.written_off == 0
+  }
+
+  prove every line in rated.repair.lines {
+    rated.payer(line.charge) == unrated.payer(line.charge)
+  } by {
+    rates_change_no_payer(rated, unrated, line.charge)
+  }
+
+  prove rated.payers() == unrated.payers()
+
+  if decide(unrated.terms, unrated.machine, unrated.repair) returns full {
+    prove every line in full.lines { line.written_off == 0 }
+    prove full.written_off == 0
+  }
+}
+
+spec fn differ_by_rates(rated: Case, unrated: Case) -> Bool {
+  unrated == Case {
+    ..rated,
+    terms: Terms { ..rated.terms, maker_rates: Rates {}, provider_rates: Rates {} },
+  }
+}
+
+proof fn rates_change_no_payer(rated: Case, unrated: Case, charge: Charge) {
+  require differ_by_rates(rated, unrated)
+  claim rated.payer(charge) == unrated.payer(charge)
+
+  prove every payer: Payer {
+    rated.is_covered_by(charge, payer) == unrated.is_covered_by(charge, payer)
+  }
 }
 
 // If a claim is decided, no repair has vanished. Each counts for the part that's now in its place.

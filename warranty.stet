@@ -4,7 +4,7 @@
 // A panic would abort a C caller, so every index and sum has to be proved.
 must only panic explicitly
 
-import ./src/agreed { are_capped, work_of }
+import ./src/agreed { are_capped, has_no_room, is_within_rates, rates_are_kept_to, work_of }
 import ./src/awaiting { answers_find_the_gain, find_awaiting, may_gain_cover }
 import ./src/bill {
   are_drawn_in_full, are_net_of_overlap, is_paid_once, prices_of, provider_owes,
@@ -21,7 +21,7 @@ import ./src/line {
 }
 import ./src/names { has_no_clash }
 import ./src/overlap { Overlap, find_overlaps, is_charged_elsewhere }
-import ./src/rates { WriteOff, find_write_offs }
+import ./src/rates { Item, WriteOff, find_write_offs }
 import ./src/repair { Claim, Line, Machine }
 import ./src/replacement { Ground, grounds_for_replacing }
 import ./src/rules { Case }
@@ -114,7 +114,20 @@ export fn decide(terms: Terms, machine: Machine, repair: Claim) -> Decision fail
   }
 
   // Each line keeps as much as fits in its payer's rate, and lists the rest with that rate.
-  claim if succeeds { are_capped(result.lines, terms, work_of(case)) }
+  spec work = work_of(case)
+  claim if succeeds { are_capped(result.lines, terms, work) }
+
+  // No payer pays more for an item than its rate, however the claim is padded.
+  claim if succeeds {
+    every item: Item { is_within_rates(item, result.lines, terms, work) }
+  }
+
+  // The technician loses nothing that a rate has room for.
+  claim if succeeds {
+    every at, line in result.lines {
+      line.written_off == 0 or has_no_room(at, result.lines, terms, work)
+    }
+  }
 
   // The maker and the provider pay all that they owe, and no more.
   spec prices = prices_of(repair.lines, case.payers())
@@ -193,6 +206,7 @@ export fn decide(terms: Terms, machine: Machine, repair: Claim) -> Decision fail
   }
 
   prove every at, line in lines { payers[at] is not none or line.written_off == 0 }
+  proof rates_are_kept_to(lines, terms, work)
   proof steps_are_paid_once(lines, repair.lines, payers)
   proof shares_match_prices(lines, repair.lines, payers)
   prove repair.lines.sum(line => line.amount) <= Int.max_value()

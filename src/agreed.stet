@@ -125,6 +125,40 @@ pub spec fn kept_for(decided: [LineDecision], work: [Work], payer: Payer, item: 
     )
 }
 
+// Neither payer pays more for the item than its rate, over all of the claim's lines.
+pub spec fn is_within_rates(
+  item: Item,
+  decided: [LineDecision],
+  terms: Terms,
+  work: [Work],
+) -> Bool {
+  opaque
+  every payer: Payer {
+    if rate_for(terms, payer, item) is some(rate) { paid_by(payer, item, decided, work) <= rate }
+  }
+}
+
+spec fn paid_by(payer: Payer, item: Item, decided: [LineDecision], work: [Work]) -> Int {
+  range_list(0, work.size).sum(at => if work[at].item == item and decided.get(at) is some(line) {
+    if payer == :maker { line.shares.maker } else { line.shares.provider }
+  } else {
+    0
+  })
+}
+
+// The line's payer has a rate for its item, and the lines that count against it keep all of it.
+pub spec fn has_no_room(at: Int, decided: [LineDecision], terms: Terms, work: [Work]) -> Bool {
+  opaque
+  line = work.get(at) else return false
+  rate = rate_for(terms, line.payer, line.item) else return false
+  makers = kept_for(decided, work, :maker, line.item)
+  if line.payer == :maker {
+    makers >= rate
+  } else {
+    makers + kept_for(decided, work, :provider, line.item) >= rate
+  }
+}
+
 // The cases have the same terms, lines and items, and no line has a worse payer in the second.
 pub spec fn has_no_less_cover(before: Case, after: Case) -> Bool {
   after.terms == before.terms

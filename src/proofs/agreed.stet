@@ -34,6 +34,25 @@ proof fn item_is_capped_so_far(
   }
 }
 
+pub proof fn rates_are_kept_to(decided: [LineDecision], terms: Terms, work: [Work]) {
+  require are_capped(decided, terms, work)
+  require every at, line in decided { line.is_paid_by(work[at].payer) }
+
+  claim every item: Item { is_within_rates(item, decided, terms, work) } by {
+    item_is_capped_so_far(decided, terms, work, :maker, item, work.size)
+    item_is_capped_so_far(decided, terms, work, :provider, item, work.size)
+    prove paid_by(:maker, item, decided, work) <= kept_for(decided, work, :maker, item)
+    prove paid_by(:provider, item, decided, work) <= kept_for(decided, work, :provider, item)
+  }
+
+  claim every at, line in decided {
+    line.written_off == 0 or has_no_room(at, decided, terms, work)
+  } by {
+    item_is_capped_so_far(decided, terms, work, :maker, work[at].item, work.size)
+    item_is_capped_so_far(decided, terms, work, :provider, work[at].item, work.size)
+  }
+}
+
 // With better cover, the maker pays no less. Nor do the maker and the technician bear less between
 // them, so no more is left for the provider and the customer.
 pub proof fn better_cover_leaves_less(
