@@ -1,13 +1,13 @@
 # warranty
 
-A library for C that decides which parts, labor and travel on an appliance's repair are covered by its overlapping warranties. One call takes the terms, the machine's history and a technician's claim. It returns a decision for each line, the maker's, extension provider's and customer's shares, every reason for a refusal, and any case for replacing the machine. It keeps no state and does no input or output, so the caller keeps the records and pays.
+A library for C that decides which parts, labor and travel on an appliance's repair are covered by its overlapping warranties. One call takes the terms, the machine's history and a technician's claim. It returns a decision for each line, the maker's, extension provider's and customer's shares, what's written off at the agreed rates, every reason for a refusal, and any case for replacing the machine. It keeps no state and does no input or output, so the caller keeps the records and pays.
 
 ## Build and run
     stet build --lib c warranty.stet -o dist/c
     cc -O2 -iquote dist/c hosts/c/claims_job.c dist/c/warranty_rt.c dist/c/warranty_try.c dist/c/libwarranty.a -pthread -o dist/claims_job
     dist/claims_job
 
-To ship it, write `release` in place of `build`. dist/c/warranty.h describes each field. [claims_job.c](hosts/c/claims_job.c) prints a whole decision. If its output can't be written, it says so on standard error and exits with 1. [washer.h](hosts/c/washer.h) has a washing machine's terms. This is about the shortest caller, which builds in the same way from hosts/c/:
+To ship it, write `release` in place of `build`. dist/c/warranty.h describes each field. [claims_job.c](hosts/c/claims_job.c) prints a whole decision, without rates and with them. If its output can't be written, it says so on standard error and exits with 1. [washer.h](hosts/c/washer.h) has a washing machine's terms and rates. This is about the shortest caller, which builds in the same way from hosts/c/:
 
 ```c
 #include <stdio.h>
@@ -40,33 +40,60 @@ int main(void) {
 ```
 
 ## What to pass
-- **Terms.** Each warranty has a payer, a start, the parts that it's for, the causes that it covers, and its months of cover for parts, labor and travel. The terms also have the fresh cover on a replaced part, the provider's deductible, what's left of its limit, and the thresholds for replacing the machine.
+- **Terms.** Each warranty has a payer, a start, the parts that it's for, the causes that it covers, and its months of cover for parts, labor and travel. The terms also have the fresh cover on a replaced part, the provider's deductible, what's left of its limit, the thresholds for replacing the machine, and each payer's [agreed rates](#agreed-rates).
 - **The machine.** Its purchase date and price, if they're known, and the repairs before this one, oldest first. A part's name can be a part number, a serial or a word, but has to tell it from the machine's other parts. Warranties name the part that the machine came with, a claim names the one that's in it now, and the history links the two. **Leave the claim's own repair out of the history.** If it's included with the day of the report, it's taken for an earlier repair. Where the claim names the part that it left in the machine, it then counts toward repeated failure, and a new part's fresh cover pays for its own fitting.
 - **The claim.** The faults that were found, and the lines of the bill, in cents. Each labor line is one named step, and lines with the same step overlap.
 
-A claim that doesn't hold together, or a history that's out of order or contradicts itself, gives a `Problem` and no decision, so that a clerk can correct the record at its index. A value that's outside its type, such as a negative amount, February 30 or text that isn't UTF-8, stops the call. `warranty_try_decide` returns that as a status, and **plain `warranty_decide` aborts the process.**
+A claim that doesn't hold together, a history that's out of order or contradicts itself, or a bad rate gives a `Problem` and no decision, so that a clerk can correct the record at its index. A value that's outside its type, such as a negative amount, February 30 or text that isn't UTF-8, stops the call. `warranty_try_decide` returns that as a status, and **plain `warranty_decide` aborts the process.**
 
 Each travel line is put to every cover of every fault, so 1,000 of each take about 200 MB. If claims can be any size, set the heap's `limit`.
+
+### Agreed rates
+The terms have `maker_rates` and `provider_rates`. A payer's rates apply under all of its covers, including fresh cover, whoever the technician is. Each field may be left zeroed, and work that its payer has no rate for isn't capped.
+
+| Field | What it caps |
+|-|-|
+| `parts` | Each listed part, by its original name, as in a warranty |
+| `steps` | Each listed step of labor |
+| `unlisted_step` | Each other step, separately |
+| `travel` | All of the claim's travel, however many trips it has |
+
+Names are compared exactly, and a rate may be 0. Lines for one *item* share its rate. An item is a step, the travel, or an original part, even if several faults name it.
+
+1. Each line's payer and overlap are found from the amounts asked.
+2. Rates cap what's left of the covered lines: the maker's first and then the provider's, each in the claim's order. A line keeps as much as fits in its own payer's rate, after all that the lines before it kept for that item. So what the maker pays counts against the provider's rate. A line that nobody covers is never capped.
+3. The rest is `written_off`, on each line and in total, apart from the overlap that's `removed`. The technician bears it, and it isn't part of the bill. The line lists `over_rate`, with the amount and its payer's full rate, after any overlap and before the deductible.
+4. The deductible, the limit, the line's outcome and the case that a repair is too costly all go by what's kept. So **a line that's called `covered` may have lost some.** If overlap and rates leave nothing of what it asked, it's called `removed`, and still names its cover.
+
+An entry whose name is empty, or repeats an earlier one in its list, gives the `Problem` `bad_rate`, even if the claim doesn't use it. That has the payer, the list and the index of the first such entry, taking the maker's before the provider's and parts before steps. Any other problem is given before it. Every call reads the whole of each list, which takes about 4 ms for 50,000 entries.
+
+**One job that's split into many unlisted steps can't be seen.** Each step gets the whole of `unlisted_step`, and a listed step that's spelled another way is an unlisted one.
 
 ### A history that contradicts itself
 The whole history is read in order, including unauthorized repairs and those after the report. A name is *in* once a repair mends or fits a part of that name, and *out* once a repair replaces it with a part of another name. The latest such repair decides, so a name that's out may be fitted again. There are two kinds of clash:
 - **`already_taken_out`:** a repair works on a part whose name is out.
 - **`name_in_use`:** a repair replaces a part with one of another name, and that name is in.
 
-The `Problem` is for the first repair that has either, and is `already_taken_out` if it has both. Its `repair` is that repair's index, and its `earlier` is the index of the latest one before it that left the name out or in. Any other problem is given before a clash.
+The `Problem` is for the first repair that has either, and is `already_taken_out` if it has both. Its `repair` is that repair's index, and its `earlier` is the index of the latest one before it that left the name out or in. Any other problem but a bad rate is given before a clash.
 
 **A clash with a part that the history hasn't yet mentioned can't be seen,** since the library has no list of the machine's parts. If a new pump is recorded as "motor", and no earlier repair names the motor, then "motor" means that pump from then on, and the real motor loses its own cover.
 
 A fault's name means the part that was last given it. So if the faulty part came out after the report, and its name then went to another part, the claim has to name the faulty part's replacement.
 
 ## What's proved
-These hold of what `decide` returns, for every input. The claims are at the top of `decide` in [warranty.stet](warranty.stet), and in [proved.stet](proved.stet). They judge the code by [rules.stet](src/rules.stet), which says from the input alone what each cover accepts, [bill.stet](src/bill.stet), which says what the work should cost, and [names.stet](src/names.stet), which says when a history contradicts itself.
+These hold of what `decide` returns, for every input. The claims are at the top of `decide` in [warranty.stet](warranty.stet), and in [proved.stet](proved.stet). They judge the code by [rules.stet](src/rules.stet), which says from the input alone what each cover accepts, [bill.stet](src/bill.stet), which says what the work should cost, [agreed.stet](src/agreed.stet), which says what the rates allow, and [names.stet](src/names.stet), which says when a history contradicts itself.
 
 **Money**
-- The three shares add up to the bill exactly, on each line and in total, and none is negative. The bill and the removed labor add up to the claim.
-- Each step of labor is paid for exactly once, at the most that any line asks. The maker's lines keep it first, then the provider's, then the customer's. Nothing else is removed, and a line that loses some lists another that asks at least that much for the same step.
+- The three shares add up to the bill exactly, on each line and in total, and none is negative. The shares, the removed labor and what's written off add up to the claim, also on each line and in total.
+- Each step of labor is paid for exactly once, at the most that any line asks, less what's written off. The maker's lines keep it first, then the provider's, then the customer's. Nothing else is taken for overlap, and a line that loses some to it lists another that asks at least that much for the same step.
 - If any of the maker's cover accepts a line, the maker pays all that's left of it. It pays for no other line.
-- The provider pays for the other lines that its cover accepts, less one deductible and up to what's left of its limit, to the cent. Both are used in the order of the lines. With neither, the customer pays nothing on those lines.
+- The provider pays what's left of the other lines that its cover accepts, less one deductible and up to what's left of its limit, to the cent. Both are used in the order of the lines. With neither, the customer pays nothing on those lines.
+
+**Rates**
+- Each line loses exactly what "Agreed rates" says, and lists that amount with its payer's full rate. One that loses nothing lists no reason about rates.
+- No payer pays more for an item than its rate. Nothing is written off a line unless its payer has a rate for the item, and the lines that count against that rate keep all of it.
+- Decide any claim with its rates, and again with none for either payer. The maker's, the provider's and the customer's totals are each no higher with rates, and the overlap is the same. That isn't so of one payer's rates alone: a rate of the maker's can leave more room in the provider's, so that the provider or the customer pays more.
+- With no rates, nothing is written off.
 
 **Cover and reasons**
 - A cover accepts a line exactly when none of the reasons applies. That includes its parts and causes, the first and last day of its period, and which repairs earn fresh cover.
@@ -76,23 +103,24 @@ These hold of what `decide` returns, for every input. The claims are at the top 
 - Decide any claim without the date, and again with any date. Only a line that awaited proof can get cheaper for the customer, and their total is no higher. A line may await proof and then not change, and one may cost more, as when the deductible moves to it.
 
 **Replacing a part**
-- It never shortens cover. Decide any claim, and decide it again with one more repair in the history and the new part's name in the old one's place. If the repair was on or after the day of the report, the claim may keep the old name. No line loses its cover, the maker pays no less, and the customer's total is no higher. One line may cost the customer more, as when the deductible moves to it.
+- It never shortens cover. Decide any claim, and decide it again with one more repair in the history and the new part's name in the old one's place. If the repair was on or after the day of the report, the claim may keep the old name. No line loses its cover, the maker pays no less, and the customer's total is no higher. The bill may change, but only by what's written off. One line may cost the customer more, as when the deductible moves to it.
 - That's for the same terms, so it doesn't cover a repair's using up the provider's limit. It also takes for granted that the new part doesn't take the name of another part in the claim. A repair that clashes with the history brings a `Problem`, so there's no second decision to compare.
 
 **Replacing the machine**
 - No case is made unless the claim has a real fault, not `no_fault_found`, that some cover accepts. A case that names a fault has cover for that fault's part. That a case is made when it should be is only tested, as are its thresholds and figures.
 
 **Bad input**
-- A `Problem` comes exactly when the claim has no faults, a part or step has no name, a line's fault isn't listed, the total doesn't fit in 64 bits, or the history is out of order or has a clash.
-- The input really has the `Problem` that's given, in the fault, line or repair that its index points at.
-- A clash is only given if there's no other problem. It's the first one, with the kind and the two indexes that are described above.
+- A `Problem` comes exactly when the claim has no faults, a part or step has no name, a line's fault isn't listed, the total doesn't fit in 64 bits, the history is out of order or has a clash, or a rate's name is empty or repeated.
+- The input really has the `Problem` that's given, in the fault, line, repair or rate that its index points at.
+- A clash is only given if there's no other problem but a bad rate. It's the first one, with the kind and the two indexes that are described above.
+- A bad rate is only given if there's no other problem, and it's the first one.
 - If a claim is decided, every past repair is linked to the part that the history leaves in its place, and no two names that aren't out go back to the same original.
 - No sum overflows, and no index is out of range.
 
 The proofs stop at the rules, which include how the history links a part to its original (`original_of` and `repairs_of` in [lineage.stet](src/lineage.stet)). They don't show that those rules are what the owner means. NOTES.md gives them in words.
 
 ## What's only tested
-Examples test the words of each reason and problem. Apart from clashes, nothing checks which `Problem` is given if there are several. Examples and a comparison with an independent model on drawn claims test the case for replacing the machine, and that the covers' reasons come in order and aren't repeated. The model also checks the proved rules from another side. Drawn claims test that repairing a faulty part after the day of the report changes no share, outcome or case for replacing. test/hosts.sh tests the C interface, including bad values, the number of each `Problem`, a claim of 100,000 lines and a history of 200,000 repairs. It also runs claims_job and the caller above, with their output sent to a file and to a full disk.
+Examples test the words of each reason and problem. Apart from clashes and bad rates, nothing checks which `Problem` is given if there are several. Examples and a comparison with an independent model on drawn claims test the case for replacing the machine, including that it counts only what's kept, and that a line's reasons come in order and aren't repeated. The model also checks the proved rules from another side. Drawn claims test that repairing a faulty part after the day of the report changes no share, outcome or case for replacing. test/hosts.sh tests the C interface, including bad values, the number of each `Problem` and `Refusal`, a claim of 100,000 lines, the time that one takes with 50,000 rates, and a history of 200,000 repairs. It also runs claims_job and the caller above, with their output sent to a file and to a full disk.
 
 ## What's checked at run time
 Each call from C checks that its values are within their types, as "What to pass" describes.
