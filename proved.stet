@@ -80,8 +80,6 @@ proof fn line_keeps_cover(before: Case, after: Case, past: PastRepair, charge: C
   claim rank(after.payer(charge)) <= rank(before.payer(charge))
   claim item_for(after, charge) == item_for(before, charge)
 
-  prove after.machine.history[..after.machine.history.size - 1] == before.machine.history
-
   // Each cover that accepted the line still does, so its payer can only get better.
   prove every fault in 0..before.repair.faults.size {
     every source: Source {

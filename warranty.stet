@@ -180,7 +180,6 @@ export fn decide(terms: Terms, machine: Machine, repair: Claim) -> Decision fail
     answers_find_the_payer(answers[at], case, line.charge)
   }
 
-  prove payers == case.payers()
   overlaps = find_overlaps(repair.lines, payers)
   write_offs = find_write_offs(terms, machine, repair, payers, overlaps)
   may_gain = List.filled_by(answers.size, at => may_gain_cover(payers[at], answers[at]))
@@ -209,9 +208,6 @@ export fn decide(terms: Terms, machine: Machine, repair: Claim) -> Decision fail
   proof rates_are_kept_to(lines, terms, work)
   proof steps_are_paid_once(lines, repair.lines, payers)
   proof shares_match_prices(lines, repair.lines, payers)
-  prove repair.lines.sum(line => line.amount) <= Int.max_value()
-  prove lines.sum(line => line.removed) >= 0 and lines.sum(line => line.shares.sum()) >= 0
-  prove lines.sum(line => line.written_off) >= 0
   removed = lines.sum(line => line.removed)
   written_off = lines.sum(line => line.written_off)
   Decision {

@@ -230,7 +230,6 @@ fn find_bad_name(rates: [Rate]) -> Size? {
 
   var seen = Set<Str>()
   for at, rate in rates {
-    invariant are_well_named(rates[..at])
     invariant every name in seen {
       any earlier in 0..at { rates[earlier].name == name }
     }

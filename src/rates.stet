@@ -103,7 +103,6 @@ fn cap_lines(
   listed = index_of(rates)
   for at, line in work {
     invariant has_added(kept, old kept, work[..at], payer, rates)
-    invariant write_offs.size == work.size
     invariant every i, each in work {
       write_offs[i]
         == if i < at and each.payer == payer {

@@ -188,10 +188,7 @@ proof fn compare_among(chosen: [Item], items: [Item], less: [Int], more: [Int]) 
     fewer = chosen[..chosen.size - 1]
     compare_among(fewer, items, less, more)
     prove every other in items { chosen.has(other) == (fewer.has(other) or other == item) }
-    if fewer.has(item) {
-      prove total_among(chosen, items, less) == total_among(fewer, items, less)
-      prove total_among(chosen, items, more) == total_among(fewer, items, more)
-    } else {
+    if not fewer.has(item) {
       prove total_among(chosen, items, less)
         == total_among(fewer, items, less) + total_for(item, items, less)
       prove total_among(chosen, items, more)
