@@ -1,7 +1,7 @@
 # Notes
 
 ## Open questions about the spec
-1. Is "rates never raise a total" meant against the same terms with no rates at all? It's taken that way, in rule 12. It can't hold of one payer's rates alone, since what the maker pays counts against the provider's rate. Say that one part has a maker's line and a provider's, each at 50.00, and the provider's price is 48.00. The provider's line keeps nothing. Give the maker a price of 45.00, and it keeps 3.00, which the provider or the customer pays.
+None.
 
 ## Rules that must always hold
 1. The maker's, the provider's and the customer's shares add up to the bill, to the cent, and none is negative.
@@ -15,7 +15,7 @@
 9. A problem's index always points at a record that really has that problem.
 10. No claim is decided on a history in which a repair works on a part whose name is out, or replaces a part with one of another name that's in. README.md defines in and out.
 11. No payer pays more for an item than its rate, and nothing is written off that the rate has room for. An item is a step of labor, the travel, or an original part.
-12. Rates never raise the maker's, the provider's or the customer's total above what it is with no rates.
+12. Rates never raise the maker's, the provider's or the customer's total above what it is with no rates for either payer. One payer's rates alone may, since what the maker pays counts against the provider's rate.
 13. The three shares, the overlap and what's written off add up to the claim, to the cent, on each line and in total.
 14. With or without rates, sending proof of purchase never raises the customer's total, and replacing a part never lowers the maker's share.
 
