@@ -1,7 +1,7 @@
 # Notes
 
 ## Open questions about the spec
-None.
+1. Should a repair pay the deductible if only rates bring it below the waiver's amount? The waiver's ticket says that a smaller repair does, but that breaks rules 2, 12 and 14, so they're kept and it's waived. With the sample rates, the motor repair of 310.00 keeps 268.00. If the amount is 300.00, the customer would pay 25.00 with rates and nothing without them. A new part or proof of purchase could cost them the waiver too, by moving a line to a maker with a lower rate. It isn't waived if the limit leaves the customer the same total either way. That still waives a few claims that break no rule, when the limit alone would cost the customer at least as much without rates. Telling those apart would take deciding the claim again for each earlier history, and without its date.
 
 ## Rules that must always hold
 1. The maker's, the provider's and the customer's shares add up to the bill, to the cent, and none is negative.
@@ -10,7 +10,7 @@ None.
 4. A missing purchase date brings a request for proof, and a date is never guessed. A line that the date could make cheaper for the customer awaits proof, and isn't refused.
 5. The customer never pays for a line that the maker covers.
 6. Nobody pays twice for the same step of labor, and the technician is always paid for it once, less what rates write off.
-7. The provider pays for what it covers and the maker doesn't, less what its rates write off and the deductible, and never more than is left of its limit.
+7. The provider pays for what it covers and the maker doesn't, less what its rates write off and any deductible that isn't waived, and never more than is left of its limit.
 8. No case is made for replacing a machine unless something failed that a cover accepts.
 9. A problem's index always points at a record that really has that problem.
 10. No claim is decided on a history in which a repair works on a part whose name is out, or replaces a part with one of another name that's in. README.md defines in and out.
@@ -18,6 +18,8 @@ None.
 12. Rates never raise the maker's, the provider's or the customer's total above what it is with no rates for either payer. One payer's rates alone may, since what the maker pays counts against the provider's rate.
 13. The three shares, the overlap and what's written off add up to the claim, to the cent, on each line and in total.
 14. With or without rates, sending proof of purchase never raises the customer's total, and replacing a part never lowers the maker's share.
+15. A claim whose covered lines keep the waiver's amount or more pays no deductible.
+16. The waiver never raises the customer's total, and never changes the maker's share or the bill. Nor does it change a line's cover, overlap or amount written off, or the case for replacing the machine.
 
 ## Other rules
 - Overlapping labor isn't part of the bill. It comes off the technician's claim, nobody pays it, and the three shares equal what's left.
@@ -37,8 +39,10 @@ None.
 - What a provider's line keeps uses up its rate, even if the customer pays it as the deductible or past the limit.
 - A line that asks for 0 loses nothing, so it isn't called removed, even at a rate of 0.
 - A part and a step with the same name are different items, and a name may be in both lists.
-- The deductible is taken once for each claim, from the provider's lines in order, and doesn't count toward the limit. A line that it takes whole is refused, with that reason.
-- Only the provider has a deductible or a limit, and all of its warranties share them.
+- Unless it's waived, the deductible is taken once for each claim, from the provider's lines in order, and doesn't count toward the limit. A line that it takes whole is refused, with that reason.
+- Only the provider has a deductible or a limit, and all of its warranties share them and the waiver.
+- A line that awaits proof counts toward the waiver only if some cover already accepts it.
+- A repair whose covered lines keep the waiver's amount is told of the waiver even if the limit leaves the customer the same total.
 - A part that the general warranty excludes stays excluded after it's replaced, but gets fresh cover like any other.
 - A claim for a part that the history says was replaced, by one with another name, is refused, unless that was on or after the day that the fault was reported.
 - A repair that's dated after the report still links a new part to its original, but its fresh cover hasn't started.
