@@ -4,9 +4,9 @@ import ./warranty { decide }
 import ./src/agreed {
   are_shared_out, better_cover_leaves_less, has_no_less_cover, item_for, work_of,
 }
-import ./src/bill { are_drawn_in_full, prices_grow_with_cover }
+import ./src/bill { allowance_for, are_drawn_in_full, prices_grow_with_cover }
 import ./src/cover { Reason, Source, becomes }
-import ./src/line { LineDecision }
+import ./src/line { Allowance, LineDecision }
 import ./src/lineage { is_gone, original_of, repairs_of }
 import ./src/names {
   counts_for_its_part, has_no_clash, is_out, originals_differ, repair_is_followed,
@@ -149,7 +149,14 @@ pub proof fn proof_clears_only_lines_that_await_it(before: Case, after: Case) {
     prove every at, line in was.lines {
       line.outcome == :awaiting_proof or now.lines[at].shares.customer >= line.shares.customer
     } by {
-      share_is_final(before, after, was.lines, now.lines, at)
+      share_is_final(
+        before,
+        after,
+        was.lines,
+        now.lines,
+        allowance_for(before.terms, was.is_deductible_waived),
+        at,
+      )
     }
   }
 
@@ -192,6 +199,7 @@ proof fn share_is_final(
   after: Case,
   was: [LineDecision],
   now: [LineDecision],
+  allowance: Allowance,
   at: Int,
 ) {
   require differ_by_date(before, after)
@@ -214,7 +222,7 @@ proof fn share_is_final(
       // were.
       prove after.payers() == before.payers()
       prove work_of(after) == work_of(before)
-      provider_pays_the_same(was, now, before.terms, at)
+      provider_pays_the_same(was, now, allowance, at)
     } else {
       // No line with this step changes its payer, so the overlap is what it was.
       prove after.payer(charge) is none
@@ -224,12 +232,17 @@ proof fn share_is_final(
   }
 }
 
-proof fn provider_pays_the_same(was: [LineDecision], now: [LineDecision], terms: Terms, at: Int) {
+proof fn provider_pays_the_same(
+  was: [LineDecision],
+  now: [LineDecision],
+  allowance: Allowance,
+  at: Int,
+) {
   require now.size == was.size and 0 <= at < was.size
   require every i in 0..was.size {
     now[i].due_from_provider() == was[i].due_from_provider()
-      and are_drawn_in_full(was[..i + 1], terms)
-      and are_drawn_in_full(now[..i + 1], terms)
+      and are_drawn_in_full(was[..i + 1], allowance)
+      and are_drawn_in_full(now[..i + 1], allowance)
   }
 
   claim now[at].shares.provider == was[at].shares.provider

@@ -7,7 +7,7 @@ must only panic explicitly
 import ./src/agreed { are_capped, has_no_room, is_within_rates, rates_are_kept_to, work_of }
 import ./src/awaiting { answers_find_the_gain, find_awaiting, may_gain_cover }
 import ./src/bill {
-  are_drawn_in_full, are_net_of_overlap, is_paid_once, prices_of, provider_owes,
+  allowance_for, are_drawn_in_full, are_net_of_overlap, is_paid_once, prices_of, provider_owes,
   shares_match_prices, steps_are_paid_once, written_off_for_maker,
 }
 import ./src/cover { Answer, answers_for_line, first_to_pay }
@@ -26,6 +26,7 @@ import ./src/repair { Claim, Line, Machine }
 import ./src/replacement { Ground, grounds_for_replacing }
 import ./src/rules { Case }
 import ./src/terms { Cents, Terms }
+import ./src/waiver { waives_deductible }
 
 pub data Decision {
   // There's one for each of the claim's lines, in the same order.
@@ -41,6 +42,8 @@ pub data Decision {
   needs_proof_of_purchase: Bool,
   // The case for replacing the machine, which is empty if there's none.
   grounds_for_replacing: List<Ground>,
+  // The claim would have listed a deductible, but the terms waive it on a repair this big.
+  is_deductible_waived: Bool,
 }
 
 // Decides a technician's claim for repairing a machine.
@@ -134,15 +137,20 @@ export fn decide(terms: Terms, machine: Machine, repair: Claim) -> Decision fail
   claim if succeeds {
     result.bill == prices.whole - result.written_off
       and result.shares.maker == prices.makers - written_off_for_maker(result.lines, case.payers())
-      and result.shares.provider
-        == provider_owes(terms, prices.covered - result.written_off - result.shares.maker)
+      and result.shares.provider == provider_owes(
+        allowance_for(terms, result.is_deductible_waived),
+        prices.covered - result.written_off - result.shares.maker,
+      )
   }
 
   // Each line goes to its own payer, and the deductible and the limit are used in the lines' order.
   claim if succeeds {
     every at, line in result.lines {
       line.is_paid_by(case.payer(repair.lines[at].charge))
-        and are_drawn_in_full(result.lines[..at + 1], terms)
+        and are_drawn_in_full(
+          result.lines[..at + 1],
+          allowance_for(terms, result.is_deductible_waived),
+        )
     }
   }
 
@@ -184,7 +192,13 @@ export fn decide(terms: Terms, machine: Machine, repair: Claim) -> Decision fail
   write_offs = find_write_offs(terms, machine, repair, payers, overlaps)
   may_gain = List.filled_by(answers.size, at => may_gain_cover(payers[at], answers[at]))
   awaiting = find_awaiting(repair.lines, payers, may_gain)
-  lines = decide_lines(terms, repair.lines, overlaps, write_offs, answers, awaiting)
+  is_deductible_waived = waives_deductible(terms, repair.lines, payers, overlaps, write_offs)
+  allowance = Allowance {
+    deductible: if is_deductible_waived { 0 } else { terms.provider_deductible },
+    limit: terms.provider_limit_left,
+  }
+
+  lines = decide_lines(allowance, repair.lines, overlaps, write_offs, answers, awaiting)
 
   prove every at, line in repair.lines { may_gain[at] == case.may_gain_cover(line.charge) } by {
     answers_find_the_gain(answers[at], case, line.charge)
@@ -217,13 +231,14 @@ export fn decide(terms: Terms, machine: Machine, repair: Claim) -> Decision fail
     shares: add_up(lines),
     needs_proof_of_purchase: machine.purchased_on is none,
     grounds_for_replacing: grounds_for_replacing(terms, machine, repair, lines),
+    is_deductible_waived,
     lines,
   }
 }
 
 // Decides the lines in order, as they use up the provider's deductible and limit.
 fn decide_lines(
-  terms: Terms,
+  whole: Allowance,
   claimed: [Line],
   overlaps: [Overlap?],
   write_offs: [WriteOff?],
@@ -241,21 +256,17 @@ fn decide_lines(
     line.settles(claimed[at].amount, overlaps[at], write_offs[at], answers[at], awaiting[at])
   }
 
-  claim every n in 0..=result.size { are_drawn_in_full(result[..n], terms) }
-  claim are_drawn_in_full(result, terms)
+  claim every n in 0..=result.size { are_drawn_in_full(result[..n], whole) }
+  claim are_drawn_in_full(result, whole)
   claim result.sum(line => line.shares.sum())
       + result.sum(line => line.removed)
       + result.sum(line => line.written_off)
     == claimed.sum(line => line.amount)
-  claim if terms.provider_deductible == 0 and terms.provider_limit_left is none {
+  claim if whole.deductible == 0 and whole.limit is none {
     every line in result { line.covered_by is none or line.shares.customer == 0 }
   }
 
-  var allowance = Allowance {
-    deductible: terms.provider_deductible,
-    limit: terms.provider_limit_left,
-  }
-
+  var allowance = whole
   var lines = List<LineDecision>()
   for at, line in claimed {
     invariant lines.size == at
@@ -263,17 +274,16 @@ fn decide_lines(
       done.settles(claimed[i].amount, overlaps[i], write_offs[i], answers[i], awaiting[i])
     }
 
-    invariant are_drawn_in_full(lines, terms)
-    invariant every n in 0..=at { are_drawn_in_full(lines[..n], terms) }
-    invariant allowance.deductible + lines.sum(done => done.listed_deductible())
-      == terms.provider_deductible
-    invariant if terms.provider_limit_left is some(limit) {
+    invariant are_drawn_in_full(lines, whole)
+    invariant every n in 0..=at { are_drawn_in_full(lines[..n], whole) }
+    invariant allowance.deductible + lines.sum(done => done.listed_deductible()) == whole.deductible
+    invariant if whole.limit is some(limit) {
       allowance.limit is some(left) and lines.sum(done => done.shares.provider) + left == limit
     } else {
       allowance.limit is none
     }
 
-    invariant if terms.provider_deductible == 0 and terms.provider_limit_left is none {
+    invariant if whole.deductible == 0 and whole.limit is none {
       every done in lines { done.covered_by is none or done.shares.customer == 0 }
     }
 

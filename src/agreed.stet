@@ -3,7 +3,7 @@
 
 part proofs/agreed
 
-import ./bill { are_drawn_in_full, are_net_of_overlap, paid_for, step_grows_with_cover }
+import ./bill { are_net_of_overlap, paid_for, step_grows_with_cover }
 import ./line { LineDecision }
 import ./lineage { original_of }
 import ./overlap { ahead_of, charges_for, overlap_of, rank }
@@ -169,12 +169,9 @@ pub spec fn has_no_less_cover(before: Case, after: Case) -> Bool {
     }
 }
 
-// What `decide` claims of its lines' money.
+// What `decide` claims of its lines' money, before the deductible and the limit.
 pub spec fn are_shared_out(decided: [LineDecision], case: Case) -> Bool {
   are_net_of_overlap(decided, case.repair.lines, case.payers())
     and are_capped(decided, case.terms, work_of(case))
-    and every at, line in decided {
-      line.is_paid_by(case.payer(case.repair.lines[at].charge))
-        and are_drawn_in_full(decided[..at + 1], case.terms)
-    }
+    and every at, line in decided { line.is_paid_by(case.payer(case.repair.lines[at].charge)) }
 }

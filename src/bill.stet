@@ -2,7 +2,7 @@
 
 part proofs/bill
 
-import ./line { LineDecision, up_to }
+import ./line { Allowance, LineDecision, up_to }
 import ./overlap { ahead_of, charges_for, dearest, dearest_after_turn, overlap_of, rank }
 import ./repair { Line }
 import ./terms { Payer, Terms }
@@ -43,17 +43,25 @@ pub spec fn written_off_for_maker(decided: [LineDecision], payers: [Payer?]) -> 
     .sum(at => if payers.get(at) == some(:maker) { decided[at].written_off } else { 0 })
 }
 
+// The deductible and the limit that a claim's first line meets.
+pub spec fn allowance_for(terms: Terms, is_waived: Bool) -> Allowance {
+  Allowance {
+    deductible: if is_waived { 0 } else { terms.provider_deductible },
+    limit: terms.provider_limit_left,
+  }
+}
+
 // The provider owes all that's due from it, less the deductible, and up to what's left of its
 // limit.
-pub spec fn provider_owes(terms: Terms, due: Int) -> Int {
-  up_to(terms.provider_limit_left, max(due - terms.provider_deductible, 0))
+pub spec fn provider_owes(allowance: Allowance, due: Int) -> Int {
+  up_to(allowance.limit, max(due - allowance.deductible, 0))
 }
 
 // These lines have taken all of the deductible that they can, and the provider pays what it owes.
-pub spec fn are_drawn_in_full(decided: [LineDecision], terms: Terms) -> Bool {
+pub spec fn are_drawn_in_full(decided: [LineDecision], allowance: Allowance) -> Bool {
   due = decided.sum(line => line.due_from_provider())
-  decided.sum(line => line.listed_deductible()) == min(due, terms.provider_deductible)
-    and decided.sum(line => line.shares.provider) == provider_owes(terms, due)
+  decided.sum(line => line.listed_deductible()) == min(due, allowance.deductible)
+    and decided.sum(line => line.shares.provider) == provider_owes(allowance, due)
 }
 
 // Between them, the payers pay for a step just what its dearest line asks, less what's written off.

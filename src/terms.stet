@@ -65,6 +65,9 @@ pub data Terms {
   replace_at_percent: u32? = none,
   maker_rates: Rates = Rates {},
   provider_rates: Rates = Rates {},
+  // The deductible is waived when the covered lines keep at least this much. Leave it out if it
+  // never is.
+  waive_deductible_at: Cents? = none,
 }
 
 pub fn Terms.rates_of(self, payer: Payer) -> read Rates {

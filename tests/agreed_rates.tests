@@ -6,33 +6,15 @@ import ../src/line { LineDecision, Outcome, Refusal, Shares }
 import ../src/overlap { Overlap }
 import ../src/rates { WriteOff }
 import ../src/repair { Claim, Fault, Machine, PastRepair }
-import ../src/terms { Cents, Payer, Rate, Rates, Terms }
-import ./washer { claim_on, date, defect, labor, mended, part, replaced, travel, washer_terms }
+import ../src/terms { Cents, Payer, Rates, Terms }
+import ./washer {
+  claim_on, date, defect, labor, mended, part, rate, replaced, sample_terms, travel,
+  with_sample_rates,
+}
 
 const reported_on = "2026-11-30"
 
-fn rate(name: Str, amount: Cents) -> Rate { Rate { name, amount } }
-
-fn rated_terms() -> Terms {
-  Terms {
-    ..washer_terms(),
-    provider_deductible: 25_00,
-    provider_limit_left: 500_00,
-    replace_after_repairs: 2,
-    replace_at_percent: 60,
-    maker_rates: Rates {
-      parts: [rate("motor", 150_00), rate("pump", 45_00), rate("motor B", 170_00)],
-      steps: [rate("open cabinet", 20_00), rate("fit pump", 35_00)],
-      unlisted_step: 15_00,
-      travel: 30_00,
-    },
-    provider_rates: Rates {
-      parts: [rate("pump", 48_00)],
-      steps: [rate("open cabinet", 28_00), rate("fit motor", 55_00), rate("test", 0)],
-      travel: 35_00,
-    },
-  }
-}
+fn rated_terms() -> Terms { with_sample_rates(sample_terms()) }
 
 fn machine_after(history: [PastRepair]) -> Machine {
   Machine { purchased_on: date("2022-03-15"), history }

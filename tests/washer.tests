@@ -2,7 +2,7 @@
 
 import time { Date }
 import ../src/repair { Claim, Fault, Labor, Line, Machine, PastRepair }
-import ../src/terms { Cents, Conditions, Terms, Warranty }
+import ../src/terms { Cents, Conditions, Rate, Rates, Terms, Warranty }
 
 pub fn date(text: Str) -> Date { Date.parse(text) else panic("{text} isn't a date") }
 
@@ -51,6 +51,36 @@ pub fn washer_terms() -> Terms {
   Terms {
     warranties: [general(), motor(), extension()],
     replaced_part_cover: Conditions { part_months: 12, labor_months: 12, causes: [:defect] },
+  }
+}
+
+// These terms, and the rates below, are those in hosts/c/.
+pub fn sample_terms() -> Terms {
+  Terms {
+    ..washer_terms(),
+    provider_deductible: 25_00,
+    provider_limit_left: 500_00,
+    replace_after_repairs: 2,
+    replace_at_percent: 60,
+  }
+}
+
+pub fn rate(name: Str, amount: Cents) -> Rate { Rate { name, amount } }
+
+pub fn with_sample_rates(terms: Terms) -> Terms {
+  Terms {
+    ..terms,
+    maker_rates: Rates {
+      parts: [rate("motor", 150_00), rate("pump", 45_00), rate("motor B", 170_00)],
+      steps: [rate("open cabinet", 20_00), rate("fit pump", 35_00)],
+      unlisted_step: 15_00,
+      travel: 30_00,
+    },
+    provider_rates: Rates {
+      parts: [rate("pump", 48_00)],
+      steps: [rate("open cabinet", 28_00), rate("fit motor", 55_00), rate("test", 0)],
+      travel: 35_00,
+    },
   }
 }
 
