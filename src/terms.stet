@@ -65,8 +65,8 @@ pub data Terms {
   replace_at_percent: u32? = none,
   maker_rates: Rates = Rates {},
   provider_rates: Rates = Rates {},
-  // The deductible is waived when the covered lines keep at least this much. Leave it out if it
-  // never is.
+  // The deductible is waived when the covered lines keep at least this much, or when they would
+  // without rates and that saves the customer money. Leave it out if it's never waived.
   waive_deductible_at: Cents? = none,
 }
 

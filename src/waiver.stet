@@ -18,13 +18,24 @@ pub fn waives_deductible(
 
   enough = terms.waive_deductible_at else return false
 
-  var kept: Cents = 0, due: Cents = 0
+  var kept: Cents = 0, before_rates: Cents = 0, due: Cents = 0
   for at, line in claimed {
-    keeps = line.amount - (overlaps[at]?.amount else 0) - (write_offs[at]?.amount else 0)
-    if payers[at] is not none { kept += keeps }
+    if payers[at] is none { continue }
+
+    left = line.amount - (overlaps[at]?.amount else 0)
+    keeps = left - (write_offs[at]?.amount else 0)
+    before_rates += left
+    kept += keeps
     if payers[at] == :provider { due += keeps }
   }
 
   if terms.provider_deductible == 0 or due == 0 { return false }
-  kept >= enough
+  if kept >= enough { return true }
+
+  // Rates mustn't raise the customer's total, and nor may better cover that has lower rates. So a
+  // repair that only they make too small is waived too, unless that would save the customer
+  // nothing.
+  is_limit_reached =
+    terms.provider_limit_left is some(limit) and due - terms.provider_deductible >= limit
+  before_rates >= enough and not is_limit_reached
 }

@@ -4,7 +4,9 @@ import ../warranty { Decision, decide }
 import ../src/line { Refusal, Shares }
 import ../src/repair { Claim, Machine }
 import ../src/terms { Cents, Terms }
-import ./washer { claim_on, date, defect, labor, part, sample_terms, travel, with_sample_rates }
+import ./washer {
+  claim_on, date, defect, labor, part, replaced, sample_terms, travel, with_sample_rates,
+}
 
 const reported_on = "2026-11-30"
 
@@ -127,4 +129,49 @@ test "without a purchase date, only cover with its own start date counts toward 
   decision = decide(terms, unproved, motor_claim())
   expect decision.is_deductible_waived and decision.shares == Shares { provider: 310_00 }
   expect is_all_covered(decision) and decision.needs_proof_of_purchase
+}
+
+test "rates don't cost the customer the waiver" {
+  terms = waived_at(each(268_01, 300_00, 310_00))
+  expect decide(terms, machine(), motor_claim()).shares.customer == 0
+
+  rated = decide(with_sample_rates(terms), machine(), motor_claim())
+  expect rated.is_deductible_waived and rated.shares == Shares { maker: 150_00, provider: 118_00 }
+  expect not decide(
+    with_sample_rates(waived_at(310_01)),
+    machine(),
+    motor_claim(),
+  ).is_deductible_waived
+}
+
+test "a new part doesn't cost the customer the waiver, though the maker's rates are lower" {
+  terms = with_sample_rates(waived_at(140_00))
+  lines = [part(0, 50_00), labor(0, "fit pump", 60_00), travel(40_00)]
+  repair = claim_on(reported_on, [defect("pump")], lines)
+  expect decide(terms, machine(), repair).shares == Shares { provider: 143_00 }
+
+  renewed = Machine { ..machine(), history: [replaced("pump", "pump", "2026-06-01")] }
+  expect decide(terms, renewed, repair).shares == Shares { maker: 80_00, provider: 35_00 }
+}
+
+// Without rates this customer would pay 400.00 past the limit, so it isn't enough to compare with
+// that.
+test "proof of purchase doesn't cost the customer the waiver" {
+  var terms = with_sample_rates(waived_at(230_00))
+  terms.warranties[2].start = :on(date("2024-03-15"))
+  repair =
+    claim_on(reported_on, [defect("motor")], [part(0, 180_00), labor(0, "fit motor", 900_00)])
+  expect decide(terms, Machine { purchased_on: none }, repair).shares == Shares { provider: 235_00 }
+  expect decide(terms, machine(), repair).shares == Shares { maker: 150_00, provider: 55_00 }
+}
+
+test "a repair that rates make too small lists its deductible, if waiving it would save nothing" {
+  var terms = with_sample_rates(waived_at(300_00))
+  terms.provider_limit_left = 93_00
+  no_saving = decide(terms, machine(), motor_claim())
+  expect not no_saving.is_deductible_waived and charges(no_saving) == [:deductible(25_00)]
+
+  terms.provider_limit_left = 93_01
+  saving = decide(terms, machine(), motor_claim())
+  expect saving.is_deductible_waived and charges(saving) == [:over_limit(24_99)]
 }
