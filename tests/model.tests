@@ -206,14 +206,44 @@ fn covered_price(case: Scenario) -> Int {
     - written_off(turns(case))
 }
 
+fn makers_price(case: Scenario) -> Int {
+  price_of(case.repair.lines.filter(line => verdict_on(case, line).payers.has(:maker)))
+    - written_off(turns(case).filter(turn => turn.payer == :maker))
+}
+
+fn provider_share(case: Scenario, deductible: Int) -> Int {
+  due = max(covered_price(case) - makers_price(case) - deductible, 0)
+  min(due, case.terms.provider_limit_left else due)
+}
+
+// What becomes of the deductible. It's waived on a repair that's `big` or `big_but_for_rates`.
+type Waiver = not_offered | nothing_to_waive | small | big | big_but_for_rates | no_saving
+
+fn waiver(case: Scenario) -> Waiver {
+  amount = case.terms.waive_deductible_at else return :not_offered
+  deductible = case.terms.provider_deductible
+  if min(covered_price(case) - makers_price(case), deductible) == 0 { return :nothing_to_waive }
+  if covered_price(case) >= amount { return :big }
+
+  var unrated = copy case
+  unrated.terms.maker_rates = Rates {}
+  unrated.terms.provider_rates = Rates {}
+  if covered_price(unrated) < amount { return :small }
+  if provider_share(case, 0) > provider_share(case, deductible) {
+    :big_but_for_rates
+  } else {
+    :no_saving
+  }
+}
+
 fn expect_totals(case: Scenario, decision: Decision) {
   done = turns(case)
   bill = price_of(case.repair.lines) - written_off(done)
-  maker = price_of(case.repair.lines.filter(line => verdict_on(case, line).payers.has(:maker)))
-    - written_off(done.filter(turn => turn.payer == :maker))
-  due = max(covered_price(case) - maker - case.terms.provider_deductible, 0)
-  provider = min(due, case.terms.provider_limit_left else due)
+  maker = makers_price(case)
+  is_waived = waiver(case) is :big | :big_but_for_rates
+  provider = provider_share(case, if is_waived { 0 } else { case.terms.provider_deductible })
 
+  expect decision.is_deductible_waived == is_waived
   expect decision.bill == bill and decision.written_off == written_off(done)
   expect decision.removed == case.repair.lines.sum(line => line.amount) - bill - written_off(done)
   expect decision.shares.maker == maker and decision.shares.provider == provider
@@ -348,6 +378,28 @@ test "the order of lines and warranties doesn't change what anyone pays" (seed: 
   }
 }
 
+test "a waiver gives the decision that no deductible would, and otherwise changes nothing" (
+  seed: u64,
+) {
+  var dice = Dice.new(seed)
+  for _ in 0..20 {
+    var case = dice.scenario_with_waiver()
+    offered = decide(case.terms, case.machine, case.repair)
+    case.terms.waive_deductible_at = none
+    plain = decide(case.terms, case.machine, case.repair)
+    expect offered.grounds_for_replacing == plain.grounds_for_replacing
+
+    if offered.is_deductible_waived {
+      expect plain.lines.any(line => line.refusals.any(refusal => refusal is :deductible(_)))
+      case.terms.provider_deductible = 0
+      free = decide(case.terms, case.machine, case.repair)
+      expect offered == Decision { ..free, is_deductible_waived: true }
+    } else {
+      expect offered == plain
+    }
+  }
+}
+
 test "replacing a faulty part beforehand never costs the customer more" (seed: u64) {
   var dice = Dice.new(seed)
   is_technician_authorized = each(true, false)
@@ -434,4 +486,13 @@ test "the scenarios cap each kind of item for each payer, and items that both of
 
   expect capped.size == Payer.all.size * Cost.all.size
   expect shared_items == Set.of([Cost.part, Cost.labor])
+}
+
+test "the scenarios reach every way in which a waiver is given or isn't" {
+  var dice = Dice.new(1), seen = Set<Text>()
+  for _ in 0..50 {
+    for case in dice.scenarios() { seen.add(waiver(case).name) }
+  }
+
+  expect seen.size == Waiver.all.size
 }

@@ -168,9 +168,19 @@ pub fn Dice.scenario_with_rates(edit self) -> Scenario {
   case
 }
 
-// Returns 20 scenarios with no rates, and 20 with them.
+// The waiver's amount is often just what a few lines come to.
+pub fn Dice.scenario_with_waiver(edit self) -> Scenario {
+  var case = if @one_in(4) { @scenario() } else { @scenario_with_rates() }
+  case.terms.waive_deductible_at = @amount() + @amount()
+  case
+}
+
+// Returns 20 scenarios with no rates, 20 with them, and 20 with a waiver.
 pub fn Dice.scenarios(edit self) -> List<Scenario> {
   var all = List<Scenario>()
-  for _ in 0..20 { all.append([@scenario(), @scenario_with_rates()]) }
+  for _ in 0..20 {
+    all.append([@scenario(), @scenario_with_rates(), @scenario_with_waiver()])
+  }
+
   all
 }
