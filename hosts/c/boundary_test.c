@@ -32,6 +32,7 @@ _Static_assert(warranty_Refusal_cover == 0 && warranty_Refusal_no_warranty == 1 
 // A valid claim for a pump under the general warranty, which each test spoils in one way.
 typedef struct {
   warranty_Rates provider_rates;
+  warranty_IntOrNone waive_deductible_at;
   warranty_Machine machine;
   warranty_Fault fault;
   warranty_Line line;
@@ -48,6 +49,7 @@ static warranty_TryStatus decide(warranty_Heap *heap, Case input, warranty_Decis
                           .faults = {&input.fault, 1, 0}, .lines = {&input.line, 1, 0}};
   warranty_Terms terms = washer_terms;
   terms.provider_rates = input.provider_rates;
+  terms.waive_deductible_at = input.waive_deductible_at;
   return warranty_try_decide(heap, &terms, &input.machine, &claim, result);
 }
 
@@ -86,6 +88,10 @@ static void test_values_out_of_range_stop_only_their_call(void) {
 
   warranty_Rate negative[] = {{TEXT("pump"), -1}};
   input.provider_rates = (warranty_Rates){.parts = LIST(negative)};
+  CHECK(is_stopped(input));
+
+  input = valid;
+  input.waive_deductible_at = (warranty_IntOrNone)SOME(-1);
   CHECK(is_stopped(input));
 
   CHECK(!is_stopped(valid));
@@ -175,6 +181,18 @@ static void test_a_whole_price_list(void) {
   CHECK(result.ok.shares.maker == 500000 && result.ok.bill == 500000);
   CHECK(result.ok.removed == 1250000 && result.ok.written_off == 750000);
   warranty_drop_Decision(&result.ok);
+
+  // Under the extension, it takes every one of the lines to reach the waiver's amount.
+  claim.reported_on = (warranty_Date){2026, 11, 30};
+  terms.provider_limit_left.is_some = false;
+  for (int short_by = 0; short_by < 2; short_by++) {
+    terms.waive_deductible_at = (warranty_IntOrNone)SOME(25 * STEPS + short_by);
+    result = warranty_decide(&terms, &valid.machine, &claim);
+    CHECK(result.kind == warranty_DecisionOrProblem_ok);
+    CHECK(result.ok.is_deductible_waived == !short_by);
+    CHECK(result.ok.shares.customer == (short_by ? 2500 : 0));
+    warranty_drop_Decision(&result.ok);
+  }
 
   steps[STEPS - 1].name = steps[0].name;
   result = warranty_decide(&terms, &valid.machine, &claim);

@@ -1,5 +1,5 @@
-// A small claims job. It decides one repair without proof of purchase, then with it, and then with
-// agreed rates too.
+// A small claims job. It decides one repair without proof of purchase, then with it, then with agreed
+// rates too, and last under a plan that waives the deductible.
 #include <inttypes.h>
 #include <stdio.h>
 
@@ -98,6 +98,7 @@ static void print_decision(const warranty_Claim *claim, const warranty_Decision 
   if (decision->written_off > 0) printf(" and " MONEY " written off", CENTS(decision->written_off));
   printf(": ");
   print_shares(decision->shares);
+  if (decision->is_deductible_waived) puts("The deductible is waived.");
   if (decision->needs_proof_of_purchase) puts("Please send proof of purchase.");
   for (size_t i = 0; i < decision->grounds_for_replacing.size; i++) {
     print_ground(decision->grounds_for_replacing.data[i]);
@@ -161,6 +162,11 @@ int main(void) {
   puts("\nAt the agreed rates");
   warranty_Terms with_rates = washer_terms_with_rates();
   if (!process(&with_rates, &machine, &claim)) return 1;
+
+  puts("\nWith the deductible waived at 300.00");
+  warranty_Terms with_waiver = washer_terms;
+  with_waiver.waive_deductible_at = (warranty_IntOrNone)SOME(30000);
+  if (!process(&with_waiver, &machine, &claim)) return 1;
 
   // A write may have failed earlier, or may only fail now, when the buffer is written out.
   if (ferror(stdout) || fclose(stdout) != 0) {

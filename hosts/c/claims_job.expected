@@ -129,3 +129,30 @@ Line 5, travel: covered; maker 0.00, provider 35.00, customer 0.00
     5.00 is written off, at a rate of 35.00
 Bill 280.50, after 30.00 of overlap and 42.00 written off: maker 150.00, provider 93.00, customer 37.50
 Case for a new machine: fault 0 follows 2 repairs of the same part
+
+With the deductible waived at 300.00
+Line 0, motor B: covered; maker 180.00, provider 0.00, customer 0.00
+Line 1, open cabinet: covered; maker 0.00, provider 30.00, customer 0.00
+Line 2, fit motor: covered; maker 0.00, provider 60.00, customer 0.00
+Line 3, filter: refused; maker 0.00, provider 0.00, customer 12.50
+    warranty 0, filter: this part isn't covered
+    warranty 0, filter: cover has ended
+    warranty 0, filter: this cause of failure isn't covered
+    warranty 1, filter: this part isn't covered
+    warranty 1, filter: this cause of failure isn't covered
+    warranty 2, filter: this part isn't covered
+    warranty 2, filter: this cause of failure isn't covered
+Line 4, open cabinet: removed; maker 0.00, provider 0.00, customer 0.00
+    warranty 0, filter: this part isn't covered
+    warranty 0, filter: cover has ended
+    warranty 0, filter: this cause of failure isn't covered
+    warranty 1, filter: this part isn't covered
+    warranty 1, filter: this kind of cost isn't covered
+    warranty 1, filter: this cause of failure isn't covered
+    warranty 2, filter: this part isn't covered
+    warranty 2, filter: this cause of failure isn't covered
+    30.00 overlaps line 1
+Line 5, travel: covered; maker 0.00, provider 40.00, customer 0.00
+Bill 322.50, after 30.00 of overlap: maker 180.00, provider 130.00, customer 12.50
+The deductible is waived.
+Case for a new machine: fault 0 follows 2 repairs of the same part
