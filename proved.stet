@@ -4,7 +4,10 @@ import ./warranty { decide }
 import ./src/agreed {
   are_shared_out, better_cover_leaves_less, has_no_less_cover, item_for, work_of,
 }
-import ./src/bill { allowance_for, are_drawn_in_full, prices_grow_with_cover }
+import ./src/bill {
+  allowance_for, are_drawn_in_full, covered_in, earns_waiver, lists_no_deductible,
+  no_deductible_is_listed, prices_grow_with_cover,
+}
 import ./src/cover { Reason, Source, becomes }
 import ./src/line { Allowance, LineDecision }
 import ./src/lineage { is_gone, original_of, repairs_of }
@@ -149,14 +152,7 @@ pub proof fn proof_clears_only_lines_that_await_it(before: Case, after: Case) {
     prove every at, line in was.lines {
       line.outcome == :awaiting_proof or now.lines[at].shares.customer >= line.shares.customer
     } by {
-      share_is_final(
-        before,
-        after,
-        was.lines,
-        now.lines,
-        allowance_for(before.terms, was.is_deductible_waived),
-        at,
-      )
+      share_is_final(before, after, was.lines, now.lines, at)
     }
   }
 
@@ -194,16 +190,26 @@ proof fn date_only_adds_cover(before: Case, after: Case, charge: Charge) {
   }
 }
 
+spec fn allowance_earned(decided: [LineDecision], terms: Terms) -> Allowance {
+  allowance_for(terms, earns_waiver(terms, covered_in(decided)))
+}
+
+spec fn are_drawn_as_earned(decided: [LineDecision], terms: Terms) -> Bool {
+  every at in 0..decided.size {
+    are_drawn_in_full(decided[..at + 1], allowance_earned(decided, terms))
+  }
+}
+
 proof fn share_is_final(
   before: Case,
   after: Case,
   was: [LineDecision],
   now: [LineDecision],
-  allowance: Allowance,
   at: Int,
 ) {
   require differ_by_date(before, after)
   require are_shared_out(was, before) and are_shared_out(now, after)
+  require are_drawn_as_earned(was, before.terms) and are_drawn_as_earned(now, after.terms)
   require 0 <= at < was.size
   require was[at].has_true_outcome(before, before.repair.lines[at].charge)
   claim was[at].outcome == :awaiting_proof or now[at].shares.customer >= was[at].shares.customer
@@ -218,11 +224,12 @@ proof fn share_is_final(
 
   if was[at].shares.customer > 0 and not before.proof_may_help(charge) {
     if before.payer(charge) == :provider {
-      // No line changes its payer, so the rates, the deductible and the limit are used as they
-      // were.
+      // No line changes its payer, so the rates, the waiver, the deductible and the limit are used
+      // as they were.
       prove after.payers() == before.payers()
       prove work_of(after) == work_of(before)
-      provider_pays_the_same(was, now, allowance, at)
+      prove covered_in(now) == covered_in(was)
+      provider_pays_the_same(was, now, allowance_earned(was, before.terms), at)
     } else {
       // No line with this step changes its payer, so the overlap is what it was.
       prove after.payer(charge) is none
@@ -297,6 +304,36 @@ proof fn rates_change_no_payer(rated: Case, unrated: Case, charge: Charge) {
   prove every payer: Payer {
     rated.is_covered_by(charge, payer) == unrated.is_covered_by(charge, payer)
   }
+}
+
+// Nobody pays a deductible on a big repair, or after they're told that it's waived.
+pub proof fn a_big_repair_has_no_deductible(case: Case) {
+  claim if decide(case.terms, case.machine, case.repair) returns decision {
+    is_big =
+      case.terms.waive_deductible_at is some(amount) and kept_by_covered(decision.lines) >= amount
+    if is_big or decision.is_deductible_waived { lists_no_deductible(decision.lines) }
+  }
+
+  if decide(case.terms, case.machine, case.repair) returns decision {
+    lines_add_up(decision.lines, case.payers(), allowance_earned(decision.lines, case.terms))
+  }
+}
+
+spec fn kept_by_covered(decided: [LineDecision]) -> Int {
+  decided.sum(line => if line.covered_by is none { 0 } else { line.shares.sum() })
+}
+
+proof fn lines_add_up(decided: [LineDecision], payers: [Payer?], allowance: Allowance) {
+  require payers.size == decided.size and every at, line in decided {
+    line.is_paid_by(payers[at]) and are_drawn_in_full(decided[..at + 1], allowance)
+  }
+
+  claim kept_by_covered(decided) == covered_in(decided).kept
+  claim lists_no_deductible(decided) == (min(covered_in(decided).due, allowance.deductible) == 0)
+
+  no_deductible_is_listed(decided, payers)
+  prove decided[..decided.size] == decided
+  prove are_drawn_in_full(decided, allowance)
 }
 
 // If a claim is decided, no repair has vanished. Each counts for the part that's now in its place.

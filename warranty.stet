@@ -7,8 +7,8 @@ must only panic explicitly
 import ./src/agreed { are_capped, has_no_room, is_within_rates, rates_are_kept_to, work_of }
 import ./src/awaiting { answers_find_the_gain, find_awaiting, may_gain_cover }
 import ./src/bill {
-  allowance_for, are_drawn_in_full, are_net_of_overlap, is_paid_once, prices_of, provider_owes,
-  shares_match_prices, steps_are_paid_once, written_off_for_maker,
+  allowance_for, are_drawn_in_full, are_net_of_overlap, covered_in, earns_waiver, is_paid_once,
+  prices_of, provider_owes, shares_match_prices, steps_are_paid_once, written_off_for_maker,
 }
 import ./src/cover { Answer, answers_for_line, first_to_pay }
 import ./src/input {
@@ -26,7 +26,7 @@ import ./src/repair { Claim, Line, Machine }
 import ./src/replacement { Ground, grounds_for_replacing }
 import ./src/rules { Case }
 import ./src/terms { Cents, Terms }
-import ./src/waiver { waives_deductible }
+import ./src/waiver { total_is_what_lines_keep, waives_deductible }
 
 pub data Decision {
   // There's one for each of the claim's lines, in the same order.
@@ -143,6 +143,13 @@ export fn decide(terms: Terms, machine: Machine, repair: Claim) -> Decision fail
       )
   }
 
+  // The deductible is waived just when it should be.
+  claim if succeeds {
+    covered = covered_in(result.lines)
+    result.is_deductible_waived == earns_waiver(terms, covered)
+      and covered.kept == prices.covered - result.written_off
+  }
+
   // Each line goes to its own payer, and the deductible and the limit are used in the lines' order.
   claim if succeeds {
     every at, line in result.lines {
@@ -222,6 +229,7 @@ export fn decide(terms: Terms, machine: Machine, repair: Claim) -> Decision fail
   proof rates_are_kept_to(lines, terms, work)
   proof steps_are_paid_once(lines, repair.lines, payers)
   proof shares_match_prices(lines, repair.lines, payers)
+  proof total_is_what_lines_keep(lines, repair.lines, payers, overlaps, write_offs)
   removed = lines.sum(line => line.removed)
   written_off = lines.sum(line => line.written_off)
   Decision {

@@ -43,6 +43,33 @@ pub spec fn written_off_for_maker(decided: [LineDecision], payers: [Payer?]) -> 
     .sum(at => if payers.get(at) == some(:maker) { decided[at].written_off } else { 0 })
 }
 
+// What a claim's covered lines keep, how much of that is on the provider's, and what rates took.
+pub spec data Covered { kept: Int, due: Int, written_off: Int }
+
+pub spec fn covered_in(decided: [LineDecision]) -> Covered {
+  due = decided.sum(line => line.due_from_provider())
+  Covered {
+    kept: decided.sum(line => line.shares.maker) + due,
+    due,
+    written_off: decided.sum(line => line.written_off),
+  }
+}
+
+// A deductible is waived if there's one to list and the covered lines keep the amount. So it is if
+// only rates stop them, and the provider would then pay more.
+pub spec fn earns_waiver(terms: Terms, covered: Covered) -> Bool {
+  amount = terms.waive_deductible_at else return false
+  if covered.kept >= amount { return min(covered.due, terms.provider_deductible) > 0 }
+  covered.kept + covered.written_off >= amount
+    and provider_owes(allowance_for(terms, true), covered.due)
+      > provider_owes(allowance_for(terms, false), covered.due)
+}
+
+pub spec fn lists_no_deductible(decided: [LineDecision]) -> Bool {
+  opaque
+  every line in decided { not line.refusals.any(refusal => refusal is :deductible(_)) }
+}
+
 // The deductible and the limit that a claim's first line meets.
 pub spec fn allowance_for(terms: Terms, is_waived: Bool) -> Allowance {
   Allowance {

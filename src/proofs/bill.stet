@@ -163,3 +163,14 @@ pub proof fn step_grows_with_cover(
   step_is_paid_so_far(step, was, lines, before, round, 0)
   step_is_paid_so_far(step, now, lines, after, round, 0)
 }
+
+// No line lists a deductible of 0, so none is listed just when they come to 0.
+pub proof fn no_deductible_is_listed(decided: [LineDecision], payers: [Payer?]) {
+  require payers.size == decided.size and every at, line in decided { line.is_paid_by(payers[at]) }
+  claim lists_no_deductible(decided) == (decided.sum(line => line.listed_deductible()) == 0)
+
+  prove every line in decided { line.listed_deductible() >= 0 }
+  prove every line in decided {
+    (line.listed_deductible() > 0) == line.refusals.any(refusal => refusal is :deductible(_))
+  }
+}
