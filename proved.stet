@@ -336,6 +336,101 @@ proof fn lines_add_up(decided: [LineDecision], payers: [Payer?], allowance: Allo
   prove are_drawn_in_full(decided, allowance)
 }
 
+// Decide any claim with the waiver's amount, and again with none. The waiver only moves money from
+// the customer to the provider, and is announced just when a listed deductible has gone.
+pub proof fn a_waiver_never_costs_the_customer(offered: Case, plain: Case) {
+  require differ_by_waiver(offered, plain)
+
+  claim if decide(offered.terms, offered.machine, offered.repair) returns now
+      and decide(plain.terms, plain.machine, plain.repair) returns was {
+    now.shares.customer <= was.shares.customer
+      and now.shares.maker == was.shares.maker
+      and now.bill == was.bill
+      and (now.is_deductible_waived or now.shares == was.shares)
+      and not was.is_deductible_waived
+      and now.is_deductible_waived
+        == (lists_no_deductible(now.lines) and not lists_no_deductible(was.lines))
+      and every at, line in was.lines {
+        now.lines[at].covered_by == line.covered_by
+          and now.lines[at].removed == line.removed
+          and now.lines[at].written_off == line.written_off
+      }
+  }
+
+  if decide(offered.terms, offered.machine, offered.repair) returns now
+      and decide(plain.terms, plain.machine, plain.repair) returns was {
+    waiver_changes_no_work(offered, plain, now.lines, was.lines)
+    lines_add_up(now.lines, offered.payers(), allowance_earned(now.lines, offered.terms))
+    lines_add_up(was.lines, plain.payers(), allowance_earned(was.lines, plain.terms))
+    prove every at, line in was.lines { now.lines[at].covered_by == line.covered_by } by {
+      waiver_changes_no_cover(offered, plain, now.lines[at], line, plain.repair.lines[at].charge)
+    }
+  }
+}
+
+spec fn differ_by_waiver(offered: Case, plain: Case) -> Bool {
+  plain == Case { ..offered, terms: Terms { ..offered.terms, waive_deductible_at: none } }
+}
+
+proof fn waiver_changes_no_payer(offered: Case, plain: Case, charge: Charge) {
+  require differ_by_waiver(offered, plain)
+  claim offered.payer(charge) == plain.payer(charge)
+
+  prove every payer: Payer {
+    offered.is_covered_by(charge, payer) == plain.is_covered_by(charge, payer)
+  }
+}
+
+proof fn waiver_changes_no_cover(
+  offered: Case,
+  plain: Case,
+  now: LineDecision,
+  was: LineDecision,
+  charge: Charge,
+) {
+  require differ_by_waiver(offered, plain)
+  require now.names_its_cover(offered, charge) and was.names_its_cover(plain, charge)
+  claim now.covered_by == was.covered_by
+
+  waiver_changes_no_payer(offered, plain, charge)
+  prove every fault: Int {
+    every source: Source {
+      every payer: Payer {
+        offered.accepts(charge, fault, source, payer) == plain.accepts(charge, fault, source, payer)
+      }
+    }
+  }
+}
+
+proof fn waiver_changes_no_work(
+  offered: Case,
+  plain: Case,
+  now: [LineDecision],
+  was: [LineDecision],
+) {
+  require differ_by_waiver(offered, plain)
+  require are_shared_out(now, offered) and are_shared_out(was, plain)
+  claim covered_in(now) == covered_in(was)
+  claim offered.payers() == plain.payers()
+  claim every at, line in was {
+    now[at].before_rates() == line.before_rates() and now[at].written_off == line.written_off
+  }
+
+  prove every line in plain.repair.lines {
+    offered.payer(line.charge) == plain.payer(line.charge)
+  } by {
+    waiver_changes_no_payer(offered, plain, line.charge)
+  }
+
+  prove offered.payers() == plain.payers()
+  prove work_of(offered) == work_of(plain)
+  prove every at, line in was { now[at].written_off == line.written_off }
+  prove every at, line in was {
+    now[at].shares.maker == line.shares.maker
+      and now[at].due_from_provider() == line.due_from_provider()
+  }
+}
+
 // If a claim is decided, no repair has vanished. Each counts for the part that's now in its place.
 pub proof fn no_repair_is_lost(case: Case, at: Int) {
   require 0 <= at < case.machine.history.size
