@@ -1,13 +1,13 @@
 # warranty
 
-A library for C that decides which parts, labor and travel on an appliance's repair are covered by its overlapping warranties. One call takes the terms, the machine's history and a technician's claim. It returns a decision for each line, the maker's, extension provider's and customer's shares, what's written off at the agreed rates, every reason for a refusal, and any case for replacing the machine. It keeps no state and does no input or output, so the caller keeps the records and pays.
+A library for C that decides which parts, labor and travel on an appliance's repair are covered by its overlapping warranties. One call takes the terms, the machine's history and a technician's claim. It returns a decision for each line, the maker's, extension provider's and customer's shares, what's written off at the agreed rates, whether the deductible is waived, every reason for a refusal, and any case for replacing the machine. It keeps no state and does no input or output, so the caller keeps the records and pays.
 
 ## Build and run
     stet build --lib c warranty.stet -o dist/c
     cc -O2 -iquote dist/c hosts/c/claims_job.c dist/c/warranty_rt.c dist/c/warranty_try.c dist/c/libwarranty.a -pthread -o dist/claims_job
     dist/claims_job
 
-To ship it, write `release` in place of `build`. dist/c/warranty.h describes each field. [claims_job.c](hosts/c/claims_job.c) prints a whole decision, without rates and with them. If its output can't be written, it says so on standard error and exits with 1. [washer.h](hosts/c/washer.h) has a washing machine's terms and rates. This is about the shortest caller, which builds in the same way from hosts/c/:
+To ship it, write `release` in place of `build`. dist/c/warranty.h describes each field. [claims_job.c](hosts/c/claims_job.c) prints a whole decision, without rates, with them, and with the deductible waived. If its output can't be written, it says so on standard error and exits with 1. [washer.h](hosts/c/washer.h) has a washing machine's terms and rates. This is about the shortest caller, which builds in the same way from hosts/c/:
 
 ```c
 #include <stdio.h>
@@ -40,7 +40,7 @@ int main(void) {
 ```
 
 ## What to pass
-- **Terms.** Each warranty has a payer, a start, the parts that it's for, the causes that it covers, and its months of cover for parts, labor and travel. The terms also have the fresh cover on a replaced part, the provider's deductible, what's left of its limit, the thresholds for replacing the machine, and each payer's [agreed rates](#agreed-rates).
+- **Terms.** Each warranty has a payer, a start, the parts that it's for, the causes that it covers, and its months of cover for parts, labor and travel. The terms also have the fresh cover on a replaced part, the provider's deductible and any [amount at which it's waived](#waiving-the-deductible), what's left of its limit, the thresholds for replacing the machine, and each payer's [agreed rates](#agreed-rates).
 - **The machine.** Its purchase date and price, if they're known, and the repairs before this one, oldest first. A part's name can be a part number, a serial or a word, but has to tell it from the machine's other parts. Warranties name the part that the machine came with, a claim names the one that's in it now, and the history links the two. **Leave the claim's own repair out of the history.** If it's included with the day of the report, it's taken for an earlier repair. Where the claim names the part that it left in the machine, it then counts toward repeated failure, and a new part's fresh cover pays for its own fitting.
 - **The claim.** The faults that were found, and the lines of the bill, in cents. Each labor line is one named step, and lines with the same step overlap.
 
@@ -69,6 +69,15 @@ An entry whose name is empty, or repeats an earlier one in its list, gives the `
 
 **One job that's split into many unlisted steps can't be seen.** Each step gets the whole of `unlisted_step`, and a listed step that's spelled another way is an unlisted one.
 
+### Waiving the deductible
+Set `waive_deductible_at` in the terms if a big repair has no deductible. It may be 0. If it's left zeroed, which is no amount, nothing is waived.
+
+When a claim's covered lines keep at least that amount between them, no deductible is taken, and no line lists one. The maker's lines count as well as the provider's, before the deductible and the limit. Overlap that's removed doesn't count, and nor does a line that nobody covers.
+
+**Rates never cost the customer the waiver.** If the covered lines only fall short by what's written off, the deductible is still waived, unless the limit would leave the customer the same total anyway. So a repair of 310.00 that rates cut to 268.00 is waived at 300.00. Any other repair pays the deductible.
+
+The provider pays what the deductible would have taken, and that counts toward its limit. The customer still pays for anything past the limit, and for lines that nobody covers. The decision's `is_deductible_waived` is true only if the claim would otherwise have listed a deductible.
+
 ### A history that contradicts itself
 The whole history is read in order, including unauthorized repairs and those after the report. A name is *in* once a repair mends or fits a part of that name, and *out* once a repair replaces it with a part of another name. The latest such repair decides, so a name that's out may be fitted again. There are two kinds of clash:
 - **`already_taken_out`:** a repair works on a part whose name is out.
@@ -87,13 +96,19 @@ These hold of what `decide` returns, for every input. The claims are at the top 
 - The three shares add up to the bill exactly, on each line and in total, and none is negative. The shares, the removed labor and what's written off add up to the claim, also on each line and in total.
 - Each step of labor is paid for exactly once, at the most that any line asks, less what's written off. The maker's lines keep it first, then the provider's, then the customer's. Nothing else is taken for overlap, and a line that loses some to it lists another that asks at least that much for the same step.
 - If any of the maker's cover accepts a line, the maker pays all that's left of it. It pays for no other line.
-- The provider pays what's left of the other lines that its cover accepts, less one deductible and up to what's left of its limit, to the cent. Both are used in the order of the lines. With neither, the customer pays nothing on those lines.
+- The provider pays what's left of the other lines that its cover accepts, less one deductible unless that's waived, and up to what's left of its limit, to the cent. Both are used in the order of the lines. With neither, the customer pays nothing on those lines.
 
 **Rates**
 - Each line loses exactly what "Agreed rates" says, and lists that amount with its payer's full rate. One that loses nothing lists no reason about rates.
 - No payer pays more for an item than its rate. Nothing is written off a line unless its payer has a rate for the item, and the lines that count against that rate keep all of it.
 - Decide any claim with its rates, and again with none for either payer. The maker's, the provider's and the customer's totals are each no higher with rates, and the overlap is the same. That isn't so of one payer's rates alone: a rate of the maker's can leave more room in the provider's, so that the provider or the customer pays more.
 - With no rates, nothing is written off.
+
+**The waiver**
+- The deductible is waived exactly when "Waiving the deductible" says. No line lists one if it's said to be waived, or if the covered lines keep the amount or more.
+- Decide any claim with the amount, and again with none. With it, the customer's total is no higher. The maker's share and the bill are the same, and so are each line's cover, overlap and amount written off. One line may cost the customer more, since the limit is reached sooner.
+- It's said to be waived exactly when the decision with no amount lists a deductible, and this one doesn't. Otherwise the three shares are the same in both.
+- What's said here of rates, proof of purchase and replacing a part holds with a waiver too.
 
 **Cover and reasons**
 - A cover accepts a line exactly when none of the reasons applies. That includes its parts and causes, the first and last day of its period, and which repairs earn fresh cover.
@@ -120,7 +135,7 @@ These hold of what `decide` returns, for every input. The claims are at the top 
 The proofs stop at the rules, which include how the history links a part to its original (`original_of` and `repairs_of` in [lineage.stet](src/lineage.stet)). They don't show that those rules are what the owner means. NOTES.md gives them in words.
 
 ## What's only tested
-Examples test the words of each reason and problem. Apart from clashes and bad rates, nothing checks which `Problem` is given if there are several. Examples and a comparison with an independent model on drawn claims test the case for replacing the machine, including that it counts only what's kept, and that a line's reasons come in order and aren't repeated. The model also checks the proved rules from another side. Drawn claims test that repairing a faulty part after the day of the report changes no share, outcome or case for replacing. test/hosts.sh tests the C interface, including bad values, the number of each `Problem` and `Refusal`, a claim of 100,000 lines, the time that one takes with 50,000 rates, and a history of 200,000 repairs. It also runs claims_job and the caller above, with their output sent to a file and to a full disk.
+Examples test the words of each reason and problem. Apart from clashes and bad rates, nothing checks which `Problem` is given if there are several. Examples and a comparison with an independent model on drawn claims test the case for replacing the machine, including that it counts only what's kept, and that a line's reasons come in order and aren't repeated. The model also checks the proved rules from another side. Drawn claims test that repairing a faulty part after the day of the report changes no share, outcome or case for replacing. They also test that a waiver changes no case for replacing, and that the whole decision is the same as with no amount if nothing is waived. test/hosts.sh tests the C interface, including bad values, the number of each `Problem` and `Refusal`, a claim of 100,000 lines, the time that one takes with 50,000 rates, and a history of 200,000 repairs. It also runs claims_job and the caller above, with their output sent to a file and to a full disk.
 
 ## What's checked at run time
 Each call from C checks that its values are within their types, as "What to pass" describes.
