@@ -392,7 +392,6 @@ proof fn waiver_changes_no_cover(
   require now.names_its_cover(offered, charge) and was.names_its_cover(plain, charge)
   claim now.covered_by == was.covered_by
 
-  waiver_changes_no_payer(offered, plain, charge)
   prove every fault: Int {
     every source: Source {
       every payer: Payer {

@@ -168,9 +168,4 @@ pub proof fn step_grows_with_cover(
 pub proof fn no_deductible_is_listed(decided: [LineDecision], payers: [Payer?]) {
   require payers.size == decided.size and every at, line in decided { line.is_paid_by(payers[at]) }
   claim lists_no_deductible(decided) == (decided.sum(line => line.listed_deductible()) == 0)
-
-  prove every line in decided { line.listed_deductible() >= 0 }
-  prove every line in decided {
-    (line.listed_deductible() > 0) == line.refusals.any(refusal => refusal is :deductible(_))
-  }
 }

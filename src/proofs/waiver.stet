@@ -49,7 +49,6 @@ pub proof fn total_is_what_lines_keep(
   spec parts = covered_by_line(claimed, payers, overlaps, write_offs)
   claim total_of(parts) == covered_in(decided)
 
-  prove parts.size == decided.size
   prove every at, line in decided {
     parts[at].kept == line.shares.maker + line.due_from_provider()
       and parts[at].due == line.due_from_provider()
