@@ -46,7 +46,7 @@ int main(void) {
 
 A claim that doesn't hold together, a history that's out of order or contradicts itself, or a bad rate gives a `Problem` and no decision, so that a clerk can correct the record at its index. A value that's outside its type, such as a negative amount, February 30 or text that isn't UTF-8, stops the call. `warranty_try_decide` returns that as a status, and **plain `warranty_decide` aborts the process.**
 
-Each travel line is put to every cover of every fault, so 1,000 of each take about 200 MB. If claims can be any size, set the heap's `limit`.
+Each travel line is put to every cover of every fault, so 1,000 trips and 1,000 faults take 200 to 400 MB under the sample terms. If claims can be any size, set the heap's `limit`.
 
 ### Agreed rates
 The terms have `maker_rates` and `provider_rates`. A payer's rates apply under all of its covers, including fresh cover, whoever the technician is. Each field may be left zeroed, and work that its payer has no rate for isn't capped.
@@ -90,49 +90,54 @@ The `Problem` is for the first repair that has either, and is `already_taken_out
 A fault's name means the part that was last given it. So if the faulty part came out after the report, and its name then went to another part, the claim has to name the faulty part's replacement.
 
 ## What's proved
-These hold of what `decide` returns, for every input. The claims are at the top of `decide` in [warranty.stet](warranty.stet), and in [proved.stet](proved.stet). They judge the code by [rules.stet](src/rules.stet), which says from the input alone what each cover accepts, [bill.stet](src/bill.stet), which says what the work should cost, [agreed.stet](src/agreed.stet), which says what the rates allow, and [names.stet](src/names.stet), which says when a history contradicts itself.
+These hold of what `decide` returns, for every input, with or without rates and a waiver. They have two limits.
+- **Names are taken as they're given.** A part or a step that's spelled another way is another one, and a part that's recorded under the wrong name can lose its cover.
+- **A rule that compares two decisions needs all else to stay the same,** including what's left of the provider's limit. So nothing is proved about a later claim, once a payment has come off that limit. Where such a rule says that the customer's total is no higher, one line may still cost them more, as when the deductible moves to it.
 
 **Money**
-- The three shares add up to the bill exactly, on each line and in total, and none is negative. The shares, the removed labor and what's written off add up to the claim, also on each line and in total.
-- Each step of labor is paid for exactly once, at the most that any line asks, less what's written off. The maker's lines keep it first, then the provider's, then the customer's. Nothing else is taken for overlap, and a line that loses some to it lists another that asks at least that much for the same step.
-- If any of the maker's cover accepts a line, the maker pays all that's left of it. It pays for no other line.
-- The provider pays what's left of the other lines that its cover accepts, less one deductible unless that's waived, and up to what's left of its limit, to the cent. Both are used in the order of the lines. With neither, the customer pays nothing on those lines.
+- The three shares add up to the bill exactly, and none is negative. The shares, the overlap and what's written off add up to the claim. Both hold on each line and in total.
+- Each step of labor is paid for exactly once, at the most that any line asks, less what's written off. The maker's lines keep it first, then the provider's, then the customer's.
+- Only repeated labor is removed as overlap. A line that loses some names another that asks at least the lost amount for the same step.
+- If any of the maker's cover accepts a line, the maker pays all that overlap and rates leave of it. It pays for no other line.
+- The provider pays what's left of the other lines that its cover accepts, less one deductible unless that's waived, and up to what's left of its limit. The deductible and the limit are used in the order of the lines, and the customer pays nothing else on those lines.
 
 **Rates**
-- Each line loses exactly what "Agreed rates" says, and lists that amount with its payer's full rate. One that loses nothing lists no reason about rates.
-- No payer pays more for an item than its rate. Nothing is written off a line unless its payer has a rate for the item, and the lines that count against that rate keep all of it.
-- Decide any claim with its rates, and again with none for either payer. The maker's, the provider's and the customer's totals are each no higher with rates, and the overlap is the same. That isn't so of one payer's rates alone: a rate of the maker's can leave more room in the provider's, so that the provider or the customer pays more.
-- With no rates, nothing is written off.
+- Each line loses exactly what [Agreed rates](#agreed-rates) says, and lists that amount with its payer's full rate. One that loses nothing lists no reason about rates.
+- On one claim, no payer pays more for an item than its rate.
+- Nothing is written off a line unless its payer has a rate for the item, and that rate is used up. So with no rates, nothing is written off.
+- Compared with no rates for either payer, nobody's total is higher: not the maker's, the provider's or the customer's. The overlap is the same. But adding the maker's rates to the provider's can raise what the provider or the customer pays, by leaving more room in the provider's rate.
 
 **The waiver**
-- The deductible is waived exactly when "Waiving the deductible" says. No line lists one if it's said to be waived, or if the covered lines keep the amount or more.
-- Decide any claim with the amount, and again with none. With it, the customer's total is no higher. The maker's share and the bill are the same, and so are each line's cover, overlap and amount written off. One line may cost the customer more, since the limit is reached sooner.
-- It's said to be waived exactly when the decision with no amount lists a deductible, and this one doesn't. Otherwise the three shares are the same in both.
-- What's said here of rates, proof of purchase and replacing a part holds with a waiver too.
+- The deductible is waived exactly when [Waiving the deductible](#waiving-the-deductible) says. No line lists one if it's said to be waived, or if the covered lines keep the waiver's amount or more.
+- Compared with terms that have no waiver, the customer's total is no higher. The maker's share and the bill are the same, and so are each line's cover, overlap and amount written off.
+- The decision says that it's waived exactly when it lists no deductible, and would have listed one without the waiver. If it doesn't say so, the three shares are the same as with no waiver.
 
 **Cover and reasons**
-- A cover accepts a line exactly when none of the reasons applies. That includes its parts and causes, the first and last day of its period, and which repairs earn fresh cover.
+- A cover accepts a line exactly when it has no reason to refuse it. That takes in its parts and causes, the first and last day of its period, and which repairs earn fresh cover.
 - Unless the maker covers a line, it lists every reason that any warranty or fresh cover has. It lists no reason that's untrue, and the deductible and the limit are listed at their true amounts. The customer is never left to pay with no reason given.
 - `covered_by` names the payer's first cover that accepts the line, and is empty only if none does. The line's outcome agrees with its shares and its reasons.
-- Proof of purchase is asked for exactly when the date is missing. A warranty that runs from the purchase then accepts nothing, and isn't called ended or not started. A line that lacks only that date isn't called refused.
-- Decide any claim without the date, and again with any date. Only a line that awaited proof can get cheaper for the customer, and their total is no higher. A line may await proof and then not change, and one may cost more, as when the deductible moves to it.
+
+**Proof of purchase**
+- It's asked for exactly when the date is missing. A warranty that runs from the purchase then accepts nothing, and isn't called ended or not started. A line that lacks only that date isn't called refused.
+- Sending proof never raises the customer's total, whatever the date. **When you decide the claim again, first add back to the limit what the provider paid on it,** or the customer may pay more.
+- Only a line that awaited proof can get cheaper for the customer, though not every such line does.
 
 **Replacing a part**
-- It never shortens cover. Decide any claim, and decide it again with one more repair in the history and the new part's name in the old one's place. If the repair was on or after the day of the report, the claim may keep the old name. No line loses its cover, the maker pays no less, and the customer's total is no higher. The bill may change, but only by what's written off. One line may cost the customer more, as when the deductible moves to it.
-- That's for the same terms, so it doesn't cover a repair's using up the provider's limit. It also takes for granted that the new part doesn't take the name of another part in the claim. A repair that clashes with the history brings a `Problem`, so there's no second decision to compare.
+- It never shortens cover. Add a repair to the end of the history, and give the claim's fault the new part's name. No line loses its cover, the maker pays no less, and the customer's total is no higher. The bill changes only if what's written off does.
+- If that repair was on or after the day of the report, the same holds when the claim keeps the old name.
+- Both need the new part not to take the name of another part in the claim. They say nothing of a repair that's put earlier in the history, or of one that brings a `Problem`.
 
 **Replacing the machine**
-- No case is made unless the claim has a real fault, not `no_fault_found`, that some cover accepts. A case that names a fault has cover for that fault's part. That a case is made when it should be is only tested, as are its thresholds and figures.
+- No case is made unless some cover accepts a real fault in the claim, which is any but `no_fault_found`. A case that names a fault has cover for that fault's part. That a case is made when it should be is only tested, as are its thresholds and figures.
 
 **Bad input**
-- A `Problem` comes exactly when the claim has no faults, a part or step has no name, a line's fault isn't listed, the total doesn't fit in 64 bits, the history is out of order or has a clash, or a rate's name is empty or repeated.
+- A `Problem` comes exactly when the claim has no faults, a part or step in the claim or the history has no name, a line's fault isn't listed, the total doesn't fit in 64 bits, the history is out of order or has a clash, or a rate's name is empty or repeated. Other slips bring none, such as a purchase that's dated after the report.
 - The input really has the `Problem` that's given, in the fault, line, repair or rate that its index points at.
-- A clash is only given if there's no other problem but a bad rate. It's the first one, with the kind and the two indexes that are described above.
-- A bad rate is only given if there's no other problem, and it's the first one.
-- If a claim is decided, every past repair is linked to the part that the history leaves in its place, and no two names that aren't out go back to the same original.
+- Any other problem is given before a clash, and a clash before a bad rate. The clash or the rate that's given is the first one, with the kind and the indexes that are described above.
+- If a claim is decided, every past repair counts for the part that's now in that place, and no two parts in the machine go back to the same original.
 - No sum overflows, and no index is out of range.
 
-The proofs stop at the rules, which include how the history links a part to its original (`original_of` and `repairs_of` in [lineage.stet](src/lineage.stet)). They don't show that those rules are what the owner means. NOTES.md gives them in words.
+The claims are at the top of `decide` in [warranty.stet](warranty.stet), and in [proved.stet](proved.stet). They judge the code by rules that are written apart from it: what each cover accepts ([rules.stet](src/rules.stet)), what the work should cost ([bill.stet](src/bill.stet)), what the rates allow ([agreed.stet](src/agreed.stet)), when a history contradicts itself ([names.stet](src/names.stet)), and how it links a part to its original (`original_of` and `repairs_of` in [lineage.stet](src/lineage.stet)). The proofs don't show that those rules are what the owner means. NOTES.md gives them in words.
 
 ## What's only tested
 Examples test the words of each reason and problem. Apart from clashes and bad rates, nothing checks which `Problem` is given if there are several. Examples and a comparison with an independent model on drawn claims test the case for replacing the machine, including that it counts only what's kept, and that a line's reasons come in order and aren't repeated. The model also checks the proved rules from another side. Drawn claims test that repairing a faulty part after the day of the report changes no share, outcome or case for replacing. They also test that a waiver changes no case for replacing, and that the whole decision is the same as with no amount if nothing is waived. test/hosts.sh tests the C interface, including bad values, the number of each `Problem` and `Refusal`, a claim of 100,000 lines, the time that one takes with 50,000 rates, and a history of 200,000 repairs. It also runs claims_job and the caller above, with their output sent to a file and to a full disk.
