@@ -1,7 +1,7 @@
 # Notes
 
 ## Open questions about the spec
-1. Should a repair pay the deductible if only rates bring it below the waiver's amount? The waiver's ticket says that a smaller repair does, but that breaks rules 2, 12 and 14, so they're kept and it's waived. With the sample rates, the motor repair of 310.00 keeps 268.00. If the amount is 300.00, the customer would pay 25.00 with rates and nothing without them. A new part or proof of purchase could cost them the waiver too, by moving a line to a maker with a lower rate. It isn't waived if the limit leaves the customer the same total either way. That still waives a few claims that break no rule, when the limit alone would cost the customer at least as much without rates. Telling those apart would take deciding the claim again for each earlier history, and without its date.
+None.
 
 ## Rules that must always hold
 1. The maker's, the provider's and the customer's shares add up to the bill, to the cent, and none is negative.
@@ -20,6 +20,7 @@
 14. With or without rates, sending proof of purchase never raises the customer's total, and replacing a part never lowers the maker's share.
 15. A claim whose covered lines keep the waiver's amount or more pays no deductible.
 16. The waiver never raises the customer's total, and never changes the maker's share or the bill. Nor does it change a line's cover, overlap or amount written off, or the case for replacing the machine.
+17. A claim whose covered lines fall short of the waiver's amount only by what rates write off pays no deductible either, unless the limit leaves the customer the same total either way.
 
 ## Other rules
 - Overlapping labor isn't part of the bill. It comes off the technician's claim, nobody pays it, and the three shares equal what's left.

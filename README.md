@@ -69,12 +69,16 @@ An entry whose name is empty, or repeats an earlier one in its list, gives the `
 
 **One job that's split into many unlisted steps can't be seen.** Each step gets the whole of `unlisted_step`, and a listed step that's spelled another way is an unlisted one.
 
+**A used-up limit takes the provider's rates with it,** since the provider then covers nothing. With the sample rates, a pump at 400.00 costs the customer 47.99 if a cent of the limit is left, and 400.00 if none is.
+
 ### Waiving the deductible
 Set `waive_deductible_at` in the terms if a big repair has no deductible. It may be 0. If it's left zeroed, which is no amount, nothing is waived.
 
 When a claim's covered lines keep at least that amount between them, no deductible is taken, and no line lists one. The maker's lines count as well as the provider's, before the deductible and the limit. Overlap that's removed doesn't count, and nor does a line that nobody covers.
 
 **Rates never cost the customer the waiver.** If the covered lines only fall short by what's written off, the deductible is still waived, unless the limit would leave the customer the same total anyway. So a repair of 310.00 that rates cut to 268.00 is waived at 300.00. Any other repair pays the deductible.
+
+So **asking more than a rate can earn the waiver.** With the sample rates and a waiver at 300.00, the customer pays 25.00 of a door at 40.00. Add the step "test" at 260.00, which its rate of 0 writes off whole, and the provider pays all 40.00.
 
 The provider pays what the deductible would have taken, and that counts toward its limit. The customer still pays for anything past the limit, and for lines that nobody covers. The decision's `is_deductible_waived` is true only if the claim would otherwise have listed a deductible.
 

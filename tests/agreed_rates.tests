@@ -87,6 +87,15 @@ test "the limit applies to what the provider's lines keep" {
   expect cuts(decision.lines[3]) == [over_rate(5_00, 35_00), :over_limit(13_00)]
 }
 
+test "a used-up limit takes the provider's rates with it" {
+  repair = claim_on(reported_on, [defect("pump")], [part(0, 400_00)])
+  var terms = Terms { ..rated_terms(), provider_limit_left: 1 }
+  expect decide(terms, machine_after([]), repair).shares == Shares { provider: 1, customer: 47_99 }
+
+  terms.provider_limit_left = 0
+  expect decide(terms, machine_after([]), repair).shares == Shares { customer: 400_00 }
+}
+
 test "a line that nobody covers isn't capped" {
   too_late = decide(rated_terms(), with_motor_b(), motor_claim("2028-06-01"))
   used_up = decide(Terms { ..rated_terms(), provider_limit_left: 0 }, with_motor_b(), motor_claim())

@@ -144,6 +144,15 @@ test "rates don't cost the customer the waiver" {
   ).is_deductible_waived
 }
 
+test "asking more than a rate can earn the waiver" {
+  terms = with_sample_rates(waived_at(300_00))
+  var repair = claim_on(reported_on, [defect("door")], [part(0, 40_00)])
+  expect decide(terms, machine(), repair).shares == Shares { provider: 15_00, customer: 25_00 }
+
+  repair.lines.push(labor(0, "test", 260_00))
+  expect decide(terms, machine(), repair).shares == Shares { provider: 40_00 }
+}
+
 test "a new part doesn't cost the customer the waiver, though the maker's rates are lower" {
   terms = with_sample_rates(waived_at(140_00))
   lines = [part(0, 50_00), labor(0, "fit pump", 60_00), travel(40_00)]
