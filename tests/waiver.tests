@@ -5,7 +5,8 @@ import ../src/line { Refusal, Shares }
 import ../src/repair { Claim, Machine }
 import ../src/terms { Cents, Terms }
 import ./washer {
-  claim_on, date, defect, labor, part, replaced, sample_terms, travel, with_sample_rates,
+  claim_on, date, defect, labor, motor_claim, part, replaced, sample_terms, travel,
+  with_sample_rates,
 }
 
 const reported_on = "2026-11-30"
@@ -13,16 +14,6 @@ const reported_on = "2026-11-30"
 fn waived_at(amount: Cents?) -> Terms { Terms { ..sample_terms(), waive_deductible_at: amount } }
 
 fn machine() -> Machine { Machine { purchased_on: date("2022-03-15") } }
-
-fn motor_claim(trip: Cents = 40_00, day: Str = reported_on) -> Claim {
-  lines = [
-    part(0, 180_00),
-    labor(0, "open cabinet", 30_00),
-    labor(0, "fit motor", 60_00),
-    travel(trip),
-  ]
-  claim_on(day, [defect("motor")], lines)
-}
 
 // Returns what the lines list as the deductible or past the limit.
 fn charges(decision: Decision) -> List<Refusal> {

@@ -114,3 +114,14 @@ pub fn travel(amount: Cents) -> Line { Line { charge: :travel, amount } }
 pub fn replacing(name: Str, day: Str) -> Claim {
   claim_on(day, [defect(name)], [part(0, 180_00), labor(0, "fit {name}", 90_00), travel(40_00)])
 }
+
+// A motor repair of 310.00, with two steps of labor.
+pub fn motor_claim(trip: Cents = 40_00, day: Str = "2026-11-30") -> Claim {
+  lines = [
+    part(0, 180_00),
+    labor(0, "open cabinet", 30_00),
+    labor(0, "fit motor", 60_00),
+    travel(trip),
+  ]
+  claim_on(day, [defect("motor")], lines)
+}
