@@ -12,8 +12,8 @@ import ./src/bill {
 }
 import ./src/cover { Answer, answers_for_line, first_to_pay }
 import ./src/input {
-  Problem, check_claim, check_history, check_names, check_rates, has_sound_rates, is_sound_claim,
-  is_sound_history,
+  Problem, check_claim, check_history, check_names, check_rates, has_sound_rates,
+  is_bought_after_report, is_sound_claim, is_sound_history,
 }
 import ./src/line {
   Allowance, LineDecision, Shares, answers_find_the_payer, decide_line, first_cover_is_named,
@@ -49,17 +49,21 @@ pub data Decision {
 // Decides a technician's claim for repairing a machine.
 export fn decide(terms: Terms, machine: Machine, repair: Claim) -> Decision fails Problem {
   spec is_well_formed = is_sound_claim(repair) and is_sound_history(machine.history)
-  claim succeeds == (is_well_formed and has_no_clash(machine.history) and has_sound_rates(terms))
+  spec has_sound_records =
+    is_well_formed and has_no_clash(machine.history) and has_sound_rates(terms)
+  claim succeeds == (has_sound_records and not is_bought_after_report(machine, repair))
 
-  // A bad rate is the last problem to be given, and a clash comes just before it.
+  // The last problems to be given are a clash, then a bad rate, and then the purchase date.
   claim if fails :already_taken_out(_) | :name_in_use(_) { is_well_formed }
   claim if fails :bad_rate(_) { is_well_formed and has_no_clash(machine.history) }
+  claim if fails :purchase_after_report { has_sound_records }
 
   // A clerk is never sent to correct a record that doesn't have the problem.
   claim if fails problem {
     problem.is_in_claim(repair)
       or problem.is_in_history(machine.history)
       or problem.is_in_rates(terms)
+      or problem == :purchase_after_report and is_bought_after_report(machine, repair)
   }
 
   // The shares equal the bill, on each line and in total.

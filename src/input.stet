@@ -3,7 +3,7 @@
 import ./names {
   has_no_clash, has_no_clash_before, is_already_taken_out, is_latest, is_name_in_use,
 }
-import ./repair { Charge, Claim, PastRepair }
+import ./repair { Charge, Claim, Machine, PastRepair }
 import ./terms { Cents, Payer, Rate, Terms }
 
 // Two repairs that contradict each other, by their indexes in the history.
@@ -36,6 +36,8 @@ pub type Problem =
   | name_in_use(Clash)
   // A rate's name is empty, or repeats an earlier one in its list.
   | bad_rate(RateEntry)
+  // The machine was bought after the day that its fault was reported.
+  | purchase_after_report
 
 Problem is Shown {
   fn text(self) -> Text {
@@ -53,6 +55,7 @@ Problem is Shown {
         "past repair {repair} fits a part whose name past repair {earlier} left in use"
       :bad_rate(RateEntry { payer, list, index }) =>
         "entry {index} of the {payer.name}'s rates for {list.name} has an empty or repeated name"
+      :purchase_after_report => "the purchase date is after the day of the report"
     }
   }
 }
@@ -139,6 +142,10 @@ spec fn is_first_bad_name(rates: [Rate], at: Int) -> Bool {
   rates.get(at) is some(rate)
     and (rate.name == "" or any earlier in 0..at { rates[earlier].name == rate.name })
     and are_well_named(rates[..at])
+}
+
+pub spec fn is_bought_after_report(machine: Machine, repair: Claim) -> Bool {
+  machine.purchased_on is some(day) and day > repair.reported_on
 }
 
 pub fn check_claim(repair: Claim) fails Problem {

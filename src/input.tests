@@ -6,6 +6,7 @@ test Problem.describe {
   :total_too_large             => "the claim's total doesn't fit in 64 bits"
   :past_repair_without_part(4) => "past repair 4 has a part with no name"
   :history_out_of_order(5)     => "past repair 5 is older than the one before it"
+  :purchase_after_report       => "the purchase date is after the day of the report"
 }
 
 test "a clash is described by both of its repairs" {

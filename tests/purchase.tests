@@ -9,8 +9,7 @@ fn bought_on(day: Str) -> Machine { Machine { purchased_on: date(day) } }
 
 test "a purchase after the day of the report isn't believed" {
   machine = bought_on(each("2032-03-15", "2026-12-01", "9999-12-31"))
-  expect decide(sample_terms(), machine, motor_claim()) fails problem
-    and problem.describe() == "the purchase date is after the day of the report"
+  expect decide(sample_terms(), machine, motor_claim()) fails :purchase_after_report
 }
 
 test "a machine may fail on the day that it's bought" {

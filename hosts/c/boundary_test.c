@@ -22,7 +22,7 @@ _Static_assert(warranty_Problem_no_faults == 0 && warranty_Problem_fault_without
                    warranty_Problem_past_repair_without_part == 5 &&
                    warranty_Problem_history_out_of_order == 6 &&
                    warranty_Problem_already_taken_out == 7 && warranty_Problem_name_in_use == 8 &&
-                   warranty_Problem_bad_rate == 9,
+                   warranty_Problem_bad_rate == 9 && warranty_Problem_purchase_after_report == 10,
                "a problem's value has changed");
 _Static_assert(warranty_Refusal_cover == 0 && warranty_Refusal_no_warranty == 1 &&
                    warranty_Refusal_overlap == 2 && warranty_Refusal_deductible == 3 &&
