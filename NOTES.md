@@ -7,7 +7,7 @@ None.
 1. The maker's, the provider's and the customer's shares add up to the bill, to the cent, and none is negative.
 2. Replacing a part never shortens its remaining cover, so under the same terms it never raises the customer's share of a claim.
 3. A refused line lists every reason that applies, always at least one, and none that doesn't.
-4. A missing purchase date brings a request for proof, and a date is never guessed. A line that the date could make cheaper for the customer awaits proof, and isn't refused.
+4. A missing purchase date brings a request for proof, and a date is never guessed. A line awaits proof, and isn't refused, if a date that brings no problem could make it cheaper for the customer.
 5. The customer never pays for a line that the maker covers.
 6. Nobody pays twice for the same step of labor, and the technician is always paid for it once, less what rates write off.
 7. The provider pays for what it covers and the maker doesn't, less what its rates write off and any deductible that isn't waived, and never more than is left of its limit.
@@ -17,10 +17,11 @@ None.
 11. No payer pays more for an item than its rate, and nothing is written off that the rate has room for. An item is a step of labor, the travel, or an original part.
 12. Rates never raise the maker's, the provider's or the customer's total above what it is with no rates for either payer. One payer's rates alone may, since what the maker pays counts against the provider's rate.
 13. The three shares, the overlap and what's written off add up to the claim, to the cent, on each line and in total.
-14. With or without rates, sending proof of purchase never raises the customer's total, and replacing a part never lowers the maker's share.
+14. With or without rates, sending proof of a purchase date that brings no problem never raises the customer's total, and replacing a part never lowers the maker's share.
 15. A claim whose covered lines keep the waiver's amount or more pays no deductible.
 16. The waiver never raises the customer's total, and never changes the maker's share or the bill. Nor does it change a line's cover, overlap or amount written off, or the case for replacing the machine.
 17. A claim whose covered lines fall short of the waiver's amount only by what rates write off pays no deductible either, unless the limit leaves the customer the same total either way.
+18. No claim is decided on a purchase date that's after its report.
 
 ## Other rules
 - Overlapping labor isn't part of the bill. It comes off the technician's claim, nobody pays it, and the three shares equal what's left.

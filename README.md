@@ -44,7 +44,9 @@ int main(void) {
 - **The machine.** Its purchase date and price, if they're known, and the repairs before this one, oldest first. A part's name can be a part number, a serial or a word, but has to tell it from the machine's other parts. Warranties name the part that the machine came with, a claim names the one that's in it now, and the history links the two. **Leave the claim's own repair out of the history.** If it's included with the day of the report, it's taken for an earlier repair. Where the claim names the part that it left in the machine, it then counts toward repeated failure, and a new part's fresh cover pays for its own fitting.
 - **The claim.** The faults that were found, and the lines of the bill, in cents. Each labor line is one named step, and lines with the same step overlap.
 
-A claim that doesn't hold together, a history that's out of order or contradicts itself, or a bad rate gives a `Problem` and no decision, so that a clerk can correct the record at its index. A value that's outside its type, such as a negative amount, February 30 or text that isn't UTF-8, stops the call. `warranty_try_decide` returns that as a status, and **plain `warranty_decide` aborts the process.**
+A claim that doesn't hold together, a history that's out of order or contradicts itself, or a bad rate gives a `Problem` and no decision, so that a clerk can correct the record at its index. A purchase date that's after the day of the report gives `purchase_after_report`, which has no index, and is only given if there's no other problem. A machine can be repaired before it's sold, so **a purchase that's dated after a past repair is believed,** as is any other wrong date up to the day of the report.
+
+A value that's outside its type, such as a negative amount, February 30 or text that isn't UTF-8, stops the call. `warranty_try_decide` returns that as a status, and **plain `warranty_decide` aborts the process.**
 
 Each travel line is put to every cover of every fault, so 1,000 trips and 1,000 faults take 200 to 400 MB under the sample terms. If claims can be any size, set the heap's `limit`.
 
@@ -65,7 +67,7 @@ Names are compared exactly, and a rate may be 0. Lines for one *item* share its 
 3. The rest is `written_off`, on each line and in total, apart from the overlap that's `removed`. The technician bears it, and it isn't part of the bill. The line lists `over_rate`, with the amount and its payer's full rate, after any overlap and before the deductible.
 4. The deductible, the limit, the line's outcome and the case that a repair is too costly all go by what's kept. So **a line that's called `covered` may have lost some.** If overlap and rates leave nothing of what it asked, it's called `removed`, and still names its cover.
 
-An entry whose name is empty, or repeats an earlier one in its list, gives the `Problem` `bad_rate`, even if the claim doesn't use it. That has the payer, the list and the index of the first such entry, taking the maker's before the provider's and parts before steps. Any other problem is given before it. Every call reads the whole of each list, which takes about 4 ms for 50,000 entries.
+An entry whose name is empty, or repeats an earlier one in its list, gives the `Problem` `bad_rate`, even if the claim doesn't use it. That has the payer, the list and the index of the first such entry, taking the maker's before the provider's and parts before steps. Any other problem but `purchase_after_report` is given before it. Every call reads the whole of each list, which takes about 4 ms for 50,000 entries.
 
 **One job that's split into many unlisted steps can't be seen.** Each step gets the whole of `unlisted_step`, and a listed step that's spelled another way is an unlisted one.
 
@@ -87,7 +89,7 @@ The whole history is read in order, including unauthorized repairs and those aft
 - **`already_taken_out`:** a repair works on a part whose name is out.
 - **`name_in_use`:** a repair replaces a part with one of another name, and that name is in.
 
-The `Problem` is for the first repair that has either, and is `already_taken_out` if it has both. Its `repair` is that repair's index, and its `earlier` is the index of the latest one before it that left the name out or in. Any other problem but a bad rate is given before a clash.
+The `Problem` is for the first repair that has either, and is `already_taken_out` if it has both. Its `repair` is that repair's index, and its `earlier` is the index of the latest one before it that left the name out or in. Any other problem but `bad_rate` and `purchase_after_report` is given before a clash.
 
 **A clash with a part that the history hasn't yet mentioned can't be seen,** since the library has no list of the machine's parts. If a new pump is recorded as "motor", and no earlier repair names the motor, then "motor" means that pump from then on, and the real motor loses its own cover.
 
@@ -123,7 +125,7 @@ These hold of what `decide` returns, for every input, with or without rates and 
 
 **Proof of purchase**
 - It's asked for exactly when the date is missing. A warranty that runs from the purchase then accepts nothing, and isn't called ended or not started. A line that lacks only that date isn't called refused.
-- Sending proof never raises the customer's total, whatever the date. **When you decide the claim again, first add back to the limit what the provider paid on it,** or the customer may pay more.
+- With proof of any date up to the day of the report, the claim is still decided, and the customer's total is no higher. **When you decide the claim again, first add back to the limit what the provider paid on it,** or the customer may pay more.
 - Only a line that awaited proof can get cheaper for the customer, though not every such line does.
 
 **Replacing a part**
@@ -135,16 +137,16 @@ These hold of what `decide` returns, for every input, with or without rates and 
 - No case is made unless some cover accepts a real fault in the claim, which is any but `no_fault_found`. A case that names a fault has cover for that fault's part. That a case is made when it should be is only tested, as are its thresholds and figures.
 
 **Bad input**
-- A `Problem` comes exactly when the claim has no faults, a part or step in the claim or the history has no name, a line's fault isn't listed, the total doesn't fit in 64 bits, the history is out of order or has a clash, or a rate's name is empty or repeated. Other slips bring none, such as a purchase that's dated after the report.
+- A `Problem` comes exactly when the claim has no faults, a part or step in the claim or the history has no name, a line's fault isn't listed, the total doesn't fit in 64 bits, the history is out of order or has a clash, a rate's name is empty or repeated, or the purchase is dated after the report. Other slips bring none, such as a purchase that's dated after a past repair.
 - The input really has the `Problem` that's given, in the fault, line, repair or rate that its index points at.
-- Any other problem is given before a clash, and a clash before a bad rate. The clash or the rate that's given is the first one, with the kind and the indexes that are described above.
+- Any other problem is given before a clash, a clash before a bad rate, and a bad rate before a purchase that's after the report. The clash or the rate that's given is the first one, with the kind and the indexes that are described above.
 - If a claim is decided, every past repair counts for the part that's now in that place, and no two parts in the machine go back to the same original.
 - No sum overflows, and no index is out of range.
 
 The claims are at the top of `decide` in [warranty.stet](warranty.stet), and in [proved.stet](proved.stet). They judge the code by rules that are written apart from it: what each cover accepts ([rules.stet](src/rules.stet)), what the work should cost ([bill.stet](src/bill.stet)), what the rates allow ([agreed.stet](src/agreed.stet)), when a history contradicts itself ([names.stet](src/names.stet)), and how it links a part to its original (`original_of` and `repairs_of` in [lineage.stet](src/lineage.stet)). The proofs don't show that those rules are what the owner means. NOTES.md gives them in words.
 
 ## What's only tested
-Examples test the words of each reason and problem. Apart from clashes and bad rates, nothing checks which `Problem` is given if there are several. Examples and a comparison with an independent model on drawn claims test the case for replacing the machine, including that it counts only what's kept, and that a line's reasons come in order and aren't repeated. The model also checks the proved rules from another side. Drawn claims test that repairing a faulty part after the day of the report changes no share, outcome or case for replacing. They also test that a waiver changes no case for replacing, and that the whole decision is the same as with no amount if nothing is waived. test/hosts.sh tests the C interface, including bad values, the number of each `Problem` and `Refusal`, a claim of 100,000 lines, the time that one takes with 50,000 rates, and a history of 200,000 repairs. It also runs claims_job and the caller above, with their output sent to a file and to a full disk.
+Examples test the words of each reason and problem. Apart from clashes, bad rates and the purchase date, nothing checks which `Problem` is given if there are several. Examples and a comparison with an independent model on drawn claims test the case for replacing the machine, including that it counts only what's kept, and that a line's reasons come in order and aren't repeated. The model also checks the proved rules from another side. Drawn claims test that repairing a faulty part after the day of the report changes no share, outcome or case for replacing. They also test that a waiver changes no case for replacing, and that the whole decision is the same as with no amount if nothing is waived. test/hosts.sh tests the C interface, including bad values, the number of each `Problem` and `Refusal`, a claim of 100,000 lines, the time that one takes with 50,000 rates, and a history of 200,000 repairs. It also runs claims_job and the caller above, with their output sent to a file and to a full disk.
 
 ## What's checked at run time
 Each call from C checks that its values are within their types, as "What to pass" describes.

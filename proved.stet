@@ -9,6 +9,7 @@ import ./src/bill {
   no_deductible_is_listed, prices_grow_with_cover,
 }
 import ./src/cover { Reason, Source, becomes }
+import ./src/input { is_bought_after_report }
 import ./src/line { Allowance, LineDecision }
 import ./src/lineage { is_gone, original_of, repairs_of }
 import ./src/names {
@@ -134,11 +135,16 @@ proof fn cover_still_accepts(
   }
 }
 
-// Decide any claim without a purchase date, and again with any date. A line that didn't await proof
-// is no cheaper for the customer, so they're never billed for one that proof would have cleared.
-// Sending proof never raises their total.
+// Decide any claim without a purchase date, and again with any date up to the day of its report. A
+// line that didn't await proof is no cheaper for the customer, so they're never billed for one that
+// proof would have cleared. Sending proof never raises their total.
 pub proof fn proof_clears_only_lines_that_await_it(before: Case, after: Case) {
   require differ_by_date(before, after)
+
+  claim if decide(before.terms, before.machine, before.repair) succeeds
+      and decide(after.terms, after.machine, after.repair) fails {
+    is_bought_after_report(after.machine, after.repair)
+  }
 
   claim if decide(before.terms, before.machine, before.repair) returns was
       and decide(after.terms, after.machine, after.repair) returns now {

@@ -12,7 +12,7 @@ import ./src/bill {
 }
 import ./src/cover { Answer, answers_for_line, first_to_pay }
 import ./src/input {
-  Problem, check_claim, check_history, check_names, check_rates, has_sound_rates,
+  Problem, check_claim, check_history, check_names, check_purchase, check_rates, has_sound_rates,
   is_bought_after_report, is_sound_claim, is_sound_history,
 }
 import ./src/line {
@@ -192,6 +192,7 @@ export fn decide(terms: Terms, machine: Machine, repair: Claim) -> Decision fail
   check_history(machine.history)
   check_names(machine.history)
   check_rates(terms)
+  check_purchase(machine, repair)
 
   answers = repair.lines.map(line => answers_for_line(terms, machine, repair, line.charge))
   payers = answers.map(each => first_to_pay(each)?.payer)

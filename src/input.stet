@@ -250,5 +250,11 @@ fn find_bad_name(rates: [Rate]) -> Size? {
   none
 }
 
+// A mistyped year could refuse a whole repair, as cover that hasn't started. The history isn't
+// compared, since a machine can be repaired before it's sold.
+pub fn check_purchase(machine: Machine, repair: Claim) fails Problem {
+  if machine.purchased_on is some(day) and repair.reported_on < day { fail :purchase_after_report }
+}
+
 // Says what's wrong with the input, for a log.
 export fn Problem.describe(self) -> Text { "{self}" }

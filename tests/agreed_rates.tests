@@ -240,7 +240,7 @@ test "a name is only repeated if it's exactly the same, and in the same list" {
   expect bad_rate_in(terms) is none
 }
 
-test "any other problem is given before a bad rate" {
+test "a problem in the claim or the history is given before a bad rate" {
   var terms = rated_terms()
   terms.maker_rates.steps.push(rate("open cabinet", 20_00))
   terms.provider_rates.parts.insert(0, rate("", 10_00))

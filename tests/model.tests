@@ -367,6 +367,20 @@ test "a history is refused just when the model finds a clash, and for that clash
   }
 }
 
+test "a purchase date is refused just when it's after the report" (seed: u64) {
+  var dice = Dice.new(seed)
+  for _ in 0..20 {
+    var case = dice.scenario()
+    day = dice.any_purchase()
+    case.machine.purchased_on = day
+    if day > case.repair.reported_on {
+      expect decide(case.terms, case.machine, case.repair) fails :purchase_after_report
+    } else {
+      expect_totals(case, decide(case.terms, case.machine, case.repair))
+    }
+  }
+}
+
 test "the order of lines and warranties doesn't change what anyone pays" (seed: u64) {
   var dice = Dice.new(seed)
   for drawn in dice.scenarios() {

@@ -108,9 +108,12 @@ pub fn Dice.any_history(edit self) -> List<PastRepair> {
   history
 }
 
+// This may be after the report.
+pub fn Dice.any_purchase(edit self) -> Date { @date(2019) }
+
 fn Dice.machine(edit self) -> Machine {
   var machine = Machine { purchased_on: none, is_used_commercially: @one_in(8) }
-  if not @one_in(4) { machine.purchased_on = @date(2019) }
+  if not @one_in(4) { machine.purchased_on = @any_purchase() }
   if not @one_in(4) { machine.price = 2 * @amount() }
 
   // A repair that clashes is drawn again, so that every scenario is decided and none is cut short.
@@ -145,7 +148,14 @@ fn Dice.repair(edit self) -> Claim {
 }
 
 pub fn Dice.scenario(edit self) -> Scenario {
-  Scenario { terms: @terms(), machine: @machine(), repair: @repair() }
+  var case = Scenario { terms: @terms(), machine: @machine(), repair: @repair() }
+
+  // A purchase after the report is drawn again, so that every scenario is decided.
+  while case.machine.purchased_on is some(day) and day > case.repair.reported_on {
+    case.machine.purchased_on = @any_purchase()
+  }
+
+  case
 }
 
 // Rates only bear on covered lines, so each payer gets one more warranty. One part is also claimed
