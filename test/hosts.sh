@@ -35,3 +35,6 @@ expect_lost_output dist/readme_caller
 
 compile hosts/c/boundary_test.c
 dist/boundary_test
+
+compile hosts/c/next_claim_test.c
+dist/next_claim_test

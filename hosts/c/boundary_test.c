@@ -1,18 +1,10 @@
 // Tests what only a caller in C can show: values that are out of range, memory and a large claim.
 #include <stdio.h>
-#include <stdlib.h>
 #include <string.h>
 #include <time.h>
 
+#include "check.h"
 #include "washer.h"
-
-#define CHECK(condition)                                         \
-  do {                                                           \
-    if (!(condition)) {                                          \
-      fprintf(stderr, "line %d: %s\n", __LINE__, #condition);    \
-      exit(1);                                                   \
-    }                                                            \
-  } while (0)
 
 // Callers may have stored these numbers, so they never change.
 _Static_assert(warranty_Problem_no_faults == 0 && warranty_Problem_fault_without_part == 1 &&
