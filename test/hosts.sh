@@ -37,4 +37,5 @@ compile hosts/c/boundary_test.c
 dist/boundary_test
 
 compile hosts/c/next_claim_test.c
-dist/next_claim_test
+# This has glibc spoil each block that's freed, so that a lost decision can't still look right.
+GLIBC_TUNABLES=glibc.malloc.perturb=165:glibc.malloc.tcache_count=0 dist/next_claim_test

@@ -54,6 +54,51 @@ static void test_a_bad_date_spoils_no_other_decision(void) {
   for (int i = 0; i < 3; i++) free_attempt(&attempts[i]);
 }
 
+typedef enum { GOOD, NO_FAULTS, BAD_DATE, BAD_AMOUNT, BAD_TEXT, PAST_LIMIT, KINDS } Kind;
+
+static void attempt_kind(Attempt *attempt, Kind kind, int64_t amount) {
+  static warranty_Line many_lines[10000];
+  warranty_Line part = {{.kind = warranty_Charge_part, .part = 0}, amount};
+  warranty_Fault garbled[] = {{.part = TEXT("\xff"), .cause = warranty_Cause_defect}};
+  warranty_Claim claim = motor_claim(&part, 1);
+  if (kind == NO_FAULTS) claim.faults.size = 0;
+  if (kind == BAD_DATE) claim.reported_on.day = 31;
+  if (kind == BAD_AMOUNT) part.amount = -1;
+  if (kind == BAD_TEXT) claim.faults = (warranty_FaultList)LIST(garbled);
+  if (kind == PAST_LIMIT) claim.lines = (warranty_LineList)LIST(many_lines);
+  attempt_claim(attempt, 100000, &washer_terms, &machine, &claim);
+}
+
+static void check_kind(const Attempt *attempt, Kind kind, int64_t amount) {
+  if (kind == GOOD) {
+    CHECK(attempt->status == warranty_RETURNED);
+    CHECK(makers_share_of_part(&attempt->result) == amount);
+  } else if (kind == NO_FAULTS) {
+    CHECK(attempt->status == warranty_RETURNED);
+    CHECK(attempt->result.kind == warranty_DecisionOrProblem_failed);
+    CHECK(attempt->result.failed.kind == warranty_Problem_no_faults);
+  } else {
+    CHECK(attempt->status == (kind == PAST_LIMIT ? warranty_OUT_OF_MEMORY : warranty_PANICKED));
+  }
+}
+
+// Tries every run of four kinds of claim. Each run uses the attempts that the last one freed.
+static void test_each_claim_keeps_its_own_answer(void) {
+  enum { CLAIMS = 4 };
+  Attempt attempts[CLAIMS];
+  for (int run = 0; run < KINDS * KINDS * KINDS * KINDS; run++) {
+    Kind kinds[CLAIMS];
+    for (int i = CLAIMS - 1, digits = run; i >= 0; i--, digits /= KINDS) kinds[i] = digits % KINDS;
+
+    for (int i = 0; i < CLAIMS; i++) attempt_kind(&attempts[i], kinds[i], 100 + i);
+    for (int i = 0; i < CLAIMS; i++) {
+      check_kind(&attempts[i], kinds[i], 100 + i);
+      free_attempt(&attempts[i]);
+    }
+  }
+}
+
 int main(void) {
+  test_each_claim_keeps_its_own_answer();
   test_a_bad_date_spoils_no_other_decision();
 }
