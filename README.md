@@ -23,7 +23,7 @@ int main(void) {
   warranty_Claim claim = {.reported_on = {2026, 11, 30}, .is_technician_authorized = true,
                           .faults = LIST(faults), .lines = LIST(lines)};
 
-  warranty_Heap heap = {0};
+  warranty_Heap heap = {0};  // Give each claim its own heap.
   warranty_DecisionOrProblem result;
   if (warranty_try_decide(&heap, &washer_terms, &machine, &claim, &result) != warranty_RETURNED) return 1;
   if (result.kind != warranty_DecisionOrProblem_ok) return 1;
@@ -46,9 +46,35 @@ int main(void) {
 
 A claim that doesn't hold together, a history that's out of order or contradicts itself, or a bad rate gives a `Problem` and no decision, so that a clerk can correct the record at its index. A purchase date that's after the day of the report gives `purchase_after_report`, which has no index, and is only given if there's no other problem. A machine can be repaired before it's sold, so **a purchase that's dated after a past repair is believed,** as is any other wrong date up to the day of the report.
 
-A value that's outside its type, such as a negative amount, February 30 or text that isn't UTF-8, stops the call. `warranty_try_decide` returns that as a status, and **plain `warranty_decide` aborts the process.**
+A value that's outside its type, such as a negative amount, February 30 or text that isn't UTF-8, stops the call. `warranty_try_decide` returns that as a status, and **plain `warranty_decide` aborts the process.** A call that stops also [loses the earlier decisions on its heap](#going-on-after-a-bad-claim).
 
 Each travel line is put to every cover of every fault, so 1,000 trips and 1,000 faults take 200 to 400 MB under the sample terms. If claims can be any size, set the heap's `limit`.
+
+### Going on after a bad claim
+A decision's lines, their reasons and its case for replacing are stored in the heap that the call was given. **When a call stops, every decision on that heap is lost at once,** including those of earlier calls. That happens for a value that's outside its type, and on reaching the heap's `limit` or running out of memory. A lost decision may still look right, and later show another claim's amounts, so never read or drop one. Later calls on that heap give `warranty_HEAP_LOST`, even after `warranty_free_heap`, until it's zeroed again. That brings no decision back.
+
+A `Problem` isn't a stop, and loses nothing. Decisions on other heaps are safe too, so **give each claim its own heap:**
+
+```c
+// Don't move or copy an attempt until it's freed, since a heap that's in use has to stay in place.
+typedef struct {
+  warranty_Heap heap;
+  warranty_TryStatus status;
+  warranty_DecisionOrProblem result;  // Read this only if the status is warranty_RETURNED.
+} Attempt;
+
+// The attempt has to be new or freed. The limit is in bytes, or 0 for none.
+void attempt_claim(Attempt *attempt, size_t limit, const warranty_Terms *terms,
+                   const warranty_Machine *machine, const warranty_Claim *claim) {
+  attempt->heap = (warranty_Heap){.limit = limit};
+  attempt->status = warranty_try_decide(&attempt->heap, terms, machine, claim, &attempt->result);
+}
+
+// This frees the decision, so call it once you've paid or recorded that.
+void free_attempt(Attempt *attempt) { warranty_free_heap(&attempt->heap); }
+```
+
+If a claim stops, log `warranty_stopped()`, which says why, and go on to the next. Free each attempt when you've finished with it, whatever its status. Copying a `warranty_Decision` doesn't copy its lists, so keep the attempt for as long as you read them.
 
 ### Agreed rates
 The terms have `maker_rates` and `provider_rates`. A payer's rates apply under all of its covers, including fresh cover, whoever the technician is. Each field may be left zeroed, and work that its payer has no rate for isn't capped.
@@ -146,7 +172,7 @@ These hold of what `decide` returns, for every input, with or without rates and 
 The claims are at the top of `decide` in [warranty.stet](warranty.stet), and in [proved.stet](proved.stet). They judge the code by rules that are written apart from it: what each cover accepts ([rules.stet](src/rules.stet)), what the work should cost ([bill.stet](src/bill.stet)), what the rates allow ([agreed.stet](src/agreed.stet)), when a history contradicts itself ([names.stet](src/names.stet)), and how it links a part to its original (`original_of` and `repairs_of` in [lineage.stet](src/lineage.stet)). The proofs don't show that those rules are what the owner means. NOTES.md gives them in words.
 
 ## What's only tested
-Examples test the words of each reason and problem. Apart from clashes, bad rates and the purchase date, nothing checks which `Problem` is given if there are several. Examples and a comparison with an independent model on drawn claims test the case for replacing the machine, including that it counts only what's kept, and that a line's reasons come in order and aren't repeated. The model also checks the proved rules from another side. Drawn claims test that repairing a faulty part after the day of the report changes no share, outcome or case for replacing. They also test that a waiver changes no case for replacing, and that the whole decision is the same as with no amount if nothing is waived. test/hosts.sh tests the C interface, including bad values, the number of each `Problem` and `Refusal`, a claim of 100,000 lines, the time that one takes with 50,000 rates, and a history of 200,000 repairs. It also runs claims_job and the caller above, with their output sent to a file and to a full disk.
+Examples test the words of each reason and problem. Apart from clashes, bad rates and the purchase date, nothing checks which `Problem` is given if there are several. Examples and a comparison with an independent model on drawn claims test the case for replacing the machine, including that it counts only what's kept, and that a line's reasons come in order and aren't repeated. The model also checks the proved rules from another side. Drawn claims test that repairing a faulty part after the day of the report changes no share, outcome or case for replacing. They also test that a waiver changes no case for replacing, and that the whole decision is the same as with no amount if nothing is waived. test/hosts.sh tests the C interface, including bad values, the number of each `Problem` and `Refusal`, a claim of 100,000 lines, the time that one takes with 50,000 rates, and a history of 200,000 repairs. It also runs claims_job and the first caller above, with their output sent to a file and to a full disk. It tests what a bad value does to its heap, and runs the code in [Going on after a bad claim](#going-on-after-a-bad-claim) on good and bad claims in every order.
 
 ## What's checked at run time
 Each call from C checks that its values are within their types, as "What to pass" describes.

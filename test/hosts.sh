@@ -5,7 +5,7 @@ set -eu
 stet build --lib c warranty.stet -o dist/c
 
 compile() {
-  cc -O2 -Wall -Wextra -Werror -iquote dist/c -iquote hosts/c "$1" dist/c/warranty_rt.c \
+  cc -O2 -Wall -Wextra -Werror -iquote dist -iquote dist/c -iquote hosts/c "$1" dist/c/warranty_rt.c \
     dist/c/warranty_try.c dist/c/libwarranty.a -pthread -o "dist/$(basename "$1" .c)"
 }
 
@@ -26,8 +26,12 @@ expect_lost_output dist/claims_job
 # Without a buffer, each write fails at once and the last flush has nothing to report.
 expect_lost_output stdbuf -o0 dist/claims_job
 
-# People copy the caller in README.md too.
-sed -n '/^```c$/,/^```$/p' README.md | grep -v '^```' > dist/readme_caller.c
+# People copy the C in README.md too. This prints what's under one heading.
+readme_code() {
+  sed -n "/^##* $1\$/,/^##* /p" README.md | sed -n '/^```c$/,/^```$/p' | grep -v '^```'
+}
+
+readme_code "Build and run" > dist/readme_caller.c
 compile dist/readme_caller.c
 dist/readme_caller > dist/readme_caller.out
 echo "18000 6500 2500" | diff - dist/readme_caller.out
@@ -36,6 +40,7 @@ expect_lost_output dist/readme_caller
 compile hosts/c/boundary_test.c
 dist/boundary_test
 
+readme_code "Going on after a bad claim" > dist/readme_attempt.h
 compile hosts/c/next_claim_test.c
 # This has glibc spoil each block that's freed, so that a lost decision can't still look right.
 GLIBC_TUNABLES=glibc.malloc.perturb=165:glibc.malloc.tcache_count=0 dist/next_claim_test

@@ -109,7 +109,7 @@ static void print_decision(const warranty_Claim *claim, const warranty_Decision 
 // out of range, such as a negative amount, where the plain form would abort the whole job.
 static bool process(const warranty_Terms *terms, const warranty_Machine *machine,
                     const warranty_Claim *claim) {
-  warranty_Heap heap = {0};
+  warranty_Heap heap = {0};  // Each claim has its own, since a stop loses all that is on it.
   warranty_DecisionOrProblem result;
   if (warranty_try_decide(&heap, terms, machine, claim, &result) != warranty_RETURNED) {
     fprintf(stderr, "Not decided: %s\n", warranty_stopped());

@@ -2,22 +2,8 @@
 #include "check.h"
 #include "washer.h"
 
-// README.md says only that a bad value stops the call, so this job has one heap for all its claims.
-typedef struct {
-  warranty_TryStatus status;
-  warranty_DecisionOrProblem result;
-} Attempt;
-
-static warranty_Heap job_heap;
-
-void attempt_claim(Attempt *attempt, size_t limit, const warranty_Terms *terms,
-                   const warranty_Machine *machine, const warranty_Claim *claim) {
-  job_heap.limit = limit;
-  attempt->status = warranty_try_decide(&job_heap, terms, machine, claim, &attempt->result);
-  if (attempt->status != warranty_RETURNED) job_heap = (warranty_Heap){0};
-}
-
-void free_attempt(Attempt *attempt) { (void)attempt; }
+// test/hosts.sh copies this from "Going on after a bad claim" in README.md.
+#include "readme_attempt.h"
 
 static const warranty_Machine machine = {.purchased_on = SOME({2022, 3, 15})};
 static warranty_Fault motor[] = {{.part = TEXT("motor"), .cause = warranty_Cause_defect}};
@@ -94,11 +80,41 @@ static void test_each_claim_keeps_its_own_answer(void) {
     for (int i = 0; i < CLAIMS; i++) {
       check_kind(&attempts[i], kinds[i], 100 + i);
       free_attempt(&attempts[i]);
+      CHECK(attempts[i].heap.size == 0);
     }
   }
 }
 
+static warranty_TryStatus decide_on(warranty_Heap *heap, warranty_Claim claim) {
+  warranty_DecisionOrProblem result;
+  return warranty_try_decide(heap, &washer_terms, &machine, &claim, &result);
+}
+
+static void test_a_stop_loses_its_whole_heap_and_a_problem_loses_nothing(void) {
+  warranty_Line part = {{.kind = warranty_Charge_part, .part = 0}, 18000};
+  warranty_Claim good = motor_claim(&part, 1), no_faults = good, bad_date = good;
+  no_faults.faults.size = 0;
+  bad_date.reported_on.day = 31;
+
+  warranty_Heap heap = {0};
+  warranty_DecisionOrProblem first;
+  CHECK(warranty_try_decide(&heap, &washer_terms, &machine, &good, &first) == warranty_RETURNED);
+  CHECK(decide_on(&heap, no_faults) == warranty_RETURNED);
+  CHECK(heap.size > 0 && makers_share_of_part(&first) == 18000);
+
+  CHECK(decide_on(&heap, bad_date) == warranty_PANICKED);
+  CHECK(heap.size == 0);
+  CHECK(decide_on(&heap, good) == warranty_HEAP_LOST);
+  warranty_free_heap(&heap);
+  CHECK(decide_on(&heap, good) == warranty_HEAP_LOST);
+
+  heap = (warranty_Heap){0};
+  CHECK(decide_on(&heap, good) == warranty_RETURNED);
+  warranty_free_heap(&heap);
+}
+
 int main(void) {
-  test_each_claim_keeps_its_own_answer();
   test_a_bad_date_spoils_no_other_decision();
+  test_each_claim_keeps_its_own_answer();
+  test_a_stop_loses_its_whole_heap_and_a_problem_loses_nothing();
 }
