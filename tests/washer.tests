@@ -96,6 +96,10 @@ pub fn mended(name: Str, day: Str) -> PastRepair {
   PastRepair { on: date(day), part: name, fitted: none, is_technician_authorized: true }
 }
 
+pub fn unauthorized(past: PastRepair) -> PastRepair {
+  PastRepair { ..past, is_technician_authorized: false }
+}
+
 pub fn defect(part: Str) -> Fault { Fault { part, cause: :defect } }
 
 pub fn claim_on(day: Str, faults: [Fault], lines: [Line]) -> Claim {
