@@ -188,6 +188,13 @@ export fn decide(terms: Terms, machine: Machine, repair: Claim) -> Decision fail
     every ground in result.grounds_for_replacing { ground.rests_on_a_covered_failure(case) }
   }
 
+  // One day's repairs of a part are never counted twice.
+  claim if succeeds {
+    every ground in result.grounds_for_replacing {
+      if ground is :repeated_failure(repeat) { repeat.is_true(case) }
+    }
+  }
+
   check_claim(repair)
   check_history(machine.history)
   check_names(machine.history)

@@ -1,6 +1,7 @@
 // Finds any case for replacing the whole machine. The caller decides whether to act on it, so it
 // doesn't change the decision on any line.
 
+import time { Date }
 import ./cover { answers_for, first_to_pay }
 import ./line { LineDecision }
 import ./lineage { lineage_of }
@@ -30,6 +31,17 @@ pub spec fn Ground.rests_on_a_covered_failure(self, case: Case) -> Bool {
   }
 }
 
+// The figure is the number of different days on which the part was repaired, and that's enough.
+pub spec fn RepeatedFailure.is_true(self, case: Case) -> Bool {
+  opaque
+  case.terms.replace_after_repairs is some(enough)
+    and @earlier_repairs >= enough
+    and any days: Set<Date> {
+      days.size == @earlier_repairs
+        and every day: Date { days.has(day) == case.was_repaired_on(@fault, day) }
+    }
+}
+
 // Only covered failures count, so that neither excluded misuse nor a visit that finds nothing earns
 // a new machine.
 pub fn grounds_for_replacing(
@@ -41,6 +53,9 @@ pub fn grounds_for_replacing(
   proved require lines.sum(line => line.shares.sum()) <= Int.max_value()
   spec case = Case { terms, machine, repair }
   claim every ground in result { ground.rests_on_a_covered_failure(case) }
+  claim every ground in result {
+    if ground is :repeated_failure(repeat) { repeat.is_true(case) }
+  }
 
   var grounds = List<Ground>()
   for fault, found in repair.faults {

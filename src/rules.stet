@@ -1,6 +1,7 @@
 // Says what cover a machine has and what each cover refuses, from the caller's input alone. The
 // claims judge the code by this, so it mustn't call the code's helpers.
 
+import time { Date }
 import ./cover { Reason, Source }
 import ./lineage { is_gone, original_of, repairs_of }
 import ./period { is_after_period, is_before_period }
@@ -64,6 +65,15 @@ pub spec fn Case.is_covered_failure(self, fault: Int, cost: Cost) -> Bool {
       @cover(fault, source) is some(cover)
         and every reason: Reason { not @objects(cover, fault, cost, reason) }
     }
+}
+
+// Whether an authorized technician worked on a fault's part, or on one that it replaced, on this
+// day. Days after the report don't count.
+pub spec fn Case.was_repaired_on(self, fault: Int, day: Date) -> Bool {
+  found = @repair.faults.get(fault) else return false
+  day <= @repair.reported_on and any at in repairs_of(@machine.history, found.part) {
+    @machine.history[at].on == day and @machine.history[at].is_technician_authorized
+  }
 }
 
 // Whether a line is for this fault, and the fault's part has cover from this source.

@@ -17,7 +17,7 @@ import ./scenario { Dice, Scenario }
 data Record {
   original: Text,
   fresh: List<(Source, Warranty)> = [],
-  repairs: Size = 0,
+  repair_days: List<Date> = [],
   is_gone: Bool = false,
 }
 
@@ -29,7 +29,7 @@ fn record_of(case: Scenario, name: Str) -> Record {
     record.is_gone = false
 
     if past.is_technician_authorized {
-      if past.on <= case.repair.reported_on { record.repairs += 1 }
+      if past.on <= case.repair.reported_on { record.repair_days.push_unique(past.on) }
       if past.fitted is not none and case.terms.replaced_part_cover is some(conditions) {
         fresh = Warranty { payer: :maker, start: :on(past.on), scope: :all_except([]), conditions }
         record.fresh.push((:replaced_part(at), fresh))
@@ -326,7 +326,7 @@ fn grounds(case: Scenario) -> List<Ground> {
     if found.cause == :no_fault_found { continue }
     if Cost.all.any(cost => verdict(case, [fault], cost).payers.size > 0) { has_failed = true }
     if verdict(case, [fault], :part).payers.is_empty() { continue }
-    earlier_repairs = record_of(case, found.part).repairs
+    earlier_repairs = record_of(case, found.part).repair_days.size
     if case.terms.replace_after_repairs is some(n) and n <= earlier_repairs {
       all.push(:repeated_failure(RepeatedFailure { fault, earlier_repairs }))
     }
