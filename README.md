@@ -110,6 +110,9 @@ So **asking more than a rate can earn the waiver.** With the sample rates and a 
 
 The provider pays what the deductible would have taken, and that counts toward its limit. The customer still pays for anything past the limit, and for lines that nobody covers. The decision's `is_deductible_waived` is true only if the claim would otherwise have listed a deductible.
 
+### The case for a new machine
+**Repeated failure** counts the different days on which the part, or one that it replaced, had an authorized repair, up to and including the day of the report. That number is compared with `replace_after_repairs`, and given as `earlier_repairs`. So a repair that's recorded twice counts once, but **two real visits on one day count once too.**
+
 ### A history that contradicts itself
 The whole history is read in order, including unauthorized repairs and those after the report. A name is *in* once a repair mends or fits a part of that name, and *out* once a repair replaces it with a part of another name. The latest such repair decides, so a name that's out may be fitted again. There are two kinds of clash:
 - **`already_taken_out`:** a repair works on a part whose name is out.
@@ -160,7 +163,9 @@ These hold of what `decide` returns, for every input, with or without rates and 
 - Both need the new part not to take the name of another part in the claim. They say nothing of a repair that's put earlier in the history, or of one that brings a `Problem`.
 
 **Replacing the machine**
-- No case is made unless some cover accepts a real fault in the claim, which is any but `no_fault_found`. A case that names a fault has cover for that fault's part. That a case is made when it should be is only tested, as are its thresholds and figures.
+- No case is made unless some cover accepts a real fault in the claim, which is any but `no_fault_found`. A case that names a fault has cover for that fault's part.
+- A case of repeated failure gives exactly the number of different days of repair, and that's at least what the terms ask.
+- That a case is made when it should be is only tested, as are the threshold and the figure of a repair that's too costly.
 
 **Bad input**
 - A `Problem` comes exactly when the claim has no faults, a part or step in the claim or the history has no name, a line's fault isn't listed, the total doesn't fit in 64 bits, the history is out of order or has a clash, a rate's name is empty or repeated, or the purchase is dated after the report. Other slips bring none, such as a purchase that's dated after a past repair.

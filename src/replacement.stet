@@ -9,8 +9,8 @@ import ./repair { Claim, Machine }
 import ./rules { Case }
 import ./terms { Cents, Cost, Terms }
 
-// One of the claim's faults, by its index, and how often that part had been repaired by the day
-// that it was reported.
+// One of the claim's faults, by its index, and on how many different days that part had an
+// authorized repair, up to and including the day of the report.
 pub data RepeatedFailure { fault: Size, earlier_repairs: Size }
 
 // A reason to replace the machine.
@@ -61,13 +61,8 @@ pub fn grounds_for_replacing(
   for fault, found in repair.faults {
     if not is_covered_failure(terms, machine, repair, fault, :part) { continue }
 
-    earlier_repairs = lineage_of(machine.history, found.part).repairs.count(at => {
-      past = machine.history[at]
-      past.is_technician_authorized and past.on <= repair.reported_on
-    })
-
-    if terms.replace_after_repairs is some(enough) and earlier_repairs >= enough {
-      grounds.push(:repeated_failure(RepeatedFailure { fault, earlier_repairs }))
+    if repeated_failure(terms, machine, repair, fault) is some(repeat) {
+      grounds.push(:repeated_failure(repeat))
     }
 
     if found.is_part_unavailable { grounds.push(:part_unavailable(fault)) }
@@ -80,6 +75,29 @@ pub fn grounds_for_replacing(
   }
 
   grounds
+}
+
+// One visit can leave several records, so failures are counted by the day.
+fn repeated_failure(
+  terms: Terms,
+  machine: Machine,
+  repair: Claim,
+  fault: Size,
+) -> RepeatedFailure? {
+  require fault < repair.faults.size
+  spec case = Case { terms, machine, repair }
+  claim if result is some(repeat) { repeat.fault == fault and repeat.is_true(case) }
+
+  enough = try terms.replace_after_repairs
+  var days = Set<Date>()
+  for at in lineage_of(machine.history, repair.faults[fault].part).repairs {
+    past = machine.history[at]
+    if past.is_technician_authorized and past.on <= repair.reported_on { days.add(past.on) }
+  }
+
+  prove every day: Date { days.has(day) == case.was_repaired_on(fault, day) }
+  if days.size < enough { return none }
+  RepeatedFailure { fault, earlier_repairs: days.size }
 }
 
 fn is_covered_failure(

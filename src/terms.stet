@@ -59,7 +59,8 @@ pub data Terms {
   // The provider's limit, less what it has paid on earlier claims. Leave it out if there's no
   // limit.
   provider_limit_left: Cents? = none,
-  // There's a case for a new machine when a covered part fails after this many authorized repairs.
+  // There's a case for a new machine when a covered part fails after authorized repairs on this
+  // many different days.
   replace_after_repairs: u32? = none,
   // There's also one when the covered lines keep at least this percentage of the machine's price.
   replace_at_percent: u32? = none,

@@ -69,7 +69,7 @@ static void print_ground(warranty_Ground ground) {
   printf("Case for a new machine: ");
   switch (ground.kind) {
     case warranty_Ground_repeated_failure:
-      printf("fault %" PRId64 " follows %" PRId64 " repairs of the same part\n",
+      printf("fault %" PRId64 " follows repairs of the same part on %" PRId64 " days\n",
              ground.repeated_failure.fault, ground.repeated_failure.earlier_repairs);
       break;
     case warranty_Ground_part_unavailable:

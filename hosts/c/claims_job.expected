@@ -80,7 +80,7 @@ Line 4, open cabinet: removed; maker 0.00, provider 0.00, customer 0.00
     30.00 overlaps line 1
 Line 5, travel: covered; maker 0.00, provider 40.00, customer 0.00
 Bill 322.50, after 30.00 of overlap: maker 180.00, provider 105.00, customer 37.50
-Case for a new machine: fault 0 follows 2 repairs of the same part
+Case for a new machine: fault 0 follows repairs of the same part on 2 days
 
 At the agreed rates
 Line 0, motor B: covered; maker 150.00, provider 0.00, customer 0.00
@@ -128,7 +128,7 @@ Line 5, travel: covered; maker 0.00, provider 35.00, customer 0.00
     warranty 2, filter: this cause of failure isn't covered
     5.00 is written off, at a rate of 35.00
 Bill 280.50, after 30.00 of overlap and 42.00 written off: maker 150.00, provider 93.00, customer 37.50
-Case for a new machine: fault 0 follows 2 repairs of the same part
+Case for a new machine: fault 0 follows repairs of the same part on 2 days
 
 With the deductible waived at 300.00
 Line 0, motor B: covered; maker 180.00, provider 0.00, customer 0.00
@@ -155,4 +155,4 @@ Line 4, open cabinet: removed; maker 0.00, provider 0.00, customer 0.00
 Line 5, travel: covered; maker 0.00, provider 40.00, customer 0.00
 Bill 322.50, after 30.00 of overlap: maker 180.00, provider 130.00, customer 12.50
 The deductible is waived.
-Case for a new machine: fault 0 follows 2 repairs of the same part
+Case for a new machine: fault 0 follows repairs of the same part on 2 days
