@@ -10,7 +10,7 @@ import ./src/bill {
 }
 import ./src/cover { Reason, Source, becomes }
 import ./src/input { is_bought_after_report }
-import ./src/line { Allowance, LineDecision }
+import ./src/line { Allowance, LineDecision, Objection }
 import ./src/lineage { is_gone, original_of, repairs_of }
 import ./src/names {
   counts_for_its_part, has_no_clash, is_out, originals_differ, repair_is_followed,
@@ -433,6 +433,33 @@ proof fn waiver_changes_no_work(
   prove every at, line in was {
     now[at].shares.maker == line.shares.maker
       and now[at].due_from_provider() == line.due_from_provider()
+  }
+}
+
+// Take a faulty part that an unauthorized technician fitted, or one that took its place. That fresh
+// cover never pays, and each line for the fault says why, unless the maker pays it anyway.
+pub proof fn an_unauthorized_fitting_is_explained(case: Case, fault: Size, fitting: Size) {
+  require case.terms.replaced_part_cover is not none and fault < case.repair.faults.size
+  require repairs_of(case.machine.history, case.repair.faults[fault].part).has(fitting)
+  require case.machine.history.get(fitting) is some(past)
+    and past.fitted is not none
+    and not past.is_technician_authorized
+
+  spec said = Objection {
+    source: :replaced_part(fitting),
+    fault,
+    reason: :fitted_by_unauthorized_technician,
+  }
+
+  claim if decide(case.terms, case.machine, case.repair) returns decision {
+    every at, line in decision.lines {
+      charge = case.repair.lines[at].charge
+      if charge is :travel or charge.fault() == fault {
+        line.covered_by != said.source
+          and (line.refusals.has(:cover(said)) or case.payer(charge) == :maker)
+          and not line.refusals.has(:no_warranty)
+      }
+    }
   }
 }
 

@@ -13,7 +13,7 @@ import ./terms { Conditions, Cost, Payer, Start, Terms }
 // its index in the history.
 pub type Source = warranty(Size) | replaced_part(Size)
 
-// Why one cover doesn't pay.
+// Why one cover doesn't pay. C numbers the cases in this order, so a new one goes last.
 pub type Reason =
   | part_not_covered
   // The history says that a part with another name took this one's place before the fault was
@@ -28,6 +28,8 @@ pub type Reason =
   | technician_not_authorized
   // Earlier claims took all of the provider's limit.
   | limit_used_up
+  // This fresh cover is from an unauthorized technician's repair, whoever makes the claim.
+  | fitted_by_unauthorized_technician
 
 // Words a reason for a customer. The text is a constant, so it needn't be freed.
 export fn Reason.describe(self) -> Str {
@@ -42,6 +44,7 @@ export fn Reason.describe(self) -> Str {
     :commercial_use => "commercial use isn't covered"
     :technician_not_authorized => "the technician isn't authorized"
     :limit_used_up => "earlier claims have used up the limit"
+    :fitted_by_unauthorized_technician => "the part was fitted by an unauthorized technician"
   }
 }
 
@@ -68,7 +71,7 @@ pub spec fn Answer.is_true(self, case: Case, cost: Cost) -> Bool {
   case.cover(@fault, @source) is some(cover)
     and @payer == cover.payer
     and every reason: Reason {
-      @reasons.has(reason) == case.objects(cover, @fault, cost, reason)
+      @reasons.has(reason) == case.objects(@fault, @source, cost, reason)
     }
     and @reasons.count_of(:purchase_date_missing) <= 1
 }
@@ -229,6 +232,7 @@ fn applies(
     :technician_not_authorized =>
       not repair.is_technician_authorized and not conditions.allows_any_technician
     :limit_used_up => cover.is_used_up
+    :fitted_by_unauthorized_technician => false
   }
 }
 

@@ -93,5 +93,6 @@ test "each reason has its own words for the customer" {
     "commercial_use: commercial use isn't covered",
     "technician_not_authorized: the technician isn't authorized",
     "limit_used_up: earlier claims have used up the limit",
+    "fitted_by_unauthorized_technician: the part was fitted by an unauthorized technician",
   ]
 }

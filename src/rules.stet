@@ -12,7 +12,7 @@ import ./terms { Cost, Payer, Terms, Warranty }
 pub spec data Case { terms: Terms, machine: Machine, repair: Claim }
 
 // Returns the cover that a source gives to a fault's part, if it gives any. Fresh cover is one more
-// warranty of the maker's, for a part that an authorized technician fitted and for its successors.
+// warranty of the maker's, for a new part and its successors. It's asked whoever fitted the part.
 pub spec fn Case.cover(self, fault: Int, source: Source) -> Warranty? {
   found = try @repair.faults.get(fault)
   match source {
@@ -21,14 +21,15 @@ pub spec fn Case.cover(self, fault: Int, source: Source) -> Warranty? {
       conditions = try @terms.replaced_part_cover
       past = try @machine.history.get(at)
       if not repairs_of(@machine.history, found.part).has(at) { return none }
-      if past.fitted is none or not past.is_technician_authorized { return none }
+      if past.fitted is none { return none }
       Warranty { payer: :maker, start: :on(past.on), scope: :all_except([]), conditions }
     }
   }
 }
 
 // Whether this is a true reason for a cover not to pay a cost of a fault.
-pub spec fn Case.objects(self, cover: Warranty, fault: Int, cost: Cost, reason: Reason) -> Bool {
+pub spec fn Case.objects(self, fault: Int, source: Source, cost: Cost, reason: Reason) -> Bool {
+  cover = @cover(fault, source) else return false
   found = @repair.faults.get(fault) else return false
   original = original_of(@machine.history, found.part)
   conditions = cover.conditions
@@ -54,6 +55,8 @@ pub spec fn Case.objects(self, cover: Warranty, fault: Int, cost: Cost, reason: 
     :technician_not_authorized =>
       not (@repair.is_technician_authorized or conditions.allows_any_technician)
     :limit_used_up => cover.payer == :provider and @terms.provider_limit_left == 0
+    :fitted_by_unauthorized_technician =>
+      source is :replaced_part(at) and @machine.history.get(at)?.is_technician_authorized == false
   }
 }
 
@@ -62,8 +65,8 @@ pub spec fn Case.is_covered_failure(self, fault: Int, cost: Cost) -> Bool {
   @repair.faults.get(fault) is some(found)
     and found.cause != :no_fault_found
     and any source: Source {
-      @cover(fault, source) is some(cover)
-        and every reason: Reason { not @objects(cover, fault, cost, reason) }
+      @cover(fault, source) is not none
+        and every reason: Reason { not @objects(fault, source, cost, reason) }
     }
 }
 
@@ -97,9 +100,7 @@ pub spec fn cost_of(charge: Charge) -> Cost {
 
 // Whether a cover that a line asks has this reason not to pay it.
 pub spec fn Case.refuses(self, charge: Charge, fault: Int, source: Source, reason: Reason) -> Bool {
-  @asks(charge, fault, source)
-    and @cover(fault, source) is some(cover)
-    and @objects(cover, fault, cost_of(charge), reason)
+  @asks(charge, fault, source) and @objects(fault, source, cost_of(charge), reason)
 }
 
 // Whether a cover that a line asks is this payer's, and has no reason not to pay it.

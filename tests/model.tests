@@ -28,12 +28,13 @@ fn record_of(case: Scenario, name: Str) -> Record {
     if past.on < case.repair.reported_on { records.get_or_insert(past.part, record).is_gone = true }
     record.is_gone = false
 
-    if past.is_technician_authorized {
-      if past.on <= case.repair.reported_on { record.repair_days.push_unique(past.on) }
-      if past.fitted is not none and case.terms.replaced_part_cover is some(conditions) {
-        fresh = Warranty { payer: :maker, start: :on(past.on), scope: :all_except([]), conditions }
-        record.fresh.push((:replaced_part(at), fresh))
-      }
+    if past.is_technician_authorized and past.on <= case.repair.reported_on {
+      record.repair_days.push_unique(past.on)
+    }
+
+    if past.fitted is not none and case.terms.replaced_part_cover is some(conditions) {
+      fresh = Warranty { payer: :maker, start: :on(past.on), scope: :all_except([]), conditions }
+      record.fresh.push((:replaced_part(at), fresh))
     }
 
     records[past.fitted else past.part] = record
@@ -108,7 +109,11 @@ fn verdict(case: Scenario, faults: [Int], cost: Cost) -> Verdict {
     covers.append(record_of(case, case.repair.faults[fault].part).fresh.reversed())
 
     for (source, warranty) in covers {
-      all = reasons(case, warranty, fault, cost)
+      var all = reasons(case, warranty, fault, cost)
+      if source is :replaced_part(at) and not case.machine.history[at].is_technician_authorized {
+        all.push(:fitted_by_unauthorized_technician)
+      }
+
       if all.is_empty() and not verdict.payers.has(warranty.payer) {
         verdict.payers.push(warranty.payer)
         verdict.first_cover[warranty.payer] = source

@@ -20,6 +20,15 @@ _Static_assert(warranty_Refusal_cover == 0 && warranty_Refusal_no_warranty == 1 
                    warranty_Refusal_overlap == 2 && warranty_Refusal_deductible == 3 &&
                    warranty_Refusal_over_limit == 4 && warranty_Refusal_over_rate == 5,
                "a refusal's value has changed");
+_Static_assert(warranty_Reason_part_not_covered == 0 && warranty_Reason_part_no_longer_fitted == 1 &&
+                   warranty_Reason_cost_not_covered == 2 &&
+                   warranty_Reason_purchase_date_missing == 3 && warranty_Reason_not_started == 4 &&
+                   warranty_Reason_expired == 5 && warranty_Reason_cause_not_covered == 6 &&
+                   warranty_Reason_commercial_use == 7 &&
+                   warranty_Reason_technician_not_authorized == 8 &&
+                   warranty_Reason_limit_used_up == 9 &&
+                   warranty_Reason_fitted_by_unauthorized_technician == 10,
+               "a reason's value has changed");
 
 // A valid claim for a pump under the general warranty, which each test spoils in one way.
 typedef struct {
