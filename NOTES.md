@@ -23,12 +23,12 @@ None.
 17. A claim whose covered lines fall short of the waiver's amount only by what rates write off pays no deductible either, unless the limit leaves the customer the same total either way.
 18. No claim is decided on a purchase date that's after its report.
 19. A case for a new machine never counts one day's repairs of a part twice.
+20. A customer who's denied fresh cover because of who fitted the part is always told so.
 
 ## Other rules
 - Overlapping labor isn't part of the bill. It comes off the technician's claim, nobody pays it, and the three shares equal what's left.
 - A line that awaits proof of purchase is in the customer's share, and isn't called refused. Cover that has its own start date still pays, so the provider may be given a line that turns out to be the maker's. The caller decides the claim again when the date arrives, with none of that claim's own payment taken off the provider's limit.
 - When several warranties cover a line, the maker pays, and then the extension's provider. Fresh cover on a replaced part is always the maker's, whoever paid for that part.
-- A part that an unauthorized technician fitted keeps the old part's cover, and gets no fresh cover.
 - A case for replacing the machine comes from repeated failure of a covered part, a covered part that can't be had, or covered work that costs too much of the machine's price. The terms give the thresholds. A visit that finds nothing makes no case, even if it's paid for. An extension whose limit is used up covers nothing, so it makes no case either, though one with a cent left does.
 - A repair on the day of the report is an earlier one. It counts toward repeated failure, and its fresh cover has started.
 - Using up the provider's limit doesn't count as shortening cover. A replaced part keeps its periods of cover, but what the provider paid for it comes off the limit for later claims.

@@ -110,6 +110,9 @@ So **asking more than a rate can earn the waiver.** With the sample rates and a 
 
 The provider pays what the deductible would have taken, and that counts toward its limit. The customer still pays for anything past the limit, and for lines that nobody covers. The decision's `is_deductible_waived` is true only if the claim would otherwise have listed a deductible.
 
+### A part that an unauthorized technician fitted
+It keeps the old part's cover, including any earlier fresh cover. If the terms give fresh cover, its own is asked in its place among the others, but never accepts a line. That lists whatever reasons it would have had, and then `fitted_by_unauthorized_technician`. This is separate from `technician_not_authorized` and `allows_any_technician`, which are about the claim's own technician. A mend lists nothing.
+
 ### The case for a new machine
 **Repeated failure** counts the different days on which the part, or one that it replaced, had an authorized repair, up to and including the day of the report. That number is compared with `replace_after_repairs`, and given as `earlier_repairs`. So a repair that's recorded twice counts once, but **two real visits on one day count once too.**
 
@@ -150,6 +153,7 @@ These hold of what `decide` returns, for every input, with or without rates and 
 **Cover and reasons**
 - A cover accepts a line exactly when it has no reason to refuse it. That takes in its parts and causes, the first and last day of its period, and which repairs earn fresh cover.
 - Unless the maker covers a line, it lists every reason that any warranty or fresh cover has. It lists no reason that's untrue, and the deductible and the limit are listed at their true amounts. The customer is never left to pay with no reason given.
+- Fresh cover never pays if an unauthorized technician fitted the part. If the terms give fresh cover, each line for that part or its successors, including travel, says so unless the maker covers it. Such a line doesn't say that there's no warranty.
 - `covered_by` names the payer's first cover that accepts the line, and is empty only if none does. The line's outcome agrees with its shares and its reasons.
 
 **Proof of purchase**
@@ -177,7 +181,7 @@ These hold of what `decide` returns, for every input, with or without rates and 
 The claims are at the top of `decide` in [warranty.stet](warranty.stet), and in [proved.stet](proved.stet). They judge the code by rules that are written apart from it: what each cover accepts ([rules.stet](src/rules.stet)), what the work should cost ([bill.stet](src/bill.stet)), what the rates allow ([agreed.stet](src/agreed.stet)), when a history contradicts itself ([names.stet](src/names.stet)), and how it links a part to its original (`original_of` and `repairs_of` in [lineage.stet](src/lineage.stet)). The proofs don't show that those rules are what the owner means. NOTES.md gives them in words.
 
 ## What's only tested
-Examples test the words of each reason and problem. Apart from clashes, bad rates and the purchase date, nothing checks which `Problem` is given if there are several. Examples and a comparison with an independent model on drawn claims test the case for replacing the machine, including that it counts only what's kept, and that a line's reasons come in order and aren't repeated. The model also checks the proved rules from another side. Drawn claims test that repairing a faulty part after the day of the report changes no share, outcome or case for replacing. They also test that a waiver changes no case for replacing, and that the whole decision is the same as with no amount if nothing is waived. test/hosts.sh tests the C interface, including bad values, the number of each `Problem` and `Refusal`, a claim of 100,000 lines, the time that one takes with 50,000 rates, and a history of 200,000 repairs. It also runs claims_job and the first caller above, with their output sent to a file and to a full disk. It tests what a bad value does to its heap, and runs the code in [Going on after a bad claim](#going-on-after-a-bad-claim) on good and bad claims in every order.
+Examples test the words of each reason and problem. Apart from clashes, bad rates and the purchase date, nothing checks which `Problem` is given if there are several. Examples and a comparison with an independent model on drawn claims test the case for replacing the machine, including that it counts only what's kept, and that a line's reasons come in order and aren't repeated. The model also checks the proved rules from another side. Drawn claims test that repairing a faulty part after the day of the report changes no share, outcome or case for replacing. They also test that a waiver changes no case for replacing, and that the whole decision is the same as with no amount if nothing is waived. test/hosts.sh tests the C interface, including bad values, the number of each `Problem`, `Reason` and `Refusal`, a claim of 100,000 lines, the time that one takes with 50,000 rates, and a history of 200,000 repairs. It also runs claims_job and the first caller above, with their output sent to a file and to a full disk. It tests what a bad value does to its heap, and runs the code in [Going on after a bad claim](#going-on-after-a-bad-claim) on good and bad claims in every order.
 
 ## What's checked at run time
 Each call from C checks that its values are within their types, as "What to pass" describes.

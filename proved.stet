@@ -461,6 +461,12 @@ pub proof fn an_unauthorized_fitting_is_explained(case: Case, fault: Size, fitti
       }
     }
   }
+
+  prove every line in case.repair.lines {
+    if line.charge is :travel or line.charge.fault() == fault {
+      case.refuses(line.charge, fault, said.source, said.reason)
+    }
+  }
 }
 
 // If a claim is decided, no repair has vanished. Each counts for the part that's now in its place.

@@ -56,6 +56,7 @@ data Cover {
   conditions: Conditions,
   includes_part: Bool,
   is_used_up: Bool,
+  is_fitting_unauthorized: Bool,
 }
 
 // One cover's answer about one fault. It pays if it has no reasons.
@@ -146,11 +147,12 @@ fn covers_of(terms: Terms, history: [PastRepair], part: Str) -> List<Cover> {
   claim every at, warranty in terms.warranties {
     result[at].includes_part == warranty.scope.includes(original_of(history, part))
       and result[at].is_used_up == (warranty.payer == :provider and terms.provider_limit_left == 0)
+      and not result[at].is_fitting_unauthorized
   }
 
   // The rest are the fresh covers of this part and of those that it replaced.
   claim every at in repairs_of(history, part) {
-    if terms.replaced_part_cover is some(conditions) and earns_fresh_cover(history[at]) {
+    if terms.replaced_part_cover is some(conditions) and history[at].fitted is not none {
       result.has(fresh_cover(at, history[at], conditions))
     }
   }
@@ -158,7 +160,7 @@ fn covers_of(terms: Terms, history: [PastRepair], part: Str) -> List<Cover> {
   claim every i in terms.warranties.size..result.size {
     result[i].source is :replaced_part(at)
       and repairs_of(history, part).has(at)
-      and earns_fresh_cover(history[at])
+      and history[at].fitted is not none
       and terms.replaced_part_cover is some(conditions)
       and result[i] == fresh_cover(at, history[at], conditions)
   }
@@ -178,21 +180,19 @@ fn covers_of(terms: Terms, history: [PastRepair], part: Str) -> List<Cover> {
       conditions: warranty.conditions,
       includes_part: warranty.scope.includes(lineage.original),
       is_used_up: warranty.payer == :provider and terms.provider_limit_left == 0,
+      is_fitting_unauthorized: false,
     }
   })
 
   conditions = terms.replaced_part_cover else return covers
   for at in lineage.repairs {
-    if earns_fresh_cover(history[at]) { covers.push(fresh_cover(at, history[at], conditions)) }
+    if history[at].fitted is not none { covers.push(fresh_cover(at, history[at], conditions)) }
   }
 
   covers
 }
 
-fn earns_fresh_cover(past: PastRepair) -> Bool {
-  past.fitted is not none and past.is_technician_authorized
-}
-
+// An unauthorized fitting never pays, but is asked so that the customer is told why.
 fn fresh_cover(at: Size, past: PastRepair, conditions: Conditions) -> Cover {
   Cover {
     source: :replaced_part(at),
@@ -201,6 +201,7 @@ fn fresh_cover(at: Size, past: PastRepair, conditions: Conditions) -> Cover {
     conditions,
     includes_part: true,
     is_used_up: false,
+    is_fitting_unauthorized: not past.is_technician_authorized,
   }
 }
 
@@ -232,7 +233,7 @@ fn applies(
     :technician_not_authorized =>
       not repair.is_technician_authorized and not conditions.allows_any_technician
     :limit_used_up => cover.is_used_up
-    :fitted_by_unauthorized_technician => false
+    :fitted_by_unauthorized_technician => cover.is_fitting_unauthorized
   }
 }
 
