@@ -87,6 +87,7 @@ pub fn answers_for(
 ) -> List<Answer> {
   require fault < repair.faults.size
   spec covers = covers_of(terms, machine.history, repair.faults[fault].part)
+  spec is_out = was_taken_out(machine.history, repair.faults[fault].part, repair.reported_on)
 
   // Each cover answers, with exactly the reasons that apply to it.
   claim result.size == covers.size
@@ -96,7 +97,7 @@ pub fn answers_for(
       and answer.fault == fault
       and every reason: Reason {
         answer.reasons.has(reason)
-          == applies(reason, covers[at], machine, repair, repair.faults[fault], cost)
+          == applies(reason, covers[at], machine, repair, repair.faults[fault], is_out, cost)
       }
   }
 
@@ -125,11 +126,16 @@ pub fn answers_for(
   }
 
   found = repair.faults[fault]
+
+  // This reads the history, so it's done once and not for each of the history's fresh covers.
+  is_taken_out = was_taken_out(machine.history, found.part, repair.reported_on)
   covers_of(terms, machine.history, found.part).map(cover => Answer {
     source: cover.source,
     payer: cover.payer,
     fault,
-    reasons: Reason.all.filter(reason => applies(reason, cover, machine, repair, found, cost)),
+    reasons: Reason.all.filter(
+      reason => applies(reason, cover, machine, repair, found, is_taken_out, cost)
+    ),
   })
 }
 
@@ -212,6 +218,7 @@ fn applies(
   machine: Machine,
   repair: Claim,
   fault: Fault,
+  is_taken_out: Bool,
   cost: Cost,
 ) -> Bool {
   conditions = cover.conditions
@@ -223,7 +230,7 @@ fn applies(
 
   match reason {
     :part_not_covered => not cover.includes_part
-    :part_no_longer_fitted => was_taken_out(machine.history, fault.part, repair.reported_on)
+    :part_no_longer_fitted => is_taken_out
     :cost_not_covered => not has_period
     :purchase_date_missing => has_period and when == :unknown
     :not_started => has_period and when == :early

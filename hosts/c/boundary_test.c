@@ -240,6 +240,27 @@ static void test_a_clash_at_the_end_of_a_long_history(void) {
   CHECK(result.failed.name_in_use.repair == LAST && result.failed.name_in_use.earlier == LAST - 1);
 }
 
+// Each fitting of the pump is asked, and none of them should read the door's later repairs again.
+static void test_many_unauthorized_fittings(void) {
+  enum { FITTINGS = 100000 };
+  static warranty_PastRepair history[2 * FITTINGS];
+  for (int i = 0; i < FITTINGS; i++) {
+    history[i] = (warranty_PastRepair){{2022, 6, 1}, TEXT("pump"), SOME(TEXT("pump")), false};
+    history[FITTINGS + i] = (warranty_PastRepair){.on = {2022, 6, 2}, .part = TEXT("door")};
+  }
+
+  Case input = valid;
+  input.machine = (warranty_Machine){.purchased_on = SOME({2012, 3, 15}), .history = LIST(history)};
+  warranty_DecisionOrProblem result;
+  clock_t start = clock();
+  CHECK(decide(NULL, input, &result) == warranty_RETURNED);
+  CHECK(clock() - start < 10 * CLOCKS_PER_SEC);
+
+  CHECK(result.kind == warranty_DecisionOrProblem_ok && result.ok.shares.customer == 5000);
+  CHECK(result.ok.lines.data[0].refusals.size == 4 + FITTINGS);  // The warranties give four.
+  warranty_drop_Decision(&result.ok);
+}
+
 int main(void) {
   test_values_out_of_range_stop_only_their_call();
   test_a_problem_has_an_index_and_words();
@@ -247,4 +268,5 @@ int main(void) {
   test_a_large_claim();
   test_a_whole_price_list();
   test_a_clash_at_the_end_of_a_long_history();
+  test_many_unauthorized_fittings();
 }
