@@ -1,10 +1,14 @@
 // What counts toward a case for replacing the machine. The terms are those in hosts/c/.
 
-import ../warranty { decide }
+import ../warranty { Decision, decide }
 import ../src/line { Shares }
-import ../src/repair { Machine, PastRepair }
+import ../src/repair { Fault, Line, Machine, PastRepair }
 import ../src/replacement { Ground, RepeatedFailure }
-import ./washer { claim_on, date, defect, mended, part, replaced, sample_terms, unauthorized }
+import ../src/terms { Terms }
+import ./washer {
+  claim_on, date, defect, general, labor, mended, part, replaced, sample_terms, travel,
+  unauthorized,
+}
 
 fn grounds_after(history: [PastRepair], faulty_part: Str) -> List<Ground> {
   machine = Machine { purchased_on: date("2022-03-15"), history }
@@ -37,4 +41,29 @@ test "the next day counts, if any of its repairs was authorized" {
   expect grounds_after(one_visit() + [unauthorized(mend)], "motor B") == []
   expect grounds_after(one_visit() + [unauthorized(mend), mend], "motor B") == [repeated(2)]
   expect grounds_after(one_visit() + [mend, unauthorized(mend)], "motor B") == [repeated(2)]
+}
+
+// Nothing is wrong with the pump, which is fault 0, and the knob is defective. The maker covers
+// both, and 300.00 is too costly.
+fn decide_pump_and_knob(lines: [Line]) -> Decision {
+  var terms = Terms { ..sample_terms(), warranties: [general()] }
+  terms.warranties[0].conditions.causes.push(:no_fault_found)
+  machine = Machine { purchased_on: date("2022-03-15"), price: 500_00 }
+  faults = [Fault { part: "pump", cause: :no_fault_found }, defect("knob")]
+  decide(terms, machine, claim_on("2023-05-01", faults, lines))
+}
+
+test "work that found nothing makes no case, even beside a real fault" {
+  decision = decide_pump_and_knob([each(labor(0, "diagnose", 300_00), part(0, 300_00))])
+  expect decision.shares == Shares { maker: 300_00 } and decision.grounds_for_replacing == []
+}
+
+test "the cost is that of the real faults and the travel" {
+  diagnose = labor(0, "diagnose", 300_00)
+  decision = decide_pump_and_knob([diagnose, part(1, 260_00), travel(40_00)])
+  expect decision.shares == Shares { maker: 600_00 }
+  expect decision.grounds_for_replacing == [:too_costly(300_00)]
+
+  cheaper = decide_pump_and_knob([diagnose, part(1, 259_99), travel(40_00)])
+  expect cheaper.grounds_for_replacing == []
 }
