@@ -188,11 +188,9 @@ export fn decide(terms: Terms, machine: Machine, repair: Claim) -> Decision fail
     every ground in result.grounds_for_replacing { ground.rests_on_a_covered_failure(case) }
   }
 
-  // One day's repairs of a part are never counted twice.
+  // One day's repairs of a part are never counted twice, and work that found nothing isn't counted.
   claim if succeeds {
-    every ground in result.grounds_for_replacing {
-      if ground is :repeated_failure(repeat) { repeat.is_true(case) }
-    }
+    every ground in result.grounds_for_replacing { ground.has_true_figure(case, result.lines) }
   }
 
   check_claim(repair)

@@ -31,8 +31,20 @@ pub spec fn Ground.rests_on_a_covered_failure(self, case: Case) -> Bool {
   }
 }
 
+pub spec fn Ground.has_true_figure(self, case: Case, decided: [LineDecision]) -> Bool {
+  match self {
+    :repeated_failure(repeat) => repeat.is_true(case)
+    :part_unavailable(_) => true
+    :too_costly(cost) => cost == cost_of_failures(case, decided)
+      and cost > 0
+      and case.machine.price is some(price)
+      and case.terms.replace_at_percent is some(percent)
+      and cost * 100 >= price * percent
+  }
+}
+
 // The figure is the number of different days on which the part was repaired, and that's enough.
-pub spec fn RepeatedFailure.is_true(self, case: Case) -> Bool {
+spec fn RepeatedFailure.is_true(self, case: Case) -> Bool {
   opaque
   case.terms.replace_after_repairs is some(enough)
     and @earlier_repairs >= enough
@@ -40,6 +52,17 @@ pub spec fn RepeatedFailure.is_true(self, case: Case) -> Bool {
       days.size == @earlier_repairs
         and every day: Date { days.has(day) == case.was_repaired_on(@fault, day) }
     }
+}
+
+// What the covered lines keep, apart from the parts and labor of work that found nothing.
+spec fn cost_of_failures(case: Case, decided: [LineDecision]) -> Int {
+  range_list(0, decided.size).sum(at => cost_at(case, decided, at))
+}
+
+spec fn cost_at(case: Case, decided: [LineDecision], at: Int) -> Int {
+  claimed = case.repair.lines.get(at) else return 0
+  line = decided.get(at) else return 0
+  if line.covered_by is none or case.found_nothing(claimed.charge) { 0 } else { line.shares.sum() }
 }
 
 // Only covered failures count, so that neither excluded misuse nor a visit that finds nothing earns
@@ -50,12 +73,12 @@ pub fn grounds_for_replacing(
   repair: Claim,
   lines: [LineDecision],
 ) -> List<Ground> {
+  require lines.size == repair.lines.size
+  proved require every line in repair.lines { (line.charge.fault() else 0) < repair.faults.size }
   proved require lines.sum(line => line.shares.sum()) <= Int.max_value()
   spec case = Case { terms, machine, repair }
   claim every ground in result { ground.rests_on_a_covered_failure(case) }
-  claim every ground in result {
-    if ground is :repeated_failure(repeat) { repeat.is_true(case) }
-  }
+  claim every ground in result { ground.has_true_figure(case, lines) }
 
   var grounds = List<Ground>()
   for fault, found in repair.faults {

@@ -79,6 +79,15 @@ pub spec fn Case.was_repaired_on(self, fault: Int, day: Date) -> Bool {
   }
 }
 
+// Whether a line is a part or labor for a fault in which nothing was found. Travel never is.
+pub spec fn Case.found_nothing(self, charge: Charge) -> Bool {
+  match charge {
+    :part(fault) => @repair.faults.get(fault)?.cause == :no_fault_found
+    :labor(labor) => @repair.faults.get(labor.fault)?.cause == :no_fault_found
+    :travel => false
+  }
+}
+
 // Whether a line is for this fault, and the fault's part has cover from this source.
 pub spec fn Case.asks(self, charge: Charge, fault: Int, source: Source) -> Bool {
   is_for_fault = match charge {

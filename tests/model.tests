@@ -339,7 +339,17 @@ fn grounds(case: Scenario) -> List<Ground> {
     if found.is_part_unavailable { all.push(:part_unavailable(fault)) }
   }
 
-  cost = covered_price(case)
+  var cost = covered_price(case)
+  for turn in turns(case) {
+    fault = match case.repair.lines[turn.at].charge {
+      :part(own) => own
+      :labor(labor) => labor.fault
+      :travel => continue
+    }
+
+    if case.repair.faults[fault].cause == :no_fault_found { cost -= turn.kept }
+  }
+
   if case.machine.price is some(price) and case.terms.replace_at_percent is some(percent) {
     if has_failed and cost >= max((price * percent).ceil_div(100), 1) {
       all.push(:too_costly(cost))
