@@ -1,7 +1,7 @@
 # Notes
 
 ## Open questions about the spec
-None.
+1. Should a step count toward a repair that's too costly if both a real fault and work that found nothing list it? For now it counts only for what the real fault's line keeps after overlap and rates, so the order of the lines can decide the case. Take a threshold of 300.00, a knob at 270.00, and "open cabinet" at 30.00 for both the knob and a pump with no fault. There's a case if the knob's line for that step comes first, and none if the pump's does.
 
 ## Rules that must always hold
 1. The maker's, the provider's and the customer's shares add up to the bill, to the cent, and none is negative.
@@ -22,7 +22,7 @@ None.
 16. The waiver never raises the customer's total, and never changes the maker's share or the bill. Nor does it change a line's cover, overlap or amount written off, or the case for replacing the machine.
 17. A claim whose covered lines fall short of the waiver's amount only by what rates write off pays no deductible either, unless the limit leaves the customer the same total either way.
 18. No claim is decided on a purchase date that's after its report.
-19. A case for a new machine never counts one day's repairs of a part twice.
+19. A case for a new machine never counts one day's repairs of a part twice, or the parts and labor of work that found nothing.
 20. A customer who's denied fresh cover because of who fitted the part is always told so.
 
 ## Other rules
@@ -50,4 +50,4 @@ None.
 - A claim for a part that the history says was replaced, by one with another name, is refused, unless that was on or after the day that the fault was reported.
 - A repair that's dated after the report still links a new part to its original, but its fresh cover hasn't started.
 - A line awaits proof if no cover accepts it or the customer would pay some of it, and the date could bring it under better cover, or do that for a line with the same step. If the provider covers it, any line that could gain cover is enough, since they share the deductible and the limit. One that overlap and rates leave nothing of is just called removed. Proof is asked for even if no line awaits it.
-- A case for replacing the machine changes no line. The cost counts what covered lines keep after overlap and rates, before the deductible and the limit.
+- A case for replacing the machine changes no line.

@@ -116,6 +116,8 @@ It keeps the old part's cover, including any earlier fresh cover. If the terms g
 ### The case for a new machine
 **Repeated failure** counts the different days on which the part, or one that it replaced, had an authorized repair, up to and including the day of the report. That number is compared with `replace_after_repairs`, and given as `earlier_repairs`. So a repair that's recorded twice counts once, but **two real visits on one day count once too.**
 
+**A repair that's too costly** goes by what the covered lines keep after overlap and rates, before the deductible and the limit. Both for `replace_at_percent` and in the figure, that leaves out the part and labor lines of each fault whose cause is `no_fault_found`. So a step that a real fault shares with such a fault counts only for what the real fault's line keeps. Covered travel always counts, and a cost of 0 makes no case. Covered work that found nothing still counts toward the waiver.
+
 ### A history that contradicts itself
 The whole history is read in order, including unauthorized repairs and those after the report. A name is *in* once a repair mends or fits a part of that name, and *out* once a repair replaces it with a part of another name. The latest such repair decides, so a name that's out may be fitted again. There are two kinds of clash:
 - **`already_taken_out`:** a repair works on a part whose name is out.
@@ -169,7 +171,8 @@ These hold of what `decide` returns, for every input, with or without rates and 
 **Replacing the machine**
 - No case is made unless some cover accepts a real fault in the claim, which is any but `no_fault_found`. A case that names a fault has cover for that fault's part.
 - A case of repeated failure gives exactly the number of different days of repair, and that's at least what the terms ask.
-- That a case is made when it should be is only tested, as are the threshold and the figure of a repair that's too costly.
+- A repair that's called too costly gives exactly what the covered lines keep, less the parts and labor of work that found nothing. That's more than 0, and at least the terms' share of the price.
+- That a case is made when it should be is only tested.
 
 **Bad input**
 - A `Problem` comes exactly when the claim has no faults, a part or step in the claim or the history has no name, a line's fault isn't listed, the total doesn't fit in 64 bits, the history is out of order or has a clash, a rate's name is empty or repeated, or the purchase is dated after the report. Other slips bring none, such as a purchase that's dated after a past repair.
@@ -178,10 +181,10 @@ These hold of what `decide` returns, for every input, with or without rates and 
 - If a claim is decided, every past repair counts for the part that's now in that place, and no two parts in the machine go back to the same original.
 - No sum overflows, and no index is out of range.
 
-The claims are at the top of `decide` in [warranty.stet](warranty.stet), and in [proved.stet](proved.stet). They judge the code by rules that are written apart from it: what each cover accepts ([rules.stet](src/rules.stet)), what the work should cost ([bill.stet](src/bill.stet)), what the rates allow ([agreed.stet](src/agreed.stet)), when a history contradicts itself ([names.stet](src/names.stet)), and how it links a part to its original (`original_of` and `repairs_of` in [lineage.stet](src/lineage.stet)). The proofs don't show that those rules are what the owner means. NOTES.md gives them in words.
+The claims are at the top of `decide` in [warranty.stet](warranty.stet), and in [proved.stet](proved.stet). They judge the code by rules that are written apart from it: what each cover accepts ([rules.stet](src/rules.stet)), what the work should cost ([bill.stet](src/bill.stet)), what the rates allow ([agreed.stet](src/agreed.stet)), what a case for a new machine counts (`has_true_figure` in [replacement.stet](src/replacement.stet)), when a history contradicts itself ([names.stet](src/names.stet)), and how it links a part to its original (`original_of` and `repairs_of` in [lineage.stet](src/lineage.stet)). The proofs don't show that those rules are what the owner means. NOTES.md gives them in words.
 
 ## What's only tested
-Examples test the words of each reason and problem. Apart from clashes, bad rates and the purchase date, nothing checks which `Problem` is given if there are several. Examples and a comparison with an independent model on drawn claims test the case for replacing the machine, including that it counts only what's kept, and that a line's reasons come in order and aren't repeated. The model also checks the proved rules from another side. Drawn claims test that repairing a faulty part after the day of the report changes no share, outcome or case for replacing. They also test that a waiver changes no case for replacing, and that the whole decision is the same as with no amount if nothing is waived. test/hosts.sh tests the C interface, including bad values, the number of each `Problem`, `Reason` and `Refusal`, a claim of 100,000 lines, the time that one takes with 50,000 rates, and a history of 200,000 repairs. It also runs claims_job and the first caller above, with their output sent to a file and to a full disk. It tests what a bad value does to its heap, and runs the code in [Going on after a bad claim](#going-on-after-a-bad-claim) on good and bad claims in every order.
+Examples test the words of each reason and problem. Apart from clashes, bad rates and the purchase date, nothing checks which `Problem` is given if there are several. Examples and a comparison with an independent model on drawn claims test that a case for replacing the machine is made when it should be, and that a line's reasons come in order and aren't repeated. The model also checks the proved rules from another side. Drawn claims test that repairing a faulty part after the day of the report changes no share, outcome or case for replacing. They also test that a waiver changes no case for replacing, and that the whole decision is the same as with no amount if nothing is waived. test/hosts.sh tests the C interface, including bad values, the number of each `Problem`, `Reason` and `Refusal`, a claim of 100,000 lines, the time that one takes with 50,000 rates, and histories of 200,000 repairs. It also runs claims_job and the first caller above, with their output sent to a file and to a full disk. It tests what a bad value does to its heap, and runs the code in [Going on after a bad claim](#going-on-after-a-bad-claim) on good and bad claims in every order.
 
 ## What's checked at run time
 Each call from C checks that its values are within their types, as "What to pass" describes.

@@ -6,7 +6,7 @@ import ./cover { answers_for, first_to_pay }
 import ./line { LineDecision }
 import ./lineage { lineage_of }
 import ./repair { Claim, Machine }
-import ./rules { Case }
+import ./rules { Case, is_for_no_fault }
 import ./terms { Cents, Cost, Terms }
 
 // One of the claim's faults, by its index, and on how many different days that part had an
@@ -18,7 +18,8 @@ pub type Ground =
   | repeated_failure(RepeatedFailure)
   // The part for the fault with this index can't be had.
   | part_unavailable(Size)
-  // The covered lines keep this much, which is too large a share of the machine's price.
+  // The covered lines keep this much, which is too large a share of the machine's price. It
+  // leaves out the parts and labor of work that found nothing.
   | too_costly(Cents)
 
 pub spec fn Ground.rests_on_a_covered_failure(self, case: Case) -> Bool {
@@ -35,7 +36,7 @@ pub spec fn Ground.has_true_figure(self, case: Case, decided: [LineDecision]) ->
   match self {
     :repeated_failure(repeat) => repeat.is_true(case)
     :part_unavailable(_) => true
-    :too_costly(cost) => cost == cost_of_failures(case, decided)
+    :too_costly(cost) => cost == cost_of_failures(case.repair, decided)
       and cost > 0
       and case.machine.price is some(price)
       and case.terms.replace_at_percent is some(percent)
@@ -55,14 +56,18 @@ spec fn RepeatedFailure.is_true(self, case: Case) -> Bool {
 }
 
 // What the covered lines keep, apart from the parts and labor of work that found nothing.
-spec fn cost_of_failures(case: Case, decided: [LineDecision]) -> Int {
-  range_list(0, decided.size).sum(at => cost_at(case, decided, at))
+spec fn cost_of_failures(repair: Claim, decided: [LineDecision]) -> Int {
+  range_list(0, decided.size).sum(at => cost_at(repair, decided, at))
 }
 
-spec fn cost_at(case: Case, decided: [LineDecision], at: Int) -> Int {
-  claimed = case.repair.lines.get(at) else return 0
+spec fn cost_at(repair: Claim, decided: [LineDecision], at: Int) -> Int {
+  claimed = repair.lines.get(at) else return 0
   line = decided.get(at) else return 0
-  if line.covered_by is none or case.found_nothing(claimed.charge) { 0 } else { line.shares.sum() }
+  if line.covered_by is none or is_for_no_fault(repair, claimed.charge) {
+    0
+  } else {
+    line.shares.sum()
+  }
 }
 
 // Only covered failures count, so that neither excluded misuse nor a visit that finds nothing earns
@@ -91,7 +96,7 @@ pub fn grounds_for_replacing(
     if found.is_part_unavailable { grounds.push(:part_unavailable(fault)) }
   }
 
-  cost = covered_cost(lines)
+  cost = covered_cost(repair, lines)
   if is_too_costly(cost, machine.price, terms.replace_at_percent)
       and has_covered_failure(terms, machine, repair) {
     grounds.push(:too_costly(cost))
@@ -146,15 +151,22 @@ fn has_covered_failure(terms: Terms, machine: Machine, repair: Claim) -> Bool {
   false
 }
 
-// This includes what the customer pays toward a deductible or past a limit.
-fn covered_cost(lines: [LineDecision]) -> Cents {
+// This includes what the customer pays toward a deductible or past a limit. It leaves out work that
+// found nothing, which says nothing against the machine.
+fn covered_cost(repair: Claim, lines: [LineDecision]) -> Cents {
+  require lines.size == repair.lines.size
+  proved require every line in repair.lines { (line.charge.fault() else 0) < repair.faults.size }
   proved require lines.sum(line => line.shares.sum()) <= Int.max_value()
+  claim result == cost_of_failures(repair, lines)
 
   var cost: Cents = 0
   for at, line in lines {
+    invariant cost == range_list(0, at).sum(done => cost_at(repair, lines, done))
     invariant cost <= lines[..at].sum(each => each.shares.sum())
 
-    if line.covered_by is not none { cost += line.shares.total() }
+    found_nothing = repair.lines[at].charge.fault() is some(fault)
+      and repair.faults[fault].cause == :no_fault_found
+    if line.covered_by is not none and not found_nothing { cost += line.shares.total() }
   }
 
   cost

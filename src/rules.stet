@@ -80,10 +80,10 @@ pub spec fn Case.was_repaired_on(self, fault: Int, day: Date) -> Bool {
 }
 
 // Whether a line is a part or labor for a fault in which nothing was found. Travel never is.
-pub spec fn Case.found_nothing(self, charge: Charge) -> Bool {
+pub spec fn is_for_no_fault(repair: Claim, charge: Charge) -> Bool {
   match charge {
-    :part(fault) => @repair.faults.get(fault)?.cause == :no_fault_found
-    :labor(labor) => @repair.faults.get(labor.fault)?.cause == :no_fault_found
+    :part(fault) => repair.faults.get(fault)?.cause == :no_fault_found
+    :labor(labor) => repair.faults.get(labor.fault)?.cause == :no_fault_found
     :travel => false
   }
 }

@@ -63,6 +63,7 @@ pub data Terms {
   // many different days.
   replace_after_repairs: u32? = none,
   // There's also one when the covered lines keep at least this percentage of the machine's price.
+  // The parts and labor of work that found nothing don't count.
   replace_at_percent: u32? = none,
   maker_rates: Rates = Rates {},
   provider_rates: Rates = Rates {},

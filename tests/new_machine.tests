@@ -67,3 +67,12 @@ test "the cost is that of the real faults and the travel" {
   cheaper = decide_pump_and_knob([diagnose, part(1, 259_99), travel(40_00)])
   expect cheaper.grounds_for_replacing == []
 }
+
+test "a step that a real fault shares counts for what that fault's line keeps" {
+  for_pump = labor(0, "open cabinet", 30_00)
+  for_knob = labor(1, "open cabinet", 30_00)
+  knob = part(1, 270_00)
+  expect decide_pump_and_knob([for_pump, for_knob, knob]).grounds_for_replacing == []
+  expect decide_pump_and_knob([for_knob, for_pump, knob]).grounds_for_replacing
+    == [:too_costly(300_00)]
+}

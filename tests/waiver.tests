@@ -2,7 +2,7 @@
 
 import ../warranty { Decision, decide }
 import ../src/line { Refusal, Shares }
-import ../src/repair { Claim, Machine }
+import ../src/repair { Claim, Fault, Machine }
 import ../src/terms { Cents, Terms }
 import ./washer {
   claim_on, date, defect, labor, motor_claim, part, replaced, sample_terms, travel,
@@ -55,6 +55,14 @@ test "neither overlap nor a line that nobody covers counts toward the waiver" {
 
   expect decide(waived_at(260_00), machine(), repair).shares
     == Shares { provider: 260_00, customer: 90_00 }
+}
+
+test "covered work that found nothing counts toward the waiver" {
+  var terms = waived_at(300_00)
+  terms.warranties[2].conditions.causes.push(:no_fault_found)
+  pump = Fault { part: "pump", cause: :no_fault_found }
+  decision = decide(terms, machine(), claim_on(reported_on, [pump], [labor(0, "diagnose", 300_00)]))
+  expect decision.is_deductible_waived and decision.shares == Shares { provider: 300_00 }
 }
 
 test "what's waived counts toward the provider's limit" {
