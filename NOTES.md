@@ -1,29 +1,19 @@
 # Notes
 
-## Open questions about the spec
-1. Should a step count toward a repair that's too costly if both a real fault and work that found nothing list it? For now it counts only for what the real fault's line keeps after overlap and rates, so the order of the lines can decide the case. Take a threshold of 300.00, a knob at 270.00, and "open cabinet" at 30.00 for both the knob and a pump with no fault. There's a case if the knob's line for that step comes first, and none if the pump's does.
-
 ## Rules that must always hold
-1. The maker's, the provider's and the customer's shares add up to the bill, to the cent, and none is negative.
-2. Replacing a part never shortens its remaining cover, so under the same terms it never raises the customer's share of a claim.
-3. A refused line lists every reason that applies, always at least one, and none that doesn't.
-4. A missing purchase date brings a request for proof, and a date is never guessed. A line awaits proof, and isn't refused, if a date that brings no problem could make it cheaper for the customer.
-5. The customer never pays for a line that the maker covers.
+1. The maker's, the provider's and the customer's shares add up to the bill, and none is negative. With the overlap and what's written off, they add up to the claim. Both hold to the cent, on each line and in total.
+2. Replacing a part never shortens its remaining cover. So under the same terms, it never raises the customer's share of a claim or lowers the maker's.
+3. A refused line lists every reason that applies, always at least one, and none that doesn't. A customer who's denied fresh cover because of who fitted the part is always told so.
+4. A missing purchase date brings a request for proof, and a date is never guessed. A line awaits proof, and isn't refused, if a date that brings no problem could make it cheaper for the customer. Sending such a date never raises the customer's total.
+5. The customer never pays for a line that the maker covers. The provider pays for what it covers and the maker doesn't, less what its rates write off and any deductible that isn't waived, and never more than is left of its limit.
 6. Nobody pays twice for the same step of labor, and the technician is always paid for it once, less what rates write off.
-7. The provider pays for what it covers and the maker doesn't, less what its rates write off and any deductible that isn't waived, and never more than is left of its limit.
-8. No case is made for replacing a machine unless something failed that a cover accepts.
-9. A problem's index always points at a record that really has that problem.
-10. No claim is decided on a history in which a repair works on a part whose name is out, or replaces a part with one of another name that's in. README.md defines in and out.
-11. No payer pays more for an item than its rate, and nothing is written off that the rate has room for. An item is a step of labor, the travel, or an original part.
-12. Rates never raise the maker's, the provider's or the customer's total above what it is with no rates for either payer. One payer's rates alone may, since what the maker pays counts against the provider's rate.
-13. The three shares, the overlap and what's written off add up to the claim, to the cent, on each line and in total.
-14. With or without rates, sending proof of a purchase date that brings no problem never raises the customer's total, and replacing a part never lowers the maker's share.
-15. A claim whose covered lines keep the waiver's amount or more pays no deductible.
-16. The waiver never raises the customer's total, and never changes the maker's share or the bill. Nor does it change a line's cover, overlap or amount written off, or the case for replacing the machine.
-17. A claim whose covered lines fall short of the waiver's amount only by what rates write off pays no deductible either, unless the limit leaves the customer the same total either way.
-18. No claim is decided on a purchase date that's after its report.
-19. A case for a new machine never counts one day's repairs of a part twice, or the parts and labor of work that found nothing.
-20. A customer who's denied fresh cover because of who fitted the part is always told so.
+7. No payer pays more for an item than its rate, and nothing is written off that the rate has room for.
+8. Rates never raise the maker's, the provider's or the customer's total above what it is with no rates for either payer.
+9. A claim whose covered lines keep the waiver's amount or more pays no deductible. Nor does one that falls short only by what rates write off, unless the limit leaves the customer the same total either way.
+10. The waiver only ever moves money from the customer's total to the provider's. It has no effect on the maker's share, the bill, a line's cover, overlap or amount written off, or the case for a new machine.
+11. No case is made for a new machine unless something failed that a cover accepts. A case never counts one day's repairs of a part twice, or the parts and labor of work that found nothing.
+12. No claim is decided on a history that contradicts itself, as README.md defines that, or on a purchase date that's after its report.
+13. A problem's index always points at a record that really has that problem.
 
 ## Other rules
 - Overlapping labor isn't part of the bill. It comes off the technician's claim, nobody pays it, and the three shares equal what's left.

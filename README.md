@@ -116,7 +116,7 @@ It keeps the old part's cover, including any earlier fresh cover. If the terms g
 ### The case for a new machine
 **Repeated failure** counts the different days on which the part, or one that it replaced, had an authorized repair, up to and including the day of the report. That number is compared with `replace_after_repairs`, and given as `earlier_repairs`. So a repair that's recorded twice counts once, but **two real visits on one day count once too.**
 
-**A repair that's too costly** goes by what the covered lines keep after overlap and rates, before the deductible and the limit. Both for `replace_at_percent` and in the figure, that leaves out the part and labor lines of each fault whose cause is `no_fault_found`. So a step that a real fault shares with such a fault counts only for what the real fault's line keeps. Covered travel always counts, and a cost of 0 makes no case. Covered work that found nothing still counts toward the waiver.
+**A repair that's too costly** goes by what the covered lines keep after overlap and rates, before the deductible and the limit. Both for `replace_at_percent` and in the figure, that leaves out the part and labor lines of each fault whose cause is `no_fault_found`. So a step that a real fault shares with such a fault counts only for what the real fault's line keeps, and **the order of those two lines can decide the case.** Covered travel always counts, and a cost of 0 makes no case. Covered work that found nothing still counts toward the waiver.
 
 ### A history that contradicts itself
 The whole history is read in order, including unauthorized repairs and those after the report. A name is *in* once a repair mends or fits a part of that name, and *out* once a repair replaces it with a part of another name. The latest such repair decides, so a name that's out may be fitted again. There are two kinds of clash:
