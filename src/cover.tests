@@ -7,14 +7,14 @@ fn reasons(terms: Terms, machine: Machine, repair: Claim, cost: Cost) -> List<Li
 }
 
 test "the motor's own warranty outlasts the others, but only for the part" {
-  repair = claim_on("2027-01-07", [defect("motor")], [])
+  repair = claim_on("2029-01-07", [defect("motor")], [])
   expect reasons(washer_terms(), washer(), repair, :part) == [[:expired], [], [:expired]]
   expect reasons(washer_terms(), washer(), repair, each(Cost.labor, Cost.travel))
     == [[:expired], [:cost_not_covered], [:expired]]
 }
 
 test "a warranty is only for the parts in its scope" {
-  repair = claim_on("2021-01-01", [defect("filter")], [])
+  repair = claim_on("2023-01-01", [defect("filter")], [])
   expect reasons(washer_terms(), washer(), repair, :part)
     == [[:part_not_covered], [:part_not_covered], [:part_not_covered, :not_started]]
 }
@@ -25,10 +25,10 @@ test "every name in a scope counts, wherever it's listed" {
   terms.warranties[0].scope = :only(listed)
   terms.warranties[1].scope = :all_except(listed)
 
-  named = claim_on("2021-01-01", [defect(each(listed))], [])
+  named = claim_on("2023-01-01", [defect(each(listed))], [])
   expect reasons(terms, washer(), named, :part) == [[], [:part_not_covered]]
 
-  unnamed = claim_on("2021-01-01", [defect(each("door", "Motor", "motor 2", "moto"))], [])
+  unnamed = claim_on("2023-01-01", [defect(each("door", "Motor", "motor 2", "moto"))], [])
   expect reasons(terms, washer(), unnamed, :part) == [[:part_not_covered], []]
 }
 
@@ -40,13 +40,13 @@ test "a cover accepts the causes that it lists, and no others" {
   terms.warranties[2].conditions.causes = Cause.all.filter(other => other != cause)
   terms.warranties[3].conditions.causes = []
 
-  repair = claim_on("2021-01-01", [Fault { part: "pump", cause }], [])
+  repair = claim_on("2023-01-01", [Fault { part: "pump", cause }], [])
   expect reasons(terms, washer(), repair, each(Cost.all))
     == [[], [], [:cause_not_covered], [:cause_not_covered]]
 }
 
 test "one reason doesn't hide another" {
-  var repair = claim_on("2031-01-01", [Fault { part: "filter", cause: :misuse }], [])
+  var repair = claim_on("2033-01-01", [Fault { part: "filter", cause: :misuse }], [])
   repair.is_technician_authorized = false
   machine = Machine { ..washer(), is_used_commercially: true }
 
@@ -64,7 +64,7 @@ test "a warranty may allow commercial use and any technician" {
   terms.warranties[0].conditions.allows_commercial_use = true
   terms.warranties[1].conditions.allows_any_technician = true
   repair = Claim {
-    ..claim_on("2021-01-01", [defect("motor")], []),
+    ..claim_on("2023-01-01", [defect("motor")], []),
     is_technician_authorized: false,
   }
 

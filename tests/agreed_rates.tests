@@ -8,19 +8,15 @@ import ../src/rates { WriteOff }
 import ../src/repair { Claim, Fault, Machine, PastRepair }
 import ../src/terms { Cents, Payer, Rates, Terms }
 import ./washer {
-  claim_on, date, defect, labor, mended, part, rate, replaced, sample_terms, travel,
-  with_sample_rates,
+  claim_on, date, defect, labor, mended, part, rate, replaced, sample_terms, travel, washer,
+  washer_after, with_sample_rates,
 }
 
 const reported_on = "2026-11-30"
 
 fn rated_terms() -> Terms { with_sample_rates(sample_terms()) }
 
-fn machine_after(history: [PastRepair]) -> Machine {
-  Machine { purchased_on: date("2022-03-15"), history }
-}
-
-fn with_motor_b() -> Machine { machine_after([replaced("motor", "motor B", "2023-01-10")]) }
+fn with_motor_b() -> Machine { washer_after([replaced("motor", "motor B", "2023-01-10")]) }
 
 fn motor_claim(day: Str = reported_on) -> Claim {
   lines = [
@@ -32,7 +28,7 @@ fn motor_claim(day: Str = reported_on) -> Claim {
   claim_on(day, [defect("motor B")], lines)
 }
 
-fn with_new_pump() -> Machine { machine_after([replaced("pump", "pump", "2026-06-01")]) }
+fn with_new_pump() -> Machine { washer_after([replaced("pump", "pump", "2026-06-01")]) }
 
 fn kept(decision: Decision) -> List<Cents> { decision.lines.map(line => line.shares.total()) }
 
@@ -46,7 +42,7 @@ fn cuts(line: LineDecision) -> [Refusal] {
 fn over_rate(amount: Cents, rate: Cents) -> Refusal { :over_rate(WriteOff { amount, rate }) }
 
 test "a padded claim is cut to the rates, and then makes no case for a new machine" {
-  machine = Machine { ..machine_after([]), price: 600_00 }
+  machine = Machine { ..washer(), price: 600_00 }
   lines = [
     part(0, 50_00),
     part(0, 50_00),
@@ -90,10 +86,10 @@ test "the limit applies to what the provider's lines keep" {
 test "a used-up limit takes the provider's rates with it" {
   repair = claim_on(reported_on, [defect("pump")], [part(0, 400_00)])
   var terms = Terms { ..rated_terms(), provider_limit_left: 1 }
-  expect decide(terms, machine_after([]), repair).shares == Shares { provider: 1, customer: 47_99 }
+  expect decide(terms, washer(), repair).shares == Shares { provider: 1, customer: 47_99 }
 
   terms.provider_limit_left = 0
-  expect decide(terms, machine_after([]), repair).shares == Shares { customer: 400_00 }
+  expect decide(terms, washer(), repair).shares == Shares { customer: 400_00 }
 }
 
 test "a line that nobody covers isn't capped" {
@@ -149,7 +145,7 @@ test "the maker's rate can leave room in the provider's that there wasn't withou
 }
 
 test "a part that's claimed under its old name and its new one is one item" {
-  machine = machine_after([replaced("pump", "pump B", "2023-05-02")])
+  machine = washer_after([replaced("pump", "pump B", "2023-05-02")])
   repair =
     claim_on("2023-05-01", [defect("pump"), defect("pump B")], [part(0, 30_00), part(1, 30_00)])
   expect kept(decide(rated_terms(), machine, repair)) == [30_00, 15_00]
@@ -157,8 +153,7 @@ test "a part that's claimed under its old name and its new one is one item" {
 
 test "each unlisted step has the whole rate, and isn't the part or the travel of its name" {
   lines = [part(0, 50_00), labor(0, "pump", 50_00), labor(0, "travel", 50_00), travel(50_00)]
-  decision =
-    decide(rated_terms(), machine_after([]), claim_on("2023-05-01", [defect("pump")], lines))
+  decision = decide(rated_terms(), washer(), claim_on("2023-05-01", [defect("pump")], lines))
   expect kept(decision) == [45_00, 15_00, 15_00, 30_00]
 }
 
@@ -187,8 +182,7 @@ test "a line loses just what's past its rate, which may be 0" {
     travel(20_00),
     travel(15_01),
   ]
-  decision =
-    decide(rated_terms(), machine_after([]), claim_on(reported_on, [defect("door")], lines))
+  decision = decide(rated_terms(), washer(), claim_on(reported_on, [defect("door")], lines))
   expect decision.lines.map(line => line.written_off) == [0, 0, 0, 10_00, 0, 1]
   expect decision.lines.map(line => copy cuts(line))
     == [[:deductible(25_00)], [], [], [over_rate(10_00, 0)], [], [over_rate(1, 35_00)]]
@@ -198,7 +192,7 @@ test "a line loses just what's past its rate, which may be 0" {
 
 test "a free line loses nothing, even at a rate of 0" {
   repair = claim_on(reported_on, [defect("door")], [labor(0, "test", 0)])
-  decision = decide(rated_terms(), machine_after([]), repair)
+  decision = decide(rated_terms(), washer(), repair)
   expect outcomes(decision) == [:covered] and cuts(decision.lines[0]).is_empty()
 }
 
@@ -207,7 +201,7 @@ test "a rate, and what's written off, may be as large as 64 bits hold" {
   allowed = each(0, most - 1, most)
   terms = Terms { ..rated_terms(), maker_rates: Rates { travel: allowed } }
   repair = claim_on("2023-05-01", [defect("pump")], [travel(most - 1), travel(1)])
-  decision = decide(terms, machine_after([]), repair)
+  decision = decide(terms, washer(), repair)
   expect decision.shares == Shares { maker: allowed } and decision.written_off == most - allowed
 }
 
@@ -246,9 +240,9 @@ test "a problem in the claim or the history is given before a bad rate" {
   terms.provider_rates.parts.insert(0, rate("", 10_00))
   expect decide(terms, with_motor_b(), Claim { ..motor_claim(), faults: [] }) fails :no_faults
 
-  unsorted = machine_after([mended("pump", "2023-01-02"), mended("door", "2023-01-01")])
+  unsorted = washer_after([mended("pump", "2023-01-02"), mended("door", "2023-01-01")])
   expect decide(terms, unsorted, motor_claim()) fails :history_out_of_order(1)
 
   visit = replaced("pump", "pump B", "2023-01-10")
-  expect decide(terms, machine_after([visit, visit]), motor_claim()) fails :already_taken_out(_)
+  expect decide(terms, washer_after([visit, visit]), motor_claim()) fails :already_taken_out(_)
 }

@@ -6,18 +6,14 @@ import ../src/line { Objection, Refusal, Shares }
 import ../src/repair { Machine, PastRepair }
 import ../src/terms { Terms }
 import ./washer {
-  claim_on, date, defect, mended, part, replaced, sample_terms, travel, unauthorized,
+  claim_on, date, defect, mended, part, replaced, sample_terms, travel, unauthorized, washer_after,
 }
 
 fn bad_fitting() -> PastRepair { unauthorized(replaced("pump", "pump", "2028-03-01")) }
 
-fn machine_after(history: [PastRepair]) -> Machine {
-  Machine { purchased_on: date("2022-03-15"), history }
-}
-
 fn why_pump_is_refused(terms: Terms, past: PastRepair, day: Str = "2028-06-01") -> List<Refusal> {
   repair = claim_on(day, [defect("pump")], [part(0, 50_00)])
-  decision = decide(terms, machine_after([past]), repair)
+  decision = decide(terms, washer_after([past]), repair)
   expect decision.lines[0].outcome == :refused
   decision.lines[0].refusals
 }
@@ -58,7 +54,7 @@ test "a line that lists an unauthorized fitting doesn't say that there's no warr
 
 test "who fitted the part is judged apart from who makes the claim" {
   var terms = Terms { ..sample_terms(), warranties: [] }
-  machine = machine_after([bad_fitting()])
+  machine = washer_after([bad_fitting()])
   var repair = claim_on("2028-06-01", [defect("pump")], [part(0, 50_00)])
   repair.is_technician_authorized = false
   expect decide(terms, machine, repair).lines[0].refusals
@@ -70,7 +66,7 @@ test "who fitted the part is judged apart from who makes the claim" {
 }
 
 test "earlier fresh cover still pays, and is asked after the unauthorized fitting" {
-  machine = machine_after([replaced("pump", "pump", "2028-01-10"), bad_fitting()])
+  machine = washer_after([replaced("pump", "pump", "2028-01-10"), bad_fitting()])
   repair = claim_on("2028-06-01", [defect("pump")], [part(0, 50_00), travel(40_00)])
   decision = decide(sample_terms(), machine, repair)
   expect decision.shares == Shares { maker: 50_00, customer: 40_00 }

@@ -7,13 +7,12 @@ import ../src/replacement { Ground, RepeatedFailure }
 import ../src/terms { Terms }
 import ./washer {
   claim_on, date, defect, general, labor, mended, part, replaced, sample_terms, travel,
-  unauthorized,
+  unauthorized, washer, washer_after,
 }
 
 fn grounds_after(history: [PastRepair], faulty_part: Str) -> List<Ground> {
-  machine = Machine { purchased_on: date("2022-03-15"), history }
   repair = claim_on("2026-11-30", [defect(faulty_part)], [part(0, 180_00)])
-  decision = decide(sample_terms(), machine, repair)
+  decision = decide(sample_terms(), washer_after(history), repair)
   expect decision.shares == Shares { maker: 180_00 }
   decision.grounds_for_replacing
 }
@@ -48,7 +47,7 @@ test "the next day counts, if any of its repairs was authorized" {
 fn decide_pump_and_knob(lines: [Line]) -> Decision {
   var terms = Terms { ..sample_terms(), warranties: [general()] }
   terms.warranties[0].conditions.causes.push(:no_fault_found)
-  machine = Machine { purchased_on: date("2022-03-15"), price: 500_00 }
+  machine = Machine { ..washer(), price: 500_00 }
   faults = [Fault { part: "pump", cause: :no_fault_found }, defect("knob")]
   decide(terms, machine, claim_on("2023-05-01", faults, lines))
 }

@@ -7,20 +7,14 @@ import ../src/line { Shares }
 import ../src/repair { Claim, Machine, PastRepair }
 import ../src/replacement { RepeatedFailure }
 import ../src/terms { Terms }
-import ./washer { claim_on, date, defect, labor, mended, part, replaced, travel, washer_terms }
+import ./washer {
+  claim_on, date, defect, labor, mended, part, replaced, sample_terms, travel, washer_after,
+}
 
 const reported_on = "2028-06-01"
 
 fn decide_after(history: [PastRepair], repair: Claim) -> Decision {
-  terms = Terms {
-    ..washer_terms(),
-    provider_deductible: 25_00,
-    provider_limit_left: 500_00,
-    replace_after_repairs: 2,
-    replace_at_percent: 60,
-  }
-
-  decide(terms, Machine { purchased_on: date("2022-03-15"), history }, repair)
+  decide(sample_terms(), washer_after(history), repair)
 }
 
 fn claim_for(name: Str) -> Claim { claim_on(reported_on, [defect(name)], [part(0, 180_00)]) }

@@ -1,4 +1,4 @@
-// The washing machine that the example tests share. It was bought on 2020-03-15.
+// The washing machine that the example tests share. It was bought on 2022-03-15.
 
 import time { Date }
 import ../src/repair { Claim, Fault, Labor, Line, Machine, PastRepair }
@@ -84,7 +84,7 @@ pub fn with_sample_rates(terms: Terms) -> Terms {
   }
 }
 
-pub fn washer() -> Machine { Machine { purchased_on: date("2020-03-15") } }
+pub fn washer() -> Machine { Machine { purchased_on: date("2022-03-15") } }
 
 pub fn washer_after(history: [PastRepair]) -> Machine { Machine { ..washer(), history } }
 
