@@ -1,28 +1,19 @@
-import ./src/cover { Reason, Source }
-import ./src/line { Objection, Outcome, Refusal }
-import ./src/overlap { Overlap }
-import ./src/repair { Fault, PastRepair }
+import ./src/repair { Fault }
 import ./src/replacement { RepeatedFailure }
 import ./tests/washer {
-  claim_on, date, defect, extension, general, labor, mended, motor, part, replaced, replacing,
-  travel, washer, washer_after, washer_terms,
-}
-
-fn outcomes(decision: Decision) -> List<Outcome> { decision.lines.map(line => line.outcome) }
-
-fn objection(source: Source, reason: Reason, fault: Size = 0) -> Refusal {
-  :cover(Objection { source, fault, reason })
+  claim_on, date, defect, extension, general, labor, mended, motor, objection, outcomes, part,
+  plain_terms, replaced, replacing, travel, unauthorized, washer, washer_after,
 }
 
 test "the maker pays for everything under the general warranty" {
-  decision = decide(washer_terms(), washer(), replacing("pump", "2024-03-14"))
+  decision = decide(plain_terms(), washer(), replacing("pump", "2024-03-14"))
   expect decision.bill == 310_00 and decision.shares == Shares { maker: 310_00 }
   expect decision.lines.all(line => line.covered_by == :warranty(0) and line.refusals.is_empty())
   expect not decision.needs_proof_of_purchase
 }
 
 test "the maker pays for the motor, and the extension for fitting it" {
-  decision = decide(washer_terms(), washer(), replacing("motor", "2024-03-15"))
+  decision = decide(plain_terms(), washer(), replacing("motor", "2024-03-15"))
   expect decision.shares == Shares { maker: 180_00, provider: 130_00 }
   expect decision.lines.map(line => line.covered_by) == [:warranty(1), :warranty(2), :warranty(2)]
   expect decision.lines[1].refusals
@@ -32,14 +23,14 @@ test "the maker pays for the motor, and the extension for fitting it" {
 test "the maker pays first, wherever its warranty is listed" {
   var early = extension()
   early.start = :months_after_purchase(0)
-  terms = Terms { ..washer_terms(), warranties: [early, general()] }
+  terms = Terms { ..plain_terms(), warranties: [early, general()] }
   decision = decide(terms, washer(), replacing("pump", "2023-01-01"))
   expect decision.shares == Shares { maker: 310_00 }
   expect decision.lines.all(line => line.covered_by == :warranty(1))
 }
 
 test "a line names the first of its payer's warranties that accepts it" {
-  terms = Terms { ..washer_terms(), warranties: [extension(), motor(), general(), extension()] }
+  terms = Terms { ..plain_terms(), warranties: [extension(), motor(), general(), extension()] }
   by_maker = decide(terms, washer(), replacing("motor", "2023-01-01"))
   expect by_maker.lines.map(line => line.covered_by) == [:warranty(1), :warranty(2), :warranty(2)]
 
@@ -51,11 +42,11 @@ test "fresh cover comes after the warranties, newest first" {
   machine =
     washer_after([replaced("pump", "pump", "2024-01-01"), replaced("pump", "pump", "2024-02-01")])
   named = ["2024-03-14", "2024-03-15", "2025-02-01"].map(
-    day => decide(washer_terms(), machine, replacing("pump", day)).lines[0].covered_by
+    day => decide(plain_terms(), machine, replacing("pump", day)).lines[0].covered_by
   )
   expect named == [:warranty(0), :replaced_part(1), :warranty(2)]
 
-  too_late = decide(washer_terms(), machine, replacing("pump", "2028-01-01"))
+  too_late = decide(plain_terms(), machine, replacing("pump", "2028-01-01"))
   expect too_late.lines[0].refusals.last_items(2)
     == [objection(:replaced_part(1), :expired), objection(:replaced_part(0), :expired)]
 }
@@ -72,7 +63,7 @@ test "travel names the cover of the first fault that its payer covers" {
 
 test "a refused line has every reason of every warranty" {
   repair = claim_on("2028-01-01", [Fault { part: "pump", cause: :accident }], [part(0, 50_00)])
-  decision = decide(washer_terms(), washer(), repair)
+  decision = decide(plain_terms(), washer(), repair)
   expect outcomes(decision) == [:refused] and decision.shares == Shares { customer: 50_00 }
   expect decision.lines[0].refusals == [
     objection(:warranty(0), :expired),
@@ -84,13 +75,13 @@ test "a refused line has every reason of every warranty" {
 }
 
 test "a machine with no warranty is told so" {
-  terms = Terms { ..washer_terms(), warranties: [] }
+  terms = Terms { ..plain_terms(), warranties: [] }
   decision = decide(terms, washer(), replacing("pump", "2023-01-01"))
   expect decision.lines.all(line => line.outcome == :refused and line.refusals == [:no_warranty])
 }
 
 test "travel is covered if any fault is, and otherwise has the reasons of each" {
-  terms = Terms { ..washer_terms(), warranties: [general()] }
+  terms = Terms { ..plain_terms(), warranties: [general()] }
   misused = Fault { part: "door", cause: :misuse }
 
   mixed = claim_on("2023-01-01", [misused, defect("pump")], [part(0, 30_00), travel(40_00)])
@@ -106,14 +97,14 @@ test "travel is covered if any fault is, and otherwise has the reasons of each" 
 test "a missing purchase date asks for proof, and holds only the lines that proof could help" {
   faults = [defect("pump"), Fault { part: "door", cause: :misuse }]
   repair = claim_on("2023-01-01", faults, [part(0, 50_00), part(1, 30_00)])
-  decision = decide(washer_terms(), Machine { ..washer(), purchased_on: none }, repair)
+  decision = decide(plain_terms(), Machine { ..washer(), purchased_on: none }, repair)
   expect decision.needs_proof_of_purchase
   expect outcomes(decision) == [:awaiting_proof, :refused]
   expect decision.shares == Shares { customer: 80_00 }
 }
 
 test "cover with its own start date pays while proof is awaited" {
-  var terms = washer_terms()
+  var terms = plain_terms()
   terms.warranties[2].start = :on(date("2024-03-15"))
   machine = Machine { ..washer(), purchased_on: none }
   decision = decide(terms, machine, replacing("pump", "2025-01-01"))
@@ -123,7 +114,7 @@ test "cover with its own start date pays while proof is awaited" {
 test "a visit that finds nothing is paid for only by cover that lists it" {
   fault = Fault { part: "pump", cause: :no_fault_found }
   repair = claim_on("2023-01-01", [fault], [labor(0, "inspect", 30_00), travel(40_00)])
-  var terms = washer_terms()
+  var terms = plain_terms()
   expect decide(terms, washer(), repair).shares == Shares { customer: 70_00 }
 
   terms.warranties[0].conditions.causes.push(:no_fault_found)
@@ -131,12 +122,12 @@ test "a visit that finds nothing is paid for only by cover that lists it" {
 }
 
 test "a claim with no lines has no bill" {
-  decision = decide(washer_terms(), washer(), claim_on("2023-01-01", [defect("pump")], []))
+  decision = decide(plain_terms(), washer(), claim_on("2023-01-01", [defect("pump")], []))
   expect decision.lines.is_empty() and decision.bill == 0 and decision.shares == Shares {}
 }
 
 test "a malformed claim isn't decided" {
-  terms = washer_terms()
+  terms = plain_terms()
   day = "2023-01-01"
   expect decide(terms, washer(), claim_on(day, [], [travel(1)])) fails :no_faults
   expect decide(terms, washer(), claim_on(day, [defect("")], [])) fails :fault_without_part(0)
@@ -151,14 +142,14 @@ test "a malformed claim isn't decided" {
 test "a bill may be as large as 64 bits hold" {
   most = Int.max_value()
   largest = claim_on("2023-01-01", [defect("pump")], [part(0, most - 1), travel(1)])
-  expect decide(washer_terms(), washer(), largest).shares == Shares { maker: most }
+  expect decide(plain_terms(), washer(), largest).shares == Shares { maker: most }
 
   larger = claim_on("2023-01-01", [defect("pump")], [part(0, most), travel(1)])
-  expect decide(washer_terms(), washer(), larger) fails :total_too_large
+  expect decide(plain_terms(), washer(), larger) fails :total_too_large
 }
 
 test "the deductible is taken once, from the first lines that the provider covers" {
-  terms = Terms { ..washer_terms(), provider_deductible: 100_00 }
+  terms = Terms { ..plain_terms(), provider_deductible: 100_00 }
   decision = decide(terms, washer(), replacing("motor", "2025-01-01"))
   expect decision.shares == Shares { maker: 180_00, provider: 30_00, customer: 100_00 }
   expect outcomes(decision) == [:covered, :refused, :partly_covered]
@@ -167,7 +158,7 @@ test "the deductible is taken once, from the first lines that the provider cover
 }
 
 test "the provider pays up to its limit, after the deductible" {
-  terms = Terms { ..washer_terms(), provider_deductible: 50_00, provider_limit_left: 100_00 }
+  terms = Terms { ..plain_terms(), provider_deductible: 50_00, provider_limit_left: 100_00 }
   decision = decide(terms, washer(), replacing("pump", "2025-01-01"))
   expect decision.shares == Shares { provider: 100_00, customer: 210_00 }
   expect outcomes(decision) == [:partly_covered, :refused, :refused]
@@ -175,7 +166,7 @@ test "the provider pays up to its limit, after the deductible" {
 }
 
 test "a limit that's used up is listed beside other reasons, and doesn't bind the maker" {
-  terms = Terms { ..washer_terms(), provider_limit_left: 0 }
+  terms = Terms { ..plain_terms(), provider_limit_left: 0 }
   decision = decide(terms, washer(), replacing("motor", "2028-01-01"))
   expect decision.shares == Shares { maker: 180_00, customer: 130_00 }
   expect decision.lines[1].refusals.last_items(2)
@@ -183,7 +174,7 @@ test "a limit that's used up is listed beside other reasons, and doesn't bind th
 }
 
 test "a deductible awaits proof if the maker might pay the line" {
-  var terms = Terms { ..washer_terms(), provider_deductible: 50_00 }
+  var terms = Terms { ..plain_terms(), provider_deductible: 50_00 }
   terms.warranties[2].start = :on(date("2024-03-15"))
   machine = Machine { ..washer(), purchased_on: none }
   decision = decide(terms, machine, replacing("pump", "2025-01-01"))
@@ -194,14 +185,14 @@ test "a step isn't refused while proof could show that a covered repair needed i
   faults = [Fault { part: "door", cause: :misuse }, defect("pump")]
   lines = [labor(0, "open", 20_00), labor(0, "fit door", 35_00), labor(1, "open", 20_00)]
   repair = claim_on("2023-01-01", faults, lines)
-  expect outcomes(decide(washer_terms(), washer(), repair)) == [:removed, :refused, :covered]
+  expect outcomes(decide(plain_terms(), washer(), repair)) == [:removed, :refused, :covered]
 
   unproved = Machine { ..washer(), purchased_on: none }
-  expect outcomes(decide(washer_terms(), unproved, repair)) == [:awaiting_proof, :refused, :removed]
+  expect outcomes(decide(plain_terms(), unproved, repair)) == [:awaiting_proof, :refused, :removed]
 }
 
 test "a line isn't refused as over the limit while proof could free that limit" {
-  var terms = Terms { ..washer_terms(), provider_limit_left: 180_00 }
+  var terms = Terms { ..plain_terms(), provider_limit_left: 180_00 }
   terms.warranties[2].start = :on(date("2022-03-15"))
   faults = [defect("motor"), Fault { part: "door", cause: :accident }]
   repair = claim_on("2023-01-01", faults, [part(0, 180_00), part(1, 50_00)])
@@ -217,9 +208,9 @@ test "a new motor keeps the rest of the old one's ten years, and no more" {
     replaced("motor 2", "motor 3", "2025-06-01"),
   ])
 
-  last_day = decide(washer_terms(), machine, replacing("motor 3", "2032-03-14"))
+  last_day = decide(plain_terms(), machine, replacing("motor 3", "2032-03-14"))
   expect last_day.lines[0].covered_by == :warranty(1)
-  expect decide(washer_terms(), machine, replacing("motor 3", "2032-03-15")).shares.maker == 0
+  expect decide(plain_terms(), machine, replacing("motor 3", "2032-03-15")).shares.maker == 0
 }
 
 test "a new part has fresh cover after the machine's has ended, even with no proof of purchase" {
@@ -227,17 +218,17 @@ test "a new part has fresh cover after the machine's has ended, even with no pro
   if each(false, true) { machine.purchased_on = none }
   name = machine.history[0].part_afterward()
 
-  decision = decide(washer_terms(), machine, replacing(name, "2028-01-09"))
+  decision = decide(plain_terms(), machine, replacing(name, "2028-01-09"))
   expect decision.shares == Shares { maker: 270_00, customer: 40_00 }
   expect decision.lines[0].covered_by == :replaced_part(0)
 
-  too_late = decide(washer_terms(), machine, replacing(name, "2028-01-10"))
+  too_late = decide(plain_terms(), machine, replacing(name, "2028-01-10"))
   expect too_late.lines[0].refusals.last() == objection(:replaced_part(0), :expired)
-  expect decide(washer_terms(), machine, replacing("door", "2028-01-09")).shares.maker == 0
+  expect decide(plain_terms(), machine, replacing("door", "2028-01-09")).shares.maker == 0
 }
 
 test "fresh cover may move the deductible to another line, but never raises the customer's share" {
-  terms = Terms { ..washer_terms(), provider_deductible: 50_00 }
+  terms = Terms { ..plain_terms(), provider_deductible: 50_00 }
   repair = replacing("pump", "2025-01-01")
   before = decide(terms, washer(), repair)
   after = decide(terms, washer_after([replaced("pump", "pump", "2024-12-01")]), repair)
@@ -246,36 +237,32 @@ test "fresh cover may move the deductible to another line, but never raises the 
 }
 
 test "mending a part, or an unauthorized fitting, gives no fresh cover and takes none away" {
-  unauthorized = PastRepair {
-    ..replaced("motor", "motor", "2028-01-01"),
-    is_technician_authorized: false,
-  }
-
-  machine = washer_after([each(unauthorized, mended("motor", "2028-01-01"))])
-  decision = decide(washer_terms(), machine, replacing("motor", "2028-02-01"))
+  fitting = unauthorized(replaced("motor", "motor", "2028-01-01"))
+  machine = washer_after([each(fitting, mended("motor", "2028-01-01"))])
+  decision = decide(plain_terms(), machine, replacing("motor", "2028-02-01"))
   expect decision.shares == Shares { maker: 180_00, customer: 130_00 }
 }
 
 test "a new name doesn't bring an excluded part under the general warranty" {
   machine = washer_after([replaced("filter", "filter 2", "2022-04-01")])
-  expect decide(washer_terms(), machine, replacing("filter 2", "2023-06-01")).shares.maker == 0
+  expect decide(plain_terms(), machine, replacing("filter 2", "2023-06-01")).shares.maker == 0
 }
 
 test "a part that was already taken out isn't paid for again" {
   machine = washer_after([replaced("pump", "pump 2", "2023-01-01")])
-  decision = decide(washer_terms(), machine, replacing("pump", each("2023-01-02", "2023-02-01")))
+  decision = decide(plain_terms(), machine, replacing("pump", each("2023-01-02", "2023-02-01")))
   expect decision.shares == Shares { customer: 310_00 }
   expect decision.lines[0].refusals[0] == objection(:warranty(0), :part_no_longer_fitted)
 }
 
 test "a part that was replaced after its fault was reported is still covered for that fault" {
   machine = washer_after([replaced("pump", "pump 2", each("2023-01-01", "2023-01-05"))])
-  decision = decide(washer_terms(), machine, replacing("pump", "2023-01-01"))
+  decision = decide(plain_terms(), machine, replacing("pump", "2023-01-01"))
   expect decision.shares == Shares { maker: 310_00 }
 }
 
 test "a repair after the fault was reported isn't an earlier repair" {
-  terms = Terms { ..washer_terms(), replace_after_repairs: 1 }
+  terms = Terms { ..plain_terms(), replace_after_repairs: 1 }
   machine =
     washer_after([each(mended("pump", "2023-01-02"), replaced("pump", "pump", "2023-01-02"))])
   expect decide(terms, machine, replacing("pump", "2023-01-01")).grounds_for_replacing.is_empty()
@@ -285,29 +272,29 @@ test "a repair after the fault was reported isn't an earlier repair" {
 test "a repair that's dated far ahead doesn't displace earlier fresh cover" {
   machine =
     washer_after([replaced("pump", "pump", "2028-01-01"), replaced("pump", "pump", "9999-12-31")])
-  decision = decide(washer_terms(), machine, replacing("pump", "2028-06-01"))
+  decision = decide(plain_terms(), machine, replacing("pump", "2028-06-01"))
   expect decision.lines[0].covered_by == :replaced_part(0)
 }
 
 test "a repair on the day of the report gives fresh cover" {
   machine = washer_after([replaced("pump", "pump", "2029-01-01")])
-  decision = decide(washer_terms(), machine, replacing("pump", "2029-01-01"))
+  decision = decide(plain_terms(), machine, replacing("pump", "2029-01-01"))
   expect decision.lines[0].covered_by == :replaced_part(0)
 }
 
 test "a malformed history isn't decided" {
   repair = replacing("pump", "2025-01-01")
   unsorted = washer_after([mended("pump", "2024-01-02"), mended("door", "2024-01-01")])
-  expect decide(washer_terms(), unsorted, repair) fails :history_out_of_order(1)
+  expect decide(plain_terms(), unsorted, repair) fails :history_out_of_order(1)
 
   unnamed = washer_after([each(mended("", "2024-01-01"), replaced("pump", "", "2024-01-01"))])
-  expect decide(washer_terms(), unnamed, repair) fails :past_repair_without_part(0)
+  expect decide(plain_terms(), unnamed, repair) fails :past_repair_without_part(0)
 }
 
 test "the customer isn't charged for a step that a covered repair needed anyway" {
   faults = [Fault { part: "door", cause: :misuse }, defect("pump")]
   lines = [labor(0, "open", 20_00), labor(0, "fit door", 35_00), labor(1, "open", 20_00)]
-  decision = decide(washer_terms(), washer(), claim_on("2023-01-01", faults, lines))
+  decision = decide(plain_terms(), washer(), claim_on("2023-01-01", faults, lines))
 
   expect outcomes(decision) == [:removed, :refused, :covered]
   expect decision.removed == 20_00 and decision.bill == 55_00
@@ -317,14 +304,14 @@ test "the customer isn't charged for a step that a covered repair needed anyway"
 }
 
 test "removed labor uses none of the deductible or the limit" {
-  terms = Terms { ..washer_terms(), provider_deductible: 30_00, provider_limit_left: 40_00 }
+  terms = Terms { ..plain_terms(), provider_deductible: 30_00, provider_limit_left: 40_00 }
   lines = [labor(0, "open", 20_00), labor(0, "open", 20_00), part(0, 50_00)]
   decision = decide(terms, washer(), claim_on("2025-01-01", [defect("pump")], lines))
   expect decision.shares == Shares { provider: 40_00, customer: 30_00 }
 }
 
 test "a covered part that keeps failing makes a case for a new machine, under any of its names" {
-  terms = Terms { ..washer_terms(), replace_after_repairs: 2 }
+  terms = Terms { ..plain_terms(), replace_after_repairs: 2 }
   repair = replacing("pump 2", "2023-06-01")
   var machine = washer_after([
     mended("pump", "2022-09-01"),
@@ -344,12 +331,12 @@ test "a covered part that keeps failing makes a case for a new machine, under an
 test "a covered part that can't be had makes a case, even before anything is billed" {
   faults =
     [defect("filter"), defect("motor")].map(fault => Fault { ..fault, is_part_unavailable: true })
-  decision = decide(washer_terms(), washer(), claim_on("2030-01-01", faults, []))
+  decision = decide(plain_terms(), washer(), claim_on("2030-01-01", faults, []))
   expect decision.grounds_for_replacing == [:part_unavailable(1)]
 }
 
 test "covered work makes a case once it reaches the set share of the price" {
-  terms = Terms { ..washer_terms(), replace_at_percent: 50, provider_deductible: 50_00 }
+  terms = Terms { ..plain_terms(), replace_at_percent: 50, provider_deductible: 50_00 }
   repair = replacing("pump", "2025-01-01")
   expect decide(terms, Machine { ..washer(), price: 620_00 }, repair).grounds_for_replacing
     == [:too_costly(310_00)]
@@ -360,14 +347,14 @@ test "covered work makes a case once it reaches the set share of the price" {
 }
 
 test "misuse never makes a case for a new machine" {
-  terms = Terms { ..washer_terms(), replace_after_repairs: 0, replace_at_percent: 0 }
+  terms = Terms { ..plain_terms(), replace_after_repairs: 0, replace_at_percent: 0 }
   fault = Fault { part: "pump", cause: :misuse, is_part_unavailable: true }
   repair = claim_on("2023-01-01", [fault], [part(0, 900_00)])
   expect decide(terms, Machine { ..washer(), price: 1 }, repair).grounds_for_replacing.is_empty()
 }
 
 test "a visit that finds nothing wrong makes no case for a new machine" {
-  var terms = Terms { ..washer_terms(), replace_after_repairs: 1, replace_at_percent: 50 }
+  var terms = Terms { ..plain_terms(), replace_after_repairs: 1, replace_at_percent: 50 }
   terms.warranties[0].conditions.causes.push(:no_fault_found)
   machine = Machine { ..washer_after([mended("pump", "2022-06-01")]), price: 120_00 }
   fault = Fault { part: "pump", cause: :no_fault_found, is_part_unavailable: true }

@@ -1,5 +1,5 @@
+import ../tests/washer { claim_on, defect, general, plain_terms, washer }
 import ./terms { Cause }
-import ../tests/washer { claim_on, defect, general, washer, washer_terms }
 
 // Returns the reasons of each cover in turn, for the claim's first fault.
 fn reasons(terms: Terms, machine: Machine, repair: Claim, cost: Cost) -> List<List<Reason>> {
@@ -8,14 +8,14 @@ fn reasons(terms: Terms, machine: Machine, repair: Claim, cost: Cost) -> List<Li
 
 test "the motor's own warranty outlasts the others, but only for the part" {
   repair = claim_on("2029-01-07", [defect("motor")], [])
-  expect reasons(washer_terms(), washer(), repair, :part) == [[:expired], [], [:expired]]
-  expect reasons(washer_terms(), washer(), repair, each(Cost.labor, Cost.travel))
+  expect reasons(plain_terms(), washer(), repair, :part) == [[:expired], [], [:expired]]
+  expect reasons(plain_terms(), washer(), repair, each(Cost.labor, Cost.travel))
     == [[:expired], [:cost_not_covered], [:expired]]
 }
 
 test "a warranty is only for the parts in its scope" {
   repair = claim_on("2023-01-01", [defect("filter")], [])
-  expect reasons(washer_terms(), washer(), repair, :part)
+  expect reasons(plain_terms(), washer(), repair, :part)
     == [[:part_not_covered], [:part_not_covered], [:part_not_covered, :not_started]]
 }
 
@@ -50,7 +50,7 @@ test "one reason doesn't hide another" {
   repair.is_technician_authorized = false
   machine = Machine { ..washer(), is_used_commercially: true }
 
-  expect reasons(washer_terms(), machine, repair, :part)[0] == [
+  expect reasons(plain_terms(), machine, repair, :part)[0] == [
     :part_not_covered,
     :expired,
     :cause_not_covered,
@@ -60,7 +60,7 @@ test "one reason doesn't hide another" {
 }
 
 test "a warranty may allow commercial use and any technician" {
-  var terms = washer_terms()
+  var terms = plain_terms()
   terms.warranties[0].conditions.allows_commercial_use = true
   terms.warranties[1].conditions.allows_any_technician = true
   repair = Claim {
@@ -77,7 +77,7 @@ test "a warranty may allow commercial use and any technician" {
 test "without a purchase date, no warranty is called expired" {
   repair = claim_on("2099-01-01", [defect("motor")], [])
   machine = Machine { ..washer(), purchased_on: none }
-  expect reasons(washer_terms(), machine, repair, :labor)
+  expect reasons(plain_terms(), machine, repair, :labor)
     == [[:purchase_date_missing], [:cost_not_covered], [:purchase_date_missing]]
 }
 

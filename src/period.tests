@@ -1,4 +1,4 @@
-fn date(text: Str) -> Date { Date.parse(text) else panic("{text} isn't a date") }
+import ../tests/washer { date }
 
 fn first_year(purchase: Str, day: Str) -> Timing {
   timing(:months_after_purchase(0), 12, date(purchase), date(day))

@@ -1,15 +1,15 @@
 // Claims that are decided with agreed rates. The terms and the rates are those in hosts/c/.
 
 import ../warranty { Decision, decide }
-import ../src/input { Listing, Problem, RateEntry }
-import ../src/line { LineDecision, Outcome, Refusal, Shares }
+import ../src/input { Listing }
+import ../src/line { LineDecision, Refusal, Shares }
 import ../src/overlap { Overlap }
 import ../src/rates { WriteOff }
-import ../src/repair { Claim, Fault, Machine, PastRepair }
+import ../src/repair { Claim, Fault, Machine }
 import ../src/terms { Cents, Payer, Rates, Terms }
 import ./washer {
-  claim_on, date, defect, labor, mended, part, rate, replaced, sample_terms, travel, washer,
-  washer_after, with_sample_rates,
+  claim_on, date, defect, labor, mended, motor_claim, outcomes, part, rate, replaced, sample_terms,
+  travel, washer, washer_after, with_sample_rates,
 }
 
 const reported_on = "2026-11-30"
@@ -18,21 +18,13 @@ fn rated_terms() -> Terms { with_sample_rates(sample_terms()) }
 
 fn with_motor_b() -> Machine { washer_after([replaced("motor", "motor B", "2023-01-10")]) }
 
-fn motor_claim(day: Str = reported_on) -> Claim {
-  lines = [
-    part(0, 180_00),
-    labor(0, "open cabinet", 30_00),
-    labor(0, "fit motor", 60_00),
-    travel(40_00),
-  ]
-  claim_on(day, [defect("motor B")], lines)
+fn motor_b_claim(day: Str = reported_on) -> Claim {
+  Claim { ..motor_claim(day: day), faults: [defect("motor B")] }
 }
 
 fn with_new_pump() -> Machine { washer_after([replaced("pump", "pump", "2026-06-01")]) }
 
 fn kept(decision: Decision) -> List<Cents> { decision.lines.map(line => line.shares.total()) }
-
-fn outcomes(decision: Decision) -> List<Outcome> { decision.lines.map(line => line.outcome) }
 
 // Returns the reasons that follow those of the covers.
 fn cuts(line: LineDecision) -> [Refusal] {
@@ -69,7 +61,7 @@ test "a padded claim is cut to the rates, and then makes no case for a new machi
 }
 
 test "each payer has its own rates, and a new part has the price of its original" {
-  decision = decide(rated_terms(), with_motor_b(), motor_claim())
+  decision = decide(rated_terms(), with_motor_b(), motor_b_claim())
   expect kept(decision) == [150_00, 28_00, 55_00, 35_00]
   expect cuts(decision.lines[1]) == [over_rate(2_00, 28_00), :deductible(25_00)]
   expect decision.shares == Shares { maker: 150_00, provider: 93_00, customer: 25_00 }
@@ -78,7 +70,7 @@ test "each payer has its own rates, and a new part has the price of its original
 
 test "the limit applies to what the provider's lines keep" {
   terms = Terms { ..rated_terms(), provider_limit_left: 80_00 }
-  decision = decide(terms, with_motor_b(), motor_claim())
+  decision = decide(terms, with_motor_b(), motor_b_claim())
   expect decision.shares == Shares { maker: 150_00, provider: 80_00, customer: 38_00 }
   expect cuts(decision.lines[3]) == [over_rate(5_00, 35_00), :over_limit(13_00)]
 }
@@ -93,8 +85,9 @@ test "a used-up limit takes the provider's rates with it" {
 }
 
 test "a line that nobody covers isn't capped" {
-  too_late = decide(rated_terms(), with_motor_b(), motor_claim("2028-06-01"))
-  used_up = decide(Terms { ..rated_terms(), provider_limit_left: 0 }, with_motor_b(), motor_claim())
+  too_late = decide(rated_terms(), with_motor_b(), motor_b_claim("2028-06-01"))
+  used_up =
+    decide(Terms { ..rated_terms(), provider_limit_left: 0 }, with_motor_b(), motor_b_claim())
   for decision in [too_late, used_up] {
     expect decision.shares == Shares { maker: 150_00, customer: 130_00 }
     expect decision.written_off == 30_00
@@ -160,17 +153,17 @@ test "each unlisted step has the whole rate, and isn't the part or the travel of
 test "without a purchase date, only cover with its own start date caps a line" {
   var terms = rated_terms()
   unproved = Machine { ..with_motor_b(), purchased_on: none }
-  waiting = decide(terms, unproved, motor_claim())
+  waiting = decide(terms, unproved, motor_b_claim())
   expect waiting.lines.all(line => line.outcome == :awaiting_proof)
   expect waiting.shares == Shares { customer: 310_00 } and waiting.written_off == 0
 
   terms.warranties[2].start = :on(date("2024-03-15"))
-  decision = decide(terms, unproved, motor_claim())
+  decision = decide(terms, unproved, motor_b_claim())
   expect decision.shares == Shares { provider: 273_00, customer: 25_00 }
   expect decision.written_off == 12_00
   expect outcomes(decision) == [:awaiting_proof, :covered, :covered, :covered]
-  expect decide(terms, with_motor_b(), motor_claim())
-    == decide(rated_terms(), with_motor_b(), motor_claim())
+  expect decide(terms, with_motor_b(), motor_b_claim())
+    == decide(rated_terms(), with_motor_b(), motor_b_claim())
 }
 
 test "a line loses just what's past its rate, which may be 0" {
@@ -206,7 +199,7 @@ test "a rate, and what's written off, may be as large as 64 bits hold" {
 }
 
 fn bad_rate_in(terms: Terms) -> (Payer, Listing, Size)? {
-  _ = decide(terms, with_motor_b(), motor_claim()) catch :bad_rate(entry) {
+  _ = decide(terms, with_motor_b(), motor_b_claim()) catch :bad_rate(entry) {
     return (entry.payer, entry.list, entry.index)
   }
 
@@ -238,11 +231,11 @@ test "a problem in the claim or the history is given before a bad rate" {
   var terms = rated_terms()
   terms.maker_rates.steps.push(rate("open cabinet", 20_00))
   terms.provider_rates.parts.insert(0, rate("", 10_00))
-  expect decide(terms, with_motor_b(), Claim { ..motor_claim(), faults: [] }) fails :no_faults
+  expect decide(terms, with_motor_b(), Claim { ..motor_b_claim(), faults: [] }) fails :no_faults
 
   unsorted = washer_after([mended("pump", "2023-01-02"), mended("door", "2023-01-01")])
-  expect decide(terms, unsorted, motor_claim()) fails :history_out_of_order(1)
+  expect decide(terms, unsorted, motor_b_claim()) fails :history_out_of_order(1)
 
   visit = replaced("pump", "pump B", "2023-01-10")
-  expect decide(terms, washer_after([visit, visit]), motor_claim()) fails :already_taken_out(_)
+  expect decide(terms, washer_after([visit, visit]), motor_b_claim()) fails :already_taken_out(_)
 }

@@ -1,12 +1,12 @@
 // Parts that an unauthorized technician fitted. The terms are those in hosts/c/.
 
 import ../warranty { decide }
-import ../src/cover { Reason, Source }
-import ../src/line { Objection, Refusal, Shares }
-import ../src/repair { Machine, PastRepair }
+import ../src/line { Refusal, Shares }
+import ../src/repair { PastRepair }
 import ../src/terms { Terms }
 import ./washer {
-  claim_on, date, defect, mended, part, replaced, sample_terms, travel, unauthorized, washer_after,
+  claim_on, defect, mended, objection, part, replaced, sample_terms, travel, unauthorized,
+  washer_after,
 }
 
 fn bad_fitting() -> PastRepair { unauthorized(replaced("pump", "pump", "2028-03-01")) }
@@ -18,25 +18,25 @@ fn why_pump_is_refused(terms: Terms, past: PastRepair, day: Str = "2028-06-01") 
   decision.lines[0].refusals
 }
 
-fn said_by(source: Source, reasons: [Reason]) -> List<Refusal> {
-  reasons.map(reason => Refusal.cover(Objection { source, fault: 0, reason }))
-}
-
 fn said_by_warranties() -> List<Refusal> {
-  said_by(:warranty(0), [:expired])
-    + said_by(:warranty(1), [:part_not_covered])
-    + said_by(:warranty(2), [:expired])
+  [
+    objection(:warranty(0), :expired),
+    objection(:warranty(1), :part_not_covered),
+    objection(:warranty(2), :expired),
+  ]
 }
 
 test "a customer is told why a new part has no fresh cover" {
   expect why_pump_is_refused(sample_terms(), bad_fitting())
-    == said_by_warranties() + said_by(:replaced_part(0), [:fitted_by_unauthorized_technician])
+    == said_by_warranties() + [objection(:replaced_part(0), :fitted_by_unauthorized_technician)]
 }
 
 test "an unauthorized fitting first lists the reasons that its cover would have had" {
   expect why_pump_is_refused(sample_terms(), bad_fitting(), "2029-03-01")
-    == said_by_warranties()
-      + said_by(:replaced_part(0), [:expired, :fitted_by_unauthorized_technician])
+    == said_by_warranties() + [
+      objection(:replaced_part(0), :expired),
+      objection(:replaced_part(0), :fitted_by_unauthorized_technician),
+    ]
 }
 
 test "nothing is said of a mend, or of fresh cover that the terms don't give" {
@@ -49,7 +49,7 @@ test "nothing is said of a mend, or of fresh cover that the terms don't give" {
 
 test "a line that lists an unauthorized fitting doesn't say that there's no warranty" {
   expect why_pump_is_refused(Terms { ..sample_terms(), warranties: [] }, bad_fitting())
-    == said_by(:replaced_part(0), [:fitted_by_unauthorized_technician])
+    == [objection(:replaced_part(0), :fitted_by_unauthorized_technician)]
 }
 
 test "who fitted the part is judged apart from who makes the claim" {
@@ -57,12 +57,14 @@ test "who fitted the part is judged apart from who makes the claim" {
   machine = washer_after([bad_fitting()])
   var repair = claim_on("2028-06-01", [defect("pump")], [part(0, 50_00)])
   repair.is_technician_authorized = false
-  expect decide(terms, machine, repair).lines[0].refusals
-    == said_by(:replaced_part(0), [:technician_not_authorized, :fitted_by_unauthorized_technician])
+  expect decide(terms, machine, repair).lines[0].refusals == [
+    objection(:replaced_part(0), :technician_not_authorized),
+    objection(:replaced_part(0), :fitted_by_unauthorized_technician),
+  ]
 
   if edit terms.replaced_part_cover is some(fresh) { fresh.allows_any_technician = true }
   expect decide(terms, machine, repair).lines[0].refusals
-    == said_by(:replaced_part(0), [:fitted_by_unauthorized_technician])
+    == [objection(:replaced_part(0), :fitted_by_unauthorized_technician)]
 }
 
 test "earlier fresh cover still pays, and is asked after the unauthorized fitting" {
@@ -73,10 +75,13 @@ test "earlier fresh cover still pays, and is asked after the unauthorized fittin
   expect decision.lines[0].covered_by == :replaced_part(0) and decision.lines[0].refusals == []
 
   expect decision.lines[1].outcome == :refused
-  expect decision.lines[1].refusals
-    == said_by(:warranty(0), [:expired])
-      + said_by(:warranty(1), [:part_not_covered, :cost_not_covered])
-      + said_by(:warranty(2), [:expired])
-      + said_by(:replaced_part(1), [:cost_not_covered, :fitted_by_unauthorized_technician])
-      + said_by(:replaced_part(0), [:cost_not_covered])
+  expect decision.lines[1].refusals == [
+    objection(:warranty(0), :expired),
+    objection(:warranty(1), :part_not_covered),
+    objection(:warranty(1), :cost_not_covered),
+    objection(:warranty(2), :expired),
+    objection(:replaced_part(1), :cost_not_covered),
+    objection(:replaced_part(1), :fitted_by_unauthorized_technician),
+    objection(:replaced_part(0), :cost_not_covered),
+  ]
 }

@@ -1,6 +1,9 @@
 // The washing machine that the example tests share. It was bought on 2022-03-15.
 
 import time { Date }
+import ../warranty { Decision }
+import ../src/cover { Reason, Source }
+import ../src/line { Objection, Outcome, Refusal }
 import ../src/repair { Claim, Fault, Labor, Line, Machine, PastRepair }
 import ../src/terms { Cents, Conditions, Rate, Rates, Terms, Warranty }
 
@@ -46,8 +49,9 @@ pub fn extension() -> Warranty {
   }
 }
 
-// A new part has a year's cover, on the part and the labor.
-pub fn washer_terms() -> Terms {
+// These have no deductible, limit or thresholds. A new part has a year's cover, on the part and the
+// labor.
+pub fn plain_terms() -> Terms {
   Terms {
     warranties: [general(), motor(), extension()],
     replaced_part_cover: Conditions { part_months: 12, labor_months: 12, causes: [:defect] },
@@ -57,7 +61,7 @@ pub fn washer_terms() -> Terms {
 // These terms, and the rates below, are those in hosts/c/.
 pub fn sample_terms() -> Terms {
   Terms {
-    ..washer_terms(),
+    ..plain_terms(),
     provider_deductible: 25_00,
     provider_limit_left: 500_00,
     replace_after_repairs: 2,
@@ -128,4 +132,10 @@ pub fn motor_claim(trip: Cents = 40_00, day: Str = "2026-11-30") -> Claim {
     travel(trip),
   ]
   claim_on(day, [defect("motor")], lines)
+}
+
+pub fn outcomes(decision: Decision) -> List<Outcome> { decision.lines.map(line => line.outcome) }
+
+pub fn objection(source: Source, reason: Reason, fault: Size = 0) -> Refusal {
+  :cover(Objection { source, fault, reason })
 }
