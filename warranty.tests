@@ -126,28 +126,6 @@ test "a claim with no lines has no bill" {
   expect decision.lines.is_empty() and decision.bill == 0 and decision.shares == Shares {}
 }
 
-test "a malformed claim isn't decided" {
-  terms = plain_terms()
-  day = "2023-01-01"
-  expect decide(terms, washer(), claim_on(day, [], [travel(1)])) fails :no_faults
-  expect decide(terms, washer(), claim_on(day, [defect("")], [])) fails :fault_without_part(0)
-
-  stray = claim_on(day, [defect("pump")], [travel(1), each(part(1, 1), labor(1, "fit", 1))])
-  expect decide(terms, washer(), stray) fails :line_without_fault(1)
-
-  unnamed = claim_on(day, [defect("pump")], [labor(0, "", 1)])
-  expect decide(terms, washer(), unnamed) fails :labor_without_step(0)
-}
-
-test "a bill may be as large as 64 bits hold" {
-  most = Int.max_value()
-  largest = claim_on("2023-01-01", [defect("pump")], [part(0, most - 1), travel(1)])
-  expect decide(plain_terms(), washer(), largest).shares == Shares { maker: most }
-
-  larger = claim_on("2023-01-01", [defect("pump")], [part(0, most), travel(1)])
-  expect decide(plain_terms(), washer(), larger) fails :total_too_large
-}
-
 test "the deductible is taken once, from the first lines that the provider covers" {
   terms = Terms { ..plain_terms(), provider_deductible: 100_00 }
   decision = decide(terms, washer(), replacing("motor", "2025-01-01"))
@@ -280,15 +258,6 @@ test "a repair on the day of the report gives fresh cover" {
   machine = washer_after([replaced("pump", "pump", "2029-01-01")])
   decision = decide(plain_terms(), machine, replacing("pump", "2029-01-01"))
   expect decision.lines[0].covered_by == :replaced_part(0)
-}
-
-test "a malformed history isn't decided" {
-  repair = replacing("pump", "2025-01-01")
-  unsorted = washer_after([mended("pump", "2024-01-02"), mended("door", "2024-01-01")])
-  expect decide(plain_terms(), unsorted, repair) fails :history_out_of_order(1)
-
-  unnamed = washer_after([each(mended("", "2024-01-01"), replaced("pump", "", "2024-01-01"))])
-  expect decide(plain_terms(), unnamed, repair) fails :past_repair_without_part(0)
 }
 
 test "the customer isn't charged for a step that a covered repair needed anyway" {

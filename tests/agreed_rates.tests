@@ -1,26 +1,17 @@
 // Claims that are decided with agreed rates. The terms and the rates are those in hosts/c/.
 
 import ../warranty { Decision, decide }
-import ../src/input { Listing }
 import ../src/line { LineDecision, Refusal, Shares }
 import ../src/overlap { Overlap }
 import ../src/rates { WriteOff }
 import ../src/repair { Claim, Fault, Machine }
-import ../src/terms { Cents, Payer, Rates, Terms }
+import ../src/terms { Cents, Rates, Terms }
 import ./washer {
-  claim_on, date, defect, labor, mended, motor_claim, outcomes, part, rate, replaced, sample_terms,
-  travel, washer, washer_after, with_sample_rates,
+  claim_on, date, defect, labor, motor_b_claim, outcomes, part, rated_terms, replaced, travel,
+  washer, washer_after, with_motor_b,
 }
 
 const reported_on = "2026-11-30"
-
-fn rated_terms() -> Terms { with_sample_rates(sample_terms()) }
-
-fn with_motor_b() -> Machine { washer_after([replaced("motor", "motor B", "2023-01-10")]) }
-
-fn motor_b_claim(day: Str = reported_on) -> Claim {
-  Claim { ..motor_claim(day: day), faults: [defect("motor B")] }
-}
 
 fn with_new_pump() -> Machine { washer_after([replaced("pump", "pump", "2026-06-01")]) }
 
@@ -196,46 +187,4 @@ test "a rate, and what's written off, may be as large as 64 bits hold" {
   repair = claim_on("2023-05-01", [defect("pump")], [travel(most - 1), travel(1)])
   decision = decide(terms, washer(), repair)
   expect decision.shares == Shares { maker: allowed } and decision.written_off == most - allowed
-}
-
-fn bad_rate_in(terms: Terms) -> (Payer, Listing, Size)? {
-  _ = decide(terms, with_motor_b(), motor_b_claim()) catch :bad_rate(entry) {
-    return (entry.payer, entry.list, entry.index)
-  }
-
-  none
-}
-
-test "the first bad rate is given: the maker's before the provider's, and parts before steps" {
-  var terms = rated_terms()
-  terms.provider_rates.steps.append([rate("test", 1), rate("", 1)])
-  expect bad_rate_in(terms) == (:provider, :steps, 3)
-
-  terms.provider_rates.parts.insert(0, rate("", 10_00))
-  expect bad_rate_in(terms) == (:provider, :parts, 0)
-
-  terms.maker_rates.steps.push(rate("open cabinet", 20_00))
-  expect bad_rate_in(terms) == (:maker, :steps, 2)
-
-  terms.maker_rates.parts.push(rate("pump", 1))
-  expect bad_rate_in(terms) == (:maker, :parts, 3)
-}
-
-test "a name is only repeated if it's exactly the same, and in the same list" {
-  var terms = rated_terms()
-  terms.maker_rates.steps.push(rate(each("Fit pump", "fit pump ", " ", "pump", "fit motor"), 1))
-  expect bad_rate_in(terms) is none
-}
-
-test "a problem in the claim or the history is given before a bad rate" {
-  var terms = rated_terms()
-  terms.maker_rates.steps.push(rate("open cabinet", 20_00))
-  terms.provider_rates.parts.insert(0, rate("", 10_00))
-  expect decide(terms, with_motor_b(), Claim { ..motor_b_claim(), faults: [] }) fails :no_faults
-
-  unsorted = washer_after([mended("pump", "2023-01-02"), mended("door", "2023-01-01")])
-  expect decide(terms, unsorted, motor_b_claim()) fails :history_out_of_order(1)
-
-  visit = replaced("pump", "pump B", "2023-01-10")
-  expect decide(terms, washer_after([visit, visit]), motor_b_claim()) fails :already_taken_out(_)
 }

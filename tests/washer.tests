@@ -88,6 +88,8 @@ pub fn with_sample_rates(terms: Terms) -> Terms {
   }
 }
 
+pub fn rated_terms() -> Terms { with_sample_rates(sample_terms()) }
+
 pub fn washer() -> Machine { Machine { purchased_on: date("2022-03-15") } }
 
 pub fn washer_after(history: [PastRepair]) -> Machine { Machine { ..washer(), history } }
@@ -132,6 +134,13 @@ pub fn motor_claim(trip: Cents = 40_00, day: Str = "2026-11-30") -> Claim {
     travel(trip),
   ]
   claim_on(day, [defect("motor")], lines)
+}
+
+pub fn with_motor_b() -> Machine { washer_after([replaced("motor", "motor B", "2023-01-10")]) }
+
+// The same repair, on the washer whose motor is now motor B.
+pub fn motor_b_claim(day: Str = "2026-11-30") -> Claim {
+  Claim { ..motor_claim(day: day), faults: [defect("motor B")] }
 }
 
 pub fn outcomes(decision: Decision) -> List<Outcome> { decision.lines.map(line => line.outcome) }
