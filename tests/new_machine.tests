@@ -1,4 +1,4 @@
-// What counts toward a case for replacing the machine. The terms are those in hosts/c/.
+// When there's a case for replacing the machine, and what counts toward it.
 
 import ../warranty { Decision, decide }
 import ../src/line { Shares }
@@ -6,8 +6,34 @@ import ../src/repair { Fault, Line, Machine, PastRepair }
 import ../src/replacement { Ground, RepeatedFailure }
 import ../src/terms { Terms }
 import ./washer {
-  claim_on, date, defect, general, labor, mended, part, replaced, sample_terms, travel,
-  unauthorized, washer, washer_after,
+  claim_on, defect, general, labor, mended, part, plain_terms, replaced, replacing, sample_terms,
+  travel, unauthorized, washer, washer_after,
+}
+
+test "a covered part that keeps failing makes a case for a new machine, under any of its names" {
+  terms = Terms { ..plain_terms(), replace_after_repairs: 2 }
+  repair = replacing("pump 2", "2023-06-01")
+  var machine = washer_after([
+    mended("pump", "2022-09-01"),
+    mended("door", "2022-10-01"),
+    replaced("pump", "pump 2", "2023-01-01"),
+  ])
+
+  decision = decide(terms, machine, repair)
+  expect decision.grounds_for_replacing
+    == [:repeated_failure(RepeatedFailure { fault: 0, earlier_repairs: 2 })]
+  expect decision.shares == Shares { maker: 310_00 }
+
+  machine.history[0].is_technician_authorized = false
+  expect decide(terms, machine, repair).grounds_for_replacing.is_empty()
+}
+
+test "a repair after the fault was reported isn't an earlier repair" {
+  terms = Terms { ..plain_terms(), replace_after_repairs: 1 }
+  machine =
+    washer_after([each(mended("pump", "2023-01-02"), replaced("pump", "pump", "2023-01-02"))])
+  expect decide(terms, machine, replacing("pump", "2023-01-01")).grounds_for_replacing.is_empty()
+  expect decide(terms, machine, replacing("pump", "2023-01-02")).grounds_for_replacing.size == 1
 }
 
 fn grounds_after(history: [PastRepair], faulty_part: Str) -> List<Ground> {
@@ -40,6 +66,50 @@ test "the next day counts, if any of its repairs was authorized" {
   expect grounds_after(one_visit() + [unauthorized(mend)], "motor B") == []
   expect grounds_after(one_visit() + [unauthorized(mend), mend], "motor B") == [repeated(2)]
   expect grounds_after(one_visit() + [mend, unauthorized(mend)], "motor B") == [repeated(2)]
+}
+
+test "a covered part that can't be had makes a case, even before anything is billed" {
+  faults =
+    [defect("filter"), defect("motor")].map(fault => Fault { ..fault, is_part_unavailable: true })
+  decision = decide(plain_terms(), washer(), claim_on("2030-01-01", faults, []))
+  expect decision.grounds_for_replacing == [:part_unavailable(1)]
+}
+
+test "covered work makes a case once it reaches the set share of the price" {
+  terms = Terms { ..plain_terms(), replace_at_percent: 50, provider_deductible: 50_00 }
+  repair = replacing("pump", "2025-01-01")
+  expect decide(terms, Machine { ..washer(), price: 620_00 }, repair).grounds_for_replacing
+    == [:too_costly(310_00)]
+
+  dearer = Machine { ..washer(), price: each(620_01, Int.max_value()) }
+  expect decide(terms, dearer, repair).grounds_for_replacing.is_empty()
+  expect decide(terms, washer(), repair).grounds_for_replacing.is_empty()
+}
+
+test "misuse never makes a case for a new machine" {
+  terms = Terms { ..plain_terms(), replace_after_repairs: 0, replace_at_percent: 0 }
+  fault = Fault { part: "pump", cause: :misuse, is_part_unavailable: true }
+  repair = claim_on("2023-01-01", [fault], [part(0, 900_00)])
+  expect decide(terms, Machine { ..washer(), price: 1 }, repair).grounds_for_replacing.is_empty()
+}
+
+test "a visit that finds nothing wrong makes no case for a new machine" {
+  var terms = Terms { ..plain_terms(), replace_after_repairs: 1, replace_at_percent: 50 }
+  terms.warranties[0].conditions.causes.push(:no_fault_found)
+  machine = Machine { ..washer_after([mended("pump", "2022-06-01")]), price: 120_00 }
+  fault = Fault { part: "pump", cause: :no_fault_found, is_part_unavailable: true }
+  var repair = claim_on("2023-01-01", [fault], [labor(0, "inspect", 30_00), travel(40_00)])
+
+  decision = decide(terms, machine, repair)
+  expect decision.shares == Shares { maker: 70_00 }
+  expect decision.grounds_for_replacing == []
+
+  // Nor does it help to add a fault that nobody covers.
+  repair.faults.push(Fault { part: "door", cause: :misuse })
+  expect decide(terms, machine, repair).grounds_for_replacing == []
+
+  repair.faults[0].cause = :defect
+  expect decide(terms, machine, repair).grounds_for_replacing.size == 3
 }
 
 // Nothing is wrong with the pump, which is fault 0, and the knob is defective. The maker covers
