@@ -1,6 +1,8 @@
+// Who pays for a line, and the reasons that it's given. Each other topic has a file in tests/.
+
 import ./src/repair { Fault }
 import ./tests/washer {
-  claim_on, date, defect, extension, general, labor, motor, objection, outcomes, part, plain_terms,
+  claim_on, defect, extension, general, labor, motor, objection, outcomes, part, plain_terms,
   replacing, travel, washer,
 }
 
@@ -80,23 +82,6 @@ test "travel is covered if any fault is, and otherwise has the reasons of each" 
   ]
 }
 
-test "a missing purchase date asks for proof, and holds only the lines that proof could help" {
-  faults = [defect("pump"), Fault { part: "door", cause: :misuse }]
-  repair = claim_on("2023-01-01", faults, [part(0, 50_00), part(1, 30_00)])
-  decision = decide(plain_terms(), Machine { ..washer(), purchased_on: none }, repair)
-  expect decision.needs_proof_of_purchase
-  expect outcomes(decision) == [:awaiting_proof, :refused]
-  expect decision.shares == Shares { customer: 80_00 }
-}
-
-test "cover with its own start date pays while proof is awaited" {
-  var terms = plain_terms()
-  terms.warranties[2].start = :on(date("2024-03-15"))
-  machine = Machine { ..washer(), purchased_on: none }
-  decision = decide(terms, machine, replacing("pump", "2025-01-01"))
-  expect decision.needs_proof_of_purchase and decision.shares == Shares { provider: 310_00 }
-}
-
 test "a visit that finds nothing is paid for only by cover that lists it" {
   fault = Fault { part: "pump", cause: :no_fault_found }
   repair = claim_on("2023-01-01", [fault], [labor(0, "inspect", 30_00), travel(40_00)])
@@ -112,60 +97,6 @@ test "a claim with no lines has no bill" {
   expect decision.lines.is_empty() and decision.bill == 0 and decision.shares == Shares {}
 }
 
-test "the deductible is taken once, from the first lines that the provider covers" {
-  terms = Terms { ..plain_terms(), provider_deductible: 100_00 }
-  decision = decide(terms, washer(), replacing("motor", "2025-01-01"))
-  expect decision.shares == Shares { maker: 180_00, provider: 30_00, customer: 100_00 }
-  expect outcomes(decision) == [:covered, :refused, :partly_covered]
-  expect decision.lines[1].refusals.last() == :deductible(90_00)
-  expect decision.lines[2].refusals.last() == :deductible(10_00)
-}
-
-test "the provider pays up to its limit, after the deductible" {
-  terms = Terms { ..plain_terms(), provider_deductible: 50_00, provider_limit_left: 100_00 }
-  decision = decide(terms, washer(), replacing("pump", "2025-01-01"))
-  expect decision.shares == Shares { provider: 100_00, customer: 210_00 }
-  expect outcomes(decision) == [:partly_covered, :refused, :refused]
-  expect decision.lines[0].refusals.last_items(2) == [:deductible(50_00), :over_limit(30_00)]
-}
-
-test "a limit that's used up is listed beside other reasons, and doesn't bind the maker" {
-  terms = Terms { ..plain_terms(), provider_limit_left: 0 }
-  decision = decide(terms, washer(), replacing("motor", "2028-01-01"))
-  expect decision.shares == Shares { maker: 180_00, customer: 130_00 }
-  expect decision.lines[1].refusals.last_items(2)
-    == [objection(:warranty(2), :expired), objection(:warranty(2), :limit_used_up)]
-}
-
-test "a deductible awaits proof if the maker might pay the line" {
-  var terms = Terms { ..plain_terms(), provider_deductible: 50_00 }
-  terms.warranties[2].start = :on(date("2024-03-15"))
-  machine = Machine { ..washer(), purchased_on: none }
-  decision = decide(terms, machine, replacing("pump", "2025-01-01"))
-  expect outcomes(decision) == [:awaiting_proof, :covered, :covered]
-}
-
-test "a step isn't refused while proof could show that a covered repair needed it anyway" {
-  faults = [Fault { part: "door", cause: :misuse }, defect("pump")]
-  lines = [labor(0, "open", 20_00), labor(0, "fit door", 35_00), labor(1, "open", 20_00)]
-  repair = claim_on("2023-01-01", faults, lines)
-  expect outcomes(decide(plain_terms(), washer(), repair)) == [:removed, :refused, :covered]
-
-  unproved = Machine { ..washer(), purchased_on: none }
-  expect outcomes(decide(plain_terms(), unproved, repair)) == [:awaiting_proof, :refused, :removed]
-}
-
-test "a line isn't refused as over the limit while proof could free that limit" {
-  var terms = Terms { ..plain_terms(), provider_limit_left: 180_00 }
-  terms.warranties[2].start = :on(date("2022-03-15"))
-  faults = [defect("motor"), Fault { part: "door", cause: :accident }]
-  repair = claim_on("2023-01-01", faults, [part(0, 180_00), part(1, 50_00)])
-  expect decide(terms, washer(), repair).shares == Shares { maker: 180_00, provider: 50_00 }
-
-  unproved = Machine { ..washer(), purchased_on: none }
-  expect outcomes(decide(terms, unproved, repair)) == [:covered, :awaiting_proof]
-}
-
 test "the customer isn't charged for a step that a covered repair needed anyway" {
   faults = [Fault { part: "door", cause: :misuse }, defect("pump")]
   lines = [labor(0, "open", 20_00), labor(0, "fit door", 35_00), labor(1, "open", 20_00)]
@@ -176,11 +107,4 @@ test "the customer isn't charged for a step that a covered repair needed anyway"
   expect decision.shares == Shares { maker: 20_00, customer: 35_00 }
   expect decision.lines[0].refusals.first() == objection(:warranty(0), :cause_not_covered)
   expect decision.lines[0].refusals.last() == :overlap(Overlap { line: 2, amount: 20_00 })
-}
-
-test "removed labor uses none of the deductible or the limit" {
-  terms = Terms { ..plain_terms(), provider_deductible: 30_00, provider_limit_left: 40_00 }
-  lines = [labor(0, "open", 20_00), labor(0, "open", 20_00), part(0, 50_00)]
-  decision = decide(terms, washer(), claim_on("2025-01-01", [defect("pump")], lines))
-  expect decision.shares == Shares { provider: 40_00, customer: 30_00 }
 }

@@ -1,4 +1,4 @@
-// Claims that are decided with agreed rates. The terms and the rates are those in hosts/c/.
+// Claims that are decided with agreed rates.
 
 import ../warranty { Decision, decide }
 import ../src/line { LineDecision, Refusal, Shares }

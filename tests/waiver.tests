@@ -1,4 +1,4 @@
-// Claims on which the provider's deductible may be waived. The terms are those in hosts/c/.
+// Claims on which the provider's deductible may be waived.
 
 import ../warranty { Decision, decide }
 import ../src/line { Refusal, Shares }
