@@ -1,7 +1,7 @@
 // Who pays for a line, and the reasons that it's given. Each other topic has a file in tests/.
 
 import ./src/repair { Fault }
-import ./tests/washer {
+import ./tests/support/washer {
   claim_on, defect, extension, general, labor, motor, objection, outcomes, part, plain_terms,
   replacing, travel, washer,
 }

@@ -1,4 +1,4 @@
-import ../tests/washer { claim_on, defect, general, plain_terms, washer }
+import ../tests/support/washer { claim_on, defect, general, plain_terms, washer }
 import ./terms { Cause }
 
 // Returns the reasons of each cover in turn, for the claim's first fault.

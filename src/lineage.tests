@@ -1,4 +1,4 @@
-import ../tests/washer { date, mended, replaced }
+import ../tests/support/washer { date, mended, replaced }
 
 const day = "2021-01-01"
 

@@ -1,4 +1,4 @@
-import ../tests/washer { labor, part, travel }
+import ../tests/support/washer { labor, part, travel }
 
 test "the first of equally covered lines keeps a step" {
   lines = [labor(0, "open", 20), labor(0, "fit", 50), labor(1, "open", 20), labor(2, "open", 15)]

@@ -1,4 +1,4 @@
-import ../tests/washer { date }
+import ../tests/support/washer { date }
 
 fn first_year(purchase: Str, day: Str) -> Timing {
   timing(:months_after_purchase(0), 12, date(purchase), date(day))

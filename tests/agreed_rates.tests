@@ -6,7 +6,7 @@ import ../src/overlap { Overlap }
 import ../src/rates { WriteOff }
 import ../src/repair { Claim, Fault, Machine }
 import ../src/terms { Cents, Rates, Terms }
-import ./washer {
+import ./support/washer {
   claim_on, date, defect, labor, motor_b_claim, outcomes, part, rated_terms, replaced, travel,
   washer, washer_after, with_motor_b,
 }

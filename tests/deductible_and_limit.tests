@@ -3,7 +3,7 @@
 import ../warranty { decide }
 import ../src/line { Shares }
 import ../src/terms { Terms }
-import ./washer {
+import ./support/washer {
   claim_on, defect, labor, objection, outcomes, part, plain_terms, replacing, washer,
 }
 

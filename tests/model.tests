@@ -10,8 +10,8 @@ import ../src/rates { WriteOff }
 import ../src/repair { Line, Machine, PastRepair }
 import ../src/replacement { Ground, RepeatedFailure }
 import ../src/terms { Cost, Payer, Rates, Warranty }
-import ./clashes { first_clash, name_in_its_place }
-import ./scenario { Dice, Scenario }
+import ./support/clash_model { first_clash, name_in_its_place }
+import ./support/scenario { Dice, Scenario }
 
 // What a part has inherited.
 data Record {

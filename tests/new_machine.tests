@@ -5,7 +5,7 @@ import ../src/line { Shares }
 import ../src/repair { Fault, Line, Machine, PastRepair }
 import ../src/replacement { Ground, RepeatedFailure }
 import ../src/terms { Terms }
-import ./washer {
+import ./support/washer {
   claim_on, defect, general, labor, mended, part, plain_terms, replaced, replacing, sample_terms,
   travel, unauthorized, washer, washer_after,
 }

@@ -7,7 +7,7 @@ import ../src/line { Shares }
 import ../src/repair { Claim, Machine, PastRepair }
 import ../src/replacement { RepeatedFailure }
 import ../src/terms { Payer, Terms }
-import ./washer {
+import ./support/washer {
   claim_on, date, defect, labor, mended, motor_b_claim, motor_claim, part, plain_terms, rate,
   rated_terms, replaced, replacing, sample_terms, travel, washer, washer_after, with_motor_b,
 }

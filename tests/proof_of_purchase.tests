@@ -4,7 +4,9 @@ import ../warranty { decide }
 import ../src/line { Shares }
 import ../src/repair { Fault, Machine }
 import ../src/terms { Terms }
-import ./washer { claim_on, date, defect, labor, outcomes, part, plain_terms, replacing, washer }
+import ./support/washer {
+  claim_on, date, defect, labor, outcomes, part, plain_terms, replacing, washer,
+}
 
 test "a missing purchase date asks for proof, and holds only the lines that proof could help" {
   faults = [defect("pump"), Fault { part: "door", cause: :misuse }]

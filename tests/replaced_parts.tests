@@ -4,7 +4,7 @@ import ../warranty { decide }
 import ../src/line { Refusal, Shares }
 import ../src/repair { PastRepair }
 import ../src/terms { Terms }
-import ./washer {
+import ./support/washer {
   claim_on, defect, mended, objection, part, plain_terms, replaced, replacing, sample_terms, travel,
   unauthorized, washer, washer_after,
 }

@@ -4,7 +4,7 @@ import ../warranty { Decision, decide }
 import ../src/line { Refusal, Shares }
 import ../src/repair { Claim, Fault, Machine }
 import ../src/terms { Cents, Terms }
-import ./washer {
+import ./support/washer {
   claim_on, date, defect, labor, motor_claim, part, replaced, sample_terms, travel, washer,
   washer_after, with_sample_rates,
 }

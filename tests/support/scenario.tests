@@ -3,9 +3,9 @@
 
 import random
 import time { Date }
-import ../src/repair { Charge, Claim, Fault, Labor, Line, Machine, PastRepair }
-import ../src/terms { Cause, Conditions, Payer, Rate, Rates, Scope, Start, Terms, Warranty }
-import ./clashes { first_clash }
+import ../../src/repair { Charge, Claim, Fault, Labor, Line, Machine, PastRepair }
+import ../../src/terms { Cause, Conditions, Payer, Rate, Rates, Scope, Start, Terms, Warranty }
+import ./clash_model { first_clash }
 
 pub data Scenario { terms: Terms, machine: Machine, repair: Claim }
 

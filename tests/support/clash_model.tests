@@ -1,8 +1,9 @@
 // A slow, plain model of a history that contradicts itself, which shares none of the library's
-// functions.
+// functions. tests/model.tests compares the library with it, and scenario.tests uses it to draw
+// histories that have no clash.
 
-import ../src/input { Clash, Problem }
-import ../src/repair { PastRepair }
+import ../../src/input { Clash, Problem }
+import ../../src/repair { PastRepair }
 
 fn puts_in(past: PastRepair, name: Str) -> Bool {
   past.fitted == name or past.fitted is none and past.part == name

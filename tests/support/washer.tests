@@ -1,11 +1,12 @@
-// The washing machine that the example tests share. It was bought on 2022-03-15.
+// The washing machine that the example tests share, and short ways to write their claims and
+// answers. It was bought on 2022-03-15.
 
 import time { Date }
-import ../warranty { Decision }
-import ../src/cover { Reason, Source }
-import ../src/line { Objection, Outcome, Refusal }
-import ../src/repair { Claim, Fault, Labor, Line, Machine, PastRepair }
-import ../src/terms { Cents, Conditions, Rate, Rates, Terms, Warranty }
+import ../../warranty { Decision }
+import ../../src/cover { Reason, Source }
+import ../../src/line { Objection, Outcome, Refusal }
+import ../../src/repair { Claim, Fault, Labor, Line, Machine, PastRepair }
+import ../../src/terms { Cents, Conditions, Rate, Rates, Terms, Warranty }
 
 pub fn date(text: Str) -> Date { Date.parse(text) else panic("{text} isn't a date") }
 
