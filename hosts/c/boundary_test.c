@@ -62,7 +62,8 @@ static bool is_stopped(Case input) {
   return status == warranty_PANICKED;
 }
 
-static void test_values_out_of_range_stop_only_their_call(void) {
+// next_claim_test.c tests what such a stop does to the heap.
+static void test_a_value_out_of_range_stops_the_call(void) {
   Case input = valid;
   input.line.amount = -1;
   CHECK(is_stopped(input));
@@ -155,25 +156,30 @@ static void test_a_large_claim(void) {
   warranty_drop_Decision(&result.ok);
 }
 
-// Each step is on the maker's list, and is claimed twice. Then the list's last entry is spoiled.
-static void test_a_whole_price_list(void) {
-  enum { STEPS = 50000, LINES = 2 * STEPS };
-  static char names[STEPS][8];
-  static warranty_Rate steps[STEPS];
-  static warranty_Line lines[LINES];
+enum { LISTED_STEPS = 50000 };
 
-  for (int i = 0; i < STEPS; i++) {
+// Fills the maker's list with steps at 0.10, and returns a claim that asks 0.25 for each, twice.
+static warranty_Claim claim_whole_price_list(warranty_Terms *terms, warranty_Date reported_on) {
+  static char names[LISTED_STEPS][8];
+  static warranty_Rate steps[LISTED_STEPS];
+  static warranty_Line lines[2 * LISTED_STEPS];
+  static warranty_Fault faults[] = {{.part = TEXT("pump"), .cause = warranty_Cause_defect}};
+
+  for (int i = 0; i < LISTED_STEPS; i++) {
     warranty_Text name = {names[i], (size_t)sprintf(names[i], "%d", i), 0};
     steps[i] = (warranty_Rate){name, 10};
     lines[i] = (warranty_Line){{.kind = warranty_Charge_labor, .labor = {0, name}}, 25};
-    lines[STEPS + i] = lines[i];
+    lines[LISTED_STEPS + i] = lines[i];
   }
 
-  warranty_Terms terms = washer_terms_with_rates();
-  terms.maker_rates.steps = (warranty_RateList)LIST(steps);
-  warranty_Fault faults[] = {valid.fault};
-  warranty_Claim claim = {.reported_on = {2023, 5, 1}, .is_technician_authorized = true,
+  terms->maker_rates.steps = (warranty_RateList)LIST(steps);
+  return (warranty_Claim){.reported_on = reported_on, .is_technician_authorized = true,
                           .faults = LIST(faults), .lines = LIST(lines)};
+}
+
+static void test_a_whole_price_list(void) {
+  warranty_Terms terms = washer_terms_with_rates();
+  warranty_Claim claim = claim_whole_price_list(&terms, (warranty_Date){2023, 5, 1});
   clock_t start = clock();
   warranty_DecisionOrProblem result = warranty_decide(&terms, &valid.machine, &claim);
   CHECK(clock() - start < 10 * CLOCKS_PER_SEC);
@@ -182,26 +188,35 @@ static void test_a_whole_price_list(void) {
   CHECK(result.ok.shares.maker == 500000 && result.ok.bill == 500000);
   CHECK(result.ok.removed == 1250000 && result.ok.written_off == 750000);
   warranty_drop_Decision(&result.ok);
+}
 
-  // Under the extension, it takes every one of the lines to reach the waiver's amount.
-  claim.reported_on = (warranty_Date){2026, 11, 30};
+static void test_a_bad_rate_at_the_end_of_a_price_list(void) {
+  warranty_Terms terms = washer_terms_with_rates();
+  warranty_Claim claim = claim_whole_price_list(&terms, (warranty_Date){2026, 11, 30});
+  warranty_Rate *steps = terms.maker_rates.steps.data;
+  steps[LISTED_STEPS - 1].name = steps[0].name;
+
+  warranty_DecisionOrProblem result = warranty_decide(&terms, &valid.machine, &claim);
+  CHECK(result.kind == warranty_DecisionOrProblem_failed);
+  CHECK(result.failed.kind == warranty_Problem_bad_rate);
+  warranty_RateEntry entry = result.failed.bad_rate;
+  CHECK(entry.payer == warranty_Payer_maker && entry.list == warranty_Listing_steps);
+  CHECK(entry.index == LISTED_STEPS - 1);
+}
+
+// The extension covers this claim, and it takes every one of the steps to reach the amount.
+static void test_a_waiver_counts_all_of_a_large_claim(void) {
+  warranty_Terms terms = washer_terms_with_rates();
+  warranty_Claim claim = claim_whole_price_list(&terms, (warranty_Date){2026, 11, 30});
   terms.provider_limit_left.is_some = false;
   for (int short_by = 0; short_by < 2; short_by++) {
-    terms.waive_deductible_at = (warranty_IntOrNone)SOME(25 * STEPS + short_by);
-    result = warranty_decide(&terms, &valid.machine, &claim);
+    terms.waive_deductible_at = (warranty_IntOrNone)SOME(25 * LISTED_STEPS + short_by);
+    warranty_DecisionOrProblem result = warranty_decide(&terms, &valid.machine, &claim);
     CHECK(result.kind == warranty_DecisionOrProblem_ok);
     CHECK(result.ok.is_deductible_waived == !short_by);
     CHECK(result.ok.shares.customer == (short_by ? 2500 : 0));
     warranty_drop_Decision(&result.ok);
   }
-
-  steps[STEPS - 1].name = steps[0].name;
-  result = warranty_decide(&terms, &valid.machine, &claim);
-  CHECK(result.kind == warranty_DecisionOrProblem_failed);
-  CHECK(result.failed.kind == warranty_Problem_bad_rate);
-  warranty_RateEntry entry = result.failed.bad_rate;
-  CHECK(entry.payer == warranty_Payer_maker && entry.list == warranty_Listing_steps);
-  CHECK(entry.index == STEPS - 1);
 }
 
 // Each repair gives the pump a new name, and then the last one is spoiled in each way.
@@ -262,11 +277,13 @@ static void test_many_unauthorized_fittings(void) {
 }
 
 int main(void) {
-  test_values_out_of_range_stop_only_their_call();
+  test_a_value_out_of_range_stops_the_call();
   test_a_problem_has_an_index_and_words();
   test_a_zeroed_machine_asks_for_proof();
   test_a_large_claim();
   test_a_whole_price_list();
+  test_a_bad_rate_at_the_end_of_a_price_list();
+  test_a_waiver_counts_all_of_a_large_claim();
   test_a_clash_at_the_end_of_a_long_history();
   test_many_unauthorized_fittings();
 }
