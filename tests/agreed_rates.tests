@@ -109,6 +109,22 @@ test "what a maker with no rates pays still counts against the provider's rate" 
     == [:overlap(Overlap { line: 1, amount: 30_00 }), over_rate(10_00, 28_00)]
 }
 
+fn decide_shared_step(for_pump: Cents) -> Decision {
+  lines = [labor(0, "open cabinet", for_pump), labor(1, "open cabinet", 30_00)]
+  decide(rated_terms(), washer(), claim_on("2023-05-01", [defect("pump"), defect("filter")], lines))
+}
+
+test "asking just the rate for a shared step can cost the customer" {
+  over = decide_shared_step(for_pump: 30_00)
+  expect over.shares == Shares { maker: 20_00 } and over.written_off == 10_00
+  expect outcomes(over) == [:covered, :removed]
+
+  exact = decide_shared_step(for_pump: 20_00)
+  expect exact.lines.map(line => line.shares)
+    == [Shares { maker: 20_00 }, Shares { customer: 10_00 }]
+  expect exact.written_off == 0 and outcomes(exact) == [:covered, :refused]
+}
+
 fn pump_claimed_twice() -> Claim {
   faults = [Fault { part: "pump", cause: :accident }, defect("pump")]
   claim_on(reported_on, faults, [part(0, 50_00), part(1, 50_00)])

@@ -6,8 +6,8 @@ import ../src/repair { Fault, Line, Machine, PastRepair }
 import ../src/replacement { Ground, RepeatedFailure }
 import ../src/terms { Terms }
 import ./support/washer {
-  claim_on, defect, general, labor, mended, part, plain_terms, replaced, replacing, sample_terms,
-  travel, unauthorized, washer, washer_after,
+  claim_on, date, defect, general, labor, mended, motor_claim, part, plain_terms, rated_terms,
+  replaced, replacing, sample_terms, travel, unauthorized, washer, washer_after,
 }
 
 test "a covered part that keeps failing makes a case for a new machine, under any of its names" {
@@ -144,4 +144,36 @@ test "a step that a real fault shares counts for what that fault's line keeps" {
   expect decide_pump_and_knob([for_pump, for_knob, knob]).grounds_for_replacing == []
   expect decide_pump_and_knob([for_knob, for_pump, knob]).grounds_for_replacing
     == [:too_costly(300_00)]
+}
+
+test "all three grounds come in order" {
+  history = List.filled_by(7, at => mended("motor", "2025-0{at + 1}-10"))
+  machine = Machine { ..washer_after(history), price: 300_00 }
+  fault = Fault { ..defect("motor"), is_part_unavailable: true }
+  decision = decide(sample_terms(), machine, claim_on("2026-11-30", [fault], [part(0, 180_00)]))
+  expect decision.shares == Shares { maker: 180_00 }
+  expect decision.grounds_for_replacing == [repeated(7), :part_unavailable(0), :too_costly(180_00)]
+}
+
+test "a price or a threshold of 0 doesn't mean that it's unknown" {
+  repair = claim_on("2023-05-01", [defect("knob")], [part(0, 1_00)])
+  free = decide(sample_terms(), Machine { ..washer(), price: 0 }, repair)
+  expect free.shares == Shares { maker: 1_00 } and free.grounds_for_replacing == [:too_costly(1_00)]
+
+  at_once = decide(Terms { ..sample_terms(), replace_after_repairs: 0 }, washer(), repair)
+  expect at_once.shares == Shares { maker: 1_00 } and at_once.grounds_for_replacing == [repeated(0)]
+}
+
+test "proof of purchase can take away the case, by bringing in the maker's rates" {
+  var terms = rated_terms()
+  terms.warranties[2].start = :on(date("2024-03-15"))
+  machine = Machine { ..washer(), price: 480_00 }
+
+  unproved = decide(terms, Machine { ..machine, purchased_on: none }, motor_claim())
+  expect unproved.shares == Shares { provider: 273_00, customer: 25_00 }
+  expect unproved.grounds_for_replacing == [:too_costly(298_00)]
+
+  dated = decide(terms, machine, motor_claim())
+  expect dated.shares == Shares { maker: 150_00, provider: 93_00, customer: 25_00 }
+  expect dated.grounds_for_replacing == []
 }

@@ -76,6 +76,22 @@ test "a repair with an unnamed part is the one that's pointed at" {
   expect decide_after(history, claim_for("motor")) fails :past_repair_without_part(1)
 }
 
+test "several slips are given one at a time: the faults, the lines in order, and the history" {
+  history = [mended("pump", "2023-01-02"), mended("door", "2023-01-01")]
+  var repair =
+    claim_on("2026-11-30", [defect("motor"), defect("")], [labor(0, "", 90_00), part(2, 50_00)])
+  expect decide_after(history, repair) fails :fault_without_part(1)
+
+  repair.faults[1].part = "door"
+  expect decide_after(history, repair) fails :labor_without_step(0)
+
+  repair.lines[0] = labor(0, "fit motor", 90_00)
+  expect decide_after(history, repair) fails :line_without_fault(1)
+
+  repair.lines[1] = part(1, 50_00)
+  expect decide_after(history, repair) fails :history_out_of_order(1)
+}
+
 test "two parts can't be given one name" {
   first = replaced("motor", "X", "2023-01-10")
   expect decide_after([first], claim_for("X")).shares == Shares { maker: 180_00 }

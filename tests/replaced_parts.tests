@@ -1,12 +1,12 @@
 // The cover that a new part keeps and gains, and what changes if its fitter wasn't authorized.
 
-import ../warranty { decide }
+import ../warranty { Decision, decide }
 import ../src/line { Refusal, Shares }
 import ../src/repair { PastRepair }
 import ../src/terms { Terms }
 import ./support/washer {
-  claim_on, defect, mended, objection, part, plain_terms, replaced, replacing, sample_terms, travel,
-  unauthorized, washer, washer_after,
+  claim_on, date, defect, mended, objection, outcomes, part, plain_terms, replaced, replacing,
+  sample_terms, travel, unauthorized, washer, washer_after,
 }
 
 test "a new motor keeps the rest of the old one's ten years, and no more" {
@@ -59,6 +59,26 @@ test "fresh cover may move the deductible to another line, but never raises the 
 test "a new name doesn't bring an excluded part under the general warranty" {
   machine = washer_after([replaced("filter", "filter 2", "2022-04-01")])
   expect decide(plain_terms(), machine, replacing("filter 2", "2023-06-01")).shares.maker == 0
+}
+
+test "a warranty that names a replacement still goes by the original's name" {
+  var terms = sample_terms()
+  terms.warranties[2].start = :on(date("2024-03-15"))
+  machine = washer_after([replaced("pump", "pump B", "2023-01-10")])
+  repair = claim_on("2026-11-30", [defect("pump B")], [part(0, 100_00)])
+
+  terms.warranties[2].scope = :only(["pump B"])
+  refused = decide(terms, machine, repair)
+  expect outcomes(refused) == [:refused] and refused.shares == Shares { customer: 100_00 }
+  expect refused.lines[0].refusals == [
+    objection(:warranty(0), :expired),
+    objection(:warranty(1), :part_not_covered),
+    objection(:warranty(2), :part_not_covered),
+    objection(:replaced_part(0), :expired),
+  ]
+
+  terms.warranties[2].scope = :all_except(["pump B"])
+  expect decide(terms, machine, repair).shares == Shares { provider: 75_00, customer: 25_00 }
 }
 
 test "a part that was already taken out isn't paid for again" {
@@ -169,4 +189,26 @@ test "earlier fresh cover still pays, and is asked after the unauthorized fittin
     objection(:replaced_part(1), :fitted_by_unauthorized_technician),
     objection(:replaced_part(0), :cost_not_covered),
   ]
+}
+
+fn decide_pump_fitted_on(day: Str) -> Decision {
+  machine = washer_after([unauthorized(replaced("pump", "pump", day))])
+  decide(sample_terms(), machine, claim_on("2026-11-30", [defect("pump")], [part(0, 50_00)]))
+}
+
+test "a line that the provider covers lists an unauthorized fitting before the deductible" {
+  warranties: List<Refusal> = [
+    objection(:warranty(0), :expired),
+    objection(:warranty(1), :part_not_covered),
+  ]
+  fitting = objection(:replaced_part(0), :fitted_by_unauthorized_technician)
+
+  earlier = decide_pump_fitted_on("2026-06-01")
+  expect earlier.shares == Shares { provider: 25_00, customer: 25_00 }
+  expect earlier.lines[0].refusals == warranties + [fitting, :deductible(25_00)]
+
+  later = decide_pump_fitted_on("2026-12-01")
+  expect later.shares == earlier.shares
+  expect later.lines[0].refusals
+    == warranties + [objection(:replaced_part(0), :not_started), fitting, :deductible(25_00)]
 }
