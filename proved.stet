@@ -1,5 +1,6 @@
 // Proves what takes two calls of `decide` to say, and what follows from its checks of the history.
 
+import time { Date }
 import ./warranty { decide }
 import ./src/agreed {
   are_shared_out, better_cover_leaves_less, has_no_less_cover, item_for, work_of,
@@ -8,7 +9,7 @@ import ./src/bill {
   allowance_for, are_drawn_in_full, covered_in, earns_waiver, lists_no_deductible,
   no_deductible_is_listed, prices_grow_with_cover,
 }
-import ./src/cover { Reason, Source, becomes }
+import ./src/cover { Reason, Source }
 import ./src/input { is_bought_after_report }
 import ./src/line { Allowance, LineDecision, Objection }
 import ./src/lineage { is_gone, original_of, repairs_of }
@@ -65,18 +66,36 @@ proof fn better_cover_never_costs_the_customer(before: Case, after: Case) {
 // The second case has one more repair, and names each faulty part or whatever took its place.
 // Nothing else that bears on cover differs, not even what's left of the provider's limit.
 spec fn differ_by(before: Case, after: Case, past: PastRepair) -> Bool {
+  has_one_more_repair(before, after, past)
+    and after.repair.lines == before.repair.lines
+    and after.repair.faults.size == before.repair.faults.size
+    and every fault in 0..before.repair.faults.size { is_same_fault(before, after, past, fault) }
+}
+
+spec fn has_one_more_repair(before: Case, after: Case, past: PastRepair) -> Bool {
   after.terms == before.terms
     and after.machine.history == before.machine.history + [past]
     and after.machine.purchased_on == before.machine.purchased_on
     and after.machine.is_used_commercially == before.machine.is_used_commercially
     and after.repair.reported_on == before.repair.reported_on
     and after.repair.is_technician_authorized == before.repair.is_technician_authorized
-    and after.repair.lines == before.repair.lines
-    and after.repair.faults.size == before.repair.faults.size
-    and every at, fault in before.repair.faults {
-      after.repair.faults[at].cause == fault.cause
-        and becomes(fault.part, after.repair.faults[at].part, past, before.repair.reported_on)
-    }
+}
+
+spec fn is_same_fault(before: Case, after: Case, past: PastRepair, fault: Int) -> Bool {
+  before.repair.faults.get(fault) is some(was)
+    and after.repair.faults.get(fault) is some(now)
+    and now.cause == was.cause
+    and becomes(was.part, now.part, past, before.repair.reported_on)
+}
+
+// The repair is either to this part, or to another that has a different name before and after it.
+// A part that was still there when the fault was reported may be claimed by its own name.
+spec fn becomes(old_name: Str, new_name: Str, past: PastRepair, reported_on: Date) -> Bool {
+  if past.part == old_name {
+    new_name == (past.fitted else old_name) or new_name == old_name and past.on >= reported_on
+  } else {
+    new_name == old_name and past.fitted != old_name
+  }
 }
 
 proof fn line_keeps_cover(before: Case, after: Case, past: PastRepair, charge: Charge) {
@@ -98,8 +117,9 @@ proof fn line_keeps_cover(before: Case, after: Case, past: PastRepair, charge: C
   }
 }
 
+// Each cover that accepted a line for a part still does, for whatever is now in that part's place.
 // The prover doesn't need these steps, but they say why the rule holds.
-proof fn cover_still_accepts(
+pub proof fn cover_still_accepts(
   before: Case,
   after: Case,
   past: PastRepair,
@@ -108,7 +128,7 @@ proof fn cover_still_accepts(
   source: Source,
   payer: Payer,
 ) {
-  require differ_by(before, after, past)
+  require has_one_more_repair(before, after, past) and is_same_fault(before, after, past, fault)
   require before.accepts(charge, fault, source, payer)
   claim after.accepts(charge, fault, source, payer)
 

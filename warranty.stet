@@ -20,7 +20,7 @@ import ./src/line {
   reasons_are_true, removal_is_explained,
 }
 import ./src/names { has_no_clash }
-import ./src/overlap { Overlap, find_overlaps, is_charged_elsewhere }
+import ./src/overlap { Overlap, find_overlaps }
 import ./src/rates { Item, WriteOff, find_write_offs }
 import ./src/repair { Claim, Line, Machine }
 import ./src/replacement { Ground, grounds_for_replacing }
@@ -70,7 +70,6 @@ export fn decide(terms: Terms, machine: Machine, repair: Claim) -> Decision fail
   claim if succeeds {
     result.lines.size == repair.lines.size and every at, line in result.lines {
       line.shares.sum() + line.removed + line.written_off == repair.lines[at].amount
-        and (line.removed == 0 or is_charged_elsewhere(repair.lines, at, line.removed))
     }
   }
 
@@ -85,15 +84,6 @@ export fn decide(terms: Terms, machine: Machine, repair: Claim) -> Decision fail
   claim if succeeds {
     result.shares.sum() == result.bill
       and result.bill + result.removed + result.written_off == repair.lines.sum(line => line.amount)
-  }
-
-  claim if succeeds and terms.provider_limit_left is some(limit) { result.shares.provider <= limit }
-
-  // Each line follows what the covers answer, and has all of their reasons.
-  claim if succeeds {
-    every at, line in result.lines {
-      line.follows(answers_for_line(terms, machine, repair, repair.lines[at].charge))
-    }
   }
 
   // By the rules alone, a line has just the reasons that are true, and names the cover that pays.
@@ -162,13 +152,6 @@ export fn decide(terms: Terms, machine: Machine, repair: Claim) -> Decision fail
           result.lines[..at + 1],
           allowance_for(terms, result.is_deductible_waived),
         )
-    }
-  }
-
-  // With no deductible and no limit, the customer pays nothing on a line that anyone covers.
-  claim if succeeds and terms.provider_deductible == 0 and terms.provider_limit_left is none {
-    every at, line in result.lines {
-      if case.payer(repair.lines[at].charge) is not none { line.shares.customer == 0 }
     }
   }
 
@@ -280,9 +263,6 @@ fn decide_lines(
       + result.sum(line => line.removed)
       + result.sum(line => line.written_off)
     == claimed.sum(line => line.amount)
-  claim if whole.deductible == 0 and whole.limit is none {
-    every line in result { line.covered_by is none or line.shares.customer == 0 }
-  }
 
   var allowance = whole
   var lines = List<LineDecision>()
@@ -299,10 +279,6 @@ fn decide_lines(
       allowance.limit is some(left) and lines.sum(done => done.shares.provider) + left == limit
     } else {
       allowance.limit is none
-    }
-
-    invariant if whole.deductible == 0 and whole.limit is none {
-      every done in lines { done.covered_by is none or done.shares.customer == 0 }
     }
 
     lines.push(

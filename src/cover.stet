@@ -1,8 +1,5 @@
 // Asks each cover whether it pays for a cost, and collects all of its reasons if it doesn't.
 
-part proofs/cover
-
-import time { Date }
 import ./lineage { lineage_of, original_of, repairs_of, was_taken_out }
 import ./period { timing }
 import ./repair { Charge, Claim, Fault, Machine, PastRepair }

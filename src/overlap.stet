@@ -77,12 +77,6 @@ pub spec fn Overlap.is_fair(self, lines: [Line], at: Int) -> Bool {
     and 0 < @amount <= min(lines[at].amount, lines[@line].amount)
 }
 
-pub spec fn is_charged_elsewhere(lines: [Line], at: Int, amount: Int) -> Bool {
-  0 <= at < lines.size and lines[at].charge is :labor(labor) and any other in 0..lines.size {
-    other != at and charges_for(lines, other, labor.step) and amount <= lines[other].amount
-  }
-}
-
 pub spec fn charges_for(lines: [Line], at: Int, step: Str) -> Bool {
   0 <= at < lines.size and lines[at].charge is :labor(labor) and labor.step == step
 }
