@@ -12,9 +12,9 @@ import ./src/bill {
 import ./src/cover { Reason, Source }
 import ./src/input { is_bought_after_report }
 import ./src/line { Allowance, LineDecision, Objection }
-import ./src/lineage { is_gone, original_of, repairs_of }
+import ./src/lineage { is_replaced_before, original_of, repairs_of }
 import ./src/names {
-  counts_for_its_part, has_no_clash, is_out, originals_differ, repair_is_followed,
+  counts_for_its_part, has_no_clash, is_out_at_end, originals_differ, repair_is_followed,
 }
 import ./src/overlap { overlap_of, rank }
 import ./src/repair { Charge, PastRepair }
@@ -147,7 +147,7 @@ pub proof fn cover_still_accepts(
 
   // So it has the cover that the old one had, and no new reason to refuse it.
   prove after.cover(fault, source) == before.cover(fault, source)
-  prove if is_gone(longer, new_name, day) { is_gone(shorter, old_name, day) }
+  prove if is_replaced_before(longer, new_name, day) { is_replaced_before(shorter, old_name, day) }
   prove every reason: Reason {
     if after.refuses(charge, fault, source, reason) {
       before.refuses(charge, fault, source, reason)
@@ -502,7 +502,8 @@ pub proof fn no_repair_is_lost(case: Case, at: Int) {
 // If a claim is decided, no part has become two, with its repairs split between them.
 pub proof fn no_part_is_in_two_places(case: Case, one: Str, other: Str) {
   require one != other
-  require not is_out(case.machine.history, one) and not is_out(case.machine.history, other)
+  require not is_out_at_end(case.machine.history, one)
+    and not is_out_at_end(case.machine.history, other)
   claim if decide(case.terms, case.machine, case.repair) succeeds {
     original_of(case.machine.history, one) != original_of(case.machine.history, other)
   }

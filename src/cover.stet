@@ -1,10 +1,11 @@
 // Asks each cover whether it pays for a cost, and collects all of its reasons if it doesn't.
 
-import ./lineage { lineage_of, original_of, repairs_of, was_taken_out }
+import time { Date }
+import ./lineage { lineage_of, original_of, repairs_of, was_replaced_before }
 import ./period { timing }
 import ./repair { Charge, Claim, Fault, Machine, PastRepair }
 import ./rules { Case, cost_of, is_asked_before }
-import ./terms { Conditions, Cost, Payer, Start, Terms }
+import ./terms { Cause, Conditions, Cost, Payer, Start, Terms }
 
 // Where cover comes from: a warranty, by its index in the terms, or the fitting of a new part, by
 // its index in the history.
@@ -56,6 +57,17 @@ data Cover {
   is_fitting_unauthorized: Bool,
 }
 
+// What each cover is asked about one cost of one fault.
+data Question {
+  cost: Cost,
+  cause: Cause,
+  reported_on: Date,
+  purchased_on: Date?,
+  is_used_commercially: Bool,
+  is_technician_authorized: Bool,
+  was_replaced_before_report: Bool,
+}
+
 // One cover's answer about one fault. It pays if it has no reasons.
 pub data Answer { source: Source, payer: Payer, fault: Size, reasons: List<Reason> }
 
@@ -84,7 +96,7 @@ pub fn answers_for(
 ) -> List<Answer> {
   require fault < repair.faults.size
   spec covers = covers_of(terms, machine.history, repair.faults[fault].part)
-  spec is_out = was_taken_out(machine.history, repair.faults[fault].part, repair.reported_on)
+  spec asked = question_for(machine, repair, repair.faults[fault], cost)
 
   // Each cover answers, with exactly the reasons that apply to it.
   claim result.size == covers.size
@@ -93,8 +105,7 @@ pub fn answers_for(
       and answer.payer == covers[at].payer
       and answer.fault == fault
       and every reason: Reason {
-        answer.reasons.has(reason)
-          == applies(reason, covers[at], machine, repair, repair.faults[fault], is_out, cost)
+        answer.reasons.has(reason) == applies(reason, covers[at], asked)
       }
   }
 
@@ -123,17 +134,28 @@ pub fn answers_for(
   }
 
   found = repair.faults[fault]
-
-  // This reads the history, so it's done once and not for each of the history's fresh covers.
-  is_taken_out = was_taken_out(machine.history, found.part, repair.reported_on)
+  question = question_for(machine, repair, found, cost)
   covers_of(terms, machine.history, found.part).map(cover => Answer {
     source: cover.source,
     payer: cover.payer,
     fault,
-    reasons: Reason.all.filter(
-      reason => applies(reason, cover, machine, repair, found, is_taken_out, cost)
-    ),
+    reasons: Reason.all.filter(reason => applies(reason, cover, question)),
   })
+}
+
+// This reads the history, so call it once for a fault, and not for each of its fresh covers.
+fn question_for(machine: Machine, repair: Claim, fault: Fault, cost: Cost) -> Question {
+  Question {
+    cost,
+    cause: fault.cause,
+    reported_on: repair.reported_on,
+    purchased_on: machine.purchased_on,
+    is_used_commercially: machine.is_used_commercially,
+    is_technician_authorized: repair.is_technician_authorized,
+    was_replaced_before_report: was_replaced_before(
+      machine.history, fault.part, repair.reported_on,
+    ),
+  }
 }
 
 // A new part keeps all of the cover that the old one had, and its fresh cover is added to that.
@@ -209,33 +231,25 @@ fn fresh_cover(at: Size, past: PastRepair, conditions: Conditions) -> Cover {
 }
 
 // Each reason is judged by itself, so that one never hides another.
-fn applies(
-  reason: Reason,
-  cover: Cover,
-  machine: Machine,
-  repair: Claim,
-  fault: Fault,
-  is_taken_out: Bool,
-  cost: Cost,
-) -> Bool {
+fn applies(reason: Reason, cover: Cover, question: Question) -> Bool {
   conditions = cover.conditions
-  months = conditions.months_for(cost)
-  when = timing(cover.start, months, machine.purchased_on, repair.reported_on)
+  months = conditions.months_for(question.cost)
+  when = timing(cover.start, months, question.purchased_on, question.reported_on)
 
   // A cost that's never covered has no period to be outside of.
   has_period = months > 0
 
   match reason {
     :part_not_covered => not cover.includes_part
-    :part_no_longer_fitted => is_taken_out
+    :part_no_longer_fitted => question.was_replaced_before_report
     :cost_not_covered => not has_period
     :purchase_date_missing => has_period and when == :unknown
     :not_started => has_period and when == :early
     :expired => has_period and when == :late
-    :cause_not_covered => not conditions.causes.has(fault.cause)
-    :commercial_use => machine.is_used_commercially and not conditions.allows_commercial_use
+    :cause_not_covered => not conditions.causes.has(question.cause)
+    :commercial_use => question.is_used_commercially and not conditions.allows_commercial_use
     :technician_not_authorized =>
-      not repair.is_technician_authorized and not conditions.allows_any_technician
+      not question.is_technician_authorized and not conditions.allows_any_technician
     :limit_used_up => cover.is_used_up
     :fitted_by_unauthorized_technician => cover.is_fitting_unauthorized
   }

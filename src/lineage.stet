@@ -30,8 +30,8 @@ pub fn lineage_of(history: [PastRepair], part: Str) -> Lineage {
 
 // Returns true if another part took this one's place before the day. One that came out later was
 // still there to fail.
-pub fn was_taken_out(history: [PastRepair], part: Str, day: Date) -> Bool {
-  claim result == is_gone(history, part, day)
+pub fn was_replaced_before(history: [PastRepair], part: Str, day: Date) -> Bool {
+  claim result == is_replaced_before(history, part, day)
 
   latest = history.last_where(
     past => past.part_afterward() == part or past.part == part and past.on < day
@@ -39,9 +39,9 @@ pub fn was_taken_out(history: [PastRepair], part: Str, day: Date) -> Bool {
   latest.part_afterward() != part
 }
 
-// A part with another name took this one's place before the day, and no later repair left this
-// name in the machine.
-pub spec fn is_gone(history: [PastRepair], part: Str, day: Date) -> Bool {
+// The rule for `was_replaced_before`. A part with another name took this one's place before the
+// day, and no later repair left this name in the machine.
+pub spec fn is_replaced_before(history: [PastRepair], part: Str, day: Date) -> Bool {
   any at, past in history {
     past.part == part
       and past.on < day

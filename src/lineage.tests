@@ -7,7 +7,7 @@ fn next_day() -> Date { date("2021-01-02") }
 test "a part with no history is the original" {
   history = [replaced("pump", "pump 2", day)]
   expect lineage_of(history, "motor") == Lineage { original: "motor", repairs: [] }
-  expect not was_taken_out(history, "motor", next_day())
+  expect not was_replaced_before(history, "motor", next_day())
 }
 
 test "a part is followed through renames, like-for-like swaps and repairs on the same day" {
@@ -20,12 +20,13 @@ test "a part is followed through renames, like-for-like swaps and repairs on the
   ]
 
   expect lineage_of(history, "motor 3") == Lineage { original: "motor", repairs: [4, 3, 2, 0] }
-  expect was_taken_out(history, each("motor", "motor 2", "pump"), next_day())
-  expect not was_taken_out(history, each("motor 3", "pump 2"), next_day())
+  expect was_replaced_before(history, each("motor", "motor 2", "pump"), next_day())
+  expect not was_replaced_before(history, each("motor 3", "pump 2"), next_day())
 }
 
 test "a name may come back" {
   history = [replaced("a", "b", day), replaced("b", "a", day)]
   expect lineage_of(history, "a") == Lineage { original: "a", repairs: [1, 0] }
-  expect was_taken_out(history, "b", next_day()) and not was_taken_out(history, "a", next_day())
+  expect was_replaced_before(history, "b", next_day())
+    and not was_replaced_before(history, "a", next_day())
 }

@@ -18,13 +18,15 @@ spec fn mentions(past: PastRepair, name: Str) -> Bool { past.part == name or pas
 // The repair mends or fits a part of this name. Any other name that it mentions is out.
 spec fn leaves_in(past: PastRepair, name: Str) -> Bool { (past.fitted else past.part) == name }
 
-spec fn is_in(history: [PastRepair], name: Str) -> Bool {
+// These two go by the whole history, whatever its dates. A claim's cover goes by whether its part
+// was replaced before the report, which is another question.
+spec fn is_in_at_end(history: [PastRepair], name: Str) -> Bool {
   any at, past in history {
     is_latest(history, at, history.size, name) and leaves_in(past, name)
   }
 }
 
-pub spec fn is_out(history: [PastRepair], name: Str) -> Bool {
+pub spec fn is_out_at_end(history: [PastRepair], name: Str) -> Bool {
   any at, past in history {
     is_latest(history, at, history.size, name) and not leaves_in(past, name)
   }

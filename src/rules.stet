@@ -3,7 +3,7 @@
 
 import time { Date }
 import ./cover { Reason, Source }
-import ./lineage { is_gone, original_of, repairs_of }
+import ./lineage { is_replaced_before, original_of, repairs_of }
 import ./period { is_after_period, is_before_period }
 import ./repair { Charge, Claim, Machine }
 import ./terms { Cost, Payer, Terms, Warranty }
@@ -45,7 +45,7 @@ pub spec fn Case.objects(self, fault: Int, source: Source, cost: Cost, reason: R
       :all_except(names) => any name in names { name == original }
       :only(names) => every name in names { name != original }
     }
-    :part_no_longer_fitted => is_gone(@machine.history, found.part, @repair.reported_on)
+    :part_no_longer_fitted => is_replaced_before(@machine.history, found.part, @repair.reported_on)
     :cost_not_covered => months == 0
     :purchase_date_missing => months > 0 and purchase is none and cover.start is not :on(_)
     :not_started => months > 0 and is_before_period(cover.start, purchase, @repair.reported_on)

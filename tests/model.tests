@@ -18,15 +18,18 @@ data Record {
   original: Text,
   fresh: List<(Source, Warranty)> = [],
   repair_days: List<Date> = [],
-  is_gone: Bool = false,
+  was_replaced_before_report: Bool = false,
 }
 
 fn record_of(case: Scenario, name: Str) -> Record {
   var records = Map<Text, Record>()
   for at, past in case.machine.history {
     var record = copy records.get_or_insert(past.part, Record { original: past.part })
-    if past.on < case.repair.reported_on { records.get_or_insert(past.part, record).is_gone = true }
-    record.is_gone = false
+    if past.on < case.repair.reported_on {
+      records.get_or_insert(past.part, record).was_replaced_before_report = true
+    }
+
+    record.was_replaced_before_report = false
 
     if past.is_technician_authorized and past.on <= case.repair.reported_on {
       record.repair_days.push_unique(past.on)
@@ -60,7 +63,7 @@ fn reasons(case: Scenario, warranty: Warranty, fault: Size, cost: Cost) -> List<
     :all_except(parts) => if parts.has(record.original) { all.push(:part_not_covered) }
   }
 
-  if record.is_gone { all.push(:part_no_longer_fitted) }
+  if record.was_replaced_before_report { all.push(:part_no_longer_fitted) }
   if not terms.causes.has(found.cause) { all.push(:cause_not_covered) }
   if case.machine.is_used_commercially and not terms.allows_commercial_use {
     all.push(:commercial_use)

@@ -4,7 +4,7 @@ part of names
 
 pub spec fn counts_for_its_part(history: [PastRepair], at: Int) -> Bool {
   name = name_now(history, at)
-  is_in(history, name) and repairs_of(history, name).has(at)
+  is_in_at_end(history, name) and repairs_of(history, name).has(at)
 }
 
 // Follows the part that a repair left in the machine forward, through its replacements.
@@ -25,7 +25,7 @@ pub proof fn repair_is_followed(history: [PastRepair], at: Int) {
 
 pub proof fn originals_differ(history: [PastRepair], one: Str, other: Str) {
   require has_no_clash(history)
-  require one != other and not is_out(history, one) and not is_out(history, other)
+  require one != other and not is_out_at_end(history, one) and not is_out_at_end(history, other)
   claim original_of(history, one) != original_of(history, other)
 
   // The latest repair's part wasn't out, so neither name was out before it, and they still differ.
