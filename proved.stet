@@ -2,23 +2,21 @@
 
 import time { Date }
 import ./warranty { decide }
-import ./src/agreed {
-  are_shared_out, better_cover_leaves_less, has_no_less_cover, item_for, work_of,
-}
-import ./src/bill {
-  allowance_for, are_drawn_in_full, covered_in, earns_waiver, lists_no_deductible,
-  no_deductible_is_listed, prices_grow_with_cover,
-}
 import ./src/cover { Reason, Source }
 import ./src/input { is_bought_after_report }
 import ./src/line { Allowance, LineDecision, Objection }
 import ./src/lineage { is_replaced_before, original_of, repairs_of }
-import ./src/names {
-  counts_for_its_part, has_no_clash, is_out_at_end, originals_differ, repair_is_followed,
-}
 import ./src/overlap { overlap_of, rank }
+import ./src/proofs/bill { no_deductible_is_listed, prices_grow_with_cover }
+import ./src/proofs/items { are_shared_out, better_cover_leaves_less, has_no_less_cover }
+import ./src/proofs/names { originals_differ, repair_is_followed }
 import ./src/repair { Charge, PastRepair }
-import ./src/rules { Case }
+import ./src/rules/bill_rules {
+  allowance_for, are_drawn_in_full, covered_in, earns_waiver, lists_no_deductible,
+}
+import ./src/rules/cover_rules { Case }
+import ./src/rules/name_rules { counts_for_its_part, has_no_clash, is_out_at_end }
+import ./src/rules/rate_rules { item_for, work_of }
 import ./src/terms { Payer, Rates, Terms }
 
 // Decide any claim on a machine without one more repair in its history, and again with it. The

@@ -4,12 +4,7 @@
 // A panic would abort a C caller, so every index and sum has to be proved.
 must only panic explicitly
 
-import ./src/agreed { are_capped, has_no_room, is_within_rates, rates_are_kept_to, work_of }
 import ./src/awaiting { answers_find_the_gain, find_awaiting, may_gain_cover }
-import ./src/bill {
-  allowance_for, are_drawn_in_full, are_net_of_overlap, covered_in, earns_waiver, is_paid_once,
-  prices_of, provider_owes, shares_match_prices, steps_are_paid_once, written_off_for_maker,
-}
 import ./src/cover { Answer, answers_for_line, first_to_pay }
 import ./src/input {
   Problem, check_claim, check_history, check_names, check_purchase, check_rates, has_sound_rates,
@@ -19,12 +14,19 @@ import ./src/line {
   Allowance, LineDecision, Shares, answers_find_the_payer, decide_line, first_cover_is_named,
   reasons_are_true, removal_is_explained,
 }
-import ./src/names { has_no_clash }
 import ./src/overlap { Overlap, find_overlaps }
+import ./src/proofs/bill { shares_match_prices, steps_are_paid_once }
+import ./src/proofs/items { rates_are_kept_to }
 import ./src/rates { Item, WriteOff, find_write_offs }
 import ./src/repair { Claim, Line, Machine }
 import ./src/replacement { Ground, grounds_for_replacing }
-import ./src/rules { Case }
+import ./src/rules/bill_rules {
+  allowance_for, are_drawn_in_full, are_net_of_overlap, covered_in, earns_waiver, is_paid_once,
+  prices_of, provider_owes, written_off_for_maker,
+}
+import ./src/rules/cover_rules { Case }
+import ./src/rules/name_rules { has_no_clash }
+import ./src/rules/rate_rules { are_capped, has_no_room, is_within_rates, work_of }
 import ./src/terms { Cents, Terms }
 import ./src/waiver { total_is_what_lines_keep, waives_deductible }
 

@@ -4,7 +4,7 @@ import time { Date }
 import ./lineage { lineage_of, original_of, repairs_of, was_replaced_before }
 import ./period { timing }
 import ./repair { Charge, Claim, Fault, Machine, PastRepair }
-import ./rules { Case, cost_of, is_asked_before }
+import ./rules/cover_rules { Case, cost_of, is_asked_before }
 import ./terms { Cause, Conditions, Cost, Payer, Start, Terms }
 
 // Where cover comes from: a warranty, by its index in the terms, or the fitting of a new part, by

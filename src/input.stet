@@ -1,9 +1,9 @@
 // Finds mistakes in what the caller passed, which no decision could be right about.
 
-import ./names {
+import ./repair { Charge, Claim, Machine, PastRepair }
+import ./rules/name_rules {
   has_no_clash, has_no_clash_before, is_already_taken_out, is_latest, is_name_in_use,
 }
-import ./repair { Charge, Claim, Machine, PastRepair }
 import ./terms { Cents, Payer, Rate, Terms }
 
 // Two repairs that contradict each other, by their indexes in the history.

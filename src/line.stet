@@ -6,7 +6,7 @@ import ./cover { Answer, Reason, Source, are_answers_to, first_to_pay }
 import ./overlap { Overlap }
 import ./rates { WriteOff }
 import ./repair { Charge, Line }
-import ./rules { Case }
+import ./rules/cover_rules { Case }
 import ./terms { Cents, Payer }
 
 pub data Shares { maker: Cents = 0, provider: Cents = 0, customer: Cents = 0 }

@@ -2,12 +2,12 @@
 
 part proofs/rates
 
-import ./agreed { asked_of, excess, fit, item_for, listed_in, rate_in, work_of, write_off_of }
 import ./input { are_well_named, has_sound_rates, is_sound_claim }
 import ./lineage { lineage_of }
 import ./overlap { Overlap, overlap_of }
 import ./repair { Charge, Claim, Machine }
-import ./rules { Case }
+import ./rules/cover_rules { Case }
+import ./rules/rate_rules { asked_of, excess, fit, listed_in, rate_in, work_of, write_off_of }
 import ./terms { Cents, Payer, Rates, Terms }
 
 // What a rate is for. A part goes by the name that it had when the machine was new.

@@ -6,7 +6,7 @@ import ./cover { answers_for, first_to_pay }
 import ./line { LineDecision }
 import ./lineage { lineage_of }
 import ./repair { Claim, Machine }
-import ./rules { Case, is_for_no_fault }
+import ./rules/cover_rules { Case, is_for_no_fault }
 import ./terms { Cents, Cost, Terms }
 
 // One of the claim's faults, by its index, and on how many different days that part had an

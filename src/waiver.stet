@@ -2,11 +2,11 @@
 
 part proofs/waiver
 
-import ./bill { Covered, covered_in, earns_waiver }
 import ./line { LineDecision }
 import ./overlap { Overlap }
 import ./rates { WriteOff }
 import ./repair { Line }
+import ./rules/bill_rules { Covered, covered_in, earns_waiver }
 import ./terms { Cents, Payer, Terms }
 
 // Returns true if the claim would list a deductible, and is big enough not to.

@@ -1,18 +1,8 @@
 // Proves that, in a history with no clash, following names back finds each part's own past.
 
-part of names
-
-pub spec fn counts_for_its_part(history: [PastRepair], at: Int) -> Bool {
-  name = name_now(history, at)
-  is_in_at_end(history, name) and repairs_of(history, name).has(at)
-}
-
-// Follows the part that a repair left in the machine forward, through its replacements.
-spec fn name_now(history: [PastRepair], at: Int) -> Str {
-  latest = history.last() else return ""
-  name = name_now(history[..history.size - 1], at)
-  if at == history.size - 1 or latest.part == name { latest.fitted else latest.part } else { name }
-}
+import ../lineage { name_before, original_of }
+import ../repair { PastRepair }
+import ../rules/name_rules { counts_for_its_part, has_no_clash, is_out_at_end }
 
 pub proof fn repair_is_followed(history: [PastRepair], at: Int) {
   require has_no_clash(history) and 0 <= at < history.size

@@ -1,11 +1,10 @@
-// Says what a claim's work should cost, for the claims to compare with what's paid.
+// Says what a claim's work should cost, and what each payer owes of it. This judges the decided
+// lines as a whole, and src/waiver.stet.
 
-part proofs/bill
-
-import ./line { Allowance, LineDecision, up_to }
-import ./overlap { ahead_of, charges_for, dearest, dearest_after_turn, overlap_of, rank }
-import ./repair { Line }
-import ./terms { Payer, Terms }
+import ../line { Allowance, LineDecision, up_to }
+import ../overlap { charges_for, dearest, overlap_of }
+import ../repair { Line }
+import ../terms { Payer, Terms }
 
 // The price of the work that the maker covers, of the work that anyone covers, and of all of it.
 // These are before rates.
@@ -21,18 +20,18 @@ pub spec fn prices_of(lines: [Line], payers: [Payer?]) -> Prices {
 }
 
 // What the marked lines would come to as a claim by themselves, with each step billed once.
-spec fn price_of(lines: [Line], marked: [Bool]) -> Int {
+pub spec fn price_of(lines: [Line], marked: [Bool]) -> Int {
   range_list(0, lines.size).sum(at => price_at(lines, marked, at))
 }
 
 // A step is counted where the claim first names it.
-spec fn price_at(lines: [Line], marked: [Bool], at: Int) -> Int {
+pub spec fn price_at(lines: [Line], marked: [Bool], at: Int) -> Int {
   line = lines.get(at) else return 0
   :labor(labor) = line.charge else return if marked.get(at) == true { line.amount } else { 0 }
   if first_line_for(lines, labor.step) == at { dearest(lines, marked, labor.step) } else { 0 }
 }
 
-spec fn first_line_for(lines: [Line], step: Str) -> Int? {
+pub spec fn first_line_for(lines: [Line], step: Str) -> Int? {
   lines.find_where(line => line.charge is :labor(labor) and labor.step == step)
 }
 
@@ -105,7 +104,7 @@ pub spec fn paid_for(step: Str, lines: [Line], decided: [LineDecision], marked: 
 }
 
 // What's written off counts here as paid, by the technician.
-spec fn paid_on(decided: [LineDecision], marked: [Bool], at: Int) -> Int {
+pub spec fn paid_on(decided: [LineDecision], marked: [Bool], at: Int) -> Int {
   if marked.get(at) == true and decided.get(at) is some(line) { line.before_rates() } else { 0 }
 }
 

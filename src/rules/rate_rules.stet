@@ -1,16 +1,12 @@
-// Says what the agreed rates allow, from the caller's input alone. The claims judge the code by
-// this, so it mustn't call the code's helpers.
+// Says what the agreed rates allow, from the caller's input alone. This judges src/rates.stet.
 
-part proofs/agreed
-
-import ./bill { are_net_of_overlap, paid_for, step_grows_with_cover }
-import ./line { LineDecision }
-import ./lineage { original_of }
-import ./overlap { ahead_of, charges_for, overlap_of, rank }
-import ./rates { Item, Work, WriteOff }
-import ./repair { Charge }
-import ./rules { Case }
-import ./terms { Cents, Payer, Rate, Rates, Terms }
+import ../line { LineDecision }
+import ../lineage { original_of }
+import ../overlap { overlap_of }
+import ../rates { Item, Work, WriteOff }
+import ../repair { Charge }
+import ../terms { Cents, Payer, Rate, Rates, Terms }
+import ./cover_rules { Case }
 
 pub spec fn item_for(case: Case, charge: Charge) -> Item {
   match charge {
@@ -138,7 +134,7 @@ pub spec fn is_within_rates(
   }
 }
 
-spec fn paid_by(payer: Payer, item: Item, decided: [LineDecision], work: [Work]) -> Int {
+pub spec fn paid_by(payer: Payer, item: Item, decided: [LineDecision], work: [Work]) -> Int {
   range_list(0, work.size).sum(at => if work[at].item == item and decided.get(at) is some(line) {
     if payer == :maker { line.shares.maker } else { line.shares.provider }
   } else {
@@ -157,21 +153,4 @@ pub spec fn has_no_room(at: Int, decided: [LineDecision], terms: Terms, work: [W
   } else {
     makers + kept_for(decided, work, :provider, line.item) >= rate
   }
-}
-
-// The cases have the same terms, lines and items, and no line has a worse payer in the second.
-pub spec fn has_no_less_cover(before: Case, after: Case) -> Bool {
-  after.terms == before.terms
-    and after.repair.lines == before.repair.lines
-    and every line in before.repair.lines {
-      item_for(after, line.charge) == item_for(before, line.charge)
-        and rank(after.payer(line.charge)) <= rank(before.payer(line.charge))
-    }
-}
-
-// What `decide` claims of its lines' money, before the deductible and the limit.
-pub spec fn are_shared_out(decided: [LineDecision], case: Case) -> Bool {
-  are_net_of_overlap(decided, case.repair.lines, case.payers())
-    and are_capped(decided, case.terms, work_of(case))
-    and every at, line in decided { line.is_paid_by(case.payer(case.repair.lines[at].charge)) }
 }

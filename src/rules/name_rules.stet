@@ -1,10 +1,8 @@
-// Says which names a history leaves in the machine, and when it contradicts itself. The claims
-// judge the code by this, so it mustn't call the code's helpers.
+// Says which names a history leaves in the machine, and when it contradicts itself. This judges
+// `check_names` in src/input.stet.
 
-part proofs/names
-
-import ./lineage { name_before, original_of, repairs_of }
-import ./repair { PastRepair }
+import ../lineage { repairs_of }
+import ../repair { PastRepair }
 
 // Whether `earlier` is the latest repair before `end` to mention the name.
 pub spec fn is_latest(history: [PastRepair], earlier: Int, end: Int, name: Str) -> Bool {
@@ -20,7 +18,7 @@ spec fn leaves_in(past: PastRepair, name: Str) -> Bool { (past.fitted else past.
 
 // These two go by the whole history, whatever its dates. A claim's cover goes by whether its part
 // was replaced before the report, which is another question.
-spec fn is_in_at_end(history: [PastRepair], name: Str) -> Bool {
+pub spec fn is_in_at_end(history: [PastRepair], name: Str) -> Bool {
   any at, past in history {
     is_latest(history, at, history.size, name) and leaves_in(past, name)
   }
@@ -58,4 +56,16 @@ pub spec fn has_no_clash_before(history: [PastRepair], end: Int) -> Bool {
 
 pub spec fn has_no_clash(history: [PastRepair]) -> Bool {
   has_no_clash_before(history, history.size)
+}
+
+pub spec fn counts_for_its_part(history: [PastRepair], at: Int) -> Bool {
+  name = name_now(history, at)
+  is_in_at_end(history, name) and repairs_of(history, name).has(at)
+}
+
+// Follows the part that a repair left in the machine forward, through its replacements.
+spec fn name_now(history: [PastRepair], at: Int) -> Str {
+  latest = history.last() else return ""
+  name = name_now(history[..history.size - 1], at)
+  if at == history.size - 1 or latest.part == name { latest.fitted else latest.part } else { name }
 }

@@ -1,6 +1,16 @@
 // Proves what each item's lines keep between them, and compares two decisions item by item.
 
-part of agreed
+import ../line { LineDecision }
+import ../overlap { ahead_of, charges_for, rank }
+import ../rates { Item, Work }
+import ../rules/bill_rules { are_net_of_overlap, paid_for }
+import ../rules/cover_rules { Case }
+import ../rules/rate_rules {
+  are_capped, asked_of, fit, has_no_room, is_within_rates, item_for, kept_for, paid_by, rate_for,
+  rate_in, work_of,
+}
+import ../terms { Payer, Terms }
+import ./bill { step_grows_with_cover }
 
 // All that a payer's lines ask for an item is capped as if it were one line.
 proof fn item_is_capped_so_far(
@@ -51,6 +61,23 @@ pub proof fn rates_are_kept_to(decided: [LineDecision], terms: Terms, work: [Wor
     item_is_capped_so_far(decided, terms, work, :maker, work[at].item, work.size)
     item_is_capped_so_far(decided, terms, work, :provider, work[at].item, work.size)
   }
+}
+
+// The cases have the same terms, lines and items, and no line has a worse payer in the second.
+pub spec fn has_no_less_cover(before: Case, after: Case) -> Bool {
+  after.terms == before.terms
+    and after.repair.lines == before.repair.lines
+    and every line in before.repair.lines {
+      item_for(after, line.charge) == item_for(before, line.charge)
+        and rank(after.payer(line.charge)) <= rank(before.payer(line.charge))
+    }
+}
+
+// What `decide` claims of its lines' money, before the deductible and the limit.
+pub spec fn are_shared_out(decided: [LineDecision], case: Case) -> Bool {
+  are_net_of_overlap(decided, case.repair.lines, case.payers())
+    and are_capped(decided, case.terms, work_of(case))
+    and every at, line in decided { line.is_paid_by(case.payer(case.repair.lines[at].charge)) }
 }
 
 // With better cover, the maker pays no less. Nor do the maker and the technician bear less between
