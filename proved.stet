@@ -3,7 +3,6 @@
 import time { Date }
 import ./warranty { decide }
 import ./src/cover { Reason, Source }
-import ./src/input { is_bought_after_report }
 import ./src/line { Allowance, LineDecision, Objection }
 import ./src/lineage { is_replaced_before, original_of, repairs_of }
 import ./src/overlap { overlap_of, rank }
@@ -15,6 +14,7 @@ import ./src/rules/bill_rules {
   allowance_for, are_drawn_in_full, covered_in, earns_waiver, lists_no_deductible,
 }
 import ./src/rules/cover_rules { Case }
+import ./src/rules/input_rules { is_bought_after_report }
 import ./src/rules/name_rules { counts_for_its_part, has_no_clash, is_out_at_end }
 import ./src/rules/rate_rules { item_for, work_of }
 import ./src/terms { Payer, Rates, Terms }

@@ -6,10 +6,7 @@ must only panic explicitly
 
 import ./src/awaiting { answers_find_the_gain, find_awaiting, may_gain_cover }
 import ./src/cover { Answer, answers_for_line, first_to_pay }
-import ./src/input {
-  Problem, check_claim, check_history, check_names, check_purchase, check_rates, has_sound_rates,
-  is_bought_after_report, is_sound_claim, is_sound_history,
-}
+import ./src/input { Problem, check_claim, check_history, check_names, check_purchase, check_rates }
 import ./src/line {
   Allowance, LineDecision, Shares, answers_find_the_payer, decide_line, first_cover_is_named,
   reasons_are_true, removal_is_explained,
@@ -25,8 +22,13 @@ import ./src/rules/bill_rules {
   prices_of, provider_owes, written_off_for_maker,
 }
 import ./src/rules/cover_rules { Case }
+import ./src/rules/input_rules {
+  has_sound_rates, is_bought_after_report, is_in_claim, is_in_history, is_in_rates, is_sound_claim,
+  is_sound_history,
+}
 import ./src/rules/name_rules { has_no_clash }
 import ./src/rules/rate_rules { are_capped, has_no_room, is_within_rates, work_of }
+import ./src/rules/replacement_rules { has_true_figure, rests_on_a_covered_failure }
 import ./src/terms { Cents, Terms }
 import ./src/waiver { total_is_what_lines_keep, waives_deductible }
 
@@ -62,9 +64,9 @@ export fn decide(terms: Terms, machine: Machine, repair: Claim) -> Decision fail
 
   // A clerk is never sent to correct a record that doesn't have the problem.
   claim if fails problem {
-    problem.is_in_claim(repair)
-      or problem.is_in_history(machine.history)
-      or problem.is_in_rates(terms)
+    is_in_claim(problem, repair)
+      or is_in_history(problem, machine.history)
+      or is_in_rates(problem, terms)
       or problem == :purchase_after_report and is_bought_after_report(machine, repair)
   }
 
@@ -170,12 +172,12 @@ export fn decide(terms: Terms, machine: Machine, repair: Claim) -> Decision fail
 
   // No case is made for replacing a machine that works, or for a fault that nobody covers.
   claim if succeeds {
-    every ground in result.grounds_for_replacing { ground.rests_on_a_covered_failure(case) }
+    every ground in result.grounds_for_replacing { rests_on_a_covered_failure(ground, case) }
   }
 
   // One day's repairs of a part are never counted twice, and work that found nothing isn't counted.
   claim if succeeds {
-    every ground in result.grounds_for_replacing { ground.has_true_figure(case, result.lines) }
+    every ground in result.grounds_for_replacing { has_true_figure(ground, case, result.lines) }
   }
 
   check_claim(repair)

@@ -1,9 +1,11 @@
 // Finds mistakes in what the caller passed, which no decision could be right about.
 
-import ./repair { Charge, Claim, Machine, PastRepair }
-import ./rules/name_rules {
-  has_no_clash, has_no_clash_before, is_already_taken_out, is_latest, is_name_in_use,
+import ./repair { Claim, Machine, PastRepair }
+import ./rules/input_rules {
+  are_well_named, has_sound_rates, is_first_bad_name, is_in_claim, is_in_history, is_in_rates,
+  is_sound_claim, is_sound_history,
 }
+import ./rules/name_rules { has_no_clash, has_no_clash_before, is_latest }
 import ./terms { Cents, Payer, Rate, Terms }
 
 // Two repairs that contradict each other, by their indexes in the history.
@@ -60,97 +62,9 @@ Problem is Shown {
   }
 }
 
-pub spec fn is_sound_claim(repair: Claim) -> Bool {
-  repair.faults.size > 0
-    and every fault in repair.faults { fault.part.size > 0 }
-    and every line in repair.lines { is_sound_charge(line.charge, repair.faults.size) }
-    and repair.lines.sum(line => line.amount) <= Int.max_value()
-}
-
-spec fn is_sound_charge(charge: Charge, fault_count: Int) -> Bool {
-  match charge {
-    :part(fault) => fault < fault_count
-    :labor(labor) => labor.fault < fault_count and labor.step.size > 0
-    :travel => true
-  }
-}
-
-pub spec fn is_sound_history(history: [PastRepair]) -> Bool {
-  every past in history { past.part.size > 0 and past.fitted != "" }
-    and every at in 1..history.size { history[at - 1].on <= history[at].on }
-}
-
-// Whether the claim really has this problem, in the item that it points at.
-pub spec fn Problem.is_in_claim(self, repair: Claim) -> Bool {
-  match self {
-    :no_faults => repair.faults.size == 0
-    :fault_without_part(at) => repair.faults.get(at)?.part == ""
-    :line_without_fault(at) => repair.lines.get(at) is some(line) and match line.charge {
-      :part(fault) => fault >= repair.faults.size
-      :labor(labor) => labor.fault >= repair.faults.size
-      :travel => false
-    }
-    :labor_without_step(at) =>
-      repair.lines.get(at) is some(line) and line.charge is :labor(labor) and labor.step == ""
-    :total_too_large => repair.lines.sum(line => line.amount) > Int.max_value()
-    else => false
-  }
-}
-
-// Whether the history really has this problem, in the repair that it points at. A clash also has to
-// be the first, and "already taken out" comes before "name in use".
-pub spec fn Problem.is_in_history(self, history: [PastRepair]) -> Bool {
-  match self {
-    :past_repair_without_part(at) =>
-      history.get(at) is some(past) and (past.part == "" or past.fitted == "")
-    :history_out_of_order(at) => 0 < at < history.size and history[at].on < history[at - 1].on
-    :already_taken_out(Clash { repair, earlier }) =>
-      is_already_taken_out(history, repair, earlier) and has_no_clash_before(history, repair)
-    :name_in_use(Clash { repair, earlier }) => is_name_in_use(history, repair, earlier)
-      and has_no_clash_before(history, repair)
-      and every other in 0..repair { not is_already_taken_out(history, repair, other) }
-    else => false
-  }
-}
-
-pub spec fn has_sound_rates(terms: Terms) -> Bool {
-  are_well_named(terms.maker_rates.parts)
-    and are_well_named(terms.maker_rates.steps)
-    and are_well_named(terms.provider_rates.parts)
-    and are_well_named(terms.provider_rates.steps)
-}
-
-pub spec fn are_well_named(rates: [Rate]) -> Bool {
-  every at, rate in rates {
-    rate.name != "" and every earlier in 0..at { rates[earlier].name != rate.name }
-  }
-}
-
-// Whether the rates really have this problem, in the entry that it points at, and none before it.
-pub spec fn Problem.is_in_rates(self, terms: Terms) -> Bool {
-  :bad_rate(RateEntry { payer, list, index }) = self else return false
-  makers = terms.maker_rates
-  rates = if payer == :maker { makers } else { terms.provider_rates }
-  entries = if list == :parts { rates.parts } else { rates.steps }
-
-  is_first_bad_name(entries, index)
-    and (list == :parts or are_well_named(rates.parts))
-    and (payer == :maker or are_well_named(makers.parts) and are_well_named(makers.steps))
-}
-
-spec fn is_first_bad_name(rates: [Rate], at: Int) -> Bool {
-  rates.get(at) is some(rate)
-    and (rate.name == "" or any earlier in 0..at { rates[earlier].name == rate.name })
-    and are_well_named(rates[..at])
-}
-
-pub spec fn is_bought_after_report(machine: Machine, repair: Claim) -> Bool {
-  machine.purchased_on is some(day) and day > repair.reported_on
-}
-
 pub fn check_claim(repair: Claim) fails Problem {
   claim succeeds == is_sound_claim(repair)
-  claim if fails problem { problem.is_in_claim(repair) }
+  claim if fails problem { is_in_claim(problem, repair) }
 
   if repair.faults.is_empty() { fail :no_faults }
   if repair.faults.find_where(fault => fault.part.is_empty()) is some(at) {
@@ -173,7 +87,7 @@ pub fn check_claim(repair: Claim) fails Problem {
 // Parts are followed in the history's order, so a list that's out of order could lose cover.
 pub fn check_history(history: [PastRepair]) fails Problem {
   claim succeeds == is_sound_history(history)
-  claim if fails problem { problem.is_in_history(history) }
+  claim if fails problem { is_in_history(problem, history) }
 
   for at, past in history {
     if past.part.is_empty() or past.part_afterward().is_empty() {
@@ -187,7 +101,7 @@ pub fn check_history(history: [PastRepair]) fails Problem {
 // Parts are followed by name, so a repair that clashes with an earlier one could lose cover.
 pub fn check_names(history: [PastRepair]) fails Problem {
   claim succeeds == has_no_clash(history)
-  claim if fails problem { problem.is_in_history(history) }
+  claim if fails problem { is_in_history(problem, history) }
 
   // The latest repair to mention each name, which either left it in the machine or took it out.
   var latest = Map<Str, Size>()
@@ -217,7 +131,7 @@ pub fn check_names(history: [PastRepair]) fails Problem {
 // A name that's listed twice could have either rate, and an empty one leaves some work uncapped.
 pub fn check_rates(terms: Terms) fails Problem {
   claim succeeds == has_sound_rates(terms)
-  claim if fails problem { problem.is_in_rates(terms) }
+  claim if fails problem { is_in_rates(problem, terms) }
 
   for payer in [Payer.maker, Payer.provider] {
     rates = terms.rates_of(payer)

@@ -6,7 +6,11 @@ import ./cover { answers_for, first_to_pay }
 import ./line { LineDecision }
 import ./lineage { lineage_of }
 import ./repair { Claim, Machine }
-import ./rules/cover_rules { Case, is_for_no_fault }
+import ./rules/cover_rules { Case }
+import ./rules/replacement_rules {
+  cost_at, cost_of_failures, failed_under_cover, has_true_figure, is_repeated_failure,
+  rests_on_a_covered_failure, was_repaired_on,
+}
 import ./terms { Cents, Cost, Terms }
 
 // One of the claim's faults, by its index, and on how many different days that part had an
@@ -22,54 +26,6 @@ pub type Ground =
   // leaves out the parts and labor of work that found nothing.
   | too_costly(Cents)
 
-pub spec fn Ground.rests_on_a_covered_failure(self, case: Case) -> Bool {
-  match self {
-    :repeated_failure(repeat) => case.is_covered_failure(repeat.fault, :part)
-    :part_unavailable(fault) => case.is_covered_failure(fault, :part)
-    :too_costly(_) => any fault in 0..case.repair.faults.size {
-      any cost: Cost { case.is_covered_failure(fault, cost) }
-    }
-  }
-}
-
-pub spec fn Ground.has_true_figure(self, case: Case, decided: [LineDecision]) -> Bool {
-  match self {
-    :repeated_failure(repeat) => repeat.is_true(case)
-    :part_unavailable(_) => true
-    :too_costly(cost) => cost == cost_of_failures(case.repair, decided)
-      and cost > 0
-      and case.machine.price is some(price)
-      and case.terms.replace_at_percent is some(percent)
-      and cost * 100 >= price * percent
-  }
-}
-
-// The figure is the number of different days on which the part was repaired, and that's enough.
-spec fn RepeatedFailure.is_true(self, case: Case) -> Bool {
-  opaque
-  case.terms.replace_after_repairs is some(enough)
-    and @earlier_repairs >= enough
-    and any days: Set<Date> {
-      days.size == @earlier_repairs
-        and every day: Date { days.has(day) == case.was_repaired_on(@fault, day) }
-    }
-}
-
-// What the covered lines keep, apart from the parts and labor of work that found nothing.
-spec fn cost_of_failures(repair: Claim, decided: [LineDecision]) -> Int {
-  range_list(0, decided.size).sum(at => cost_at(repair, decided, at))
-}
-
-spec fn cost_at(repair: Claim, decided: [LineDecision], at: Int) -> Int {
-  claimed = repair.lines.get(at) else return 0
-  line = decided.get(at) else return 0
-  if line.covered_by is none or is_for_no_fault(repair, claimed.charge) {
-    0
-  } else {
-    line.shares.sum()
-  }
-}
-
 // Only covered failures count, so that neither excluded misuse nor a visit that finds nothing earns
 // a new machine.
 pub fn grounds_for_replacing(
@@ -82,8 +38,8 @@ pub fn grounds_for_replacing(
   proved require every line in repair.lines { (line.charge.fault() else 0) < repair.faults.size }
   proved require lines.sum(line => line.shares.sum()) <= Int.max_value()
   spec case = Case { terms, machine, repair }
-  claim every ground in result { ground.rests_on_a_covered_failure(case) }
-  claim every ground in result { ground.has_true_figure(case, lines) }
+  claim every ground in result { rests_on_a_covered_failure(ground, case) }
+  claim every ground in result { has_true_figure(ground, case, lines) }
 
   var grounds = List<Ground>()
   for fault, found in repair.faults {
@@ -114,7 +70,7 @@ fn repeated_failure(
 ) -> RepeatedFailure? {
   require fault < repair.faults.size
   spec case = Case { terms, machine, repair }
-  claim if result is some(repeat) { repeat.fault == fault and repeat.is_true(case) }
+  claim if result is some(repeat) { repeat.fault == fault and is_repeated_failure(repeat, case) }
 
   enough = try terms.replace_after_repairs
   var days = Set<Date>()
@@ -123,7 +79,7 @@ fn repeated_failure(
     if past.is_technician_authorized and past.on <= repair.reported_on { days.add(past.on) }
   }
 
-  prove every day: Date { days.has(day) == case.was_repaired_on(fault, day) }
+  prove every day: Date { days.has(day) == was_repaired_on(case, fault, day) }
   if days.size < enough { return none }
   RepeatedFailure { fault, earlier_repairs: days.size }
 }
@@ -137,7 +93,7 @@ fn is_covered_failure(
 ) -> Bool {
   require fault < repair.faults.size
   spec case = Case { terms, machine, repair }
-  claim result == case.is_covered_failure(fault, cost)
+  claim result == failed_under_cover(case, fault, cost)
 
   repair.faults[fault].cause != :no_fault_found
     and first_to_pay(answers_for(terms, machine, repair, fault, cost)) is not none

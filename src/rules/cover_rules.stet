@@ -1,7 +1,6 @@
 // Says what cover a machine has and what each cover refuses, from the caller's input alone. This
 // judges src/cover.stet and src/awaiting.stet.
 
-import time { Date }
 import ../awaiting { may_gain_cover }
 import ../cover { Reason, Source }
 import ../lineage { is_replaced_before, original_of, repairs_of }
@@ -58,34 +57,6 @@ pub spec fn Case.objects(self, fault: Int, source: Source, cost: Cost, reason: R
     :limit_used_up => cover.payer == :provider and @terms.provider_limit_left == 0
     :fitted_by_unauthorized_technician =>
       source is :replaced_part(at) and @machine.history.get(at)?.is_technician_authorized == false
-  }
-}
-
-// Whether something was really found wrong, and some cover would pay this cost of putting it right.
-pub spec fn Case.is_covered_failure(self, fault: Int, cost: Cost) -> Bool {
-  @repair.faults.get(fault) is some(found)
-    and found.cause != :no_fault_found
-    and any source: Source {
-      @cover(fault, source) is not none
-        and every reason: Reason { not @objects(fault, source, cost, reason) }
-    }
-}
-
-// Whether an authorized technician worked on a fault's part, or on one that it replaced, on this
-// day. Days after the report don't count.
-pub spec fn Case.was_repaired_on(self, fault: Int, day: Date) -> Bool {
-  found = @repair.faults.get(fault) else return false
-  day <= @repair.reported_on and any at in repairs_of(@machine.history, found.part) {
-    @machine.history[at].on == day and @machine.history[at].is_technician_authorized
-  }
-}
-
-// Whether a line is a part or labor for a fault in which nothing was found. Travel never is.
-pub spec fn is_for_no_fault(repair: Claim, charge: Charge) -> Bool {
-  match charge {
-    :part(fault) => repair.faults.get(fault)?.cause == :no_fault_found
-    :labor(labor) => repair.faults.get(labor.fault)?.cause == :no_fault_found
-    :travel => false
   }
 }
 
