@@ -181,7 +181,7 @@ These hold of what `decide` returns, for every input, with or without rates and 
 - If a claim is decided, every past repair counts for the part that's now in that place, and no two parts in the machine go back to the same original.
 - No sum overflows, and no index is out of range.
 
-The claims are at the top of `decide` in [warranty.stet](warranty.stet), and in [proved.stet](proved.stet). They judge the code by rules that are written apart from it: what each cover accepts ([rules.stet](src/rules.stet)), what the work should cost ([bill.stet](src/bill.stet)), what the rates allow ([agreed.stet](src/agreed.stet)), what a case for a new machine counts (`has_true_figure` in [replacement.stet](src/replacement.stet)), when a history contradicts itself ([names.stet](src/names.stet)), and how it links a part to its original (`original_of` and `repairs_of` in [lineage.stet](src/lineage.stet)). The proofs don't show that those rules are what the owner means. NOTES.md gives them in words.
+The claims are at the top of `decide` in [warranty.stet](warranty.stet), and in [proved.stet](proved.stet). They judge the code by the rules in [src/rules/](src/rules/), which never run, and don't call the code that they judge. The proofs don't show that those rules are what the owner means. NOTES.md gives them in words.
 
 ## What's only tested
 Examples test the words of each reason and problem. Apart from clashes, bad rates and the purchase date, nothing checks which `Problem` is given if there are several. Examples and a comparison with an independent model on drawn claims test that a case for replacing the machine is made when it should be, and that a line's reasons come in order and aren't repeated. The model also checks the proved rules from another side. Drawn claims test that repairing a faulty part after the day of the report changes no share, outcome or case for replacing. They also test that a waiver changes no case for replacing, and that the whole decision is the same as with no amount if nothing is waived. test/hosts.sh tests the C interface, including bad values, the number of each `Problem`, `Reason` and `Refusal`, a claim of 100,000 lines, the time that one takes with 50,000 rates, and histories of 200,000 repairs. It also runs claims_job and the first caller above, with their output sent to a file and to a full disk. It tests what a bad value does to its heap, and runs the code in [Going on after a bad claim](#going-on-after-a-bad-claim) on good and bad claims in every order.

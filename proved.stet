@@ -4,8 +4,6 @@ import time { Date }
 import ./warranty { decide }
 import ./src/cover { Reason, Source }
 import ./src/line { Allowance, LineDecision, Objection }
-import ./src/lineage { is_replaced_before, original_of, repairs_of }
-import ./src/overlap { overlap_of, rank }
 import ./src/proofs/bill { no_deductible_is_listed, prices_grow_with_cover }
 import ./src/proofs/items { are_shared_out, better_cover_leaves_less, has_no_less_cover }
 import ./src/proofs/names { originals_differ, repair_is_followed }
@@ -15,7 +13,9 @@ import ./src/rules/bill_rules {
 }
 import ./src/rules/cover_rules { Case }
 import ./src/rules/input_rules { is_bought_after_report }
+import ./src/rules/lineage_rules { is_replaced_before, original_of, repairs_of }
 import ./src/rules/name_rules { counts_for_its_part, has_no_clash, is_out_at_end }
+import ./src/rules/overlap_rules { overlap_of, rank }
 import ./src/rules/rate_rules { item_for, work_of }
 import ./src/terms { Payer, Rates, Terms }
 

@@ -3,9 +3,9 @@
 part proofs/awaiting
 
 import ./cover { Answer, Reason, are_answers_to }
-import ./overlap { charges_for }
 import ./repair { Charge, Line }
 import ./rules/cover_rules { Case, is_same_step }
+import ./rules/overlap_rules { charges_for }
 import ./terms { Payer }
 
 // Returns, for each line, whether the date could lower the customer's share of it. The date may

@@ -1,10 +1,13 @@
 // Asks each cover whether it pays for a cost, and collects all of its reasons if it doesn't.
 
+part proofs/cover
+
 import time { Date }
-import ./lineage { lineage_of, original_of, repairs_of, was_replaced_before }
+import ./lineage { lineage_of, was_replaced_before }
 import ./period { timing }
 import ./repair { Charge, Claim, Fault, Machine, PastRepair }
 import ./rules/cover_rules { Case, cost_of, is_asked_before }
+import ./rules/lineage_rules { original_of, repairs_of }
 import ./terms { Cause, Conditions, Cost, Payer, Start, Terms }
 
 // Where cover comes from: a warranty, by its index in the terms, or the fitting of a new part, by
@@ -70,21 +73,6 @@ data Question {
 
 // One cover's answer about one fault. It pays if it has no reasons.
 pub data Answer { source: Source, payer: Payer, fault: Size, reasons: List<Reason> }
-
-pub spec fn Answer.accepts_for(self, payer: Payer) -> Bool {
-  @payer == payer and @reasons.size == 0
-}
-
-// The answer comes from a cover that the fault's part has, and has just the reasons that are true.
-// A missing date is given only once, since it's compared as the whole list when it's the only one.
-pub spec fn Answer.is_true(self, case: Case, cost: Cost) -> Bool {
-  case.cover(@fault, @source) is some(cover)
-    and @payer == cover.payer
-    and every reason: Reason {
-      @reasons.has(reason) == case.objects(@fault, @source, cost, reason)
-    }
-    and @reasons.count_of(:purchase_date_missing) <= 1
-}
 
 // Returns the answer of every cover that could pay this cost for one of the claim's faults.
 pub fn answers_for(
@@ -252,32 +240,6 @@ fn applies(reason: Reason, cover: Cover, question: Question) -> Bool {
       not question.is_technician_authorized and not conditions.allows_any_technician
     :limit_used_up => cover.is_used_up
     :fitted_by_unauthorized_technician => cover.is_fitting_unauthorized
-  }
-}
-
-// Each cover that a line asks has answered truly and in its turn, and no other has answered.
-pub spec fn are_answers_to(answers: [Answer], case: Case, charge: Charge) -> Bool {
-  opaque
-  every answer in answers {
-    case.asks(charge, answer.fault, answer.source) and answer.is_true(case, cost_of(charge))
-  }
-    and every fault in 0..case.repair.faults.size {
-      every source: Source {
-        if case.asks(charge, fault, source) {
-          any answer in answers { answer.fault == fault and answer.source == source }
-        }
-      }
-    }
-    and are_in_turn(answers)
-}
-
-spec fn are_in_turn(answers: [Answer]) -> Bool {
-  every j in 0..answers.size {
-    every i in 0..j {
-      answers[i].fault < answers[j].fault
-        or answers[i].fault == answers[j].fault
-          and is_asked_before(answers[i].source, answers[j].source)
-    }
   }
 }
 

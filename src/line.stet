@@ -1,12 +1,13 @@
 // Decides one line of a claim: who pays how much of it, and why.
 
-part line_claims, proofs/line
+part proofs/line, rules/line_rules
 
 import ./cover { Answer, Reason, Source, are_answers_to, first_to_pay }
 import ./overlap { Overlap }
 import ./rates { WriteOff }
 import ./repair { Charge, Line }
 import ./rules/cover_rules { Case }
+import ./rules/overlap_rules { is_fair }
 import ./terms { Cents, Payer }
 
 pub data Shares { maker: Cents = 0, provider: Cents = 0, customer: Cents = 0 }
@@ -16,9 +17,6 @@ pub fn Shares.total(self) -> Cents {
 
   @maker + @provider + @customer
 }
-
-// The same for claims, where it can't overflow.
-pub spec fn Shares.sum(self) -> Int { @maker + @provider + @customer }
 
 // A line that's `awaiting_proof` has a customer's share for now, which a purchase date may lower.
 // No date lowers it on any other line. Overlap and rates leave nothing of one that's `removed`, so

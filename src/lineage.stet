@@ -2,6 +2,7 @@
 
 import time { Date }
 import ./repair { PastRepair }
+import ./rules/lineage_rules { is_replaced_before, original_of, repairs_of }
 
 pub data Lineage {
   // The name of the part that the machine came with. Warranties go by this name.
@@ -37,36 +38,4 @@ pub fn was_replaced_before(history: [PastRepair], part: Str, day: Date) -> Bool 
     past => past.part_afterward() == part or past.part == part and past.on < day
   ) else return false
   latest.part_afterward() != part
-}
-
-// The rule for `was_replaced_before`. A part with another name took this one's place before the
-// day, and no later repair left this name in the machine.
-pub spec fn is_replaced_before(history: [PastRepair], part: Str, day: Date) -> Bool {
-  any at, past in history {
-    past.part == part
-      and past.on < day
-      and every later in at..history.size { history[later].part_afterward() != part }
-  }
-}
-
-pub spec fn original_of(history: [PastRepair], part: Str) -> Str {
-  claim result == part or any past in history { result == past.part }
-
-  latest = history.last() else return part
-  original_of(history[..history.size - 1], name_before(latest, part))
-}
-
-pub spec fn repairs_of(history: [PastRepair], part: Str) -> [Int] {
-  claim every at in result { 0 <= at < history.size }
-  claim every j in 0..result.size {
-    every i in 0..j { result[i] > result[j] }
-  }
-
-  latest = history.last() else return []
-  earlier = repairs_of(history[..history.size - 1], name_before(latest, part))
-  if latest.part_afterward() == part { [history.size - 1] + earlier } else { earlier }
-}
-
-pub spec fn name_before(past: PastRepair, part: Str) -> Str {
-  if past.part_afterward() == part { past.part } else { part }
 }

@@ -3,10 +3,11 @@
 part proofs/rates
 
 import ./lineage { lineage_of }
-import ./overlap { Overlap, overlap_of }
+import ./overlap { Overlap }
 import ./repair { Charge, Claim, Machine }
 import ./rules/cover_rules { Case }
 import ./rules/input_rules { are_well_named, has_sound_rates, is_sound_claim }
+import ./rules/overlap_rules { overlap_of }
 import ./rules/rate_rules { asked_of, excess, fit, listed_in, rate_in, work_of, write_off_of }
 import ./terms { Cents, Payer, Rates, Terms }
 

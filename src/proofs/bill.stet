@@ -1,12 +1,13 @@
 // Proves what the lines add up to, by taking them in the order in which they keep their steps.
 
 import ../line { LineDecision }
-import ../overlap { ahead_of, charges_for, dearest, dearest_after_turn, overlap_of, rank }
+import ../overlap { dearest_after_turn }
 import ../repair { Line }
 import ../rules/bill_rules {
   are_net_of_overlap, first_line_for, is_paid_once, lists_no_deductible, paid_for, paid_on,
   price_at, price_of, prices_of, written_off_for_maker,
 }
+import ../rules/overlap_rules { ahead_of, charges_for, dearest, overlap_of, rank }
 import ../terms { Payer }
 
 pub proof fn steps_are_paid_once(decided: [LineDecision], lines: [Line], payers: [Payer?]) {

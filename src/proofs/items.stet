@@ -1,10 +1,10 @@
 // Proves what each item's lines keep between them, and compares two decisions item by item.
 
 import ../line { LineDecision }
-import ../overlap { ahead_of, charges_for, rank }
 import ../rates { Item, Work }
 import ../rules/bill_rules { are_net_of_overlap, paid_for }
 import ../rules/cover_rules { Case }
+import ../rules/overlap_rules { ahead_of, charges_for, rank }
 import ../rules/rate_rules {
   are_capped, asked_of, fit, has_no_room, is_within_rates, item_for, kept_for, paid_by, rate_for,
   rate_in, work_of,

@@ -1,6 +1,68 @@
-// Proves that a line which follows the covers' answers keeps the rules.
+// Says what it is for a line to follow the covers' answers, and proves that it then keeps the
+// rules.
 
 part of line
+
+// All that holds of a line, whatever is left of the provider's deductible and limit.
+pub spec fn LineDecision.settles(
+  self,
+  claimed: Cents,
+  overlap: Overlap?,
+  write_off: WriteOff?,
+  answers: [Answer],
+  proof_may_help: Bool,
+) -> Bool {
+  @removed == (overlap?.amount else 0)
+    and @writes_off(write_off)
+    and @shares.sum() + @removed + @written_off == claimed
+    and @lists_just(overlap)
+    and @follows(answers)
+    and @keeps_to(answers)
+    and @outcome == @outcome_given(proof_may_help)
+    and @is_paid_by(first_to_pay(answers)?.payer)
+    and if @shares.customer > 0 or @outcome != :covered { @refusals.size > 0 }
+}
+
+spec fn LineDecision.lists_just(self, overlap: Overlap?) -> Bool {
+  every found: Overlap { @refusals.has(:overlap(found)) == (overlap == found) }
+}
+
+// If any of the maker's cover accepts a line, the maker pays all of it. Otherwise the line lists
+// every reason in every answer. Nobody is made to pay under cover that objects.
+pub spec fn LineDecision.follows(self, answers: [Answer]) -> Bool {
+  if answers.any(answer => answer.accepts_for(:maker)) {
+    @shares.customer == 0 and @shares.provider == 0 and @outcome is :covered | :removed
+  } else {
+    @shares.maker == 0
+      and (@shares.provider == 0 or answers.any(answer => answer.accepts_for(:provider)))
+      and lists_all(@refusals, answers)
+  }
+}
+
+spec fn lists_all(refusals: [Refusal], answers: [Answer]) -> Bool {
+  every answer in answers {
+    every reason in answer.reasons {
+      refusals.has(:cover(Objection { source: answer.source, fault: answer.fault, reason }))
+    }
+  }
+}
+
+// The line has nothing against it that the answers don't, and names the one that pays.
+pub spec fn LineDecision.keeps_to(self, answers: [Answer]) -> Bool {
+  @covered_by == first_to_pay(answers)?.source
+    and @refusals.has(:no_warranty) == (answers.size == 0)
+    and every refusal in @refusals {
+      if refusal is :cover(said) {
+        first_to_pay(answers)?.payer != :maker and is_among(said, answers)
+      }
+    }
+}
+
+spec fn is_among(said: Objection, answers: [Answer]) -> Bool {
+  any answer in answers {
+    answer.source == said.source and answer.fault == said.fault and answer.reasons.has(said.reason)
+  }
+}
 
 proof fn silence_is_acceptance(answers: [Answer], case: Case, charge: Charge) {
   require are_answers_to(answers, case, charge)
@@ -52,6 +114,6 @@ pub proof fn first_cover_is_named(
 
 pub proof fn removal_is_explained(line: LineDecision, overlap: Overlap?, lines: [Line], at: Int) {
   require line.removed == (overlap?.amount else 0) and line.lists_just(overlap)
-  require if overlap is some(found) { found.is_fair(lines, at) }
+  require if overlap is some(found) { is_fair(found, lines, at) }
   claim line.explains_removal(lines, at)
 }

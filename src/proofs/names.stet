@@ -1,7 +1,7 @@
 // Proves that, in a history with no clash, following names back finds each part's own past.
 
-import ../lineage { name_before, original_of }
 import ../repair { PastRepair }
+import ../rules/lineage_rules { name_before, original_of }
 import ../rules/name_rules { counts_for_its_part, has_no_clash, is_out_at_end }
 
 pub proof fn repair_is_followed(history: [PastRepair], at: Int) {

@@ -2,6 +2,12 @@
 
 part of overlap
 
+spec fn are_fair(overlaps: [Overlap?], lines: [Line]) -> Bool {
+  overlaps.size == lines.size and every at, overlap in overlaps {
+    if overlap is some(found) { is_fair(found, lines, at) }
+  }
+}
+
 // The lines that have had their turn have lost just what they should, and the rest have lost
 // nothing.
 spec fn are_settled(overlaps: [Overlap?], lines: [Line], payers: [Payer?], done: [Bool]) -> Bool {

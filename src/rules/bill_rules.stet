@@ -2,9 +2,9 @@
 // lines as a whole, and src/waiver.stet.
 
 import ../line { Allowance, LineDecision, up_to }
-import ../overlap { charges_for, dearest, overlap_of }
 import ../repair { Line }
 import ../terms { Payer, Terms }
+import ./overlap_rules { charges_for, dearest, overlap_of }
 
 // The price of the work that the maker covers, of the work that anyone covers, and of all of it.
 // These are before rates.

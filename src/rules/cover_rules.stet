@@ -1,12 +1,11 @@
 // Says what cover a machine has and what each cover refuses, from the caller's input alone. This
 // judges src/cover.stet and src/awaiting.stet.
 
-import ../awaiting { may_gain_cover }
 import ../cover { Reason, Source }
-import ../lineage { is_replaced_before, original_of, repairs_of }
-import ../period { is_after_period, is_before_period }
 import ../repair { Charge, Claim, Machine }
 import ../terms { Cost, Payer, Terms, Warranty }
+import ./lineage_rules { is_replaced_before, original_of, repairs_of }
+import ./period_rules { is_after_period, is_before_period }
 
 // All that one decision depends on.
 pub spec data Case { terms: Terms, machine: Machine, repair: Claim }

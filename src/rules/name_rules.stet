@@ -1,8 +1,8 @@
 // Says which names a history leaves in the machine, and when it contradicts itself. This judges
 // `check_names` in src/input.stet.
 
-import ../lineage { repairs_of }
 import ../repair { PastRepair }
+import ./lineage_rules { repairs_of }
 
 // Whether `earlier` is the latest repair before `end` to mention the name.
 pub spec fn is_latest(history: [PastRepair], earlier: Int, end: Int, name: Str) -> Bool {

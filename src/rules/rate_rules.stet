@@ -1,12 +1,12 @@
 // Says what the agreed rates allow, from the caller's input alone. This judges src/rates.stet.
 
 import ../line { LineDecision }
-import ../lineage { original_of }
-import ../overlap { overlap_of }
 import ../rates { Item, Work, WriteOff }
 import ../repair { Charge }
 import ../terms { Cents, Payer, Rate, Rates, Terms }
 import ./cover_rules { Case }
+import ./lineage_rules { original_of }
+import ./overlap_rules { overlap_of }
 
 pub spec fn item_for(case: Case, charge: Charge) -> Item {
   match charge {

@@ -4,11 +4,11 @@
 import time { Date }
 import ../cover { Reason, Source }
 import ../line { LineDecision }
-import ../lineage { repairs_of }
 import ../repair { Charge, Claim }
 import ../replacement { Ground, RepeatedFailure }
 import ../terms { Cost }
 import ./cover_rules { Case }
+import ./lineage_rules { repairs_of }
 
 pub spec fn rests_on_a_covered_failure(ground: Ground, case: Case) -> Bool {
   match ground {

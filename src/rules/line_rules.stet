@@ -1,7 +1,10 @@
-// The terms that the claims about a line use. The first group judges a line by the rules. From
-// `settles` on, they judge it by the covers' answers, and proofs/line.stet links the two.
+// Says what a decided line has to show. This judges src/line.stet, and is a part of that module
+// only so that it can give LineDecision these methods.
 
 part of line
+
+// This is `total` for claims, where it can't overflow.
+pub spec fn Shares.sum(self) -> Int { @maker + @provider + @customer }
 
 // Unless the maker covers it, the line has every reason that a cover has to refuse it. It has no
 // other, and is only told that there's no warranty if that's so.
@@ -43,7 +46,7 @@ pub spec fn LineDecision.explains_removal(self, lines: [Line], at: Int) -> Bool 
   opaque
   (@removed > 0) == @refusals.any(refusal => refusal is :overlap(_))
     and every refusal in @refusals {
-      if refusal is :overlap(found) { found.amount == @removed and found.is_fair(lines, at) }
+      if refusal is :overlap(found) { found.amount == @removed and is_fair(found, lines, at) }
     }
 }
 
@@ -89,65 +92,4 @@ spec fn over_limit_in(refusal: Refusal) -> Int {
 
 pub spec fn up_to(limit: Cents?, amount: Int) -> Int {
   if limit is some(most) { min(amount, most) } else { amount }
-}
-
-// All that holds of a line, whatever is left of the provider's deductible and limit.
-pub spec fn LineDecision.settles(
-  self,
-  claimed: Cents,
-  overlap: Overlap?,
-  write_off: WriteOff?,
-  answers: [Answer],
-  proof_may_help: Bool,
-) -> Bool {
-  @removed == (overlap?.amount else 0)
-    and @writes_off(write_off)
-    and @shares.sum() + @removed + @written_off == claimed
-    and @lists_just(overlap)
-    and @follows(answers)
-    and @keeps_to(answers)
-    and @outcome == @outcome_given(proof_may_help)
-    and @is_paid_by(first_to_pay(answers)?.payer)
-    and if @shares.customer > 0 or @outcome != :covered { @refusals.size > 0 }
-}
-
-spec fn LineDecision.lists_just(self, overlap: Overlap?) -> Bool {
-  every found: Overlap { @refusals.has(:overlap(found)) == (overlap == found) }
-}
-
-// If any of the maker's cover accepts a line, the maker pays all of it. Otherwise the line lists
-// every reason in every answer. Nobody is made to pay under cover that objects.
-pub spec fn LineDecision.follows(self, answers: [Answer]) -> Bool {
-  if answers.any(answer => answer.accepts_for(:maker)) {
-    @shares.customer == 0 and @shares.provider == 0 and @outcome is :covered | :removed
-  } else {
-    @shares.maker == 0
-      and (@shares.provider == 0 or answers.any(answer => answer.accepts_for(:provider)))
-      and lists_all(@refusals, answers)
-  }
-}
-
-spec fn lists_all(refusals: [Refusal], answers: [Answer]) -> Bool {
-  every answer in answers {
-    every reason in answer.reasons {
-      refusals.has(:cover(Objection { source: answer.source, fault: answer.fault, reason }))
-    }
-  }
-}
-
-// The line has nothing against it that the answers don't, and names the one that pays.
-pub spec fn LineDecision.keeps_to(self, answers: [Answer]) -> Bool {
-  @covered_by == first_to_pay(answers)?.source
-    and @refusals.has(:no_warranty) == (answers.size == 0)
-    and every refusal in @refusals {
-      if refusal is :cover(said) {
-        first_to_pay(answers)?.payer != :maker and is_among(said, answers)
-      }
-    }
-}
-
-spec fn is_among(said: Objection, answers: [Answer]) -> Bool {
-  any answer in answers {
-    answer.source == said.source and answer.fault == said.fault and answer.reasons.has(said.reason)
-  }
 }
