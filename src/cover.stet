@@ -4,7 +4,7 @@ part proofs/cover
 
 import time { Date }
 import ./lineage { lineage_of, was_replaced_before }
-import ./period { timing }
+import ./period { Timing, timing }
 import ./repair { Charge, Claim, Fault, Machine, PastRepair }
 import ./rules/cover_rules { Case, cost_of, is_asked_before }
 import ./rules/lineage_rules { original_of, repairs_of }
@@ -221,19 +221,13 @@ fn fresh_cover(at: Size, past: PastRepair, conditions: Conditions) -> Cover {
 // Each reason is judged by itself, so that one never hides another.
 fn applies(reason: Reason, cover: Cover, question: Question) -> Bool {
   conditions = cover.conditions
-  months = conditions.months_for(question.cost)
-  when = timing(cover.start, months, question.purchased_on, question.reported_on)
-
-  // A cost that's never covered has no period to be outside of.
-  has_period = months > 0
-
   match reason {
     :part_not_covered => not cover.includes_part
     :part_no_longer_fitted => question.was_replaced_before_report
-    :cost_not_covered => not has_period
-    :purchase_date_missing => has_period and when == :unknown
-    :not_started => has_period and when == :early
-    :expired => has_period and when == :late
+    :cost_not_covered => conditions.months_for(question.cost) == 0
+    :purchase_date_missing => timing_of(cover, question) == :unknown
+    :not_started => timing_of(cover, question) == :early
+    :expired => timing_of(cover, question) == :late
     :cause_not_covered => not conditions.causes.has(question.cause)
     :commercial_use => question.is_used_commercially and not conditions.allows_commercial_use
     :technician_not_authorized =>
@@ -241,6 +235,13 @@ fn applies(reason: Reason, cover: Cover, question: Question) -> Bool {
     :limit_used_up => cover.is_used_up
     :fitted_by_unauthorized_technician => cover.is_fitting_unauthorized
   }
+}
+
+// Returns none for a cost that's never covered, since that has no period to be outside of.
+fn timing_of(cover: Cover, question: Question) -> Timing? {
+  months = cover.conditions.months_for(question.cost)
+  if months == 0 { return none }
+  timing(cover.start, months, question.purchased_on, question.reported_on)
 }
 
 // Returns every answer about a line. Travel is covered if it's covered for any of the faults.
