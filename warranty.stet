@@ -4,18 +4,19 @@
 // A panic would abort a C caller, so every index and sum has to be proved.
 must only panic explicitly
 
-import ./src/awaiting { answers_find_the_gain, find_awaiting, may_gain_cover }
-import ./src/cover { Answer, answers_for_line, first_to_pay }
+import ./src/awaiting { help_is_found, mark_awaiting_proof }
+import ./src/cover { first_to_pay }
+import ./src/draft { Draft, are_drafts_of, ask_covers }
 import ./src/input { Problem, check_claim, check_history, check_names, check_purchase, check_rates }
 import ./src/line {
-  Allowance, LineDecision, Shares, answers_find_the_payer, decide_line, first_cover_is_named,
-  reasons_are_true, removal_is_explained,
+  Allowance, LineDecision, Shares, decide_line, first_cover_is_named, reasons_are_true,
+  removal_is_explained,
 }
-import ./src/overlap { Overlap, find_overlaps }
+import ./src/overlap { remove_overlap }
 import ./src/proofs/bill { shares_match_prices, steps_are_paid_once }
-import ./src/proofs/items { rates_are_kept_to }
-import ./src/rates { Item, WriteOff, find_write_offs }
-import ./src/repair { Claim, Line, Machine }
+import ./src/proofs/items { rates_are_kept_to, uncovered_line_is_whole }
+import ./src/rates { Item, cap_at_rates }
+import ./src/repair { Claim, Machine }
 import ./src/replacement { Ground, grounds_for_replacing }
 import ./src/rules/bill_rules {
   allowance_for, are_drawn_in_full, are_net_of_overlap, covered_in, earns_waiver, is_paid_once,
@@ -186,54 +187,54 @@ export fn decide(terms: Terms, machine: Machine, repair: Claim) -> Decision fail
   check_rates(terms)
   check_purchase(machine, repair)
 
-  answers = repair.lines.map(line => answers_for_line(terms, machine, repair, line.charge))
-  payers = answers.map(each => first_to_pay(each)?.payer)
-  prove every at, line in repair.lines { payers[at] == case.payer(line.charge) } by {
-    answers_find_the_payer(answers[at], case, line.charge)
-  }
-
-  overlaps = find_overlaps(repair.lines, payers)
-  write_offs = find_write_offs(terms, machine, repair, payers, overlaps)
-  may_gain = List.filled_by(answers.size, at => may_gain_cover(payers[at], answers[at]))
-  awaiting = find_awaiting(repair.lines, payers, may_gain)
-  is_deductible_waived = waives_deductible(terms, repair.lines, payers, overlaps, write_offs)
+  var drafts = ask_covers(terms, machine, repair)
+  remove_overlap(edit drafts)
+  cap_at_rates(terms, machine, repair, edit drafts)
+  mark_awaiting_proof(edit drafts)
+  prove are_drafts_of(drafts, case)
+  is_deductible_waived = waives_deductible(terms, drafts)
   allowance = Allowance {
     deductible: if is_deductible_waived { 0 } else { terms.provider_deductible },
     limit: terms.provider_limit_left,
   }
 
-  lines = decide_lines(allowance, repair.lines, overlaps, write_offs, answers, awaiting)
+  lines = decide_lines(allowance, drafts)
 
-  prove every at, line in repair.lines { may_gain[at] == case.may_gain_cover(line.charge) } by {
-    answers_find_the_gain(answers[at], case, line.charge)
+  spec payers = case.payers()
+  prove every at, draft in drafts {
+    draft.proof_may_help == case.proof_may_help(draft.line.charge)
+  } by {
+    help_is_found(drafts, case, at)
   }
 
-  prove every at, line in repair.lines { awaiting[at] == case.proof_may_help(line.charge) }
   prove every at, line in lines {
     line.has_true_reasons(case, repair.lines[at].charge)
       and line.names_its_cover(case, repair.lines[at].charge)
       and line.has_true_outcome(case, repair.lines[at].charge)
   } by {
-    reasons_are_true(line, answers[at], case, repair.lines[at].charge)
-    first_cover_is_named(line, answers[at], case, repair.lines[at].charge)
+    reasons_are_true(line, drafts[at].answers, case, repair.lines[at].charge)
+    first_cover_is_named(line, drafts[at].answers, case, repair.lines[at].charge)
   }
 
   prove every at, line in lines { line.explains_removal(repair.lines, at) } by {
-    removal_is_explained(line, overlaps[at], repair.lines, at)
+    removal_is_explained(line, drafts[at].overlap, repair.lines, at)
   }
 
-  prove every at, line in lines { payers[at] is not none or line.written_off == 0 }
+  prove are_capped(lines, terms, work)
+  prove every at, line in lines { payers[at] is not none or line.written_off == 0 } by {
+    uncovered_line_is_whole(lines, terms, work, at)
+  }
+
   proof rates_are_kept_to(lines, terms, work)
   proof steps_are_paid_once(lines, repair.lines, payers)
   proof shares_match_prices(lines, repair.lines, payers)
-  proof total_is_what_lines_keep(lines, repair.lines, payers, overlaps, write_offs)
-  removed = lines.sum(line => line.removed)
-  written_off = lines.sum(line => line.written_off)
+  proof total_is_what_lines_keep(lines, drafts)
+  totals = add_up(lines)
   Decision {
-    removed,
-    written_off,
-    bill: repair.lines.sum(line => line.amount) - removed - written_off,
-    shares: add_up(lines),
+    removed: totals.removed,
+    written_off: totals.written_off,
+    bill: totals.shares.total(),
+    shares: totals.shares,
     needs_proof_of_purchase: machine.purchased_on is none,
     grounds_for_replacing: grounds_for_replacing(terms, machine, repair, lines),
     is_deductible_waived,
@@ -242,40 +243,18 @@ export fn decide(terms: Terms, machine: Machine, repair: Claim) -> Decision fail
 }
 
 // Decides the lines in order, as they use up the provider's deductible and limit.
-fn decide_lines(
-  whole: Allowance,
-  claimed: [Line],
-  overlaps: [Overlap?],
-  write_offs: [WriteOff?],
-  answers: [List<Answer>],
-  awaiting: [Bool],
-) -> List<LineDecision> {
-  require overlaps.size == claimed.size and answers.size == claimed.size
-  require write_offs.size == claimed.size and awaiting.size == claimed.size
-  proved require every at, overlap in overlaps {
-    (overlap?.amount else 0) + (write_offs[at]?.amount else 0) <= claimed[at].amount
-  }
-
-  claim result.size == claimed.size
-  claim every at, line in result {
-    line.settles(claimed[at].amount, overlaps[at], write_offs[at], answers[at], awaiting[at])
-  }
-
+fn decide_lines(whole: Allowance, drafts: [Draft]) -> List<LineDecision> {
+  proved require every draft in drafts { draft.payer == first_to_pay(draft.answers)?.payer }
+  claim result.size == drafts.size and every at, line in result { line.settles(drafts[at]) }
   claim every n in 0..=result.size { are_drawn_in_full(result[..n], whole) }
   claim are_drawn_in_full(result, whole)
-  claim result.sum(line => line.shares.sum())
-      + result.sum(line => line.removed)
-      + result.sum(line => line.written_off)
-    == claimed.sum(line => line.amount)
+  claim result.sum(line => line.asked()) == drafts.sum(draft => draft.line.amount)
 
   var allowance = whole
   var lines = List<LineDecision>()
-  for at, line in claimed {
+  for at, draft in drafts {
     invariant lines.size == at
-    invariant every i, done in lines {
-      done.settles(claimed[i].amount, overlaps[i], write_offs[i], answers[i], awaiting[i])
-    }
-
+    invariant every i, done in lines { done.settles(drafts[i]) }
     invariant are_drawn_in_full(lines, whole)
     invariant every n in 0..=at { are_drawn_in_full(lines[..n], whole) }
     invariant allowance.deductible + lines.sum(done => done.listed_deductible()) == whole.deductible
@@ -285,40 +264,39 @@ fn decide_lines(
       allowance.limit is none
     }
 
-    lines.push(
-      decide_line(
-        line.amount,
-        overlaps[at],
-        write_offs[at],
-        answers[at],
-        awaiting[at],
-        edit allowance,
-      )
-    )
+    lines.push(decide_line(draft, edit allowance))
   }
 
   lines
 }
 
-fn add_up(lines: [LineDecision]) -> Shares {
-  proved require lines.sum(line => line.shares.sum()) <= Int.max_value()
-  claim result.maker == lines.sum(line => line.shares.maker)
-  claim result.provider == lines.sum(line => line.shares.provider)
-  claim result.customer == lines.sum(line => line.shares.customer)
-  claim result.sum() == lines.sum(line => line.shares.sum())
+data Totals { shares: Shares = Shares {}, removed: Cents = 0, written_off: Cents = 0 }
 
-  var total = Shares {}
+fn add_up(lines: [LineDecision]) -> Totals {
+  proved require lines.sum(line => line.asked()) <= Int.max_value()
+  claim are_totals_of(result, lines)
+
+  var totals = Totals {}
   for at, line in lines {
-    // Each share is a part of the bill so far, which is why none overflows.
-    invariant total.maker == lines[..at].sum(each => each.shares.maker)
-    invariant total.provider == lines[..at].sum(each => each.shares.provider)
-    invariant total.customer == lines[..at].sum(each => each.shares.customer)
-    invariant total.sum() == lines[..at].sum(each => each.shares.sum())
+    // Each total is a part of what the lines so far ask, which is why none overflows.
+    invariant are_totals_of(totals, lines[..at])
 
-    total.maker += line.shares.maker
-    total.provider += line.shares.provider
-    total.customer += line.shares.customer
+    totals.shares.maker += line.shares.maker
+    totals.shares.provider += line.shares.provider
+    totals.shares.customer += line.shares.customer
+    totals.removed += line.removed
+    totals.written_off += line.written_off
   }
 
-  total
+  totals
+}
+
+spec fn are_totals_of(totals: Totals, lines: [LineDecision]) -> Bool {
+  totals.shares.maker == lines.sum(line => line.shares.maker)
+    and totals.shares.provider == lines.sum(line => line.shares.provider)
+    and totals.shares.customer == lines.sum(line => line.shares.customer)
+    and totals.shares.sum() == lines.sum(line => line.shares.sum())
+    and totals.removed == lines.sum(line => line.removed)
+    and totals.written_off == lines.sum(line => line.written_off)
+    and totals.shares.sum() + totals.removed + totals.written_off == lines.sum(line => line.asked())
 }

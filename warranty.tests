@@ -1,5 +1,6 @@
 // Who pays for a line, and the reasons that it's given. Each other topic has a file in tests/.
 
+import ./src/overlap { Overlap }
 import ./src/repair { Fault }
 import ./tests/support/washer {
   claim_on, defect, extension, general, labor, motor, objection, outcomes, part, plain_terms,

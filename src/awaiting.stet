@@ -3,40 +3,37 @@
 part proofs/awaiting
 
 import ./cover { Answer, Reason, are_answers_to }
-import ./repair { Charge, Line }
+import ./draft { Draft, are_drafts_of }
+import ./repair { Charge }
 import ./rules/cover_rules { Case, is_same_step }
-import ./rules/overlap_rules { charges_for }
 import ./terms { Payer }
 
-// Returns, for each line, whether the date could lower the customer's share of it. The date may
-// bring the line itself under better cover. Or it may do that for another line, which could then
-// keep this one's step of labor, or change how the provider's deductible and limit are used.
-pub fn find_awaiting(lines: [Line], payers: [Payer?], may_gain: [Bool]) -> List<Bool> {
-  require payers.size == lines.size and may_gain.size == lines.size
-  claim result.size == lines.size
-  claim every at, line in lines {
-    result[at]
-      == (may_gain[at] or any other, gains in may_gain {
-        gains and (payers[at] == :provider or is_same_step(line.charge, lines[other].charge))
-      })
-  }
+// Marks the drafts on which the date could lower the customer's share. The date may bring the line
+// itself under better cover. Or it may do that for another line, which could then keep this one's
+// step of labor, or change how the provider's deductible and limit are used.
+pub fn mark_awaiting_proof(edit drafts: List<Draft>) {
+  spec before = old drafts
+  claim drafts.size == before.size
+    and every at, draft in drafts { draft.has_same_money(before[at]) }
+  claim are_marked(drafts)
 
   var steps = Set<Text>()
-  for at, line in lines {
+  for at, draft in drafts {
     invariant every step: Text {
-      steps.has(step) == any other in 0..at { may_gain[other] and charges_for(lines, other, step) }
+      steps.has(step) == any other in drafts[..at] {
+        other.may_gain_cover and other.line.charge is :labor(labor) and labor.step == step
+      }
     }
 
-    if may_gain[at] and line.charge is :labor(labor) { steps.add(labor.step) }
+    if draft.may_gain_cover and draft.line.charge is :labor(labor) { steps.add(labor.step) }
   }
 
-  any_may_gain = may_gain.has(true)
-  List.filled_by(
-    lines.size,
-    at => may_gain[at]
-      or any_may_gain and payers[at] == :provider
-      or lines[at].charge is :labor(labor) and steps.has(labor.step),
-  )
+  any_may_gain = drafts.any(draft => draft.may_gain_cover)
+  for edit draft in drafts {
+    draft.proof_may_help = draft.may_gain_cover
+      or any_may_gain and draft.payer == :provider
+      or draft.line.charge is :labor(labor) and steps.has(labor.step)
+  }
 }
 
 // Returns true if the missing date is the only objection of a cover that comes before the line's

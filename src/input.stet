@@ -87,6 +87,10 @@ pub fn check_claim(repair: Claim) fails Problem {
 // Parts are followed in the history's order, so a list that's out of order could lose cover.
 pub fn check_history(history: [PastRepair]) fails Problem {
   claim succeeds == is_sound_history(history)
+  claim if fails problem {
+    problem is :past_repair_without_part(_) | :history_out_of_order(_)
+  }
+
   claim if fails problem { is_in_history(problem, history) }
 
   for at, past in history {

@@ -3,6 +3,7 @@
 part proofs/line, rules/line_rules
 
 import ./cover { Answer, Reason, Source, are_answers_to, first_to_pay }
+import ./draft { Draft }
 import ./overlap { Overlap }
 import ./rates { WriteOff }
 import ./repair { Charge, Line }
@@ -57,21 +58,14 @@ pub data LineDecision {
 // What's left of the provider's deductible and limit, as a claim's lines use them up.
 pub data Allowance { deductible: Cents, limit: Cents? }
 
-pub fn decide_line(
-  claimed: Cents,
-  overlap: Overlap?,
-  write_off: WriteOff?,
-  answers: [Answer],
-  proof_may_help: Bool,
-  edit allowance: Allowance,
-) -> LineDecision {
-  proved require (overlap?.amount else 0) + (write_off?.amount else 0) <= claimed
-  claim result.lists_just(overlap)
-  claim result.writes_off(write_off)
-  claim result.follows(answers)
-  claim result.keeps_to(answers)
-  claim result.is_paid_by(first_to_pay(answers)?.payer)
-  claim result.settles(claimed, overlap, write_off, answers, proof_may_help)
+pub fn decide_line(draft: Draft, edit allowance: Allowance) -> LineDecision {
+  proved require draft.payer == first_to_pay(draft.answers)?.payer
+  claim result.lists_just(draft.overlap)
+  claim result.writes_off(draft.write_off)
+  claim result.follows(draft.answers)
+  claim result.keeps_to(draft.answers)
+  claim result.is_paid_by(draft.payer)
+  claim result.settles(draft)
   claim if old allowance.limit is some(limit) {
     allowance.limit is some(left) and left + result.shares.provider == limit
   }
@@ -82,22 +76,17 @@ pub fn decide_line(
   claim result.shares.provider
     == up_to(old allowance.limit, result.due_from_provider() - result.listed_deductible())
 
-  removed = overlap?.amount else 0
-  written_off = write_off?.amount else 0
-  amount = claimed - removed - written_off
-  paying = first_to_pay(answers)
-  payer = paying?.payer
-
   var refusals = List<Refusal>()
-  if payer != :maker { refusals.append(objections(answers)) }
-  if answers.is_empty() { refusals.push(:no_warranty) }
-  if overlap is some(found) { refusals.push(:overlap(found)) }
-  if write_off is some(found) { refusals.push(:over_rate(found)) }
+  if draft.payer != :maker { refusals.append(objections(draft.answers)) }
+  if draft.answers.is_empty() { refusals.push(:no_warranty) }
+  if draft.overlap is some(found) { refusals.push(:overlap(found)) }
+  if draft.write_off is some(found) { refusals.push(:over_rate(found)) }
 
   prove every refusal in refusals { refusal is not :deductible(_) | :over_limit(_) }
   prove refusals.sum(refusal => deductible_in(refusal)) == 0
   prove refusals.sum(refusal => over_limit_in(refusal)) == 0
-  shares = match payer {
+  amount = draft.kept()
+  shares = match draft.payer {
     some(:maker) => Shares { maker: amount }
     some(:provider) => {
       draw = allowance.draw(amount)
@@ -108,13 +97,14 @@ pub fn decide_line(
     none => Shares { customer: amount }
   }
 
-  outcome = if claimed > 0 and amount == 0 {
-    Outcome.removed
-  } else {
-    outcome_of(payer, shares, proof_may_help)
+  LineDecision {
+    outcome: outcome_of(draft, shares),
+    removed: draft.removed(),
+    written_off: draft.written_off(),
+    shares,
+    covered_by: first_to_pay(draft.answers)?.source,
+    refusals,
   }
-
-  LineDecision { outcome, removed, written_off, shares, covered_by: paying?.source, refusals }
 }
 
 // The three pieces of an amount that the provider covers.
@@ -132,10 +122,11 @@ fn Allowance.draw(edit self, amount: Cents) -> Draw {
   Draw { deductible, paid, over_limit: due - paid }
 }
 
-fn outcome_of(payer: Payer?, shares: Shares, proof_may_help: Bool) -> Outcome {
-  if payer is not none and shares.customer == 0 { return :covered }
+fn outcome_of(draft: Draft, shares: Shares) -> Outcome {
+  if draft.line.amount > 0 and draft.kept() == 0 { return :removed }
+  if draft.payer is not none and shares.customer == 0 { return :covered }
 
-  if proof_may_help {
+  if draft.proof_may_help {
     :awaiting_proof
   } else if shares.provider > 0 {
     :partly_covered

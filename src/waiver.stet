@@ -2,45 +2,28 @@
 
 part proofs/waiver
 
+import ./draft { Draft }
 import ./line { LineDecision }
-import ./overlap { Overlap }
-import ./rates { WriteOff }
-import ./repair { Line }
 import ./rules/bill_rules { Covered, covered_in, earns_waiver }
-import ./terms { Cents, Payer, Terms }
+import ./terms { Cents, Terms }
 
 // Returns true if the claim would list a deductible, and is big enough not to.
-pub fn waives_deductible(
-  terms: Terms,
-  claimed: [Line],
-  payers: [Payer?],
-  overlaps: [Overlap?],
-  write_offs: [WriteOff?],
-) -> Bool {
-  require payers.size == claimed.size and overlaps.size == claimed.size
-  require write_offs.size == claimed.size
-  proved require claimed.sum(line => line.amount) <= Int.max_value()
-  proved require every at, overlap in overlaps {
-    (overlap?.amount else 0) + (write_offs[at]?.amount else 0) <= claimed[at].amount
-  }
-
-  spec parts = covered_by_line(claimed, payers, overlaps, write_offs)
-  claim result == earns_waiver(terms, total_of(parts))
+pub fn waives_deductible(terms: Terms, drafts: [Draft]) -> Bool {
+  proved require drafts.sum(draft => draft.line.amount) <= Int.max_value()
+  claim result == earns_waiver(terms, covered_among(drafts))
 
   enough = terms.waive_deductible_at else return false
 
   var kept: Cents = 0, before_rates: Cents = 0, due: Cents = 0
-  for at, line in claimed {
-    invariant total_of(parts[..at]) == Covered { kept, due, written_off: before_rates - kept }
-    invariant due <= kept <= before_rates <= claimed[..at].sum(each => each.amount)
+  for at, draft in drafts {
+    invariant covered_among(drafts[..at]) == Covered { kept, due, written_off: before_rates - kept }
+    invariant due <= kept <= before_rates <= drafts[..at].sum(each => each.line.amount)
 
-    if payers[at] is none { continue }
+    if draft.payer is none { continue }
 
-    left = line.amount - (overlaps[at]?.amount else 0)
-    keeps = left - (write_offs[at]?.amount else 0)
-    before_rates += left
-    kept += keeps
-    if payers[at] == :provider { due += keeps }
+    before_rates += draft.before_rates()
+    kept += draft.kept()
+    if draft.payer == :provider { due += draft.kept() }
   }
 
   if terms.provider_deductible == 0 or due == 0 { return false }

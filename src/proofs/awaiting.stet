@@ -20,3 +20,18 @@ pub proof fn answers_find_the_gain(answers: [Answer], case: Case, charge: Charge
     }
   }
 }
+
+pub spec fn are_marked(drafts: [Draft]) -> Bool {
+  every draft in drafts {
+    draft.proof_may_help
+      == (draft.may_gain_cover or any other in drafts {
+        other.may_gain_cover
+          and (draft.payer == :provider or is_same_step(draft.line.charge, other.line.charge))
+      })
+  }
+}
+
+pub proof fn help_is_found(drafts: [Draft], case: Case, at: Int) {
+  require are_drafts_of(drafts, case) and are_marked(drafts) and 0 <= at < drafts.size
+  claim drafts[at].proof_may_help == case.proof_may_help(drafts[at].line.charge)
+}

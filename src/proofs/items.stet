@@ -1,13 +1,13 @@
 // Proves what each item's lines keep between them, and compares two decisions item by item.
 
 import ../line { LineDecision }
-import ../rates { Item, Work }
+import ../rates { Item }
 import ../rules/bill_rules { are_net_of_overlap, paid_for }
 import ../rules/cover_rules { Case }
 import ../rules/overlap_rules { ahead_of, charges_for, rank }
 import ../rules/rate_rules {
-  are_capped, asked_of, fit, has_no_room, is_within_rates, item_for, kept_for, paid_by, rate_for,
-  rate_in, work_of,
+  Work, are_capped, asked_of, fit, has_no_room, is_within_rates, item_for, kept_for, paid_by,
+  rate_for, rate_in, work_of,
 }
 import ../terms { Payer, Terms }
 import ./bill { step_grows_with_cover }
@@ -61,6 +61,12 @@ pub proof fn rates_are_kept_to(decided: [LineDecision], terms: Terms, work: [Wor
     item_is_capped_so_far(decided, terms, work, :maker, work[at].item, work.size)
     item_is_capped_so_far(decided, terms, work, :provider, work[at].item, work.size)
   }
+}
+
+// Work that nobody covers has no rate, so it loses nothing to one.
+pub proof fn uncovered_line_is_whole(decided: [LineDecision], terms: Terms, work: [Work], at: Int) {
+  require are_capped(decided, terms, work) and 0 <= at < work.size
+  claim work[at].payer is not none or decided[at].written_off == 0
 }
 
 // The cases have the same terms, lines and items, and no line has a worse payer in the second.

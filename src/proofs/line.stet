@@ -4,22 +4,15 @@
 part of line
 
 // All that holds of a line, whatever is left of the provider's deductible and limit.
-pub spec fn LineDecision.settles(
-  self,
-  claimed: Cents,
-  overlap: Overlap?,
-  write_off: WriteOff?,
-  answers: [Answer],
-  proof_may_help: Bool,
-) -> Bool {
-  @removed == (overlap?.amount else 0)
-    and @writes_off(write_off)
-    and @shares.sum() + @removed + @written_off == claimed
-    and @lists_just(overlap)
-    and @follows(answers)
-    and @keeps_to(answers)
-    and @outcome == @outcome_given(proof_may_help)
-    and @is_paid_by(first_to_pay(answers)?.payer)
+pub spec fn LineDecision.settles(self, draft: Draft) -> Bool {
+  @removed == draft.removed()
+    and @writes_off(draft.write_off)
+    and @asked() == draft.line.amount
+    and @lists_just(draft.overlap)
+    and @follows(draft.answers)
+    and @keeps_to(draft.answers)
+    and @outcome == @outcome_given(draft.proof_may_help)
+    and @is_paid_by(draft.payer)
     and if @shares.customer > 0 or @outcome != :covered { @refusals.size > 0 }
 }
 

@@ -2,17 +2,22 @@
 
 part of overlap
 
-spec fn are_fair(overlaps: [Overlap?], lines: [Line]) -> Bool {
-  overlaps.size == lines.size and every at, overlap in overlaps {
-    if overlap is some(found) { is_fair(found, lines, at) }
+spec fn differ_by_overlap(drafts: [Draft], before: [Draft]) -> Bool {
+  drafts.size == before.size
+    and every at, draft in drafts { draft.continues(before[at]) and draft.write_off is none }
+}
+
+pub spec fn are_fair(drafts: [Draft], lines: [Line]) -> Bool {
+  every at, draft in drafts {
+    if draft.overlap is some(found) { is_fair(found, lines, at) }
   }
 }
 
 // The lines that have had their turn have lost just what they should, and the rest have lost
 // nothing.
-spec fn are_settled(overlaps: [Overlap?], lines: [Line], payers: [Payer?], done: [Bool]) -> Bool {
-  every at, overlap in overlaps {
-    (overlap?.amount else 0) == if done.get(at) == true { overlap_of(lines, payers, at) } else { 0 }
+spec fn are_settled(drafts: [Draft], lines: [Line], payers: [Payer?], done: [Bool]) -> Bool {
+  every at, draft in drafts {
+    draft.removed() == if done.get(at) == true { overlap_of(lines, payers, at) } else { 0 }
   }
 }
 

@@ -2,6 +2,20 @@
 
 part of rates
 
+spec fn are_ready_for_rates(drafts: [Draft], case: Case) -> Bool {
+  drafts.size == case.repair.lines.size and every at, draft in drafts {
+    draft.line == case.repair.lines[at]
+      and draft.payer == case.payer(draft.line.charge)
+      and draft.removed() == overlap_of(case.repair.lines, case.payers(), at)
+  }
+}
+
+spec fn differ_by_write_offs(drafts: [Draft], before: [Draft]) -> Bool {
+  drafts.size == before.size and every at, draft in drafts {
+    draft.continues(before[at]) and draft.overlap == before[at].overlap
+  }
+}
+
 // What's kept for an item once the payer's lines among these have had their turn.
 spec fn kept_after(
   before: Map<Item, Cents>,

@@ -50,6 +50,9 @@ pub spec fn LineDecision.explains_removal(self, lines: [Line], at: Int) -> Bool 
     }
 }
 
+// All that the line accounts for, which should be what the claim asked for it.
+pub spec fn LineDecision.asked(self) -> Int { @shares.sum() + @removed + @written_off }
+
 // What overlap left of the line.
 pub spec fn LineDecision.before_rates(self) -> Int { @shares.sum() + @written_off }
 

@@ -1,12 +1,15 @@
 // Says what the agreed rates allow, from the caller's input alone. This judges src/rates.stet.
 
 import ../line { LineDecision }
-import ../rates { Item, Work, WriteOff }
+import ../rates { Item, WriteOff }
 import ../repair { Charge }
 import ../terms { Cents, Payer, Rate, Rates, Terms }
 import ./cover_rules { Case }
 import ./lineage_rules { original_of }
 import ./overlap_rules { overlap_of }
+
+// A line as rates see it, with the amount that overlap leaves.
+pub spec data Work { item: Item, payer: Payer?, amount: Cents }
 
 pub spec fn item_for(case: Case, charge: Charge) -> Item {
   match charge {
