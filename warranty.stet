@@ -7,7 +7,7 @@ must only panic explicitly
 import ./src/awaiting { help_is_found, mark_awaiting_proof }
 import ./src/cover { first_to_pay }
 import ./src/draft { Draft, are_drafts_of, ask_covers }
-import ./src/input { Problem, check_claim, check_history, check_names, check_purchase, check_rates }
+import ./src/input { Problem, check_input }
 import ./src/line {
   Allowance, LineDecision, Shares, decide_line, first_cover_is_named, reasons_are_true,
   removal_is_explained,
@@ -23,11 +23,7 @@ import ./src/rules/bill_rules {
   prices_of, provider_owes, written_off_for_maker,
 }
 import ./src/rules/cover_rules { Case }
-import ./src/rules/input_rules {
-  has_sound_rates, is_bought_after_report, is_in_claim, is_in_history, is_in_rates, is_sound_claim,
-  is_sound_history,
-}
-import ./src/rules/name_rules { has_no_clash }
+import ./src/rules/input_rules { is_in_case, is_in_turn, is_sound }
 import ./src/rules/rate_rules { are_capped, has_no_room, is_within_rates, work_of }
 import ./src/rules/replacement_rules { has_true_figure, rests_on_a_covered_failure }
 import ./src/terms { Cents, Terms }
@@ -53,23 +49,11 @@ pub data Decision {
 
 // Decides a technician's claim for repairing a machine.
 export fn decide(terms: Terms, machine: Machine, repair: Claim) -> Decision fails Problem {
-  spec is_well_formed = is_sound_claim(repair) and is_sound_history(machine.history)
-  spec has_sound_records =
-    is_well_formed and has_no_clash(machine.history) and has_sound_rates(terms)
-  claim succeeds == (has_sound_records and not is_bought_after_report(machine, repair))
+  spec case = Case { terms, machine, repair }
 
-  // The last problems to be given are a clash, then a bad rate, and then the purchase date.
-  claim if fails :already_taken_out(_) | :name_in_use(_) { is_well_formed }
-  claim if fails :bad_rate(_) { is_well_formed and has_no_clash(machine.history) }
-  claim if fails :purchase_after_report { has_sound_records }
-
-  // A clerk is never sent to correct a record that doesn't have the problem.
-  claim if fails problem {
-    is_in_claim(problem, repair)
-      or is_in_history(problem, machine.history)
-      or is_in_rates(problem, terms)
-      or problem == :purchase_after_report and is_bought_after_report(machine, repair)
-  }
+  // A claim is decided just when its input is sound. Otherwise it's given a problem that it has.
+  claim succeeds == is_sound(case)
+  claim if fails problem { is_in_case(problem, case) and is_in_turn(problem, case) }
 
   // The shares equal the bill, on each line and in total.
   claim if succeeds {
@@ -92,7 +76,6 @@ export fn decide(terms: Terms, machine: Machine, repair: Claim) -> Decision fail
   }
 
   // By the rules alone, a line has just the reasons that are true, and names the cover that pays.
-  spec case = Case { terms, machine, repair }
   claim if succeeds {
     every at, line in result.lines {
       line.has_true_reasons(case, repair.lines[at].charge)
@@ -181,11 +164,7 @@ export fn decide(terms: Terms, machine: Machine, repair: Claim) -> Decision fail
     every ground in result.grounds_for_replacing { has_true_figure(ground, case, result.lines) }
   }
 
-  check_claim(repair)
-  check_history(machine.history)
-  check_names(machine.history)
-  check_rates(terms)
-  check_purchase(machine, repair)
+  check_input(terms, machine, repair)
 
   var drafts = ask_covers(terms, machine, repair)
   remove_overlap(edit drafts)

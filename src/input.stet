@@ -1,9 +1,10 @@
 // Finds mistakes in what the caller passed, which no decision could be right about.
 
 import ./repair { Claim, Machine, PastRepair }
+import ./rules/cover_rules { Case }
 import ./rules/input_rules {
-  are_well_named, has_sound_rates, is_first_bad_name, is_in_claim, is_in_history, is_in_rates,
-  is_sound_claim, is_sound_history,
+  are_well_named, has_sound_rates, is_first_bad_name, is_in_case, is_in_claim, is_in_history,
+  is_in_rates, is_in_turn, is_sound, is_sound_claim, is_sound_history,
 }
 import ./rules/name_rules { has_no_clash, has_no_clash_before, is_latest }
 import ./terms { Cents, Payer, Rate, Terms }
@@ -62,7 +63,20 @@ Problem is Shown {
   }
 }
 
-pub fn check_claim(repair: Claim) fails Problem {
+// Fails with the first problem that it finds. The order of the checks is part of the interface.
+pub fn check_input(terms: Terms, machine: Machine, repair: Claim) fails Problem {
+  spec case = Case { terms, machine, repair }
+  claim succeeds == is_sound(case)
+  claim if fails problem { is_in_case(problem, case) and is_in_turn(problem, case) }
+
+  check_claim(repair)
+  check_history(machine.history)
+  check_names(machine.history)
+  check_rates(terms)
+  check_purchase(machine, repair)
+}
+
+fn check_claim(repair: Claim) fails Problem {
   claim succeeds == is_sound_claim(repair)
   claim if fails problem { is_in_claim(problem, repair) }
 
@@ -85,7 +99,7 @@ pub fn check_claim(repair: Claim) fails Problem {
 }
 
 // Parts are followed in the history's order, so a list that's out of order could lose cover.
-pub fn check_history(history: [PastRepair]) fails Problem {
+fn check_history(history: [PastRepair]) fails Problem {
   claim succeeds == is_sound_history(history)
   claim if fails problem {
     problem is :past_repair_without_part(_) | :history_out_of_order(_)
@@ -103,7 +117,7 @@ pub fn check_history(history: [PastRepair]) fails Problem {
 }
 
 // Parts are followed by name, so a repair that clashes with an earlier one could lose cover.
-pub fn check_names(history: [PastRepair]) fails Problem {
+fn check_names(history: [PastRepair]) fails Problem {
   claim succeeds == has_no_clash(history)
   claim if fails problem { is_in_history(problem, history) }
 
@@ -133,7 +147,7 @@ pub fn check_names(history: [PastRepair]) fails Problem {
 }
 
 // A name that's listed twice could have either rate, and an empty one leaves some work uncapped.
-pub fn check_rates(terms: Terms) fails Problem {
+fn check_rates(terms: Terms) fails Problem {
   claim succeeds == has_sound_rates(terms)
   claim if fails problem { is_in_rates(problem, terms) }
 
@@ -170,7 +184,7 @@ fn find_bad_name(rates: [Rate]) -> Size? {
 
 // A mistyped year could refuse a whole repair, as cover that hasn't started. The history isn't
 // compared, since a machine can be repaired before it's sold.
-pub fn check_purchase(machine: Machine, repair: Claim) fails Problem {
+fn check_purchase(machine: Machine, repair: Claim) fails Problem {
   if machine.purchased_on is some(day) and repair.reported_on < day { fail :purchase_after_report }
 }
 

@@ -3,7 +3,39 @@
 import ../input { Clash, Problem, RateEntry }
 import ../repair { Charge, Claim, Machine, PastRepair }
 import ../terms { Rate, Terms }
-import ./name_rules { has_no_clash_before, is_already_taken_out, is_name_in_use }
+import ./cover_rules { Case }
+import ./name_rules { has_no_clash, has_no_clash_before, is_already_taken_out, is_name_in_use }
+
+pub spec fn is_sound(case: Case) -> Bool {
+  has_sound_records(case) and not is_bought_after_report(case.machine, case.repair)
+}
+
+// Whether the input really has this problem, so that a clerk is never sent to correct a good
+// record.
+pub spec fn is_in_case(problem: Problem, case: Case) -> Bool {
+  is_in_claim(problem, case.repair)
+    or is_in_history(problem, case.machine.history)
+    or is_in_rates(problem, case.terms)
+    or problem == :purchase_after_report and is_bought_after_report(case.machine, case.repair)
+}
+
+// The last problems to be given are a clash, then a bad rate, and then the purchase date.
+pub spec fn is_in_turn(problem: Problem, case: Case) -> Bool {
+  match problem {
+    :already_taken_out(_) | :name_in_use(_) => is_well_formed(case)
+    :bad_rate(_) => is_well_formed(case) and has_no_clash(case.machine.history)
+    :purchase_after_report => has_sound_records(case)
+    else => true
+  }
+}
+
+spec fn has_sound_records(case: Case) -> Bool {
+  is_well_formed(case) and has_no_clash(case.machine.history) and has_sound_rates(case.terms)
+}
+
+spec fn is_well_formed(case: Case) -> Bool {
+  is_sound_claim(case.repair) and is_sound_history(case.machine.history)
+}
 
 pub spec fn is_sound_claim(repair: Claim) -> Bool {
   repair.faults.size > 0
