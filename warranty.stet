@@ -15,17 +15,17 @@ import ./src/line {
 import ./src/overlap { remove_overlap }
 import ./src/proofs/bill { shares_match_prices, steps_are_paid_once }
 import ./src/proofs/items { rates_are_kept_to, uncovered_line_is_whole }
-import ./src/rates { Item, cap_at_rates }
+import ./src/rates { cap_at_rates }
 import ./src/repair { Claim, Machine }
 import ./src/replacement { Ground, grounds_for_replacing }
-import ./src/rules/bill_rules {
-  allowance_for, are_drawn_in_full, are_net_of_overlap, covered_in, earns_waiver, is_paid_once,
-  prices_of, provider_owes, written_off_for_maker,
-}
+import ./src/rules/bill_rules { are_drawn_in_full }
 import ./src/rules/cover_rules { Case }
+import ./src/rules/decision_rules {
+  adds_up, bills_each_step_once, charges_each_line_to_its_payer, charges_what_is_owed,
+  explains_each_line, has_true_grounds, keeps_to_the_rates, waives_just_when_earned,
+}
 import ./src/rules/input_rules { is_in_case, is_in_turn, is_sound }
-import ./src/rules/rate_rules { are_capped, has_no_room, is_within_rates, work_of }
-import ./src/rules/replacement_rules { has_true_figure, rests_on_a_covered_failure }
+import ./src/rules/rate_rules { are_capped, work_of }
 import ./src/terms { Cents, Terms }
 import ./src/waiver { total_is_what_lines_keep, waives_deductible }
 
@@ -55,113 +55,17 @@ export fn decide(terms: Terms, machine: Machine, repair: Claim) -> Decision fail
   claim succeeds == is_sound(case)
   claim if fails problem { is_in_case(problem, case) and is_in_turn(problem, case) }
 
-  // The shares equal the bill, on each line and in total.
-  claim if succeeds {
-    result.lines.size == repair.lines.size and every at, line in result.lines {
-      line.shares.sum() + line.removed + line.written_off == repair.lines[at].amount
-    }
-  }
-
-  claim if succeeds {
-    result.shares.maker == result.lines.sum(line => line.shares.maker)
-      and result.shares.provider == result.lines.sum(line => line.shares.provider)
-      and result.shares.customer == result.lines.sum(line => line.shares.customer)
-      and result.removed == result.lines.sum(line => line.removed)
-      and result.written_off == result.lines.sum(line => line.written_off)
-  }
-
-  claim if succeeds {
-    result.shares.sum() == result.bill
-      and result.bill + result.removed + result.written_off == repair.lines.sum(line => line.amount)
-  }
-
-  // By the rules alone, a line has just the reasons that are true, and names the cover that pays.
-  claim if succeeds {
-    every at, line in result.lines {
-      line.has_true_reasons(case, repair.lines[at].charge)
-        and line.names_its_cover(case, repair.lines[at].charge)
-        and line.has_true_outcome(case, repair.lines[at].charge)
-    }
-  }
-
-  // Labor that's removed is listed, with the line that keeps it.
-  claim if succeeds {
-    every at, line in result.lines { line.explains_removal(repair.lines, at) }
-  }
-
-  // Each step of labor is paid for once, and the best covered line keeps it.
-  claim if succeeds {
-    every step: Text { is_paid_once(step, repair.lines, result.lines) }
-  }
-
-  claim if succeeds {
-    are_net_of_overlap(result.lines, repair.lines, case.payers())
-  }
-
-  // Each line keeps as much as fits in its payer's rate, and lists the rest with that rate.
-  spec work = work_of(case)
-  claim if succeeds { are_capped(result.lines, terms, work) }
-
-  // No payer pays more for an item than its rate, however the claim is padded.
-  claim if succeeds {
-    every item: Item { is_within_rates(item, result.lines, terms, work) }
-  }
-
-  // The technician loses nothing that a rate has room for.
-  claim if succeeds {
-    every at, line in result.lines {
-      line.written_off == 0 or has_no_room(at, result.lines, terms, work)
-    }
-  }
-
-  // The maker and the provider pay all that they owe, and no more.
-  spec prices = prices_of(repair.lines, case.payers())
-  claim if succeeds {
-    result.bill == prices.whole - result.written_off
-      and result.shares.maker == prices.makers - written_off_for_maker(result.lines, case.payers())
-      and result.shares.provider == provider_owes(
-        allowance_for(terms, result.is_deductible_waived),
-        prices.covered - result.written_off - result.shares.maker,
-      )
-  }
-
-  // The deductible is waived just when it should be.
-  claim if succeeds {
-    covered = covered_in(result.lines)
-    result.is_deductible_waived == earns_waiver(terms, covered)
-      and covered.kept == prices.covered - result.written_off
-  }
-
-  // Each line goes to its own payer, and the deductible and the limit are used in the lines' order.
-  claim if succeeds {
-    every at, line in result.lines {
-      line.is_paid_by(case.payer(repair.lines[at].charge))
-        and are_drawn_in_full(
-          result.lines[..at + 1],
-          allowance_for(terms, result.is_deductible_waived),
-        )
-    }
-  }
-
-  // The customer is never left to pay without being told why.
-  claim if succeeds {
-    every line in result.lines {
-      if line.shares.customer > 0 or line.outcome != :covered { line.refusals.size > 0 }
-    }
-  }
-
+  // src/rules/decision_rules.stet spells out each of these.
+  claim if succeeds { adds_up(result, case) }
+  claim if succeeds { explains_each_line(result.lines, case) }
+  claim if succeeds { bills_each_step_once(result.lines, case) }
+  claim if succeeds { keeps_to_the_rates(result.lines, case) }
+  claim if succeeds { charges_each_line_to_its_payer(result, case) }
+  claim if succeeds { charges_what_is_owed(result, case) }
+  claim if succeeds { waives_just_when_earned(result, case) }
+  claim if succeeds { has_true_grounds(result, case) }
   claim if succeeds {
     result.needs_proof_of_purchase == (machine.purchased_on is none)
-  }
-
-  // No case is made for replacing a machine that works, or for a fault that nobody covers.
-  claim if succeeds {
-    every ground in result.grounds_for_replacing { rests_on_a_covered_failure(ground, case) }
-  }
-
-  // One day's repairs of a part are never counted twice, and work that found nothing isn't counted.
-  claim if succeeds {
-    every ground in result.grounds_for_replacing { has_true_figure(ground, case, result.lines) }
   }
 
   check_input(terms, machine, repair)
@@ -180,6 +84,7 @@ export fn decide(terms: Terms, machine: Machine, repair: Claim) -> Decision fail
   lines = decide_lines(allowance, drafts)
 
   spec payers = case.payers()
+  spec work = work_of(case)
   prove every at, draft in drafts {
     draft.proof_may_help == case.proof_may_help(draft.line.charge)
   } by {
