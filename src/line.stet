@@ -1,4 +1,4 @@
-// Decides one line of a claim: who pays how much of it, and why.
+// Decides each line of a claim: who pays how much of it, and why.
 
 part proofs/line, rules/line_rules
 
@@ -7,6 +7,7 @@ import ./draft { Draft }
 import ./overlap { Overlap }
 import ./rates { WriteOff }
 import ./repair { Charge, Line }
+import ./rules/bill_rules { are_drawn_in_full }
 import ./rules/cover_rules { Case }
 import ./rules/overlap_rules { is_fair }
 import ./terms { Cents, Payer }
@@ -58,13 +59,36 @@ pub data LineDecision {
 // What's left of the provider's deductible and limit, as a claim's lines use them up.
 pub data Allowance { deductible: Cents, limit: Cents? }
 
-pub fn decide_line(draft: Draft, edit allowance: Allowance) -> LineDecision {
+// Decides the lines in order, as they use up the provider's deductible and limit.
+pub fn decide_lines(whole: Allowance, drafts: [Draft]) -> List<LineDecision> {
+  proved require every draft in drafts { draft.payer == first_to_pay(draft.answers)?.payer }
+  claim result.size == drafts.size and every at, line in result { line.settles(drafts[at]) }
+  claim every n in 0..=result.size { are_drawn_in_full(result[..n], whole) }
+  claim are_drawn_in_full(result, whole)
+  claim result.sum(line => line.asked()) == drafts.sum(draft => draft.line.amount)
+
+  var allowance = whole
+  var lines = List<LineDecision>()
+  for at, draft in drafts {
+    invariant lines.size == at
+    invariant every i, done in lines { done.settles(drafts[i]) }
+    invariant are_drawn_in_full(lines, whole)
+    invariant every n in 0..=at { are_drawn_in_full(lines[..n], whole) }
+    invariant allowance.deductible + lines.sum(done => done.listed_deductible()) == whole.deductible
+    invariant if whole.limit is some(limit) {
+      allowance.limit is some(left) and lines.sum(done => done.shares.provider) + left == limit
+    } else {
+      allowance.limit is none
+    }
+
+    lines.push(decide_line(draft, edit allowance))
+  }
+
+  lines
+}
+
+fn decide_line(draft: Draft, edit allowance: Allowance) -> LineDecision {
   proved require draft.payer == first_to_pay(draft.answers)?.payer
-  claim result.lists_just(draft.overlap)
-  claim result.writes_off(draft.write_off)
-  claim result.follows(draft.answers)
-  claim result.keeps_to(draft.answers)
-  claim result.is_paid_by(draft.payer)
   claim result.settles(draft)
   claim if old allowance.limit is some(limit) {
     allowance.limit is some(left) and left + result.shares.provider == limit
@@ -147,4 +171,25 @@ fn objections(answers: [Answer]) -> List<Refusal> {
   }
 
   refusals
+}
+
+pub data Totals { shares: Shares = Shares {}, removed: Cents = 0, written_off: Cents = 0 }
+
+pub fn add_up(lines: [LineDecision]) -> Totals {
+  proved require lines.sum(line => line.asked()) <= Int.max_value()
+  claim are_totals_of(result, lines)
+
+  var totals = Totals {}
+  for at, line in lines {
+    // Each total is a part of what the lines so far ask, which is why none overflows.
+    invariant are_totals_of(totals, lines[..at])
+
+    totals.shares.maker += line.shares.maker
+    totals.shares.provider += line.shares.provider
+    totals.shares.customer += line.shares.customer
+    totals.removed += line.removed
+    totals.written_off += line.written_off
+  }
+
+  totals
 }

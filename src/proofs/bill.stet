@@ -47,18 +47,21 @@ proof fn step_is_paid_so_far(
   }
 }
 
+// Before the deductible and the limit, each payer's lines keep their price, less what rates took.
+pub spec fn match_prices(decided: [LineDecision], lines: [Line], payers: [Payer?]) -> Bool {
+  prices = prices_of(lines, payers)
+  written_off = decided.sum(line => line.written_off)
+  makers = decided.sum(line => line.shares.maker)
+  makers + written_off_for_maker(decided, payers) == prices.makers
+    and decided.sum(line => line.due_from_provider()) == prices.covered - written_off - makers
+    and decided.sum(line => line.shares.sum()) + written_off == prices.whole
+}
+
 pub proof fn shares_match_prices(decided: [LineDecision], lines: [Line], payers: [Payer?]) {
   require are_net_of_overlap(decided, lines, payers)
   require every at, line in decided { line.is_paid_by(payers[at]) }
   require every at, line in decided { payers[at] is not none or line.written_off == 0 }
-
-  spec prices = prices_of(lines, payers)
-  spec written_off = decided.sum(line => line.written_off)
-  claim decided.sum(line => line.shares.maker) + written_off_for_maker(decided, payers)
-    == prices.makers
-  claim decided.sum(line => line.due_from_provider())
-    == prices.covered - written_off - decided.sum(line => line.shares.maker)
-  claim decided.sum(line => line.shares.sum()) + written_off == prices.whole
+  claim match_prices(decided, lines, payers)
 
   makers = ahead_of(payers, 1, 0)
   covered = ahead_of(payers, 2, 0)

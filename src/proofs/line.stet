@@ -57,6 +57,16 @@ spec fn is_among(said: Objection, answers: [Answer]) -> Bool {
   }
 }
 
+pub spec fn are_totals_of(totals: Totals, lines: [LineDecision]) -> Bool {
+  totals.shares.maker == lines.sum(line => line.shares.maker)
+    and totals.shares.provider == lines.sum(line => line.shares.provider)
+    and totals.shares.customer == lines.sum(line => line.shares.customer)
+    and totals.shares.sum() == lines.sum(line => line.shares.sum())
+    and totals.removed == lines.sum(line => line.removed)
+    and totals.written_off == lines.sum(line => line.written_off)
+    and totals.shares.sum() + totals.removed + totals.written_off == lines.sum(line => line.asked())
+}
+
 proof fn silence_is_acceptance(answers: [Answer], case: Case, charge: Charge) {
   require are_answers_to(answers, case, charge)
   claim every answer in answers {
