@@ -3,7 +3,6 @@
 part of awaiting
 
 pub proof fn answers_find_the_gain(answers: [Answer], case: Case, charge: Charge) {
-  require answers.size <= 1 << 48
   require are_answers_to(answers, case, charge)
   claim may_gain_cover(case.payer(charge), answers) == case.may_gain_cover(charge)
 

@@ -183,7 +183,6 @@ proof fn item_grows_with_cover(
 }
 
 proof fn step_is_asked(decided: [LineDecision], case: Case, step: Text) {
-  require step.size <= 1 << 48
   require are_net_of_overlap(decided, case.repair.lines, case.payers())
 
   spec work = work_of(case)

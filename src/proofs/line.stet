@@ -77,7 +77,6 @@ proof fn silence_is_acceptance(answers: [Answer], case: Case, charge: Charge) {
 }
 
 pub proof fn answers_find_the_payer(answers: [Answer], case: Case, charge: Charge) {
-  require answers.size <= 1 << 48
   require are_answers_to(answers, case, charge)
   claim first_to_pay(answers)?.payer == case.payer(charge)
   claim answers.any(answer => answer.accepts_for(:maker)) == (case.payer(charge) == :maker)
@@ -86,7 +85,6 @@ pub proof fn answers_find_the_payer(answers: [Answer], case: Case, charge: Charg
 }
 
 pub proof fn reasons_are_true(line: LineDecision, answers: [Answer], case: Case, charge: Charge) {
-  require answers.size <= 1 << 48
   require are_answers_to(answers, case, charge)
   require line.follows(answers) and line.keeps_to(answers)
   claim line.has_true_reasons(case, charge)
@@ -100,7 +98,6 @@ pub proof fn first_cover_is_named(
   case: Case,
   charge: Charge,
 ) {
-  require answers.size <= 1 << 48
   require are_answers_to(answers, case, charge)
   require line.keeps_to(answers)
   claim line.names_its_cover(case, charge)
