@@ -4,17 +4,30 @@ import ../line { LineDecision }
 import ../overlap { dearest_after_turn }
 import ../repair { Line }
 import ../rules/bill_rules {
-  are_net_of_overlap, first_line_for, is_paid_once, lists_no_deductible, paid_for, paid_on,
-  price_at, price_of, prices_of, written_off_for_maker,
+  all_lines, are_net_of_overlap, covered_lines, first_line_for, is_paid_once, lists_no_deductible,
+  makers_lines, paid_for, paid_on, price_at, price_of, prices_of, written_off_for_maker,
 }
 import ../rules/overlap_rules { ahead_of, charges_for, dearest, overlap_of, rank }
 import ../terms { Payer }
 
+// The lines take their turns in three rounds: the maker's, the provider's and the customer's. These
+// are how many rounds it takes for the maker's lines, the covered lines and all lines to be done.
+const makers_done = 1
+const covered_done = 2
+const all_done = 3
+
+proof fn rounds_mark_their_lines(lines: [Line], payers: [Payer?]) {
+  require payers.size == lines.size
+  claim ahead_of(payers, makers_done, 0) == makers_lines(payers)
+  claim ahead_of(payers, covered_done, 0) == covered_lines(payers)
+  claim ahead_of(payers, all_done, 0) == all_lines(lines)
+}
+
 pub proof fn steps_are_paid_once(decided: [LineDecision], lines: [Line], payers: [Payer?]) {
   require are_net_of_overlap(decided, lines, payers)
   claim every step: Text { is_paid_once(step, lines, decided) } by {
-    step_is_paid_so_far(step, decided, lines, payers, 3, 0)
-    prove ahead_of(payers, 3, 0) == lines.map(_ => true)
+    step_is_paid_so_far(step, decided, lines, payers, all_done, 0)
+    rounds_mark_their_lines(lines, payers)
   }
 }
 
@@ -63,21 +76,15 @@ pub proof fn shares_match_prices(decided: [LineDecision], lines: [Line], payers:
   require every at, line in decided { payers[at] is not none or line.written_off == 0 }
   claim match_prices(decided, lines, payers)
 
-  makers = ahead_of(payers, 1, 0)
-  covered = ahead_of(payers, 2, 0)
-  whole = ahead_of(payers, 3, 0)
-  prove makers == payers.map(payer => payer == :maker)
-  prove covered == payers.map(payer => payer is not none)
-  prove whole == lines.map(_ => true)
-
-  price_is_paid_so_far(decided, lines, payers, 1, 0)
-  price_is_paid_so_far(decided, lines, payers, 2, 0)
-  price_is_paid_so_far(decided, lines, payers, 3, 0)
+  rounds_mark_their_lines(lines, payers)
+  price_is_paid_so_far(decided, lines, payers, makers_done, 0)
+  price_is_paid_so_far(decided, lines, payers, covered_done, 0)
+  price_is_paid_so_far(decided, lines, payers, all_done, 0)
   prove decided.sum(line => line.shares.maker) + written_off_for_maker(decided, payers)
-    == paid_in_all(decided, makers)
+    == paid_in_all(decided, makers_lines(payers))
   prove decided.sum(line => line.shares.maker + line.due_from_provider() + line.written_off)
-    == paid_in_all(decided, covered)
-  prove decided.sum(line => line.before_rates()) == paid_in_all(decided, whole)
+    == paid_in_all(decided, covered_lines(payers))
+  prove decided.sum(line => line.before_rates()) == paid_in_all(decided, all_lines(lines))
 }
 
 spec fn paid_in_all(decided: [LineDecision], marked: [Bool]) -> Int {
@@ -147,8 +154,8 @@ pub proof fn prices_grow_with_cover(lines: [Line], before: [Payer?], after: [Pay
   spec now = prices_of(lines, after)
   claim now.whole == was.whole and now.makers >= was.makers and now.covered >= was.covered
 
-  price_grows(lines, before.map(payer => payer == :maker), after.map(payer => payer == :maker))
-  price_grows(lines, before.map(payer => payer is not none), after.map(payer => payer is not none))
+  price_grows(lines, makers_lines(before), makers_lines(after))
+  price_grows(lines, covered_lines(before), covered_lines(after))
 }
 
 proof fn price_grows(lines: [Line], fewer: [Bool], more: [Bool]) {
@@ -156,7 +163,7 @@ proof fn price_grows(lines: [Line], fewer: [Bool], more: [Bool]) {
   claim price_of(lines, fewer) <= price_of(lines, more)
 }
 
-// The same holds of one step, on the lines that keep it before this round.
+// The same holds of one step.
 pub proof fn step_grows_with_cover(
   step: Str,
   lines: [Line],
@@ -164,15 +171,20 @@ pub proof fn step_grows_with_cover(
   now: [LineDecision],
   before: [Payer?],
   after: [Payer?],
-  round: Size,
 ) {
   require are_net_of_overlap(was, lines, before) and are_net_of_overlap(now, lines, after)
   require every at, payer in before { rank(after[at]) <= rank(payer) }
-  claim paid_for(step, lines, was, ahead_of(before, round, 0))
-    <= paid_for(step, lines, now, ahead_of(after, round, 0))
+  claim paid_for(step, lines, was, makers_lines(before))
+    <= paid_for(step, lines, now, makers_lines(after))
+  claim paid_for(step, lines, was, covered_lines(before))
+    <= paid_for(step, lines, now, covered_lines(after))
 
-  step_is_paid_so_far(step, was, lines, before, round, 0)
-  step_is_paid_so_far(step, now, lines, after, round, 0)
+  rounds_mark_their_lines(lines, before)
+  rounds_mark_their_lines(lines, after)
+  step_is_paid_so_far(step, was, lines, before, makers_done, 0)
+  step_is_paid_so_far(step, now, lines, after, makers_done, 0)
+  step_is_paid_so_far(step, was, lines, before, covered_done, 0)
+  step_is_paid_so_far(step, now, lines, after, covered_done, 0)
 }
 
 // No line lists a deductible of 0, so none is listed just when they come to 0.

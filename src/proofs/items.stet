@@ -2,9 +2,9 @@
 
 import ../line { LineDecision }
 import ../rates { Item }
-import ../rules/bill_rules { are_net_of_overlap, paid_for }
+import ../rules/bill_rules { are_net_of_overlap, covered_lines, makers_lines, paid_for }
 import ../rules/cover_rules { Case }
-import ../rules/overlap_rules { ahead_of, charges_for, rank }
+import ../rules/overlap_rules { charges_for, rank }
 import ../rules/rate_rules {
   Work, are_capped, asked_of, fit, has_no_room, is_within_rates, item_for, kept_for, paid_by,
   rate_for, rate_in, work_of,
@@ -171,8 +171,7 @@ proof fn item_grows_with_cover(
     lines = before.repair.lines
     step_is_asked(was, before, step)
     step_is_asked(now, after, step)
-    step_grows_with_cover(step, lines, was, now, before.payers(), after.payers(), 1)
-    step_grows_with_cover(step, lines, was, now, before.payers(), after.payers(), 2)
+    step_grows_with_cover(step, lines, was, now, before.payers(), after.payers())
   } else {
     prove every at, line in worse {
       better[at].item == line.item and rank(better[at].payer) <= rank(line.payer)
@@ -188,9 +187,9 @@ proof fn step_is_asked(decided: [LineDecision], case: Case, step: Text) {
   spec work = work_of(case)
   spec lines = case.repair.lines
   spec of_maker = asked_of(work, :maker, :step(step))
-  claim of_maker == paid_for(step, lines, decided, ahead_of(case.payers(), 1, 0))
+  claim of_maker == paid_for(step, lines, decided, makers_lines(case.payers()))
   claim of_maker + asked_of(work, :provider, :step(step))
-    == paid_for(step, lines, decided, ahead_of(case.payers(), 2, 0))
+    == paid_for(step, lines, decided, covered_lines(case.payers()))
 
   prove every at, line in work { (line.item == :step(step)) == charges_for(lines, at, step) }
   prove every at, line in work { line.amount == decided[at].before_rates() }

@@ -13,11 +13,18 @@ pub spec data Prices { makers: Int, covered: Int, whole: Int }
 pub spec fn prices_of(lines: [Line], payers: [Payer?]) -> Prices {
   opaque
   Prices {
-    makers: price_of(lines, payers.map(payer => payer == :maker)),
-    covered: price_of(lines, payers.map(payer => payer is not none)),
-    whole: price_of(lines, lines.map(_ => true)),
+    makers: price_of(lines, makers_lines(payers)),
+    covered: price_of(lines, covered_lines(payers)),
+    whole: price_of(lines, all_lines(lines)),
   }
 }
+
+// Each of these three marks some of a claim's lines.
+pub spec fn makers_lines(payers: [Payer?]) -> [Bool] { payers.map(payer => payer == :maker) }
+
+pub spec fn covered_lines(payers: [Payer?]) -> [Bool] { payers.map(payer => payer is not none) }
+
+pub spec fn all_lines(lines: [Line]) -> [Bool] { lines.map(_ => true) }
 
 // What the marked lines would come to as a claim by themselves, with each step billed once.
 pub spec fn price_of(lines: [Line], marked: [Bool]) -> Int {
@@ -94,8 +101,7 @@ pub spec fn are_drawn_in_full(decided: [LineDecision], allowance: Allowance) -> 
 // So nobody pays for it twice, and only a rate can leave the technician unpaid.
 pub spec fn is_paid_once(step: Str, lines: [Line], decided: [LineDecision]) -> Bool {
   opaque
-  everything = lines.map(_ => true)
-  paid_for(step, lines, decided, everything) == dearest(lines, everything, step)
+  paid_for(step, lines, decided, all_lines(lines)) == dearest(lines, all_lines(lines), step)
 }
 
 pub spec fn paid_for(step: Str, lines: [Line], decided: [LineDecision], marked: [Bool]) -> Int {
