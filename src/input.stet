@@ -52,10 +52,10 @@ Problem is Shown {
       :total_too_large => "the claim's total doesn't fit in 64 bits"
       :past_repair_without_part(at) => "past repair {at} has a part with no name"
       :history_out_of_order(at) => "past repair {at} is older than the one before it"
-      :already_taken_out(Clash { repair, earlier }) =>
-        "past repair {repair} works on a part that past repair {earlier} already took out"
-      :name_in_use(Clash { repair, earlier }) =>
-        "past repair {repair} fits a part whose name past repair {earlier} left in use"
+      :already_taken_out(Clash { repair: at, earlier }) =>
+        "past repair {at} works on a part that past repair {earlier} already took out"
+      :name_in_use(Clash { repair: at, earlier }) =>
+        "past repair {at} fits a part whose name past repair {earlier} left in use"
       :bad_rate(RateEntry { payer, list, index }) =>
         "entry {index} of the {payer.name}'s rates for {list.name} has an empty or repeated name"
       :purchase_after_report => "the purchase date is after the day of the report"

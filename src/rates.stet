@@ -84,7 +84,7 @@ fn cap_lines(
   }
 
   rates = terms.rates_of(payer)
-  listed = index_of(rates)
+  listed = listed_rates(rates)
   for at in 0..drafts.size {
     invariant has_added(kept, old kept, work[..at], payer, rates)
     invariant differ_by_write_offs(drafts, old drafts)
@@ -119,7 +119,7 @@ fn cap_lines(
   }
 }
 
-fn index_of(rates: Rates) -> Map<Item, Cents> {
+fn listed_rates(rates: Rates) -> Map<Item, Cents> {
   proved require are_well_named(rates.parts) and are_well_named(rates.steps)
   claim every name: Text { result.get(:part(name)) == listed_in(rates.parts, name) }
   claim every name: Text { result.get(:step(name)) == listed_in(rates.steps, name) }

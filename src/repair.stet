@@ -1,4 +1,8 @@
 // The machine, its history, and the technician's claim for repairing it.
+//
+// A Claim is called `repair` in the code, since `claim` is Stet's word for a promise that's proved,
+// and the two often meet on one line. A PastRepair is called `past`. `Clash.repair` is the index of
+// one, and keeps that name because C callers use it.
 
 import time { Date }
 import ./terms { Cause, Cents, Cost }

@@ -52,7 +52,7 @@ pub fn grounds_for_replacing(
     if found.is_part_unavailable { grounds.push(:part_unavailable(fault)) }
   }
 
-  cost = covered_cost(repair, lines)
+  cost = cost_toward_replacing(repair, lines)
   if is_too_costly(cost, machine.price, terms.replace_at_percent)
       and has_covered_failure(terms, machine, repair) {
     grounds.push(:too_costly(cost))
@@ -109,7 +109,7 @@ fn has_covered_failure(terms: Terms, machine: Machine, repair: Claim) -> Bool {
 
 // This includes what the customer pays toward a deductible or past a limit. It leaves out work that
 // found nothing, which says nothing against the machine.
-fn covered_cost(repair: Claim, lines: [LineDecision]) -> Cents {
+fn cost_toward_replacing(repair: Claim, lines: [LineDecision]) -> Cents {
   require lines.size == repair.lines.size
   proved require every line in repair.lines { (line.charge.fault() else 0) < repair.faults.size }
   proved require lines.sum(line => line.shares.sum()) <= Int.max_value()

@@ -81,11 +81,11 @@ pub spec fn is_in_history(problem: Problem, history: [PastRepair]) -> Bool {
     :past_repair_without_part(at) =>
       history.get(at) is some(past) and (past.part == "" or past.fitted == "")
     :history_out_of_order(at) => 0 < at < history.size and history[at].on < history[at - 1].on
-    :already_taken_out(Clash { repair, earlier }) =>
-      is_already_taken_out(history, repair, earlier) and has_no_clash_before(history, repair)
-    :name_in_use(Clash { repair, earlier }) => is_name_in_use(history, repair, earlier)
-      and has_no_clash_before(history, repair)
-      and every other in 0..repair { not is_already_taken_out(history, repair, other) }
+    :already_taken_out(Clash { repair: at, earlier }) =>
+      is_already_taken_out(history, at, earlier) and has_no_clash_before(history, at)
+    :name_in_use(Clash { repair: at, earlier }) => is_name_in_use(history, at, earlier)
+      and has_no_clash_before(history, at)
+      and every other in 0..at { not is_already_taken_out(history, at, other) }
     else => false
   }
 }

@@ -18,17 +18,17 @@ fn latest(history: [PastRepair], name: Str) -> Size? {
 }
 
 pub fn first_clash(history: [PastRepair]) -> Problem? {
-  for repair, past in history {
-    if latest(history[..repair], past.part) is some(earlier)
+  for at, past in history {
+    if latest(history[..at], past.part) is some(earlier)
         and takes_out(history[earlier], past.part) {
-      return :already_taken_out(Clash { repair, earlier })
+      return :already_taken_out(Clash { repair: at, earlier })
     }
 
     if past.fitted is some(name)
         and name != past.part
-        and latest(history[..repair], name) is some(earlier)
+        and latest(history[..at], name) is some(earlier)
         and puts_in(history[earlier], name) {
-      return :name_in_use(Clash { repair, earlier })
+      return :name_in_use(Clash { repair: at, earlier })
     }
   }
 
