@@ -26,21 +26,22 @@ expect_lost_output dist/claims_job
 # Without a buffer, each write fails at once and the last flush has nothing to report.
 expect_lost_output stdbuf -o0 dist/claims_job
 
-# People copy the C in README.md too. This prints what's under one heading.
+# People copy the code in README.md too. This prints what's in one language under one heading.
 readme_code() {
-  sed -n "/^##* $1\$/,/^##* /p" README.md | sed -n '/^```c$/,/^```$/p' | grep -v '^```'
+  sed -n "/^##* $2\$/,/^##* /p" README.md | sed -n "/^\`\`\`$1\$/,/^\`\`\`\$/p" | grep -v '^```'
 }
 
-readme_code "Build and run" > dist/readme_caller.c
-compile dist/readme_caller.c
-dist/readme_caller > dist/readme_caller.out
-echo "18000 6500 2500" | diff - dist/readme_caller.out
-expect_lost_output dist/readme_caller
+readme_code c "Deciding a claim" > dist/example.c
+readme_code sh "Deciding a claim" > dist/example.sh
+sh -e dist/example.sh > dist/example.out
+echo "18000 6500 2500" | diff - dist/example.out
+compile dist/example.c  # It has to build with no warnings too.
+expect_lost_output dist/example
 
 compile hosts/c/boundary_test.c
 dist/boundary_test
 
-readme_code "Going on after a bad claim" > dist/readme_attempt.h
+readme_code c "Going on after a bad claim" > dist/readme_attempt.h
 compile hosts/c/next_claim_test.c
 # This has glibc spoil each block that's freed, so that a lost decision can't still look right.
 GLIBC_TUNABLES=glibc.malloc.perturb=165:glibc.malloc.tcache_count=0 dist/next_claim_test
