@@ -16,28 +16,32 @@
 13. A problem's index always points at a record that really has that problem.
 
 ## Other rules
-- Overlapping labor isn't part of the bill. It comes off the technician's claim, nobody pays it, and the three shares equal what's left.
-- A line that awaits proof of purchase is in the customer's share, and isn't called refused. Cover that has its own start date still pays, so the provider may be given a line that turns out to be the maker's. The caller decides the claim again when the date arrives, with none of that claim's own payment taken off the provider's limit.
-- When several warranties cover a line, the maker pays, and then the extension's provider. Fresh cover on a replaced part is always the maker's, whoever paid for that part.
-- A case for replacing the machine comes from repeated failure of a covered part, a covered part that can't be had, or covered work that costs too much of the machine's price. The terms give the thresholds. A visit that finds nothing makes no case, even if it's paid for. An extension whose limit is used up covers nothing, so it makes no case either, though one with a cent left does.
-- A repair on the day of the report is an earlier one. It counts toward repeated failure, and its fresh cover has started.
-- Using up the provider's limit doesn't count as shortening cover. A replaced part keeps its periods of cover, but what the provider paid for it comes off the limit for later claims.
-- Cover is judged on the day that the fault was reported. Twelve months from March 15 run through the next March 14, and from February 29 through February 28.
-- A period whose months for a cost are 0 gives the reason "not covered", and no reason about dates.
+### Cover
+- Twelve months from March 15 run through the next March 14, and from February 29 through February 28. A cost with 0 months is "not covered", and gets no reason about dates.
 - Travel is covered if it's covered for any of the claim's faults. A visit that finds nothing still lists a fault, with the cause `no_fault_found`.
-- Covers are asked in order: the warranties as the terms list them, and then the part's fresh covers, newest first. For travel, that's done for each fault in turn. A line's reasons come in that order, and `covered_by` names the first cover that accepts the line and belongs to its payer.
-- A step that's claimed more than once is billed at the most that any line asks, before rates. The maker's lines keep it first, then the provider's, then the customer's, and otherwise the earlier line.
-- Step and part names are compared exactly. Repeated part or travel lines aren't taken for overlap, and finding a claim that was sent twice is the caller's job.
-- Overlap is found before rates, and isn't given back. So what the maker's rate writes off a step never passes to the provider's or the customer's line for that step.
+- Covers are asked in the order of the terms' warranties, and then the part's fresh covers, newest first. For travel, that's done for each fault in turn. A line lists their reasons in that order, and then its overlap, its rate, the deductible and the limit.
+
+### Replaced parts
+- Fresh cover is always the maker's, whoever paid for the part. A part that a warranty excludes stays excluded after it's replaced, but gets fresh cover like any other.
+- A part that an unauthorized technician fitted keeps the old part's cover, including any earlier fresh cover. Its own fresh cover lists whatever reasons it would have had, and then `fitted_by_unauthorized_technician`, for its successors and for travel too. Such a line doesn't say that there's no warranty. A mend lists nothing, and `technician_not_authorized` and `allows_any_technician` are only about the claim's own technician.
+- A repair on the day of the report is an earlier one, so its fresh cover has started. A later repair still links a new part to its original, but its fresh cover hasn't started.
+- A claim for a part that was replaced before the day of the report, by one with another name, is refused.
+
+### Overlap and rates
+- Of one payer's lines for a step, the earlier keeps it first. Repeated part or travel lines aren't overlap, and finding a claim that was sent twice is the caller's job.
+- Overlap isn't given back, so what the maker's rate writes off a step never passes to the provider's or the customer's line for it.
 - What a provider's line keeps uses up its rate, even if the customer pays it as the deductible or past the limit.
+- A part and a step with the same name are different items, and a name may be in both lists of rates.
 - A line that asks for 0 loses nothing, so it isn't called removed, even at a rate of 0.
-- A part and a step with the same name are different items, and a name may be in both lists.
-- Unless it's waived, the deductible is taken once for each claim, from the provider's lines in order, and doesn't count toward the limit. A line that it takes whole is refused, with that reason.
-- Only the provider has a deductible or a limit, and all of its warranties share them and the waiver.
-- A line that awaits proof counts toward the waiver only if some cover already accepts it.
-- A repair whose covered lines keep the waiver's amount is told of the waiver even if the limit leaves the customer the same total.
-- A part that the general warranty excludes stays excluded after it's replaced, but gets fresh cover like any other.
-- A claim for a part that the history says was replaced, by one with another name, is refused, unless that was on or after the day that the fault was reported.
-- A repair that's dated after the report still links a new part to its original, but its fresh cover hasn't started.
-- A line awaits proof if no cover accepts it or the customer would pay some of it, and the date could bring it under better cover, or do that for a line with the same step. If the provider covers it, any line that could gain cover is enough, since they share the deductible and the limit. One that overlap and rates leave nothing of is just called removed. Proof is asked for even if no line awaits it.
-- A case for replacing the machine changes no line.
+
+### The deductible and the limit
+- Only the provider has a deductible or a limit, and all of its warranties share them and the waiver. The deductible doesn't count toward the limit, and a line that it takes whole is refused, with that reason.
+- Using up the limit doesn't count as shortening cover. A replaced part keeps its periods, but what the provider paid for it comes off the limit for later claims.
+- Any line that a cover accepts counts toward the waiver, even if it awaits proof or its work found nothing. A repair whose covered lines keep the waiver's amount is told of the waiver even if the limit leaves the customer the same total.
+
+### Proof of purchase
+- A line awaits proof if no cover accepts it or the customer would pay some of it, and the date could bring it, or a line with the same step, under better cover. If the provider covers it, any line that could gain cover is enough, since they share the deductible and the limit. One that overlap and rates leave nothing of is just called removed.
+- Until the date arrives, what no cover accepts is in the customer's share. Cover that has its own start date still pays, so the provider may be given a line that turns out to be the maker's.
+
+### A new machine
+- An extension whose limit is used up covers nothing, so it makes no case for a new machine, though one with a cent left does.
