@@ -136,16 +136,24 @@ pub proof fn cover_still_accepts(
   old_name = before.repair.faults[fault].part
   new_name = after.repair.faults[fault].part
 
-  // The new part goes back to the same original, through all of the old part's repairs.
+  // Following the new part back through the last repair leaves the history as it was.
   prove longer[..longer.size - 1] == shorter
+
+  // So it goes back to the same original.
   prove original_of(longer, new_name) == original_of(shorter, old_name)
+
+  // On the way, it passes through all of the old part's repairs.
   prove every at in repairs_of(shorter, old_name) {
     repairs_of(longer, new_name).has(at) and longer[at] == shorter[at]
   }
 
-  // So it has the cover that the old one had, and no new reason to refuse it.
+  // So it has the cover that the old one had.
   prove after.cover(fault, source) == before.cover(fault, source)
+
+  // It was only replaced before the report if the old one was.
   prove if is_replaced_before(longer, new_name, day) { is_replaced_before(shorter, old_name, day) }
+
+  // So the cover has no new reason to refuse it.
   prove every reason: Reason {
     if after.refuses(charge, fault, source, reason) {
       before.refuses(charge, fault, source, reason)
@@ -333,14 +341,28 @@ proof fn rates_change_no_payer(rated: Case, unrated: Case, charge: Charge) {
 // Nobody pays a deductible on a big repair, or after they're told that it's waived.
 pub proof fn a_big_repair_has_no_deductible(case: Case) {
   claim if decide(case.terms, case.machine, case.repair) returns decision {
-    is_big =
-      case.terms.waive_deductible_at is some(amount) and kept_by_covered(decision.lines) >= amount
-    if is_big or decision.is_deductible_waived { lists_no_deductible(decision.lines) }
+    if is_big(decision.lines, case.terms) or decision.is_deductible_waived {
+      lists_no_deductible(decision.lines)
+    }
   }
 
   if decide(case.terms, case.machine, case.repair) returns decision {
-    lines_add_up(decision.lines, case.payers(), allowance_earned(decision.lines, case.terms))
+    waived_lines_list_none(decision.lines, case.payers(), case.terms)
   }
+}
+
+spec fn is_big(decided: [LineDecision], terms: Terms) -> Bool {
+  terms.waive_deductible_at is some(amount) and kept_by_covered(decided) >= amount
+}
+
+proof fn waived_lines_list_none(decided: [LineDecision], payers: [Payer?], terms: Terms) {
+  require payers.size == decided.size and every at, line in decided { line.is_paid_by(payers[at]) }
+  require are_drawn_as_earned(decided, terms)
+  claim if is_big(decided, terms) or earns_waiver(terms, covered_in(decided)) {
+    lists_no_deductible(decided)
+  }
+
+  lines_add_up(decided, payers, allowance_earned(decided, terms))
 }
 
 spec fn kept_by_covered(decided: [LineDecision]) -> Int {
@@ -484,6 +506,27 @@ pub proof fn an_unauthorized_fitting_is_explained(case: Case, fault: Size, fitti
     if line.charge is :travel or line.charge.fault() == fault {
       case.refuses(line.charge, fault, said.source, said.reason)
     }
+  }
+
+  if decide(case.terms, case.machine, case.repair) returns decision {
+    // Without this step, the proof takes a long search.
+    prove every at, line in decision.lines {
+      charge = case.repair.lines[at].charge
+      if case.refuses(charge, fault, said.source, said.reason) {
+        (line.refusals.has(:cover(said)) or case.payer(charge) == :maker)
+          and not line.refusals.has(:no_warranty)
+      }
+    } by {
+      refusal_is_listed(line, case, case.repair.lines[at].charge, said)
+    }
+  }
+}
+
+proof fn refusal_is_listed(line: LineDecision, case: Case, charge: Charge, said: Objection) {
+  require line.has_true_reasons(case, charge)
+  claim if case.refuses(charge, said.fault, said.source, said.reason) {
+    (line.refusals.has(:cover(said)) or case.payer(charge) == :maker)
+      and not line.refusals.has(:no_warranty)
   }
 }
 

@@ -47,8 +47,7 @@ pub fn ask_covers(terms: Terms, machine: Machine, repair: Claim) -> List<Draft> 
 
   var drafts = List<Draft>()
   drafts.reserve(repair.lines.size)
-  for at, line in repair.lines {
-    invariant drafts.size == at
+  for line in repair.lines {
     invariant every i, draft in drafts {
       draft.line == repair.lines[i]
         and draft.has_true_cover(case)

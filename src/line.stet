@@ -71,8 +71,6 @@ pub fn decide_lines(whole: Allowance, drafts: [Draft]) -> List<LineDecision> {
   var lines = List<LineDecision>()
   for at, draft in drafts {
     invariant lines.size == at
-    invariant every i, done in lines { done.settles(drafts[i]) }
-    invariant are_drawn_in_full(lines, whole)
     invariant every n in 0..=at { are_drawn_in_full(lines[..n], whole) }
     invariant allowance.deductible + lines.sum(done => done.listed_deductible()) == whole.deductible
     invariant if whole.limit is some(limit) {

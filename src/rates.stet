@@ -87,7 +87,6 @@ fn cap_lines(
   listed = listed_rates(rates)
   for at in 0..drafts.size {
     invariant has_added(kept, old kept, work[..at], payer, rates)
-    invariant differ_by_write_offs(drafts, old drafts)
     invariant every i, each in drafts {
       each.write_off
         == if i < at and each.payer == payer {

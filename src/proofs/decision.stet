@@ -8,10 +8,10 @@ import ../rules/bill_rules { covered_in }
 import ../rules/cover_rules { Case }
 import ../rules/decision_rules { bills_each_step_once, explains_each_line, keeps_to_the_rates }
 import ../rules/overlap_rules { overlap_of }
-import ../rules/rate_rules { are_capped, work_of, write_off_of }
+import ../rules/rate_rules { work_of, write_off_of }
 import ../waiver { covered_among, total_is_what_lines_keep }
 import ./bill { match_prices, shares_match_prices, steps_are_paid_once }
-import ./items { rates_are_kept_to, uncovered_line_is_whole }
+import ./items { rates_are_kept_to }
 
 pub proof fn lines_keep_the_rules(lines: [LineDecision], drafts: [Draft], case: Case) {
   spec claimed = case.repair.lines
@@ -42,11 +42,6 @@ pub proof fn lines_keep_the_rules(lines: [LineDecision], drafts: [Draft], case: 
     first_cover_is_named(line, drafts[at].answers, case, claimed[at].charge)
     help_is_found(drafts, case, at)
     removal_is_explained(line, drafts[at].overlap, claimed, at)
-  }
-
-  prove are_capped(lines, case.terms, work)
-  prove every at, line in lines { payers[at] is not none or line.written_off == 0 } by {
-    uncovered_line_is_whole(lines, case.terms, work, at)
   }
 
   rates_are_kept_to(lines, case.terms, work)

@@ -63,12 +63,6 @@ pub proof fn rates_are_kept_to(decided: [LineDecision], terms: Terms, work: [Wor
   }
 }
 
-// Work that nobody covers has no rate, so it loses nothing to one.
-pub proof fn uncovered_line_is_whole(decided: [LineDecision], terms: Terms, work: [Work], at: Int) {
-  require are_capped(decided, terms, work) and 0 <= at < work.size
-  claim work[at].payer is not none or decided[at].written_off == 0
-}
-
 // The cases have the same terms, lines and items, and no line has a worse payer in the second.
 pub spec fn has_no_less_cover(before: Case, after: Case) -> Bool {
   after.terms == before.terms
